@@ -1,0 +1,1 @@
+// Runs an intersection for a program that teaches blind travelers to cross by ear.
