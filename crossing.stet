@@ -1,1 +1,3 @@
 // Runs an intersection for a program that teaches blind travelers to cross by ear.
+
+import ./src/signal

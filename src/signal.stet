@@ -1,0 +1,190 @@
+// The signal controller. It gives green to the two streets in turn, holds a green while vehicles
+// keep coming, and serves pedestrians who walk beside the street that has green.
+
+import ./compass { Street }
+
+// The time that one step takes, in milliseconds.
+export const step_ms = 50
+
+// A length of time in milliseconds, up to ten minutes. It runs on to the end of a step.
+pub type Interval = Int where 1 <= it <= 600_000
+
+// The signal settings for one street.
+pub data Timing {
+  min_green_ms: Interval,
+  // The longest that detected vehicles can hold the green once someone else is waiting.
+  max_green_ms: Interval,
+  // How long the green is held after each detection.
+  extension_ms: Interval,
+  yellow_ms: Interval,
+  // How long both streets have red after this one's yellow.
+  all_red_ms: Interval,
+  // The walk signal for those who walk beside this street, and the flashing one that follows it.
+  walk_ms: Interval,
+  flashing_ms: Interval,
+  // Whether the green comes back even if nobody is waiting, as on most main streets.
+  is_always_served: Bool,
+  // Whether the walk signal comes in every cycle, with no need for the push button.
+  has_automatic_walk: Bool,
+} where min_green_ms <= max_green_ms, "the minimum green is longer than the maximum"
+
+pub type Light = red | yellow | green
+pub type WalkSignal = dont_walk | walk | flashing
+
+// Says which streets have a vehicle over a detector.
+pub data Detected { north_south: Bool, east_west: Bool }
+
+fn Detected.on(self, street: Street) -> Bool {
+  if street is :north_south { @north_south } else { @east_west }
+}
+
+// Only the street that's being served has a light and a walk signal of its own. The other one has
+// red and don't walk.
+pub type Signal {
+  timings: [Timing; 2],
+  served: Street = :east_west,
+  served_light: Light = :red,
+  light_age_ms: Int = 0,
+  served_walk: WalkSignal = :dont_walk,
+  walk_age_ms: Int = 0,
+  is_walk_requested: [Bool; 2] = [false, false],
+  // How long the served street's detectors have been empty.
+  gap_ms: Int = 0,
+  // How long someone has been waiting for this green to end.
+  waited_ms: Int = 0,
+}
+  claim @served_walk is :dont_walk or @served_light is :green
+  // Only time changes what the signal shows.
+  claim every pub method except [step] {
+    identical(self, Signal { ..old self, is_walk_requested: @is_walk_requested })
+  }
+
+// Begins with red all round. The north-south street gets the first green.
+pub fn Signal.new(north_south: Timing, east_west: Timing) -> Signal {
+  claim result.timing(:north_south) == north_south and result.timing(:east_west) == east_west
+
+  Signal { timings: [north_south, east_west] }
+}
+
+fn Signal.timing(self, street: Street) -> Timing { @timings[Int(street)] }
+
+pub fn Signal.light(self, street: Street) -> Light {
+  if street == @served { @served_light } else { :red }
+}
+
+// Returns the signal for those who walk beside `street`, and so cross the other one.
+pub fn Signal.walk_beside(self, street: Street) -> WalkSignal {
+  if street == @served { @served_walk } else { :dont_walk }
+}
+
+// Asks for a walk signal at the start of the street's next green.
+pub fn Signal.request_walk_beside(edit self, street: Street) {
+  claim @is_walk_requested[Int(street)]
+
+  @is_walk_requested[Int(street)] = true
+}
+
+// **No conflicting greens.** While one street has green, yellow or a pedestrian phase beside it,
+// the other has red.
+pub proof fn streets_take_turns(signal: Signal, a: Street, b: Street) {
+  require a != b
+
+  claim signal.light(a) is :red or signal.light(b) is :red
+  claim if signal.walk_beside(a) is not :dont_walk { signal.light(b) is :red }
+}
+
+// **Never cut short.** Over one step, a pedestrian signal either stays and grows older by that
+// step, or has run its whole time and gives way to the next.
+pub spec fn keeps_walk(before: Signal, after: Signal, street: Street) -> Bool {
+  timing = before.timing(street)
+  age = before.walk_age_ms + step_ms
+  (was, now) = (before.walk_beside(street), after.walk_beside(street))
+
+  match was {
+    :dont_walk => now is :dont_walk or (now is :walk and after.walk_age_ms == 0)
+    :walk if age < timing.walk_ms => now is :walk and after.walk_age_ms == age
+    :walk => now is :flashing and after.walk_age_ms == 0
+    :flashing if age < timing.flashing_ms => now is :flashing and after.walk_age_ms == age
+    :flashing => now is :dont_walk
+  }
+}
+
+// **Time to clear.** Green, yellow and red all round follow in that order, and none ends early.
+pub spec fn keeps_lights(before: Signal, after: Signal) -> Bool {
+  timing = before.timing(before.served)
+  age = before.light_age_ms + step_ms
+  is_same_street = after.served == before.served
+  if is_same_street and after.served_light == before.served_light {
+    return after.light_age_ms == age
+  }
+
+  after.light_age_ms == 0 and match before.served_light {
+    :green => age >= timing.min_green_ms and is_same_street and after.served_light is :yellow
+    :yellow => age >= timing.yellow_ms and is_same_street and after.served_light is :red
+    :red => age >= timing.all_red_ms and not is_same_street and after.served_light is :green
+  }
+}
+
+pub fn Signal.step(edit self, detected: Detected) {
+  claim every street: Street { keeps_walk(old self, self, street) }
+  claim keeps_lights(old self, self)
+  claim @timings == old @timings
+
+  // A press of the push button is remembered until its walk signal begins.
+  claim every street: Street {
+    if (old self).is_walk_requested[Int(street)] and not @is_walk_requested[Int(street)] {
+      @walk_beside(street) is :walk and @walk_age_ms == 0
+    }
+  }
+
+  timing = @timing(@served)
+  @light_age_ms += step_ms
+  @step_walk(timing)
+
+  match @served_light {
+    :green => {
+      @gap_ms = if detected.on(@served) { 0 } else { @gap_ms + step_ms }
+      @waited_ms = if @is_anyone_waiting(detected) { @waited_ms + step_ms } else { 0 }
+      if @is_green_over(timing) { (@served_light, @light_age_ms) = (:yellow, 0) }
+    }
+    :yellow => if @light_age_ms >= timing.yellow_ms { (@served_light, @light_age_ms) = (:red, 0) }
+    :red => if @light_age_ms >= timing.all_red_ms { @serve(@served.other()) }
+  }
+}
+
+fn Signal.step_walk(edit self, timing: Timing) {
+  @walk_age_ms += step_ms
+  match @served_walk {
+    :walk if @walk_age_ms >= timing.walk_ms => (@served_walk, @walk_age_ms) = (:flashing, 0)
+    :flashing if @walk_age_ms >= timing.flashing_ms => @served_walk = :dont_walk
+    else => {}
+  }
+}
+
+// A walk signal only begins with a fresh green, where a surge can announce it. So a request beside
+// the street that has green is waiting for that green to end too.
+fn Signal.is_anyone_waiting(self, detected: Detected) -> Bool {
+  other = @served.other()
+  timing = @timing(other)
+
+  detected.on(other)
+    or timing.is_always_served
+    or timing.has_automatic_walk
+    or @is_walk_requested[0]
+    or @is_walk_requested[1]
+}
+
+fn Signal.is_green_over(self, timing: Timing) -> Bool {
+  if @served_walk is not :dont_walk or @light_age_ms < timing.min_green_ms { return false }
+  @waited_ms > 0 and (@gap_ms >= timing.extension_ms or @waited_ms >= timing.max_green_ms)
+}
+
+fn Signal.serve(edit self, street: Street) {
+  (@served, @served_light) = (street, :green)
+  (@light_age_ms, @gap_ms, @waited_ms) = (0, 0, 0)
+
+  if @is_walk_requested[Int(street)] or @timing(street).has_automatic_walk {
+    (@served_walk, @walk_age_ms) = (:walk, 0)
+    @is_walk_requested[Int(street)] = false
+  }
+}

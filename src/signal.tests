@@ -1,0 +1,143 @@
+const usual = Timing {
+  min_green_ms: 5_000,
+  max_green_ms: 20_000,
+  extension_ms: 3_000,
+  yellow_ms: 4_000,
+  all_red_ms: 2_000,
+  walk_ms: 7_000,
+  flashing_ms: 18_000,
+  is_always_served: false,
+  has_automatic_walk: false,
+}
+
+const nobody = Detected { north_south: false, east_west: false }
+const side_only = Detected { north_south: false, east_west: true }
+const both = Detected { north_south: true, east_west: true }
+
+// Steps until the north-south light changes, and returns how long that took. Gives up after an
+// hour.
+fn Signal.time_light(edit self, detected: Detected) -> Int? {
+  light = @light(:north_south)
+  for ms in step_ms..=3_600_000 by step_ms {
+    @step(detected)
+    if @light(:north_south) != light { return ms }
+  }
+
+  none
+}
+
+fn fresh_green(main: Timing = usual, side: Timing = usual) -> Signal {
+  var signal = Signal.new(main, side)
+  _ = signal.time_light(nobody)
+  signal
+}
+
+test "a green rests while nobody else is waiting" {
+  var signal = fresh_green()
+  expect signal.light(:north_south) == :green
+  expect signal.time_light(nobody) is none
+}
+
+test "an unused green ends at its minimum, and yellow and red all round follow" {
+  var signal = fresh_green()
+  expect signal.time_light(side_only) == 5_000
+  expect signal.time_light(side_only) == 4_000
+  for _ in 0..2_000 by step_ms {
+    expect signal.light(:east_west) == :red
+    signal.step(side_only)
+  }
+
+  expect signal.light(:east_west) == :green
+}
+
+test "a detected vehicle extends the green" {
+  var signal = fresh_green()
+  for _ in 0..8_000 by step_ms { signal.step(both) }
+  expect signal.time_light(side_only) == 3_000
+}
+
+test "steady traffic holds the green for its maximum, counted from when someone began to wait" {
+  var signal = fresh_green()
+  for _ in 0..each(0, 60_000) by step_ms {
+    signal.step(Detected { north_south: true, east_west: false })
+  }
+
+  expect signal.time_light(both) == 20_000
+}
+
+test "a street that's always served gets its green with nobody waiting" {
+  var signal = fresh_green(side: Timing { ..usual, is_always_served: true })
+  expect signal.time_light(nobody) == 5_000
+}
+
+test "a pedestrian phase outlasts the maximum green" {
+  var signal = fresh_green(Timing { ..usual, has_automatic_walk: true })
+  expect signal.walk_beside(:north_south) == :walk
+  expect signal.time_light(each(both, side_only)) == 25_000
+}
+
+test "a press during the green brings a walk signal with the next green, and only that one" {
+  var signal = fresh_green()
+  signal.request_walk_beside(:north_south)
+  expect signal.walk_beside(:north_south) == :dont_walk
+
+  for _ in 0..3 { _ = signal.time_light(nobody) }
+  expect signal.walk_beside(:north_south) == :walk
+
+  for _ in 0..3 { _ = signal.time_light(both) }
+  expect signal.light(:north_south) == :green and signal.walk_beside(:north_south) == :dont_walk
+}
+
+// These are short, and not whole steps, so that a run has many cycles and has to round.
+type Short = Int where 1 <= it <= 400
+data ShortTiming { times: [Short; 7], is_always_served: Bool, has_automatic_walk: Bool }
+data Event { detected: Detected, press: Street?, steps: Short }
+
+fn ShortTiming.timing(self) -> Timing {
+  Timing {
+    min_green_ms: @times[0],
+    max_green_ms: @times[0] + @times[1] - 1,
+    extension_ms: @times[2],
+    yellow_ms: @times[3],
+    all_red_ms: @times[4],
+    walk_ms: @times[5],
+    flashing_ms: @times[6],
+    is_always_served: @is_always_served,
+    has_automatic_walk: @has_automatic_walk,
+  }
+}
+
+test "a stopwatch finds no pedestrian phase short and no wait endless" (
+  timings: [ShortTiming; 2],
+  events: List<Event>,
+  street: Street,
+) {
+  var signal = Signal.new(timings[0].timing(), timings[1].timing())
+  timing = timings[Int(street)].timing()
+  longest_cycle_ms = timings.sum(each => each.times.sum() + 7 * step_ms)
+  var shown = WalkSignal.dont_walk, shown_ms = 0, driver_ms = 0, walker_ms: Int? = none
+
+  for event in events {
+    if event.press is some(pressed) {
+      signal.request_walk_beside(pressed)
+      if pressed == street { walker_ms = walker_ms else 0 }
+    }
+
+    for _ in 0..event.steps {
+      signal.step(event.detected)
+      shown_ms += step_ms
+      now = signal.walk_beside(street)
+      if now != shown {
+        if shown is :walk { expect now == :flashing and shown_ms >= timing.walk_ms }
+        if shown is :flashing { expect shown_ms >= timing.flashing_ms }
+        if now is :walk { walker_ms = none }
+        (shown, shown_ms) = (now, 0)
+      }
+
+      is_waiting = event.detected.on(street) and signal.light(street) is not :green
+      driver_ms = if is_waiting { driver_ms + step_ms } else { 0 }
+      walker_ms = walker_ms.map(ms => ms + step_ms)
+      expect driver_ms <= longest_cycle_ms and (walker_ms else 0) <= longest_cycle_ms
+    }
+  }
+}
