@@ -1,0 +1,155 @@
+// Turns the caller's lanes into the routes that vehicles follow. Distances are in meters.
+
+import ./compass { Leg, Point, Turn }
+
+const corner_radius = 3.0
+pub const crosswalk_width = 3.0
+
+// The middle of the intersection is the box. Each crosswalk is just outside it, and each stop line
+// is this far outside it.
+pub const stop_line_setback = 4.0
+
+// Vehicles an hour. One lane can't carry more than about half of the limit.
+pub type Flow = Int where 0 <= it <= 3600
+pub type LaneCount = Int where 0 <= it <= 10
+pub type LaneWidth = F64 where 2.5 <= it <= 6.0
+pub type SpeedLimit = F64 where 5.0 <= it <= 110.0
+
+// A lane that comes in, with the vehicles an hour that go each way from it.
+pub data Lane { left_per_hour: Flow, through_per_hour: Flow, right_per_hour: Flow }
+
+fn Lane.flow(self, turn: Turn) -> Flow {
+  match turn {
+    :left => @left_per_hour
+    :through => @through_per_hour
+    :right => @right_per_hour
+  }
+}
+
+// One leg. A one-way street has lanes on one side only, and the missing leg of a T has none.
+pub data Road {
+  // The lanes that come in, from the center line to the curb.
+  lanes: List<Lane>,
+  // Through traffic keeps straight, so count the space that faces a left-turn lane as one of these.
+  exit_lanes: LaneCount,
+  speed_kmh: SpeedLimit,
+} where lanes.size <= 10, "a leg has more than 10 lanes coming in"
+
+// Counts a leg's lanes from 0 at its center line.
+pub data LaneId { leg: Leg, index: Size }
+
+pub type BadLane = turn_crosses_lane(LaneId) | no_exit_lane(LaneId)
+
+BadLane is Shown {
+  fn text(self) -> Text {
+    match self {
+      :turn_crosses_lane(lane) => "{lane.words()} has a turn across the lane beside it"
+      :no_exit_lane(lane) => "{lane.words()} has traffic with no exit lane to go to"
+    }
+  }
+}
+
+fn LaneId.words(self) -> Text { "lane {@index} of the {@leg.name} leg" }
+
+// One way through the intersection. A position on it is a distance past its stop line.
+pub type Route {
+  pub readonly entry: LaneId,
+  pub readonly turn: Turn,
+  pub readonly exit: LaneId,
+  pub readonly per_hour: Flow,
+  // The first and last pieces are straight, and go on for as far as they're needed.
+  waypoints: List<Waypoint>,
+  // The position at which the route leaves the box.
+  pub readonly box_end: F64,
+}
+
+data Waypoint { position: F64, point: Point }
+
+pub fn Route.point_at(self, position: F64) -> Point {
+  next = @waypoints.partition_point(each => each.position < position).clamp(1, @waypoints.size - 1)
+  (a, b) = (@waypoints[next - 1], @waypoints[next])
+  a.point.toward(b.point, (position - a.position) / (b.position - a.position))
+}
+
+// Returns whether vehicles on the two routes have to take turns in the box.
+pub fn Route.conflicts_with(self, other: Route) -> Bool {
+  if @entry.leg == other.entry.leg { return false }
+  if @exit.leg == other.exit.leg { return true }
+  if @turn is :right or other.turn is :right { return false }
+  @turn is :left or other.turn is :left or @entry.leg.street() != other.entry.leg.street()
+}
+
+pub type Layout { roads: [Road; 4], lane_width: LaneWidth, pub readonly routes: List<Route> }
+
+// The roads are in the order north, east, south, west.
+pub fn Layout.new(take roads: [Road; 4], lane_width: LaneWidth) -> Layout {
+  var layout = Layout { roads, lane_width, routes: [] }
+  for leg in Leg.all {
+    for index in 0..layout.road(leg).lanes.size {
+      for turn in Turn.all {
+        per_hour = layout.road(leg).lanes[index].flow(turn)
+        if per_hour == 0 { continue }
+        route = layout.plan_route(LaneId { leg, index }, turn, per_hour)
+        layout.routes.push(route)
+      }
+    }
+  }
+
+  layout
+}
+
+pub fn Layout.road(self, leg: Leg) -> read Road { @roads[Int(leg)] }
+
+// Returns how far the leg's side of the box is from the middle.
+fn Layout.box_edge(self, leg: Leg) -> F64 {
+  lanes = max(@road(leg.after(:left)).lanes.size, @road(leg.after(:right)).exit_lanes)
+  F64(lanes) * @lane_width + corner_radius
+}
+
+// Returns how far the middle of a lane is from its leg's center line.
+fn Layout.lane_offset(self, lane: LaneId) -> F64 { (F64(lane.index) + 0.5) * @lane_width }
+
+fn Layout.exit_for(self, entry: LaneId, turn: Turn) -> LaneId {
+  is_at_curb = entry.index == @road(entry.leg).lanes.size - 1
+  if (turn is :left and entry.index > 0) or (turn is :right and not is_at_curb) {
+    fail BadLane.turn_crosses_lane(entry)
+  }
+
+  leg = entry.leg.after(turn)
+  exit_lanes = @road(leg).exit_lanes
+  index = match turn {
+    :left => 0
+    :through => entry.index
+    :right => exit_lanes - 1
+  }
+
+  if not 0 <= index < exit_lanes { fail BadLane.no_exit_lane(entry) }
+  LaneId { leg, index }
+}
+
+const pieces_in_curve = 12
+
+fn Layout.plan_route(self, entry: LaneId, turn: Turn, per_hour: Flow) -> Route {
+  exit = @exit_for(entry, turn)
+  (entry_edge, entry_across) = (@box_edge(entry.leg), @lane_offset(entry))
+  (exit_edge, exit_across) = (@box_edge(exit.leg), -@lane_offset(exit))
+  start = entry.leg.point(entry_edge, entry_across)
+  end = exit.leg.point(exit_edge, exit_across)
+
+  // A quadratic Bezier curve joins the two lanes, bending toward the place where their lines meet.
+  bend = entry.leg.point(end.dot(entry.leg.point(1.0, 0.0)), entry_across)
+  control = if turn is :through { start.toward(end, 0.5) } else { bend }
+
+  var point = entry.leg.point(entry_edge + stop_line_setback, entry_across), position = 0.0
+  var waypoints: List<Waypoint> = [Waypoint { position, point }]
+  for piece in 0..=pieces_in_curve {
+    fraction = F64(piece) / F64(pieces_in_curve)
+    next = start.toward(control, fraction).toward(control.toward(end, fraction), fraction)
+    (point, position) = (next, position + point.distance_to(next))
+    waypoints.push(Waypoint { position, point })
+  }
+
+  beyond = exit.leg.point(exit_edge + 1.0, exit_across)
+  waypoints.push(Waypoint { position: position + 1.0, point: beyond })
+  Route { entry, turn, exit, per_hour, waypoints, box_end: position }
+}
