@@ -1,6 +1,11 @@
 // Turns the caller's lanes into the routes that vehicles follow. Distances are in meters.
 
 import ./compass { Leg, Point, Turn }
+import ./vehicle { VehicleKind }
+
+// The most lanes that a leg can have each way.
+const max_lanes = 10
+pub const lane_slots = 4 * max_lanes
 
 const corner_radius = 3.0
 pub const crosswalk_width = 3.0
@@ -11,7 +16,7 @@ pub const stop_line_setback = 4.0
 
 // Vehicles an hour. One lane can't carry more than about half of the limit.
 pub type Flow = Int where 0 <= it <= 3600
-pub type LaneCount = Int where 0 <= it <= 10
+pub type LaneCount = Int where 0 <= it <= max_lanes
 pub type LaneWidth = F64 where 2.5 <= it <= 6.0
 pub type SpeedLimit = F64 where 5.0 <= it <= 110.0
 
@@ -33,10 +38,17 @@ pub data Road {
   // Through traffic keeps straight, so count the space that faces a left-turn lane as one of these.
   exit_lanes: LaneCount,
   speed_kmh: SpeedLimit,
-} where lanes.size <= 10, "a leg has more than 10 lanes coming in"
+  // The vehicles that come in on this leg.
+  mix: List<VehicleKind>,
+}
+  where lanes.size <= max_lanes, "a leg has more than 10 lanes coming in",
+    lanes.is_empty() or not mix.is_empty(), "a leg has lanes but no vehicles in its mix"
 
 // Counts a leg's lanes from 0 at its center line.
 pub data LaneId { leg: Leg, index: Size }
+
+// Numbers the lanes that go one way, from 0 up to `lane_slots`.
+pub fn LaneId.slot(self) -> Int { Int(@leg) * max_lanes + @index }
 
 pub type BadLane = turn_crosses_lane(LaneId) | no_exit_lane(LaneId)
 
@@ -79,13 +91,19 @@ pub fn Route.conflicts_with(self, other: Route) -> Bool {
   @turn is :left or other.turn is :left or @entry.leg.street() != other.entry.leg.street()
 }
 
-pub type Layout { roads: [Road; 4], lane_width: LaneWidth, pub readonly routes: List<Route> }
+pub type Layout {
+  roads: [Road; 4],
+  lane_width: LaneWidth,
+  pub readonly entry_lanes: List<LaneId> = [],
+  pub readonly routes: List<Route> = [],
+}
 
 // The roads are in the order north, east, south, west.
 pub fn Layout.new(take roads: [Road; 4], lane_width: LaneWidth) -> Layout {
-  var layout = Layout { roads, lane_width, routes: [] }
+  var layout = Layout { roads, lane_width }
   for leg in Leg.all {
     for index in 0..layout.road(leg).lanes.size {
+      layout.entry_lanes.push(LaneId { leg, index })
       for turn in Turn.all {
         per_hour = layout.road(leg).lanes[index].flow(turn)
         if per_hour == 0 { continue }
@@ -99,6 +117,9 @@ pub fn Layout.new(take roads: [Road; 4], lane_width: LaneWidth) -> Layout {
 }
 
 pub fn Layout.road(self, leg: Leg) -> read Road { @roads[Int(leg)] }
+
+// Returns the leg's speed limit in meters per second.
+pub fn Layout.speed_limit(self, leg: Leg) -> F64 { @road(leg).speed_kmh / 3.6 }
 
 // Returns how far the leg's side of the box is from the middle.
 fn Layout.box_edge(self, leg: Leg) -> F64 {

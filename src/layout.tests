@@ -1,8 +1,10 @@
+import ./vehicle { gasoline_car }
+
 const any_way = Lane { left_per_hour: 1, through_per_hour: 1, right_per_hour: 1 }
 const straight = Lane { left_per_hour: 0, through_per_hour: 1, right_per_hour: 0 }
 
 fn road(take lanes: List<Lane>, exit_lanes: LaneCount) -> Road {
-  Road { lanes, exit_lanes, speed_kmh: 50.0 }
+  Road { lanes, exit_lanes, speed_kmh: 50.0, mix: [gasoline_car(0, 1)] }
 }
 
 fn with_south(take south: Road, exit_lanes: LaneCount = 2) -> Layout {

@@ -1,14 +1,4 @@
-const usual = Timing {
-  min_green_ms: 5_000,
-  max_green_ms: 20_000,
-  extension_ms: 3_000,
-  yellow_ms: 4_000,
-  all_red_ms: 2_000,
-  walk_ms: 7_000,
-  flashing_ms: 18_000,
-  is_always_served: false,
-  has_automatic_walk: false,
-}
+import ./samples { usual }
 
 const nobody = Detected { north_south: false, east_west: false }
 const side_only = Detected { north_south: false, east_west: true }

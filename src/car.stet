@@ -1,0 +1,76 @@
+// How one vehicle speeds up, follows and stops. Units are meters and seconds.
+
+import ./signal { step_ms }
+import ./vehicle { Vehicle, VehicleKind }
+
+const step_s = F64(step_ms) / 1000.0
+
+const firm_braking = 3.0
+const gentle_braking = 1.8
+const following_time = 0.8
+const standing_gap = 2.0
+
+// A driver who has room for no more speed than this stops, and doesn't creep.
+const creeping_speed = 0.3
+
+// A driver holds no part of the box while approaching, and can always stop at the line. One who is
+// going has the whole route through the box.
+pub type Progress = approaching | going
+
+pub data Car {
+  vehicle: Vehicle,
+  kind: VehicleKind,
+  // An index into the layout's routes.
+  route: Size,
+  // Where its front is on that route.
+  position: F64,
+  speed: F64,
+  progress: Progress = :approaching,
+  // The driver's cruising speed, as a fraction of the limit.
+  haste: F64,
+  // How long the driver takes to move off once the way is clear, and how much of that has passed.
+  reaction_s: F64,
+  reacted_s: F64 = 0.0,
+}
+
+pub fn Car.rear(self) -> F64 { @position - @kind.length_m }
+
+// Returns the highest speed from which a driver who reacts after `delay` can still keep behind
+// something that's `room` ahead, even if it brakes too. This is Krauss's model.
+fn safe_speed(room: F64, speed_ahead: F64, delay: F64) -> F64 {
+  lag = firm_braking * delay
+  (lag * lag + speed_ahead * speed_ahead + 2.0 * firm_braking * max(room, 0.0)).sqrt() - lag
+}
+
+pub fn speed_to_follow(distance: F64, speed_ahead: F64) -> F64 {
+  if distance < standing_gap / 2.0 { return 0.0 }
+  safe_speed(distance - standing_gap, speed_ahead, following_time)
+}
+
+pub fn Car.speed_to_stop_at(self, position: F64) -> F64 {
+  safe_speed(position - @position, 0.0, step_s)
+}
+
+// Returns the highest speed from which gentle braking reaches `speed` at `position`.
+pub fn Car.speed_to_slow_to(self, speed: F64, position: F64) -> F64 {
+  (speed * speed + 2.0 * gentle_braking * max(position - @position, 0.0)).sqrt()
+}
+
+// Returns whether the driver is about to have to brake for `position`, or is already standing
+// there.
+pub fn Car.must_decide_about(self, position: F64) -> Bool {
+  position - @position <= @speed * @speed / (2.0 * firm_braking) + 3.0 * @speed * step_s + 0.5
+}
+
+// Moves for one step, as near to `allowed` as the engine and the driver's reactions let it.
+pub fn Car.drive(edit self, allowed: F64) {
+  if allowed < creeping_speed {
+    (@speed, @reacted_s) = (0.0, 0.0)
+  } else if @speed == 0.0 and @reacted_s < @reaction_s {
+    @reacted_s += step_s
+  } else {
+    @speed = min(allowed, @speed + @kind.acceleration * step_s)
+  }
+
+  @position += @speed * step_s
+}

@@ -1,0 +1,41 @@
+// Settings that several modules' tests share.
+
+import ./layout { Flow, Lane, Road }
+import ./signal { Timing }
+import ./vehicle { diesel_bus, electric_car, gasoline_car }
+
+pub const usual = Timing {
+  min_green_ms: 5_000,
+  max_green_ms: 20_000,
+  extension_ms: 3_000,
+  yellow_ms: 4_000,
+  all_red_ms: 2_000,
+  walk_ms: 7_000,
+  flashing_ms: 18_000,
+  is_always_served: false,
+  has_automatic_walk: false,
+}
+
+pub fn lane(left: Flow, through: Flow, right: Flow) -> Lane {
+  Lane { left_per_hour: left, through_per_hour: through, right_per_hour: right }
+}
+
+// Returns a road with one lane each way, which has only gasoline cars.
+pub fn plain_road(left: Flow, through: Flow, right: Flow) -> Road {
+  Road {
+    lanes: [lane(left, through, right)],
+    exit_lanes: 1,
+    speed_kmh: 50.0,
+    mix: [gasoline_car(0, 1)],
+  }
+}
+
+// Returns a road with two lanes each way, which has every movement and every kind of vehicle.
+pub fn busy_road() -> Road {
+  Road {
+    lanes: [lane(60, 150, 0), lane(0, 200, 90)],
+    exit_lanes: 2,
+    speed_kmh: 50.0,
+    mix: [gasoline_car(0, 6), electric_car(1, 3), diesel_bus(2, 1)],
+  }
+}

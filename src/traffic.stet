@@ -1,0 +1,181 @@
+// Brings vehicles in, queues them at the lights, and lets them through the box.
+
+import random
+import ./car { Car, speed_to_follow }
+import ./layout { LaneId, Layout, Route, lane_slots, stop_line_setback }
+import ./signal { Detected, Signal, step_ms }
+import ./vehicle { Vehicle }
+
+// Vehicles appear and vanish this many meters from the box, where they're far too faint to notice.
+const road_length = 250.0
+
+// The speed through a turn, in meters per second.
+const left_turn_speed = 6.5
+const right_turn_speed = 4.5
+
+// How far back from the stop line a lane's detector reaches, in meters.
+pub type DetectorLength = F64 where 1.0 <= it <= 200.0
+
+// The order of both lists matters: in any one lane, a vehicle comes after those that are ahead of
+// it.
+pub type Traffic {
+  rng: random.Rng,
+  next_id: Int = 1,
+  // For each lane, the drivers who have arrived but have no room on the road yet.
+  backlog: [Int; lane_slots] = [0; lane_slots],
+  // Those that haven't cleared the box, and those that have.
+  pub readonly coming: List<Car> = [],
+  pub readonly leaving: List<Car> = [],
+}
+
+// The last vehicle that has been moved in each lane, which the next one follows.
+type Tails = [Car?; lane_slots]
+
+pub fn Traffic.new(seed: Int) -> Traffic { Traffic { rng: random.new(seed) } }
+
+pub fn Traffic.cars(self) -> List<Car> { @coming + @leaving }
+
+pub fn Traffic.detected(self, detector_m: DetectorLength) -> Detected {
+  var detected = Detected { north_south: false, east_west: false }
+  for car in @coming {
+    if car.position < -detector_m or car.rear() > 0.0 { continue }
+    match car.vehicle.from.street() {
+      :north_south => detected.north_south = true
+      :east_west => detected.east_west = true
+    }
+  }
+
+  detected
+}
+
+pub fn Traffic.step(edit self, layout: Layout, signal: Signal) {
+  exit_tails = @move_leaving(layout)
+  entry_tails = @move_coming(layout, signal, exit_tails)
+  @admit_arrivals(layout, entry_tails)
+
+  for car in @coming {
+    if is_past_box(car, layout) { @leaving.push(car) }
+  }
+
+  @coming.retain(car => not is_past_box(car, layout))
+  @leaving.retain(car => car.position < layout.routes[car.route].box_end + road_length)
+}
+
+fn is_past_box(car: Car, layout: Layout) -> Bool { car.rear() > layout.routes[car.route].box_end }
+
+fn Traffic.move_leaving(edit self, layout: Layout) -> Tails {
+  var tails: Tails = [none; lane_slots]
+  for edit car in @leaving {
+    car.drive(min(free_speed(car, layout), speed_behind_exit(car, layout, tails)))
+    tails[layout.routes[car.route].exit.slot()] = car
+  }
+
+  tails
+}
+
+fn Traffic.move_coming(edit self, layout: Layout, signal: Signal, exit_tails: Tails) -> Tails {
+  var tails: Tails = [none; lane_slots]
+  for index in 0..@coming.size {
+    var car = @coming[index]
+    slot = layout.routes[car.route].entry.slot()
+    var allowed = min(free_speed(car, layout), speed_behind_exit(car, layout, exit_tails))
+    var is_next = true
+    if tails[slot] is some(ahead) {
+      allowed = min(allowed, speed_to_follow(ahead.rear() - car.position, ahead.speed))
+      is_next = ahead.progress is :going
+    }
+
+    if is_next and car.progress is :approaching and car.must_decide_about(0.0) {
+      route = layout.routes[car.route]
+      is_green = signal.light(route.entry.leg.street()) is :green
+      if is_green and @is_box_free(route, layout) { car.progress = :going }
+    }
+
+    if car.progress is :approaching { allowed = min(allowed, car.speed_to_stop_at(0.0)) }
+    car.drive(allowed)
+    @coming[index] = car
+    tails[slot] = car
+  }
+
+  tails
+}
+
+fn Traffic.is_box_free(self, route: Route, layout: Layout) -> Bool {
+  @coming.all(
+    car => car.progress is :approaching or not route.conflicts_with(layout.routes[car.route])
+  )
+}
+
+// Returns how fast the driver would go with the road to themselves.
+fn free_speed(car: Car, layout: Layout) -> F64 {
+  route = layout.routes[car.route]
+  exit_speed = layout.speed_limit(route.exit.leg) * car.haste
+  if car.position >= route.box_end { return exit_speed }
+
+  box_speed = match route.turn {
+    :left => min(exit_speed, left_turn_speed)
+    :through => exit_speed
+    :right => min(exit_speed, right_turn_speed)
+  }
+
+  entry_speed = layout.speed_limit(route.entry.leg) * car.haste
+  min(entry_speed, car.speed_to_slow_to(box_speed, stop_line_setback))
+}
+
+// Routes that share an exit lane differ in length, so this measures from where each leaves the box.
+fn speed_behind_exit(car: Car, layout: Layout, tails: Tails) -> F64 {
+  route = layout.routes[car.route]
+  ahead = tails[route.exit.slot()] else return F64.infinity()
+  distance = (ahead.rear() - layout.routes[ahead.route].box_end) - (car.position - route.box_end)
+  speed_to_follow(distance, ahead.speed)
+}
+
+fn Traffic.admit_arrivals(edit self, layout: Layout, tails: Tails) {
+  for route in layout.routes {
+    chance = F64(route.per_hour * step_ms) / 3_600_000.0
+    if @rng.chance(chance) { @backlog[route.entry.slot()] += 1 }
+  }
+
+  for lane in layout.entry_lanes {
+    if @backlog[lane.slot()] == 0 { continue }
+
+    var speed = layout.speed_limit(lane.leg)
+    if tails[lane.slot()] is some(ahead) {
+      safe = speed_to_follow(ahead.rear() + road_length, ahead.speed)
+      if safe <= min(speed, ahead.speed) { continue }
+      speed = min(speed, safe)
+    }
+
+    @backlog[lane.slot()] -= 1
+    @admit(layout, lane, speed)
+  }
+}
+
+fn Traffic.admit(edit self, layout: Layout, lane: LaneId, speed: F64) {
+  flows = layout.routes.map(route => if route.entry == lane { F64(route.per_hour) } else { 0.0 })
+  route = @rng.weighted(flows) else panic("a lane with arrivals has a route")
+  mix = layout.road(lane.leg).mix
+  chosen = @rng.weighted(mix.map(kind => F64(kind.share))) else panic("a leg with lanes has a mix")
+  kind = mix[chosen]
+  haste = @between(0.9, 1.1)
+  reaction_s = @between(0.6, 1.4)
+
+  @coming.push(Car {
+    vehicle: Vehicle {
+      id: @next_id,
+      tag: kind.tag,
+      from: lane.leg,
+      turn: layout.routes[route].turn,
+    },
+    kind,
+    route,
+    position: -road_length,
+    speed: speed * min(haste, 1.0),
+    haste,
+    reaction_s,
+  })
+
+  @next_id += 1
+}
+
+fn Traffic.between(edit self, low: F64, high: F64) -> F64 { low + (high - low) * @rng.float() }
