@@ -13,9 +13,13 @@ const standing_gap = 2.0
 // A driver who has room for no more speed than this stops, and doesn't creep.
 const creeping_speed = 0.3
 
+// A queue that's moving off is expected to come at least this fast.
+const queue_speed = 4.0
+
 // A driver holds no part of the box while approaching, and can always stop at the line. One who is
-// going has the whole route through the box.
-pub type Progress = approaching | going
+// waiting to turn left has pulled up to the edge of the box, and keeps the cross street out of it.
+// One who is going has the whole route through the box.
+pub type Progress = approaching | waiting_to_turn | going
 
 pub data Car {
   vehicle: Vehicle,
@@ -28,6 +32,8 @@ pub data Car {
   progress: Progress = :approaching,
   // The driver's cruising speed, as a fraction of the limit.
   haste: F64,
+  // The shortest gap in traffic that the driver will turn through.
+  gap_s: F64,
   // How long the driver takes to move off once the way is clear, and how much of that has passed.
   reaction_s: F64,
   reacted_s: F64 = 0.0,
@@ -60,6 +66,17 @@ pub fn Car.speed_to_slow_to(self, speed: F64, position: F64) -> F64 {
 // there.
 pub fn Car.must_decide_about(self, position: F64) -> Bool {
   position - @position <= @speed * @speed / (2.0 * firm_braking) + 3.0 * @speed * step_s + 0.5
+}
+
+// Returns whether another driver would expect this one at its stop line within that time.
+pub fn Car.is_due_within(self, seconds: F64) -> Bool {
+  -@position < seconds * max(@speed, queue_speed)
+}
+
+pub fn Car.commit(edit self, progress: Progress) {
+  // A driver who has been watching for a gap saw it coming, and moves off at once.
+  if @progress is :waiting_to_turn and progress is :going { @reacted_s = @reaction_s }
+  @progress = progress
 }
 
 // Moves for one step, as near to `allowed` as the engine and the driver's reactions let it.

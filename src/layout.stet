@@ -73,6 +73,8 @@ pub type Route {
   waypoints: List<Waypoint>,
   // The position at which the route leaves the box.
   pub readonly box_end: F64,
+  // Whether it turns far enough short of the middle for an oncoming left turn to pass it.
+  turns_short: Bool,
 }
 
 data Waypoint { position: F64, point: Point }
@@ -88,7 +90,9 @@ pub fn Route.conflicts_with(self, other: Route) -> Bool {
   if @entry.leg == other.entry.leg { return false }
   if @exit.leg == other.exit.leg { return true }
   if @turn is :right or other.turn is :right { return false }
-  @turn is :left or other.turn is :left or @entry.leg.street() != other.entry.leg.street()
+  if @entry.leg.street() != other.entry.leg.street() { return true }
+  if @turn is :left and other.turn is :left { return not (@turns_short and other.turns_short) }
+  @turn is :left or other.turn is :left
 }
 
 pub type Layout {
@@ -149,6 +153,7 @@ fn Layout.exit_for(self, entry: LaneId, turn: Turn) -> LaneId {
 }
 
 const pieces_in_curve = 12
+const half_passing_width = 1.25
 
 fn Layout.plan_route(self, entry: LaneId, turn: Turn, per_hour: Flow) -> Route {
   exit = @exit_for(entry, turn)
@@ -172,5 +177,9 @@ fn Layout.plan_route(self, entry: LaneId, turn: Turn, per_hour: Flow) -> Route {
 
   beyond = exit.leg.point(exit_edge + 1.0, exit_across)
   waypoints.push(Waypoint { position: position + 1.0, point: beyond })
-  Route { entry, turn, exit, per_hour, waypoints, box_end: position }
+
+  diagonal = 0.5.sqrt()
+  left_corner = entry.leg.point(diagonal, -diagonal)
+  turns_short = waypoints.all(each => each.point.dot(left_corner) >= half_passing_width)
+  Route { entry, turn, exit, per_hour, waypoints, box_end: position, turns_short }
 }

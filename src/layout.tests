@@ -51,6 +51,12 @@ fn full_layout(counts: [FewLanes; 4], lane_width: LaneWidth) -> Layout {
   Layout.new(roads, lane_width)
 }
 
+test "oncoming left turns pass each other only where there's room" {
+  (lanes, is_conflict) = each((1, true), (2, false))
+  lefts = full_layout([lanes, lanes, lanes, lanes], 3.5).routes.filter(route => route.turn is :left)
+  expect lefts[0].conflicts_with(lefts[2]) == is_conflict
+}
+
 fn Route.samples(self) -> List<Point> { List.filled_by(60, meter => @point_at(F64(meter))) }
 
 test "routes have no jumps, and those that don't conflict stay a car's width apart" (

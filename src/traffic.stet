@@ -1,7 +1,7 @@
 // Brings vehicles in, queues them at the lights, and lets them through the box.
 
 import random
-import ./car { Car, speed_to_follow }
+import ./car { Car, Progress, speed_to_follow }
 import ./layout { LaneId, Layout, Route, lane_slots, stop_line_setback }
 import ./signal { Detected, Signal, step_ms }
 import ./vehicle { Vehicle }
@@ -16,9 +16,21 @@ const right_turn_speed = 4.5
 // How far back from the stop line a lane's detector reaches, in meters.
 pub type DetectorLength = F64 where 1.0 <= it <= 200.0
 
+pub type GapLength = F64 where 1.0 <= it <= 20.0
+
+// How drivers turn.
+pub data Drivers {
+  // The gap that a typical driver needs in order to turn across or into traffic, in seconds. Each
+  // driver's own is within a fifth of it. 4.5 is usual.
+  gap_s: GapLength,
+  // If they may, they stop first, and wait for a gap.
+  may_turn_right_on_red: Bool,
+}
+
 // The order of both lists matters: in any one lane, a vehicle comes after those that are ahead of
 // it.
 pub type Traffic {
+  drivers: Drivers,
   rng: random.Rng,
   next_id: Int = 1,
   // For each lane, the drivers who have arrived but have no room on the road yet.
@@ -31,7 +43,9 @@ pub type Traffic {
 // The last vehicle that has been moved in each lane, which the next one follows.
 type Tails = [Car?; lane_slots]
 
-pub fn Traffic.new(seed: Int) -> Traffic { Traffic { rng: random.new(seed) } }
+pub fn Traffic.new(drivers: Drivers, seed: Int) -> Traffic {
+  Traffic { drivers, rng: random.new(seed) }
+}
 
 pub fn Traffic.cars(self) -> List<Car> { @coming + @leaving }
 
@@ -85,13 +99,13 @@ fn Traffic.move_coming(edit self, layout: Layout, signal: Signal, exit_tails: Ta
       is_next = ahead.progress is :going
     }
 
-    if is_next and car.progress is :approaching and car.must_decide_about(0.0) {
-      route = layout.routes[car.route]
-      is_green = signal.light(route.entry.leg.street()) is :green
-      if is_green and @is_box_free(route, layout) { car.progress = :going }
+    if is_next { car.commit(@decide(car, layout, signal)) }
+    match car.progress {
+      :approaching => allowed = min(allowed, car.speed_to_stop_at(0.0))
+      :waiting_to_turn => allowed = min(allowed, car.speed_to_stop_at(stop_line_setback))
+      :going => {}
     }
 
-    if car.progress is :approaching { allowed = min(allowed, car.speed_to_stop_at(0.0)) }
     car.drive(allowed)
     @coming[index] = car
     tails[slot] = car
@@ -100,10 +114,72 @@ fn Traffic.move_coming(edit self, layout: Layout, signal: Signal, exit_tails: Ta
   tails
 }
 
-fn Traffic.is_box_free(self, route: Route, layout: Layout) -> Bool {
-  @coming.all(
-    car => car.progress is :approaching or not route.conflicts_with(layout.routes[car.route])
-  )
+// Returns how far the first driver in a lane who isn't yet going may go now.
+fn Traffic.decide(self, car: Car, layout: Layout, signal: Signal) -> Progress {
+  route = layout.routes[car.route]
+  light = signal.light(route.entry.leg.street())
+  match car.progress {
+    :approaching if car.must_decide_about(0.0) => {
+      wanted: Progress = if route.turn is :left { :waiting_to_turn } else { :going }
+      may_enter = match light {
+        :green => true
+        :yellow => false
+        :red => @may_turn_on_red(car) and @has_gap(car, layout, signal)
+      }
+
+      if may_enter and @is_box_free(route, wanted, layout) { return wanted }
+    }
+
+    // This driver is past the stop line, and so finishes the turn whatever the light has become.
+    // Only oncoming traffic needs a gap, since the cross street is waiting for this driver.
+    :waiting_to_turn if car.must_decide_about(stop_line_setback) => {
+      has_gap = light is not :green or @has_gap(car, layout, signal)
+      if has_gap and @is_box_free(route, :going, layout) { return :going }
+    }
+    else => {}
+  }
+
+  car.progress
+}
+
+fn Traffic.may_turn_on_red(self, car: Car) -> Bool {
+  @drivers.may_turn_right_on_red and car.vehicle.turn is :right and car.speed == 0.0
+}
+
+// This alone keeps vehicles apart in the box, whatever the lights show or a driver misjudges.
+fn Traffic.is_box_free(self, route: Route, wanted: Progress, layout: Layout) -> Bool {
+  @coming.all(other => {
+    other_route = layout.routes[other.route]
+    if other.progress is :approaching or not route.conflicts_with(other_route) { return true }
+
+    // Oncoming traffic passes a driver who is waiting to turn.
+    is_oncoming = route.entry.leg.street() == other_route.entry.leg.street()
+    is_oncoming and (wanted is :waiting_to_turn or other.progress is :waiting_to_turn)
+  })
+}
+
+// Returns whether the driver has time to turn ahead of everyone who has a green light.
+fn Traffic.has_gap(self, car: Car, layout: Layout, signal: Signal) -> Bool {
+  // A driver who has yet to turn left holds up those behind. If they counted, two who faced each
+  // other would wait forever.
+  var is_held_up = [false; lane_slots]
+
+  for other in @coming {
+    route = layout.routes[other.route]
+    if route.turn is :left and other.progress is not :going {
+      is_held_up[route.entry.slot()] = true
+    }
+
+    if is_held_up[route.entry.slot()] or signal.light(route.entry.leg.street()) is not :green {
+      continue
+    }
+
+    if route.conflicts_with(layout.routes[car.route]) and other.is_due_within(car.gap_s) {
+      return false
+    }
+  }
+
+  true
 }
 
 // Returns how fast the driver would go with the road to themselves.
@@ -158,6 +234,7 @@ fn Traffic.admit(edit self, layout: Layout, lane: LaneId, speed: F64) {
   chosen = @rng.weighted(mix.map(kind => F64(kind.share))) else panic("a leg with lanes has a mix")
   kind = mix[chosen]
   haste = @between(0.9, 1.1)
+  gap_s = @between(0.8, 1.2) * @drivers.gap_s
   reaction_s = @between(0.6, 1.4)
 
   @coming.push(Car {
@@ -172,6 +249,7 @@ fn Traffic.admit(edit self, layout: Layout, lane: LaneId, speed: F64) {
     position: -road_length,
     speed: speed * min(haste, 1.0),
     haste,
+    gap_s,
     reaction_s,
   })
 

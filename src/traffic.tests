@@ -1,4 +1,4 @@
-import ./compass { Point }
+import ./compass { Leg, Point, Turn }
 import ./layout { LaneWidth, Road, SpeedLimit }
 import ./samples { busy_road, lane, plain_road, usual }
 import ./vehicle { Acceleration, VehicleKind, VehicleLength, gasoline_car }
@@ -9,7 +9,7 @@ fn Run.new(take roads: [Road; 4], seed: Int = 1, lane_width: LaneWidth = 3.5) ->
   Run {
     layout: Layout.new(roads, lane_width),
     signal: Signal.new(usual, usual),
-    traffic: Traffic.new(seed),
+    traffic: Traffic.new(Drivers { gap_s: 4.5, may_turn_right_on_red: true }, seed),
   }
 }
 
@@ -81,7 +81,10 @@ test "at a busy intersection nobody runs a red light, brakes wildly or is strand
       id = car.vehicle.id
       if last.get(id) is some(before) {
         is_red = run.signal.light(car.vehicle.from.street()) is :red
-        expect not (is_red and before.position <= 0.0 < car.position)
+        if is_red and before.position <= 0.0 < car.position {
+          expect car.vehicle.turn is :right and car.speed < 1.0
+        }
+
         expect before.speed - car.speed < 0.5
       }
 
@@ -89,6 +92,94 @@ test "at a busy intersection nobody runs a red light, brakes wildly or is strand
       expect ms - first_seen_ms.get_or_insert(id, ms) < 300_000
     }
   }
+}
+
+// Returns an intersection with every movement, and no vehicles until a test places them.
+fn empty_run() -> Run {
+  road = plain_road(1, 1, 1)
+  Run([road, road, road, road])
+}
+
+fn Run.place(edit self, from: Leg, turn: Turn, position: F64, speed: F64) -> Int {
+  route = @layout.routes.find_where(each => each.entry.leg == from and each.turn == turn)
+  id = -1 - @traffic.coming.size
+  @traffic.coming.push(Car {
+    vehicle: Vehicle { id, tag: 0, from, turn },
+    kind: gasoline_car(0, 1),
+    route: route else panic("no such route"),
+    position,
+    speed,
+    haste: 1.0,
+    gap_s: 4.5,
+    reaction_s: 1.0,
+  })
+
+  id
+}
+
+fn Run.ids_past_box(self) -> List<Int> { @traffic.leaving.map(car => car.vehicle.id) }
+
+test "a driver turns left ahead of a distant car, and waits for a near one" {
+  (distance, is_gap) = each((130.0, true), (80.0, false))
+  var run = empty_run()
+  run.turn_north_south_green()
+  turner = run.place(:south, :left, 0.0, 0.0)
+  oncoming = run.place(:north, :through, -distance, 13.0)
+
+  run.hold(16)
+  expect run.ids_past_box() == if is_gap { [turner, oncoming] } else { [oncoming, turner] }
+}
+
+test "a driver who finds no gap turns left when the green ends" {
+  var run = empty_run()
+  run.turn_north_south_green()
+  turner = run.place(:south, :left, 0.0, 0.0)
+  for place in 0..30 { _ = run.place(:north, :through, -7.0 * F64(place), 0.0) }
+
+  run.hold(20)
+  expect run.traffic.coming[0].vehicle.id == turner and run.traffic.coming[0].speed == 0.0
+
+  while run.signal.light(:north_south) is not :red {
+    run.signal.step(Detected { north_south: false, east_west: true })
+  }
+
+  run.hold(12)
+  expect run.ids_past_box().last() == turner
+}
+
+test "a driver who is still waiting to turn doesn't hold up the cross street's whole green" {
+  var run = empty_run()
+  run.turn_north_south_green()
+  turner = run.place(:east, :left, stop_line_setback, 0.0)
+  run.traffic.coming[0].progress = :waiting_to_turn
+  crossing = run.place(:south, :through, 0.0, 0.0)
+
+  run.hold(15)
+  expect run.ids_past_box() == [turner, crossing]
+}
+
+test "two drivers who face each other both turn left, with queues behind them" {
+  var run = empty_run()
+  run.turn_north_south_green()
+  for leg in [Leg.north, Leg.south] {
+    _ = run.place(leg, :left, 0.0, 0.0)
+    _ = run.place(leg, :through, -7.0, 0.0)
+  }
+
+  run.hold(22)
+  expect run.ids_past_box().size == 4
+}
+
+test "a driver turns right on red only where that's allowed, and yields to the cross street" {
+  is_allowed = each(true, false)
+  var run = empty_run()
+  run.traffic.drivers.may_turn_right_on_red = is_allowed
+  run.turn_north_south_green()
+  turner = run.place(:east, :right, 0.0, 0.0)
+  crossing = run.place(:south, :through, -55.0, 13.0)
+
+  run.hold(15)
+  expect run.ids_past_box() == if is_allowed { [crossing, turner] } else { [crossing] }
 }
 
 // Returns points along the middle of the vehicle, no more than a meter apart.
