@@ -40,9 +40,7 @@ pub data Road {
   speed_kmh: SpeedLimit,
   // The vehicles that come in on this leg.
   mix: List<VehicleKind>,
-}
-  where lanes.size <= max_lanes, "a leg has more than 10 lanes coming in",
-    lanes.is_empty() or not mix.is_empty(), "a leg has lanes but no vehicles in its mix"
+} where lanes.size <= max_lanes, lanes.is_empty() or not mix.is_empty()
 
 // Counts a leg's lanes from 0 at its center line.
 pub data LaneId { leg: Leg, index: Size }
@@ -52,12 +50,11 @@ pub fn LaneId.slot(self) -> Int { Int(@leg) * max_lanes + @index }
 
 pub type BadLane = turn_crosses_lane(LaneId) | no_exit_lane(LaneId)
 
-BadLane is Shown {
-  fn text(self) -> Text {
-    match self {
-      :turn_crosses_lane(lane) => "{lane.words()} has a turn across the lane beside it"
-      :no_exit_lane(lane) => "{lane.words()} has traffic with no exit lane to go to"
-    }
+// Says what's wrong, in words for whoever wrote the setup.
+export fn BadLane.message(self) -> Text {
+  match self {
+    :turn_crosses_lane(lane) => "{lane.words()} has a turn across the lane beside it"
+    :no_exit_lane(lane) => "{lane.words()} has traffic with no exit lane to go to"
   }
 }
 

@@ -26,7 +26,7 @@ pub data Timing {
   is_always_served: Bool,
   // Whether the walk signal comes in every cycle, with no need for the push button.
   has_automatic_walk: Bool,
-} where min_green_ms <= max_green_ms, "the minimum green is longer than the maximum"
+} where min_green_ms <= max_green_ms
 
 pub type Light = red | yellow | green
 pub type WalkSignal = dont_walk | walk | flashing

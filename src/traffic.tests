@@ -1,70 +1,65 @@
 import ./compass { Leg, Point, Turn }
 import ./layout { LaneWidth, Road, SpeedLimit }
 import ./samples { busy_road, lane, plain_road, usual }
+import ./scene { Scene }
 import ./vehicle { Acceleration, VehicleKind, VehicleLength, gasoline_car }
 
-type Run { layout: Layout, signal: Signal, traffic: Traffic }
-
-fn Run.new(take roads: [Road; 4], seed: Int = 1, lane_width: LaneWidth = 3.5) -> Run {
-  Run {
+fn scene_of(take roads: [Road; 4], seed: Int = 1, lane_width: LaneWidth = 3.5) -> Scene {
+  Scene {
     layout: Layout.new(roads, lane_width),
+    detector_m: 20.0,
     signal: Signal.new(usual, usual),
     traffic: Traffic.new(Drivers { gap_s: 4.5, may_turn_right_on_red: true }, seed),
   }
 }
 
-fn Run.step(edit self) {
-  @signal.step(@traffic.detected(20.0))
-  @traffic.step(@layout, @signal)
-}
-
 // Runs the traffic while the signal stays as it is.
-fn Run.hold(edit self, seconds: Int) {
+fn Scene.hold(edit self, seconds: Int) {
   for _ in 0..seconds * 1000 by step_ms { @traffic.step(@layout, @signal) }
 }
 
-fn Run.turn_north_south_green(edit self) {
+fn Scene.turn_north_south_green(edit self) {
   while @signal.light(:north_south) is not :green {
     @signal.step(Detected { north_south: true, east_west: false })
   }
 }
 
-fn from_south(take road: Road) -> Run {
-  Run([plain_road(0, 0, 0), plain_road(0, 0, 0), road, plain_road(0, 0, 0)])
+fn from_south(take road: Road) -> Scene {
+  scene_of([plain_road(0, 0, 0), plain_road(0, 0, 0), road, plain_road(0, 0, 0)])
 }
 
 test "vehicles queue at a red light, over the detector" {
-  var run = from_south(plain_road(0, 600, 0))
-  run.hold(120)
-  queue = run.traffic.coming
+  var scene = from_south(plain_road(0, 600, 0))
+  scene.hold(120)
+  queue = scene.traffic.coming
 
-  expect run.traffic.leaving.is_empty() and -0.1 < queue[0].position <= 0.0
+  expect scene.traffic.leaving.is_empty() and -0.1 < queue[0].position <= 0.0
   for i in 1..8 {
     expect queue[i].speed == 0.0 and 1.0 < queue[i - 1].rear() - queue[i].position < 2.5
   }
 
-  expect run.traffic.detected(1.0) == Detected { north_south: true, east_west: false }
+  expect scene.traffic.detected(1.0) == Detected { north_south: true, east_west: false }
 }
 
 test "a queue moves off from the front, at about one car in two seconds" {
-  var run = from_south(plain_road(0, 1200, 0))
-  run.hold(120)
-  run.turn_north_south_green()
+  var scene = from_south(plain_road(0, 1200, 0))
+  scene.hold(120)
+  scene.turn_north_south_green()
 
-  run.hold(2)
-  expect run.traffic.coming[0].speed > 0.0 and run.traffic.coming[4].speed == 0.0
-  run.hold(18)
-  expect 8 <= run.traffic.cars().count(car => car.position > 0.0) <= 11
+  scene.hold(2)
+  expect scene.traffic.coming[0].speed > 0.0 and scene.traffic.coming[4].speed == 0.0
+  scene.hold(18)
+  expect 8 <= scene.traffic.cars().count(car => car.position > 0.0) <= 11
 }
 
 test "the flow and the mix are the ones that were asked for" {
   mix: List<VehicleKind> = [gasoline_car(0, 3), gasoline_car(1, 1)]
-  var run = from_south(Road { ..plain_road(100, 500, 200), mix })
+  var scene = from_south(Road { ..plain_road(100, 500, 200), mix })
   var seen = Map<Int, Vehicle>()
-  run.turn_north_south_green()
+  scene.turn_north_south_green()
   for _ in 0..720 {
-    run.hold(10)
-    for car in run.traffic.leaving { seen[car.vehicle.id] = car.vehicle }
+    scene.hold(10)
+    for car in scene.traffic.leaving { seen[car.vehicle.id] = car.vehicle }
   }
 
   expect 1500 < seen.size < 1700
@@ -73,14 +68,14 @@ test "the flow and the mix are the ones that were asked for" {
 }
 
 test "at a busy intersection nobody runs a red light, brakes wildly or is stranded" {
-  var run = Run([busy_road(), busy_road(), busy_road(), busy_road()], each(1..=3))
+  var scene = scene_of([busy_road(), busy_road(), busy_road(), busy_road()], each(1..=3))
   var last = Map<Int, Car>(), first_seen_ms = Map<Int, Int>()
   for ms in 0..900_000 by step_ms {
-    run.step()
-    for car in run.traffic.coming {
+    scene.step()
+    for car in scene.traffic.coming {
       id = car.vehicle.id
       if last.get(id) is some(before) {
-        is_red = run.signal.light(car.vehicle.from.street()) is :red
+        is_red = scene.signal.light(car.vehicle.from.street()) is :red
         if is_red and before.position <= 0.0 < car.position {
           expect car.vehicle.turn is :right and car.speed < 1.0
         }
@@ -95,12 +90,12 @@ test "at a busy intersection nobody runs a red light, brakes wildly or is strand
 }
 
 // Returns an intersection with every movement, and no vehicles until a test places them.
-fn empty_run() -> Run {
+fn empty_scene() -> Scene {
   road = plain_road(1, 1, 1)
-  Run([road, road, road, road])
+  scene_of([road, road, road, road])
 }
 
-fn Run.place(edit self, from: Leg, turn: Turn, position: F64, speed: F64) -> Int {
+fn Scene.place(edit self, from: Leg, turn: Turn, position: F64, speed: F64) -> Int {
   route = @layout.routes.find_where(each => each.entry.leg == from and each.turn == turn)
   id = -1 - @traffic.coming.size
   @traffic.coming.push(Car {
@@ -117,69 +112,69 @@ fn Run.place(edit self, from: Leg, turn: Turn, position: F64, speed: F64) -> Int
   id
 }
 
-fn Run.ids_past_box(self) -> List<Int> { @traffic.leaving.map(car => car.vehicle.id) }
+fn Scene.ids_past_box(self) -> List<Int> { @traffic.leaving.map(car => car.vehicle.id) }
 
 test "a driver turns left ahead of a distant car, and waits for a near one" {
   (distance, is_gap) = each((130.0, true), (80.0, false))
-  var run = empty_run()
-  run.turn_north_south_green()
-  turner = run.place(:south, :left, 0.0, 0.0)
-  oncoming = run.place(:north, :through, -distance, 13.0)
+  var scene = empty_scene()
+  scene.turn_north_south_green()
+  turner = scene.place(:south, :left, 0.0, 0.0)
+  oncoming = scene.place(:north, :through, -distance, 13.0)
 
-  run.hold(16)
-  expect run.ids_past_box() == if is_gap { [turner, oncoming] } else { [oncoming, turner] }
+  scene.hold(16)
+  expect scene.ids_past_box() == if is_gap { [turner, oncoming] } else { [oncoming, turner] }
 }
 
 test "a driver who finds no gap turns left when the green ends" {
-  var run = empty_run()
-  run.turn_north_south_green()
-  turner = run.place(:south, :left, 0.0, 0.0)
-  for place in 0..30 { _ = run.place(:north, :through, -7.0 * F64(place), 0.0) }
+  var scene = empty_scene()
+  scene.turn_north_south_green()
+  turner = scene.place(:south, :left, 0.0, 0.0)
+  for place in 0..30 { _ = scene.place(:north, :through, -7.0 * F64(place), 0.0) }
 
-  run.hold(20)
-  expect run.traffic.coming[0].vehicle.id == turner and run.traffic.coming[0].speed == 0.0
+  scene.hold(20)
+  expect scene.traffic.coming[0].vehicle.id == turner and scene.traffic.coming[0].speed == 0.0
 
-  while run.signal.light(:north_south) is not :red {
-    run.signal.step(Detected { north_south: false, east_west: true })
+  while scene.signal.light(:north_south) is not :red {
+    scene.signal.step(Detected { north_south: false, east_west: true })
   }
 
-  run.hold(12)
-  expect run.ids_past_box().last() == turner
+  scene.hold(12)
+  expect scene.ids_past_box().last() == turner
 }
 
 test "a driver who is still waiting to turn doesn't hold up the cross street's whole green" {
-  var run = empty_run()
-  run.turn_north_south_green()
-  turner = run.place(:east, :left, stop_line_setback, 0.0)
-  run.traffic.coming[0].progress = :waiting_to_turn
-  crossing = run.place(:south, :through, 0.0, 0.0)
+  var scene = empty_scene()
+  scene.turn_north_south_green()
+  turner = scene.place(:east, :left, stop_line_setback, 0.0)
+  scene.traffic.coming[0].progress = :waiting_to_turn
+  crossing = scene.place(:south, :through, 0.0, 0.0)
 
-  run.hold(15)
-  expect run.ids_past_box() == [turner, crossing]
+  scene.hold(15)
+  expect scene.ids_past_box() == [turner, crossing]
 }
 
 test "two drivers who face each other both turn left, with queues behind them" {
-  var run = empty_run()
-  run.turn_north_south_green()
+  var scene = empty_scene()
+  scene.turn_north_south_green()
   for leg in [Leg.north, Leg.south] {
-    _ = run.place(leg, :left, 0.0, 0.0)
-    _ = run.place(leg, :through, -7.0, 0.0)
+    _ = scene.place(leg, :left, 0.0, 0.0)
+    _ = scene.place(leg, :through, -7.0, 0.0)
   }
 
-  run.hold(22)
-  expect run.ids_past_box().size == 4
+  scene.hold(22)
+  expect scene.ids_past_box().size == 4
 }
 
 test "a driver turns right on red only where that's allowed, and yields to the cross street" {
   is_allowed = each(true, false)
-  var run = empty_run()
-  run.traffic.drivers.may_turn_right_on_red = is_allowed
-  run.turn_north_south_green()
-  turner = run.place(:east, :right, 0.0, 0.0)
-  crossing = run.place(:south, :through, -55.0, 13.0)
+  var scene = empty_scene()
+  scene.traffic.drivers.may_turn_right_on_red = is_allowed
+  scene.turn_north_south_green()
+  turner = scene.place(:east, :right, 0.0, 0.0)
+  crossing = scene.place(:south, :through, -55.0, 13.0)
 
-  run.hold(15)
-  expect run.ids_past_box() == if is_allowed { [crossing, turner] } else { [crossing] }
+  scene.hold(15)
+  expect scene.ids_past_box() == if is_allowed { [crossing, turner] } else { [crossing] }
 }
 
 // Returns points along the middle of the vehicle, no more than a meter apart.
@@ -188,7 +183,7 @@ fn spine(car: Car, layout: Layout) -> List<Point> {
   List.filled_by(26, i => route.point_at(car.position - car.kind.length_m * F64(i) / 25.0))
 }
 
-fn Run.has_collision(self) -> Bool {
+fn Scene.has_collision(self) -> Bool {
   cars = @traffic.cars()
   spines = cars.map(car => spine(car, @layout))
   for i, a in spines {
@@ -220,9 +215,10 @@ fn AnyRoad.road(self) -> Road {
 
 test "vehicles never drive through each other" (roads: [AnyRoad; 4], width: LaneWidth, seed: Int) {
   set_time_limit(120s)
-  var run = Run([roads[0].road(), roads[1].road(), roads[2].road(), roads[3].road()], seed, width)
+  var scene =
+    scene_of([roads[0].road(), roads[1].road(), roads[2].road(), roads[3].road()], seed, width)
   for ms in 0..120_000 by step_ms {
-    run.step()
-    if ms % 500 == 0 { expect not run.has_collision() }
+    scene.step()
+    if ms % 500 == 0 { expect not scene.has_collision() }
   }
 }

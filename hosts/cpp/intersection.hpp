@@ -1,0 +1,60 @@
+// A C++ owner for the library's Intersection. Use each one from one thread at a time.
+#pragma once
+
+#include <memory>
+#include <stdexcept>
+#include <string>
+
+// Include this file in place of crossing.h. Without this line, the C types would be hidden symbols,
+// and g++ would warn about every class that holds one.
+#define STET_HIDES_NOTHING
+#include "crossing.h"
+
+namespace crossing {
+
+// The library refused a setting, or ran out of memory. An Intersection that throws this can only be
+// destroyed.
+struct Error : std::runtime_error {
+  using std::runtime_error::runtime_error;
+};
+
+class Intersection {
+ public:
+  // The setup's lists are copied, so they needn't outlive this call.
+  explicit Intersection(const crossing_Setup &setup) {
+    crossing_IntersectionOrBadLane made;
+    check(crossing_try_Intersection_new(heap_.get(), &setup, &made));
+    if (made.kind == crossing_IntersectionOrBadLane_failed) {
+      crossing_Text why;
+      check(crossing_try_BadLane_message(heap_.get(), &made.failed, &why));
+      throw Error(std::string(why.data, why.size));
+    }
+    handle_ = made.ok;
+  }
+
+  void step() { check(crossing_try_Intersection_step(heap_.get(), &handle_)); }
+
+  crossing_Light light(crossing_Leg leg) const {
+    crossing_Light light;
+    check(crossing_try_Intersection_light(heap_.get(), &handle_, leg, &light));
+    return light;
+  }
+
+ private:
+  static void check(crossing_TryStatus status) {
+    if (status != crossing_RETURNED) throw Error(crossing_stopped());
+  }
+
+  // Freeing the heap frees everything that the library made for this intersection.
+  struct FreeHeap {
+    void operator()(crossing_Heap *heap) const {
+      crossing_free_heap(heap);
+      delete heap;
+    }
+  };
+
+  std::unique_ptr<crossing_Heap, FreeHeap> heap_{new crossing_Heap{}};
+  crossing_Intersection handle_;
+};
+
+}  // namespace crossing

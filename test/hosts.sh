@@ -1,0 +1,14 @@
+#!/bin/sh
+set -e
+# Builds the library for C++, and runs the C++ tests. It runs in the package's folder.
+
+stet build --lib c crossing.stet -o dist/c
+(cd dist/c && cc -O2 -DSTET_HIDES_NOTHING -c crossing_rt.c crossing_try.c)
+
+compile() {
+  c++ -std=c++20 -O2 -Wall -Wextra -Werror -isystem dist/c "hosts/cpp/$1.cpp" \
+    dist/c/*.o dist/c/libcrossing.a -pthread -o "dist/$1"
+}
+
+compile tests
+dist/tests
