@@ -1,9 +1,11 @@
 // Runs an intersection for a program that teaches blind travelers to cross by ear.
 
-import ./src/compass { Leg }
-import ./src/layout { BadLane, LaneWidth, Layout, Road }
+import ./src/compass { Leg, Street }
+import ./src/crosswalk { Crosswalk, Learner }
+import ./src/layout { BadSetup, LaneWidth, Layout, Road }
 import ./src/scene { Scene }
-import ./src/signal { Light, Signal, Timing, keeps_lights, step_ms }
+import ./src/signal { Light, Signal, Timing, WalkSignal, keeps_lights, keeps_walk, step_ms }
+import ./src/sound { Sound, voice_of }
 import ./src/traffic { DetectorLength, Drivers, Traffic }
 
 // Everything that describes a lesson. The same setup and the same calls give the same lesson.
@@ -18,15 +20,16 @@ pub data Setup {
   // How far back from the stop line each lane's detector reaches.
   detector_m: DetectorLength,
   drivers: Drivers,
+  learner: Learner,
   seed: Int,
 }
 
 // The traffic runs for this long before the lesson, so that the roads don't start empty.
 const warm_up_ms = 120_000
 
-pub type Intersection { scene: Scene }
+pub type Intersection { scene: Scene, crosswalk: Crosswalk }
 
-export fn Intersection.new(setup: Setup) -> Intersection fails BadLane {
+export fn Intersection.new(setup: Setup) -> Intersection fails BadSetup {
   var scene = Scene {
     layout: Layout.new([setup.north, setup.east, setup.south, setup.west], setup.lane_width_m),
     detector_m: setup.detector_m,
@@ -34,13 +37,15 @@ export fn Intersection.new(setup: Setup) -> Intersection fails BadLane {
     traffic: Traffic.new(setup.drivers, setup.seed),
   }
 
+  crosswalk = Crosswalk.new(scene.layout, setup.learner)
   for _ in 0..warm_up_ms by step_ms { scene.step() }
-  Intersection { scene }
+  Intersection { scene, crosswalk }
 }
 
 // Moves everything on by `step_ms`.
 export fn Intersection.step(edit self) {
   claim keeps_lights((old self).scene.signal, @scene.signal)
+  claim every street: Street { keeps_walk((old self).scene.signal, @scene.signal, street) }
 
   @scene.step()
 }
@@ -48,9 +53,31 @@ export fn Intersection.step(edit self) {
 // Returns the light that faces the traffic coming in on a leg.
 export fn Intersection.light(self, leg: Leg) -> Light { @scene.signal.light(leg.street()) }
 
+// Returns the pedestrian signal for the learner's crosswalk.
+export fn Intersection.walk_signal(self) -> WalkSignal {
+  @scene.signal.walk_beside(@crosswalk.parallel_street())
+}
+
+// Presses the button on the pole, which brings a walk signal with the next parallel green.
+export fn Intersection.request_walk(edit self) {
+  @scene.signal.request_walk_beside(@crosswalk.parallel_street())
+}
+
+// Returns the sound of every vehicle on the road, to be played until the next step.
+export fn Intersection.sounds(self) -> List<Sound> {
+  @scene.traffic.cars().map(car => voice_of(car, @scene.layout, @crosswalk).sound)
+}
+
 // **No conflicting greens.** Through traffic on a leg conflicts with that on the legs beside it.
 pub proof fn no_conflicting_greens(intersection: Intersection, leg: Leg) {
   claim if intersection.light(leg) is not :red {
     intersection.light(leg.after(:left)) is :red and intersection.light(leg.after(:right)) is :red
+  }
+}
+
+// Traffic on the street that the learner crosses has red for the whole pedestrian phase.
+pub proof fn walk_is_protected(intersection: Intersection) {
+  claim if intersection.walk_signal() is not :dont_walk {
+    intersection.light(intersection.crosswalk.learner.crosses) is :red
   }
 }

@@ -9,6 +9,7 @@ const firm_braking = 3.0
 const gentle_braking = 1.8
 const following_time = 0.8
 const standing_gap = 2.0
+const engine_lag = 0.25
 
 // A driver who has room for no more speed than this stops, and doesn't creep.
 const creeping_speed = 0.3
@@ -29,6 +30,8 @@ pub data Car {
   // Where its front is on that route.
   position: F64,
   speed: F64,
+  // How hard the engine is working, from 0 to 1.
+  throttle: F64 = 0.0,
   progress: Progress = :approaching,
   // The driver's cruising speed, as a fraction of the limit.
   haste: F64,
@@ -81,6 +84,7 @@ pub fn Car.commit(edit self, progress: Progress) {
 
 // Moves for one step, as near to `allowed` as the engine and the driver's reactions let it.
 pub fn Car.drive(edit self, allowed: F64) {
+  speed_before = @speed
   if allowed < creeping_speed {
     (@speed, @reacted_s) = (0.0, 0.0)
   } else if @speed == 0.0 and @reacted_s < @reaction_s {
@@ -90,4 +94,7 @@ pub fn Car.drive(edit self, allowed: F64) {
   }
 
   @position += @speed * step_s
+
+  effort = max(@speed - speed_before, 0.0) / (@kind.acceleration * step_s)
+  @throttle += (min(effort, 1.0) - @throttle) * step_s / engine_lag
 }

@@ -48,13 +48,14 @@ pub data LaneId { leg: Leg, index: Size }
 // Numbers the lanes that go one way, from 0 up to `lane_slots`.
 pub fn LaneId.slot(self) -> Int { Int(@leg) * max_lanes + @index }
 
-pub type BadLane = turn_crosses_lane(LaneId) | no_exit_lane(LaneId)
+pub type BadSetup = turn_crosses_lane(LaneId) | no_exit_lane(LaneId) | no_street_to_cross
 
 // Says what's wrong, in words for whoever wrote the setup.
-export fn BadLane.message(self) -> Text {
+export fn BadSetup.message(self) -> Text {
   match self {
     :turn_crosses_lane(lane) => "{lane.words()} has a turn across the lane beside it"
     :no_exit_lane(lane) => "{lane.words()} has traffic with no exit lane to go to"
+    :no_street_to_cross => "the leg that the learner crosses has no lanes"
   }
 }
 
@@ -94,7 +95,7 @@ pub fn Route.conflicts_with(self, other: Route) -> Bool {
 
 pub type Layout {
   roads: [Road; 4],
-  lane_width: LaneWidth,
+  pub readonly lane_width: LaneWidth,
   pub readonly entry_lanes: List<LaneId> = [],
   pub readonly routes: List<Route> = [],
 }
@@ -123,7 +124,7 @@ pub fn Layout.road(self, leg: Leg) -> read Road { @roads[Int(leg)] }
 pub fn Layout.speed_limit(self, leg: Leg) -> F64 { @road(leg).speed_kmh / 3.6 }
 
 // Returns how far the leg's side of the box is from the middle.
-fn Layout.box_edge(self, leg: Leg) -> F64 {
+pub fn Layout.box_edge(self, leg: Leg) -> F64 {
   lanes = max(@road(leg.after(:left)).lanes.size, @road(leg.after(:right)).exit_lanes)
   F64(lanes) * @lane_width + corner_radius
 }
@@ -134,7 +135,7 @@ fn Layout.lane_offset(self, lane: LaneId) -> F64 { (F64(lane.index) + 0.5) * @la
 fn Layout.exit_for(self, entry: LaneId, turn: Turn) -> LaneId {
   is_at_curb = entry.index == @road(entry.leg).lanes.size - 1
   if (turn is :left and entry.index > 0) or (turn is :right and not is_at_curb) {
-    fail BadLane.turn_crosses_lane(entry)
+    fail BadSetup.turn_crosses_lane(entry)
   }
 
   leg = entry.leg.after(turn)
@@ -145,7 +146,7 @@ fn Layout.exit_for(self, entry: LaneId, turn: Turn) -> LaneId {
     :right => exit_lanes - 1
   }
 
-  if not 0 <= index < exit_lanes { fail BadLane.no_exit_lane(entry) }
+  if not 0 <= index < exit_lanes { fail BadSetup.no_exit_lane(entry) }
   LaneId { leg, index }
 }
 

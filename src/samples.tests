@@ -1,8 +1,10 @@
 // Settings that several modules' tests share.
 
-import ./layout { Flow, Lane, Road }
+import ./car { Car }
+import ./compass { Leg, Turn }
+import ./layout { Flow, Lane, Layout, Road }
 import ./signal { Timing }
-import ./vehicle { diesel_bus, electric_car, gasoline_car }
+import ./vehicle { Vehicle, diesel_bus, electric_car, gasoline_car }
 
 pub const usual = Timing {
   min_green_ms: 5_000,
@@ -37,5 +39,20 @@ pub fn busy_road() -> Road {
     exit_lanes: 2,
     speed_kmh: 50.0,
     mix: [gasoline_car(0, 6), electric_car(1, 3), diesel_bus(2, 1)],
+  }
+}
+
+// Returns a gasoline car with an average driver.
+pub fn car_at(layout: Layout, from: Leg, turn: Turn, position: F64, speed: F64 = 0.0) -> Car {
+  route = layout.routes.find_where(each => each.entry.leg == from and each.turn == turn)
+  Car {
+    vehicle: Vehicle { id: 0, tag: 0, from, turn },
+    kind: gasoline_car(0, 1),
+    route: route else panic("no such route"),
+    position,
+    speed,
+    haste: 1.0,
+    gap_s: 4.5,
+    reaction_s: 1.0,
   }
 }

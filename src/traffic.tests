@@ -1,6 +1,6 @@
 import ./compass { Leg, Point, Turn }
 import ./layout { LaneWidth, Road, SpeedLimit }
-import ./samples { busy_road, lane, plain_road, usual }
+import ./samples { busy_road, car_at, lane, plain_road, usual }
 import ./scene { Scene }
 import ./vehicle { Acceleration, VehicleKind, VehicleLength, gasoline_car }
 
@@ -96,20 +96,10 @@ fn empty_scene() -> Scene {
 }
 
 fn Scene.place(edit self, from: Leg, turn: Turn, position: F64, speed: F64) -> Int {
-  route = @layout.routes.find_where(each => each.entry.leg == from and each.turn == turn)
-  id = -1 - @traffic.coming.size
-  @traffic.coming.push(Car {
-    vehicle: Vehicle { id, tag: 0, from, turn },
-    kind: gasoline_car(0, 1),
-    route: route else panic("no such route"),
-    position,
-    speed,
-    haste: 1.0,
-    gap_s: 4.5,
-    reaction_s: 1.0,
-  })
-
-  id
+  var car = car_at(@layout, from, turn, position, speed)
+  car.vehicle.id = -1 - @traffic.coming.size
+  @traffic.coming.push(car)
+  car.vehicle.id
 }
 
 fn Scene.ids_past_box(self) -> List<Int> { @traffic.leaving.map(car => car.vehicle.id) }

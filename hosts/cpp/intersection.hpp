@@ -4,6 +4,7 @@
 #include <memory>
 #include <stdexcept>
 #include <string>
+#include <vector>
 
 // Include this file in place of crossing.h. Without this line, the C types would be hidden symbols,
 // and g++ would warn about every class that holds one.
@@ -22,17 +23,33 @@ class Intersection {
  public:
   // The setup's lists are copied, so they needn't outlive this call.
   explicit Intersection(const crossing_Setup &setup) {
-    crossing_IntersectionOrBadLane made;
+    crossing_IntersectionOrBadSetup made;
     check(crossing_try_Intersection_new(heap_.get(), &setup, &made));
-    if (made.kind == crossing_IntersectionOrBadLane_failed) {
+    if (made.kind == crossing_IntersectionOrBadSetup_failed) {
       crossing_Text why;
-      check(crossing_try_BadLane_message(heap_.get(), &made.failed, &why));
+      check(crossing_try_BadSetup_message(heap_.get(), &made.failed, &why));
       throw Error(std::string(why.data, why.size));
     }
     handle_ = made.ok;
   }
 
   void step() { check(crossing_try_Intersection_step(heap_.get(), &handle_)); }
+
+  void request_walk() { check(crossing_try_Intersection_request_walk(heap_.get(), &handle_)); }
+
+  std::vector<crossing_Sound> sounds() const {
+    crossing_SoundList list;
+    check(crossing_try_Intersection_sounds(heap_.get(), &handle_, &list));
+    std::vector<crossing_Sound> sounds(list.data, list.data + list.size);
+    check(crossing_try_drop_SoundList(heap_.get(), &list));
+    return sounds;
+  }
+
+  crossing_WalkSignal walk_signal() const {
+    crossing_WalkSignal signal;
+    check(crossing_try_Intersection_walk_signal(heap_.get(), &handle_, &signal));
+    return signal;
+  }
 
   crossing_Light light(crossing_Leg leg) const {
     crossing_Light light;

@@ -45,6 +45,8 @@ inline crossing_Setup main_street(int64_t seed) {
                     .is_always_served = false, .has_automatic_walk = false},
       .detector_m = 20,
       .drivers = {.gap_s = 4.5, .may_turn_right_on_red = true},
+      .learner = {.crosses = crossing_Leg_east, .parallel_traffic_on = crossing_Side_left,
+                  .walking_speed = 1.1},
       .seed = seed,
   };
 }

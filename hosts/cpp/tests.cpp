@@ -2,6 +2,7 @@
 #include <cmath>
 #include <cstdio>
 #include <cstdlib>
+#include <map>
 
 #include "intersection.hpp"
 #include "main_street.hpp"
@@ -42,6 +43,11 @@ void bad_settings_are_refused_with_a_reason() {
   EXPECT(is_refused(setup, "not mix.is_empty()"));
 
   setup = main_street(1);
+  setup.east = setup.west = {.lanes = {}, .exit_lanes = 0, .speed_kmh = 40, .mix = {}};
+  setup.north.lanes.size = setup.south.lanes.size = 0;
+  EXPECT(is_refused(setup, "the leg that the learner crosses has no lanes"));
+
+  setup = main_street(1);
   setup.lane_width_m = NAN;
   EXPECT(is_refused(setup, "valid LaneWidth"));
 }
@@ -60,10 +66,45 @@ void the_streets_take_turns_for_an_hour() {
   EXPECT(side_greens > 40);
 }
 
+void the_push_button_brings_a_whole_pedestrian_phase() {
+  crossing::Intersection intersection(main_street(2));
+  std::map<crossing_WalkSignal, int> shown_ms;
+  intersection.request_walk();
+  for (int step = 0; step < 300 * kStepsPerSecond; step++) {
+    intersection.step();
+    shown_ms[intersection.walk_signal()] += crossing_step_ms;
+  }
+  EXPECT(shown_ms[crossing_WalkSignal_walk] == 7000);
+  EXPECT(shown_ms[crossing_WalkSignal_flashing] == 7000);
+}
+
+void sounds_move_smoothly_and_begin_faintly() {
+  crossing::Intersection intersection(main_street(3));
+  std::map<int64_t, crossing_Sound> last;
+  for (const crossing_Sound &sound : intersection.sounds()) last[sound.vehicle.id] = sound;
+  EXPECT(last.size() > 5);
+
+  for (int step = 0; step < 600 * kStepsPerSecond; step++) {
+    intersection.step();
+    for (const crossing_Sound &sound : intersection.sounds()) {
+      auto before = last.find(sound.vehicle.id);
+      if (before == last.end()) {
+        EXPECT(sound.loudness_db < 35);
+      } else {
+        EXPECT(std::abs(std::remainder(sound.bearing - before->second.bearing, 360)) < 20);
+        EXPECT(std::abs(sound.distance_m - before->second.distance_m) < 1);
+      }
+      last[sound.vehicle.id] = sound;
+    }
+  }
+}
+
 }  // namespace
 
 int main() {
   bad_settings_are_refused_with_a_reason();
   the_streets_take_turns_for_an_hour();
+  the_push_button_brings_a_whole_pedestrian_phase();
+  sounds_move_smoothly_and_begin_faintly();
   std::puts("The C++ tests passed.");
 }

@@ -1,0 +1,68 @@
+// Works out how each vehicle sounds from where the learner stands.
+
+import ./car { Car }
+import ./crosswalk { Crosswalk }
+import ./layout { Layout }
+import ./vehicle { Level, Vehicle }
+
+// Sound power as a multiple of the faintest that can be heard, which is 0 dB. Powers add up where
+// decibels don't, and whole numbers make every comparison exact.
+pub type Power = Int where 1 <= it <= max_power
+
+const max_power = 10_000_000_000_000_000
+
+fn ratio_of(level: Level) -> F64 { 10.0.pow(level / 10.0) }
+
+fn rounded(ratio: F64) -> Power {
+  ratio.ceil().to_int(1, max_power) else panic("the ranges of the levels keep a power in range")
+}
+
+pub fn power_of(level: Level) -> Power { rounded(ratio_of(level)) }
+pub fn decibels(power: Int) -> F64 { 10.0 * F64(power).log10() }
+
+// What the caller needs in order to play one vehicle.
+pub data Sound {
+  vehicle: Vehicle,
+  // Degrees clockwise from the way that the learner is crossing, from -180 to 180.
+  bearing: F64,
+  // The level at the learner's ears, on the same scale as the setup's background.
+  loudness_db: F64,
+  distance_m: F64,
+  // These two are for choosing a pitch. The throttle goes from 0, when idling or coasting, to 1.
+  speed_kmh: F64,
+  throttle: F64,
+}
+
+// A vehicle's levels are given at this distance, and its tires' at this speed.
+const reference_m = 7.5
+const reference_kmh = 50.0
+
+// Sound spreads out, and the ground and buildings also take about 7 dB in each 100 meters.
+const absorption_m = 60.0
+
+fn power_at(car: Car, distance_m: F64) -> Power {
+  kind = car.kind
+  engine = ratio_of(kind.idle_db) * (1.0 - car.throttle) + ratio_of(kind.pulling_db) * car.throttle
+  tires = ratio_of(kind.rolling_db) * (car.speed * 3.6 / reference_kmh).powi(3)
+  loss = (reference_m / distance_m).powi(2) * ((reference_m - distance_m) / absorption_m).exp()
+  rounded((engine + tires) * loss)
+}
+
+// A sound together with the exact power that its loudness stands for.
+pub data Voice { sound: Sound, power: Power }
+
+pub fn voice_of(car: Car, layout: Layout, crosswalk: Crosswalk) -> Voice {
+  middle = layout.routes[car.route].point_at(car.position - car.kind.length_m / 2.0)
+  distance_m = middle.distance_to(crosswalk.start)
+  power = power_at(car, distance_m)
+  sound = Sound {
+    vehicle: car.vehicle,
+    bearing: crosswalk.bearing_of(middle),
+    loudness_db: decibels(power),
+    distance_m,
+    speed_kmh: car.speed * 3.6,
+    throttle: car.throttle,
+  }
+
+  Voice { sound, power }
+}

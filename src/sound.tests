@@ -1,0 +1,62 @@
+import ./compass { Leg }
+import ./crosswalk { Learner, Side }
+import ./samples { car_at, plain_road }
+import ./vehicle { VehicleKind, diesel_bus, electric_car, gasoline_car }
+
+fn plain_layout(lane_width: F64 = 3.5) -> Layout {
+  road = plain_road(1, 1, 1)
+  Layout.new([road, road, road, road], lane_width)
+}
+
+fn crosswalk_of(layout: Layout, crosses: Leg, side: Side) -> Crosswalk {
+  Crosswalk.new(layout, Learner { crosses, parallel_traffic_on: side, walking_speed: 1.0 })
+}
+
+test "traffic in the nearest lane comes from the left, and parallel traffic is on its side" {
+  layout = plain_layout()
+  leg = each(Leg.all)
+  coming = car_at(layout, leg, :through, -200.0)
+  beyond = car_at(layout, leg, :through, 200.0)
+  (left, right) = (crosswalk_of(layout, leg, :left), crosswalk_of(layout, leg, :right))
+
+  expect voice_of(coming, layout, right).sound.bearing.is_near(-90.0, 2.0)
+  expect voice_of(beyond, layout, right).sound.bearing.is_near(90.0, 2.0)
+  expect voice_of(coming, layout, left).sound.bearing.is_near(90.0, 2.0)
+
+  from_behind = car_at(layout, leg.after(:right), :through, -200.0)
+  expect voice_of(from_behind, layout, right).sound.bearing > 175.0
+  expect voice_of(from_behind, layout, left).sound.bearing.is_near(0.0, 5.0)
+}
+
+fn level_of(kind: VehicleKind, speed_kmh: F64, throttle: F64, distance_m: F64 = 7.5) -> F64 {
+  car = Car { ..car_at(plain_layout(), :south, :through, 0.0, speed_kmh / 3.6), kind, throttle }
+  decibels(power_at(car, distance_m))
+}
+
+test "a vehicle has the levels of its kind, and fades with distance" {
+  car = gasoline_car(0, 1)
+  expect level_of(car, 0.0, 0.0).is_near(car.idle_db, 0.01)
+  expect level_of(car, 0.0, 1.0).is_near(car.pulling_db, 0.01)
+  expect level_of(car, 50.0, 0.0).is_near(car.rolling_db, 0.1)
+  expect level_of(car, 0.0, 0.0, 15.0).is_near(car.idle_db - 6.5, 0.1)
+  expect level_of(diesel_bus(0, 1), 50.0, 0.0, 250.0) < 30.0
+}
+
+test "an electric car is much quieter pulling away, but not at speed" {
+  (gasoline, electric) = (gasoline_car(0, 1), electric_car(0, 1))
+  expect level_of(gasoline, 10.0, 1.0) - level_of(electric, 10.0, 1.0) > 15.0
+  expect level_of(gasoline, 50.0, 0.0) - level_of(electric, 50.0, 0.0) < 2.0
+}
+
+test "the loudest and the faintest vehicles that a setup allows have a level" {
+  loudest = VehicleKind {
+    ..gasoline_car(0, 1),
+    idle_db: 120.0,
+    pulling_db: 120.0,
+    rolling_db: 120.0,
+  }
+
+  faintest = VehicleKind { ..loudest, idle_db: 0.0, pulling_db: 0.0, rolling_db: 0.0 }
+  expect level_of(loudest, 121.0, 1.0, 1.0) < 151.0
+  expect level_of(faintest, 0.0, 0.0, 500.0) == 0.0
+}
