@@ -33,6 +33,8 @@ pub data Car {
   // How hard the engine is working, from 0 to 1.
   throttle: F64 = 0.0,
   progress: Progress = :approaching,
+  // Whether it has had to stop on the way.
+  has_queued: Bool = false,
   // The driver's cruising speed, as a fraction of the limit.
   haste: F64,
   // The shortest gap in traffic that the driver will turn through.
@@ -86,7 +88,7 @@ pub fn Car.commit(edit self, progress: Progress) {
 pub fn Car.drive(edit self, allowed: F64) {
   speed_before = @speed
   if allowed < creeping_speed {
-    (@speed, @reacted_s) = (0.0, 0.0)
+    (@speed, @reacted_s, @has_queued) = (0.0, 0.0, true)
   } else if @speed == 0.0 and @reacted_s < @reaction_s {
     @reacted_s += step_s
   } else {

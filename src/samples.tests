@@ -2,8 +2,10 @@
 
 import ./car { Car }
 import ./compass { Leg, Turn }
+import ./hearing { Frame }
 import ./layout { Flow, Lane, Layout, Road }
-import ./signal { Timing }
+import ./signal { Timing, step_ms }
+import ./sound { Power, Sound, Voice, decibels }
 import ./vehicle { Vehicle, diesel_bus, electric_car, gasoline_car }
 
 pub const usual = Timing {
@@ -55,4 +57,24 @@ pub fn car_at(layout: Layout, from: Leg, turn: Turn, position: F64, speed: F64 =
     gap_s: 4.5,
     reaction_s: 1.0,
   }
+}
+
+pub fn vehicle(id: Int, from: Leg = :south, turn: Turn = :through) -> Vehicle {
+  Vehicle { id, tag: 0, from, turn }
+}
+
+// Returns the voice of a vehicle that's standing, unless it's given a speed.
+pub fn voice(vehicle: Vehicle, power: Power, speed_kmh: F64 = 0.0) -> Voice {
+  loudness_db = decibels(power)
+  Voice {
+    sound: Sound { vehicle, bearing: 0.0, loudness_db, distance_m: 9.0, speed_kmh, throttle: 0.0 },
+    power,
+    is_driving_through: speed_kmh > 0.0 and vehicle.turn is :through,
+    has_queued: true,
+  }
+}
+
+// Returns the same voices for that long, over a background whose power is 100.
+pub fn frames_of(ms: Int, voices: [Voice]) -> List<Frame> {
+  List.filled_by(ms / step_ms, step => Frame.new(step * step_ms, 100, copy voices))
 }

@@ -48,11 +48,22 @@ fn power_at(car: Car, distance_m: F64) -> Power {
   rounded((engine + tires) * loss)
 }
 
-// A sound together with the exact power that its loudness stands for.
-pub data Voice { sound: Sound, power: Power }
+// A sound, with what the review needs to know about it.
+pub data Voice {
+  sound: Sound,
+  // The exact power that its loudness stands for.
+  power: Power,
+  // Whether it's going straight through the intersection, and so tells who has the green.
+  is_driving_through: Bool,
+  has_queued: Bool,
+}
+
+// A vehicle that's further than this past the box no longer says anything about the lights.
+const telling_distance_m = 50.0
 
 pub fn voice_of(car: Car, layout: Layout, crosswalk: Crosswalk) -> Voice {
-  middle = layout.routes[car.route].point_at(car.position - car.kind.length_m / 2.0)
+  route = layout.routes[car.route]
+  middle = route.point_at(car.position - car.kind.length_m / 2.0)
   distance_m = middle.distance_to(crosswalk.start)
   power = power_at(car, distance_m)
   sound = Sound {
@@ -64,5 +75,8 @@ pub fn voice_of(car: Car, layout: Layout, crosswalk: Crosswalk) -> Voice {
     throttle: car.throttle,
   }
 
-  Voice { sound, power }
+  is_under_way = car.progress is :going and car.speed > 0.0
+  is_near = car.position < route.box_end + telling_distance_m
+  is_driving_through = route.turn is :through and is_under_way and is_near
+  Voice { sound, power, is_driving_through, has_queued: car.has_queued }
 }

@@ -1,0 +1,147 @@
+// Decides what the learner could hear, from the sounds that they were given.
+
+import ./compass { Street }
+import ./signal { step_ms }
+import ./sound { Power, Voice, decibels }
+import ./vehicle { Vehicle }
+
+// Everything that sounded during one step.
+pub type Frame {
+  pub readonly time_ms: Int,
+  pub readonly background: Power,
+  pub readonly voices: List<Voice>,
+  total: Int,
+}
+  claim @total == @background + @voices.sum(voice => voice.power)
+
+pub fn Frame.new(time_ms: Int, background: Power, take voices: List<Voice>) -> Frame {
+  total = background + voices.sum(voice => voice.power)
+  Frame { time_ms, background, voices, total }
+}
+
+// The surrounding noise is the background and all of the other vehicles together.
+pub spec fn Frame.is_above_noise(self, voice: Voice) -> Bool {
+  others = @voices.sum(each => each.power) - voice.power
+  voice.power > @background + others
+}
+
+pub spec fn rose_above_noise(frames: [Frame], vehicle: Vehicle) -> Bool {
+  any frame in frames {
+    any voice in frame.voices {
+      voice.sound.vehicle == vehicle and frame.is_above_noise(voice)
+    }
+  }
+}
+
+fn Frame.noise_around(self, voice: Voice) -> Int { @total - voice.power }
+
+// What the learner is listening for. A vehicle only counts while it's giving that cue.
+pub type Cue = any_sound | through_traffic(Street) | surge(Street)
+
+pub fn Cue.is_given_by(self, voice: Voice) -> Bool {
+  street = voice.sound.vehicle.from.street()
+  match self {
+    :any_sound => true
+    :through_traffic(wanted) => street == wanted and voice.is_driving_through
+    :surge(wanted) => street == wanted and voice.is_driving_through and voice.has_queued
+  }
+}
+
+pub fn Frame.voice_of(self, vehicle: Vehicle, cue: Cue = :any_sound) -> Voice? {
+  @voices.first_where(voice => voice.sound.vehicle == vehicle and cue.is_given_by(voice))
+}
+
+// A vehicle has to be above the noise for this long in all, or nobody could be expected to notice.
+const notice_ms = 500
+
+// Returns the time at which the vehicle had been above the noise for long enough to notice.
+pub fn noticed_at(frames: [Frame], vehicle: Vehicle, cue: Cue) -> Int? {
+  claim if result is not none { rose_above_noise(frames, vehicle) }
+
+  var above_ms = 0
+  for frame in frames {
+    voice = frame.voice_of(vehicle, cue) else continue
+    if voice.power <= frame.noise_around(voice) { continue }
+    above_ms += step_ms
+    if above_ms >= notice_ms { return frame.time_ms }
+  }
+
+  none
+}
+
+pub type Hearing =
+  // It rose above the surrounding noise for half a second or more.
+  | audible
+  // It rose above the noise, but for less time than that.
+  | too_brief
+  // It was louder than the background, but other vehicles covered it. This was the loudest of them.
+  | masked_by(Vehicle)
+  // It would have been too quiet even with no other vehicle there.
+  | under_background
+  // There was nothing of it to hear yet.
+  | not_yet
+
+// How well one vehicle could be heard.
+pub data Account {
+  vehicle: Vehicle,
+  hearing: Hearing,
+  // How far above the surrounding noise it got at best. This is negative if it stayed below.
+  margin_db: F64?,
+}
+
+pub spec fn Account.is_fair_to(self, frames: [Frame]) -> Bool {
+  @hearing is not :audible or rose_above_noise(frames, @vehicle)
+}
+
+pub fn account_of(frames: [Frame], vehicle: Vehicle, cue: Cue = :any_sound) -> Account {
+  claim result.vehicle == vehicle and result.is_fair_to(frames)
+  claim (result.hearing is :audible) == (noticed_at(frames, vehicle, cue) is not none)
+
+  samples = frames.filter_map(frame => frame.sample(vehicle, cue))
+  is_audible = noticed_at(frames, vehicle, cue) is not none
+  Account {
+    vehicle,
+    hearing: if is_audible { :audible } else { why_unheard(samples) },
+    margin_db: samples.map(sample => sample.margin_db).max(),
+  }
+}
+
+// How one vehicle fared in one frame.
+data Sample { margin_db: F64, is_above_noise: Bool, is_above_background: Bool, rival: Vehicle? }
+
+fn Frame.sample(self, vehicle: Vehicle, cue: Cue) -> Sample? {
+  voice = try @voice_of(vehicle, cue)
+  noise = @noise_around(voice)
+  rival = @voices.max_by(each => if each.sound.vehicle == vehicle { 0 } else { each.power })
+  Sample {
+    margin_db: decibels(voice.power) - decibels(noise),
+    is_above_noise: voice.power > noise,
+    is_above_background: voice.power > @background,
+    rival: if @voices.size > 1 { rival?.sound.vehicle } else { none },
+  }
+}
+
+fn why_unheard(samples: [Sample]) -> Hearing {
+  claim result is not :audible
+
+  if samples.is_empty() { return :not_yet }
+  if samples.any(sample => sample.is_above_noise) { return :too_brief }
+
+  loud_enough = samples.filter(sample => sample.is_above_background)
+  best = loud_enough.max_by(sample => sample.margin_db) else return :under_background
+  :masked_by(
+    best.rival else panic("only another vehicle can cover one that's above the background")
+  )
+}
+
+// Returns each vehicle that gave the cue, in the order that they first did.
+pub fn vehicles_in(frames: [Frame], cue: Cue = :any_sound) -> List<Vehicle> {
+  var vehicles = Set<Vehicle>()
+  for frame in frames {
+    for voice in frame.voices {
+      if cue.is_given_by(voice) { vehicles.add(voice.sound.vehicle) }
+    }
+  }
+
+  vehicles.keys()
+}

@@ -1,0 +1,66 @@
+import ./samples { frames_of, vehicle, voice }
+
+const car = vehicle(1)
+const bus = vehicle(2)
+const van = vehicle(3)
+
+// The background's power is 100 in all of these.
+fn hearing_among(power: Power, others: [Voice], ms: Int = 1000) -> Hearing {
+  account_of(frames_of(ms, others + [voice(car, power)]), car).hearing
+}
+
+test "a vehicle has to be louder than the noise, and a tie isn't enough" {
+  expect hearing_among(101, []) == :audible
+  expect hearing_among(100, []) == :under_background
+  expect hearing_among(601, [voice(bus, 500)]) == :audible
+  expect hearing_among(600, [voice(bus, 500)]) == :masked_by(bus)
+}
+
+test "quieter vehicles can mask a louder one between them" {
+  expect hearing_among(600, [voice(van, 200), voice(bus, 400)]) == :masked_by(bus)
+}
+
+test "a vehicle that's too quiet anyway isn't called masked" {
+  expect hearing_among(50, [voice(bus, 9000)]) == :under_background
+}
+
+test "a vehicle has to be above the noise for half a second" {
+  expect hearing_among(200, [], 450) == :too_brief
+  expect hearing_among(200, [], 500) == :audible
+}
+
+test "a vehicle that was masked at its loudest can be heard at another time" {
+  frames =
+    frames_of(1000, [voice(car, 1000)]) + frames_of(1000, [voice(car, 5000), voice(bus, 90_000)])
+  account = account_of(frames, car)
+  expect account.hearing == :audible and account.margin_db == 10.0
+  expect noticed_at(frames, car, :any_sound) == 450
+}
+
+test "an idling engine isn't a surge, and an absent vehicle has no margin" {
+  frames = frames_of(1000, [voice(car, 1000)])
+  expect account_of(frames, car, :surge(:north_south)).hearing == :not_yet
+  expect account_of(frames, bus) == Account { vehicle: bus, hearing: :not_yet, margin_db: none }
+}
+
+type Small = Int where 1 <= it <= 400
+
+test "hearing agrees with a count of the loud moments" (moments: List<[Small; 3]>) {
+  var frames = List<Frame>()
+  for powers in moments {
+    frames += frames_of(250, [
+      voice(bus, powers[1]),
+      voice(car, powers[0] * 2),
+      voice(van, powers[2]),
+    ])
+  }
+
+  loud = moments.count(powers => powers[0] * 2 > 100 + powers[1] + powers[2])
+  match account_of(frames, car).hearing {
+    :audible => expect loud >= 2
+    :too_brief => expect loud == 1
+    :masked_by(other) => expect loud == 0 and other != car and moments.any(powers => powers[0] > 50)
+    :under_background => expect moments.all(powers => powers[0] <= 50)
+    :not_yet => expect moments.is_empty()
+  }
+}
