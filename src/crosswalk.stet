@@ -24,7 +24,7 @@ pub type Crosswalk {
   // This is one meter long.
   facing: Point,
   // From where the learner waits to the far curb.
-  pub readonly length: F64,
+  length: F64,
 }
 
 pub fn Crosswalk.new(layout: Layout, learner: Learner) -> Crosswalk {
@@ -48,6 +48,16 @@ pub fn Crosswalk.new(layout: Layout, learner: Learner) -> Crosswalk {
 
 pub fn Crosswalk.crossed_street(self) -> Street { @learner.crosses.street() }
 pub fn Crosswalk.parallel_street(self) -> Street { @crossed_street().other() }
+
+pub fn Crosswalk.crossing_ms(self) -> Int {
+  (1000.0 * @length / @learner.walking_speed).ceil().to_int() else panic("the speed isn't near 0")
+}
+
+// Returns where the learner is, that long after stepping off.
+pub fn Crosswalk.point_after(self, ms: Int) -> Point {
+  walked = @learner.walking_speed * F64(ms) / 1000.0
+  Point { x: @start.x + @facing.x * walked, y: @start.y + @facing.y * walked }
+}
 
 // Returns degrees clockwise from straight ahead, from -180 to 180.
 pub fn Crosswalk.bearing_of(self, point: Point) -> F64 {

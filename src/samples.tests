@@ -3,9 +3,11 @@
 import ./car { Car }
 import ./compass { Leg, Turn }
 import ./hearing { Frame }
-import ./layout { Flow, Lane, Layout, Road }
-import ./signal { Timing, step_ms }
+import ./layout { Flow, Lane, LaneWidth, Layout, Road }
+import ./scene { Scene }
+import ./signal { Detected, Signal, Timing, step_ms }
 import ./sound { Power, Sound, Voice, decibels }
+import ./traffic { Drivers, Traffic }
 import ./vehicle { Vehicle, diesel_bus, electric_car, gasoline_car }
 
 pub const usual = Timing {
@@ -77,4 +79,32 @@ pub fn voice(vehicle: Vehicle, power: Power, speed_kmh: F64 = 0.0) -> Voice {
 // Returns the same voices for that long, over a background whose power is 100.
 pub fn frames_of(ms: Int, voices: [Voice]) -> List<Frame> {
   List.filled_by(ms / step_ms, step => Frame.new(step * step_ms, 100, copy voices))
+}
+
+pub fn scene_of(take roads: [Road; 4], seed: Int = 1, lane_width: LaneWidth = 3.5) -> Scene {
+  Scene {
+    layout: Layout.new(roads, lane_width),
+    detector_m: 20.0,
+    signal: Signal.new(usual, usual),
+    traffic: Traffic.new(Drivers { gap_s: 4.5, may_turn_right_on_red: true }, seed),
+  }
+}
+
+pub fn turn_north_south_green(edit scene: Scene) {
+  while scene.signal.light(:north_south) is not :green {
+    scene.signal.step(Detected { north_south: true, east_west: false })
+  }
+}
+
+// Returns an intersection with every movement, and no vehicles until a test places them.
+pub fn empty_scene() -> Scene {
+  road = plain_road(1, 1, 1)
+  scene_of([road, road, road, road])
+}
+
+pub fn place(edit scene: Scene, from: Leg, turn: Turn, position: F64, speed: F64) -> Int {
+  var car = car_at(scene.layout, from, turn, position, speed)
+  car.vehicle.id = -1 - scene.traffic.coming.size
+  scene.traffic.add(car)
+  car.vehicle.id
 }

@@ -237,7 +237,7 @@ fn Traffic.admit(edit self, layout: Layout, lane: LaneId, speed: F64) {
   gap_s = @between(0.8, 1.2) * @drivers.gap_s
   reaction_s = @between(0.6, 1.4)
 
-  @coming.push(Car {
+  @add(Car {
     vehicle: Vehicle {
       id: @next_id,
       tag: kind.tag,
@@ -255,5 +255,8 @@ fn Traffic.admit(edit self, layout: Layout, lane: LaneId, speed: F64) {
 
   @next_id += 1
 }
+
+// Puts a vehicle on the road. It has to be behind all the others in its lane.
+pub fn Traffic.add(edit self, car: Car) { @coming.push(car) }
 
 fn Traffic.between(edit self, low: F64, high: F64) -> F64 { low + (high - low) * @rng.float() }

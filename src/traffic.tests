@@ -1,27 +1,14 @@
 import ./compass { Leg, Point, Turn }
 import ./layout { LaneWidth, Road, SpeedLimit }
-import ./samples { busy_road, car_at, lane, plain_road, usual }
+import ./samples {
+  busy_road, empty_scene, lane, place, plain_road, scene_of, turn_north_south_green,
+}
 import ./scene { Scene }
 import ./vehicle { Acceleration, VehicleKind, VehicleLength, gasoline_car }
-
-fn scene_of(take roads: [Road; 4], seed: Int = 1, lane_width: LaneWidth = 3.5) -> Scene {
-  Scene {
-    layout: Layout.new(roads, lane_width),
-    detector_m: 20.0,
-    signal: Signal.new(usual, usual),
-    traffic: Traffic.new(Drivers { gap_s: 4.5, may_turn_right_on_red: true }, seed),
-  }
-}
 
 // Runs the traffic while the signal stays as it is.
 fn Scene.hold(edit self, seconds: Int) {
   for _ in 0..seconds * 1000 by step_ms { @traffic.step(@layout, @signal) }
-}
-
-fn Scene.turn_north_south_green(edit self) {
-  while @signal.light(:north_south) is not :green {
-    @signal.step(Detected { north_south: true, east_west: false })
-  }
 }
 
 fn from_south(take road: Road) -> Scene {
@@ -44,7 +31,7 @@ test "vehicles queue at a red light, over the detector" {
 test "a queue moves off from the front, at about one car in two seconds" {
   var scene = from_south(plain_road(0, 1200, 0))
   scene.hold(120)
-  scene.turn_north_south_green()
+  turn_north_south_green(edit scene)
 
   scene.hold(2)
   expect scene.traffic.coming[0].speed > 0.0 and scene.traffic.coming[4].speed == 0.0
@@ -56,7 +43,7 @@ test "the flow and the mix are the ones that were asked for" {
   mix: List<VehicleKind> = [gasoline_car(0, 3), gasoline_car(1, 1)]
   var scene = from_south(Road { ..plain_road(100, 500, 200), mix })
   var seen = Map<Int, Vehicle>()
-  scene.turn_north_south_green()
+  turn_north_south_green(edit scene)
   for _ in 0..720 {
     scene.hold(10)
     for car in scene.traffic.leaving { seen[car.vehicle.id] = car.vehicle }
@@ -89,27 +76,14 @@ test "at a busy intersection nobody runs a red light, brakes wildly or is strand
   }
 }
 
-// Returns an intersection with every movement, and no vehicles until a test places them.
-fn empty_scene() -> Scene {
-  road = plain_road(1, 1, 1)
-  scene_of([road, road, road, road])
-}
-
-fn Scene.place(edit self, from: Leg, turn: Turn, position: F64, speed: F64) -> Int {
-  var car = car_at(@layout, from, turn, position, speed)
-  car.vehicle.id = -1 - @traffic.coming.size
-  @traffic.coming.push(car)
-  car.vehicle.id
-}
-
 fn Scene.ids_past_box(self) -> List<Int> { @traffic.leaving.map(car => car.vehicle.id) }
 
 test "a driver turns left ahead of a distant car, and waits for a near one" {
   (distance, is_gap) = each((130.0, true), (80.0, false))
   var scene = empty_scene()
-  scene.turn_north_south_green()
-  turner = scene.place(:south, :left, 0.0, 0.0)
-  oncoming = scene.place(:north, :through, -distance, 13.0)
+  turn_north_south_green(edit scene)
+  turner = place(edit scene, :south, :left, 0.0, 0.0)
+  oncoming = place(edit scene, :north, :through, -distance, 13.0)
 
   scene.hold(16)
   expect scene.ids_past_box() == if is_gap { [turner, oncoming] } else { [oncoming, turner] }
@@ -117,9 +91,11 @@ test "a driver turns left ahead of a distant car, and waits for a near one" {
 
 test "a driver who finds no gap turns left when the green ends" {
   var scene = empty_scene()
-  scene.turn_north_south_green()
-  turner = scene.place(:south, :left, 0.0, 0.0)
-  for place in 0..30 { _ = scene.place(:north, :through, -7.0 * F64(place), 0.0) }
+  turn_north_south_green(edit scene)
+  turner = place(edit scene, :south, :left, 0.0, 0.0)
+  for rank in 0..30 {
+    _ = place(edit scene, :north, :through, -7.0 * F64(rank), 0.0)
+  }
 
   scene.hold(20)
   expect scene.traffic.coming[0].vehicle.id == turner and scene.traffic.coming[0].speed == 0.0
@@ -134,10 +110,10 @@ test "a driver who finds no gap turns left when the green ends" {
 
 test "a driver who is still waiting to turn doesn't hold up the cross street's whole green" {
   var scene = empty_scene()
-  scene.turn_north_south_green()
-  turner = scene.place(:east, :left, stop_line_setback, 0.0)
+  turn_north_south_green(edit scene)
+  turner = place(edit scene, :east, :left, stop_line_setback, 0.0)
   scene.traffic.coming[0].progress = :waiting_to_turn
-  crossing = scene.place(:south, :through, 0.0, 0.0)
+  crossing = place(edit scene, :south, :through, 0.0, 0.0)
 
   scene.hold(15)
   expect scene.ids_past_box() == [turner, crossing]
@@ -145,10 +121,10 @@ test "a driver who is still waiting to turn doesn't hold up the cross street's w
 
 test "two drivers who face each other both turn left, with queues behind them" {
   var scene = empty_scene()
-  scene.turn_north_south_green()
+  turn_north_south_green(edit scene)
   for leg in [Leg.north, Leg.south] {
-    _ = scene.place(leg, :left, 0.0, 0.0)
-    _ = scene.place(leg, :through, -7.0, 0.0)
+    _ = place(edit scene, leg, :left, 0.0, 0.0)
+    _ = place(edit scene, leg, :through, -7.0, 0.0)
   }
 
   scene.hold(22)
@@ -159,9 +135,9 @@ test "a driver turns right on red only where that's allowed, and yields to the c
   is_allowed = each(true, false)
   var scene = empty_scene()
   scene.traffic.drivers.may_turn_right_on_red = is_allowed
-  scene.turn_north_south_green()
-  turner = scene.place(:east, :right, 0.0, 0.0)
-  crossing = scene.place(:south, :through, -55.0, 13.0)
+  turn_north_south_green(edit scene)
+  turner = place(edit scene, :east, :right, 0.0, 0.0)
+  crossing = place(edit scene, :south, :through, -55.0, 13.0)
 
   scene.hold(15)
   expect scene.ids_past_box() == if is_allowed { [crossing, turner] } else { [crossing] }

@@ -1,0 +1,57 @@
+// Finds what would happen if the learner stepped off now, by running a copy of the scene ahead.
+// Drivers don't see the learner, so this is what happens if nobody yields.
+
+import ./car { Car }
+import ./crosswalk { Crosswalk }
+import ./layout { Layout, crosswalk_width, stop_line_setback }
+import ./scene { Scene }
+import ./signal { step_ms }
+import ./vehicle { Vehicle }
+
+// A vehicle that would drive over the crosswalk within a lane's width of the learner.
+pub data Encounter { vehicle: Vehicle, after_ms: Int }
+
+pub data Outlook {
+  crossing_ms: Int,
+  // When the crossed street stops having red, if that's before the learner is across.
+  cross_traffic_after_ms: Int? = none,
+  // The earliest comes first.
+  encounters: List<Encounter> = [],
+}
+
+pub fn look_ahead(take scene: Scene, crosswalk: Crosswalk) -> Outlook {
+  var outlook = Outlook { crossing_ms: crosswalk.crossing_ms() }
+  for after_ms in 0..outlook.crossing_ms by step_ms {
+    is_red = scene.signal.light(crosswalk.crossed_street()) is :red
+    if not is_red and outlook.cross_traffic_after_ms is none {
+      outlook.cross_traffic_after_ms = after_ms
+    }
+
+    for car in scene.traffic.cars() {
+      if not is_passing_close(car, scene.layout, crosswalk, after_ms) { continue }
+      if outlook.encounters.any(encounter => encounter.vehicle == car.vehicle) { continue }
+      outlook.encounters.push(Encounter { vehicle: car.vehicle, after_ms })
+    }
+
+    scene.step()
+  }
+
+  outlook
+}
+
+fn is_passing_close(car: Car, layout: Layout, crosswalk: Crosswalk, after_ms: Int) -> Bool {
+  route = layout.routes[car.route]
+  leg = crosswalk.learner.crosses
+  if car.speed == 0.0 or (route.entry.leg != leg and route.exit.leg != leg) { return false }
+
+  near_edge = if route.entry.leg == leg {
+    stop_line_setback - crosswalk_width
+  } else {
+    route.box_end
+  }
+
+  if car.position < near_edge or car.rear() > near_edge + crosswalk_width { return false }
+
+  middle_of_lane = route.point_at(near_edge + crosswalk_width / 2.0)
+  middle_of_lane.distance_to(crosswalk.point_after(after_ms)) <= layout.lane_width
+}

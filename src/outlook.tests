@@ -1,0 +1,57 @@
+import ./compass { Leg, Turn }
+import ./crosswalk { Learner, Side }
+import ./samples { empty_scene, place, turn_north_south_green }
+import ./signal { Detected }
+
+// The learner crosses the east leg, which is 7 meters wide, beside the north-south green.
+fn outlook_of(scene: Scene, side: Side = :left) -> Outlook {
+  learner = Learner { crosses: :east, parallel_traffic_on: side, walking_speed: 1.0 }
+  look_ahead(scene, Crosswalk.new(scene.layout, learner))
+}
+
+fn green_scene() -> Scene {
+  var scene = empty_scene()
+  turn_north_south_green(edit scene)
+  scene
+}
+
+fn meets(from: Leg, turn: Turn, position: F64, speed: F64, side: Side = :left) -> Bool {
+  var scene = green_scene()
+  id = place(edit scene, from, turn, position, speed)
+  outlook_of(scene, side).encounters.any(encounter => encounter.vehicle.id == id)
+}
+
+test "an empty intersection leaves the whole crossing clear" {
+  expect outlook_of(green_scene()) == Outlook { crossing_ms: 7_500 }
+}
+
+test "a vehicle that turns into the crosswalk is met, and one that doesn't cross it isn't" {
+  expect meets(:south, :right, -10.0, 7.0)
+  expect meets(:north, :left, -10.0, 7.0)
+  expect not meets(:south, :through, -10.0, 7.0)
+  expect not meets(:south, :left, -10.0, 7.0)
+}
+
+test "a vehicle is only met where the learner has got to" {
+  expect not meets(:south, :right, -70.0, 12.0)
+  expect meets(:south, :right, -50.0, 12.0, :right)
+  expect meets(:south, :right, 10.0, 4.5) and not meets(:south, :right, 10.0, 4.5, :right)
+}
+
+test "a driver who waits at the red isn't met, and one who turns on it is" {
+  expect not meets(:east, :through, 0.0, 0.0, :right)
+  expect meets(:east, :right, 0.0, 0.0, :right)
+}
+
+test "the outlook sees the green end before the learner is across" {
+  var scene = green_scene()
+  for _ in 0..4_000 by step_ms { scene.step() }
+  _ = place(edit scene, :east, :through, 0.0, 0.0)
+  expect outlook_of(scene).cross_traffic_after_ms == 7_000
+
+  while scene.signal.light(:east_west) is :red {
+    scene.signal.step(Detected { north_south: false, east_west: true })
+  }
+
+  expect outlook_of(scene).cross_traffic_after_ms == 0
+}
