@@ -2,11 +2,14 @@
 
 import ./src/compass { Leg, Street }
 import ./src/crosswalk { Crosswalk, Learner }
+import ./src/hearing { Frame }
 import ./src/layout { BadSetup, LaneWidth, Layout, Road }
+import ./src/memory { Memory }
 import ./src/scene { Scene }
 import ./src/signal { Light, Signal, Timing, WalkSignal, keeps_lights, keeps_walk, step_ms }
-import ./src/sound { Sound, voice_of }
+import ./src/sound { Power, Sound, power_of, voice_of }
 import ./src/traffic { DetectorLength, Drivers, Traffic }
+import ./src/vehicle { Level }
 
 // Everything that describes a lesson. The same setup and the same calls give the same lesson.
 pub data Setup {
@@ -21,13 +24,15 @@ pub data Setup {
   detector_m: DetectorLength,
   drivers: Drivers,
   learner: Learner,
+  // The steady noise at the curb, which the caller plays. A quiet town is about 45 dB.
+  background_db: Level,
   seed: Int,
 }
 
 // The traffic runs for this long before the lesson, so that the roads don't start empty.
 const warm_up_ms = 120_000
 
-pub type Intersection { scene: Scene, crosswalk: Crosswalk }
+pub type Intersection { scene: Scene, crosswalk: Crosswalk, memory: Memory }
 
 export fn Intersection.new(setup: Setup) -> Intersection fails BadSetup {
   var scene = Scene {
@@ -39,7 +44,15 @@ export fn Intersection.new(setup: Setup) -> Intersection fails BadSetup {
 
   crosswalk = Crosswalk.new(scene.layout, setup.learner)
   for _ in 0..warm_up_ms by step_ms { scene.step() }
-  Intersection { scene, crosswalk }
+
+  first = listen(scene, crosswalk, 0, power_of(setup.background_db))
+  memory = Memory.new(first, scene.signal.light(crosswalk.parallel_street()))
+  Intersection { scene, crosswalk, memory }
+}
+
+fn listen(scene: Scene, crosswalk: Crosswalk, time_ms: Int, background: Power) -> Frame {
+  voices = scene.traffic.cars().map(car => voice_of(car, scene.layout, crosswalk))
+  Frame.new(time_ms, background, voices)
 }
 
 // Moves everything on by `step_ms`.
@@ -48,6 +61,11 @@ export fn Intersection.step(edit self) {
   claim every street: Street { keeps_walk((old self).scene.signal, @scene.signal, street) }
 
   @scene.step()
+
+  last = @memory.present()
+  frame = listen(@scene, @crosswalk, last.time_ms + step_ms, last.background)
+  parallel = @scene.signal.light(@crosswalk.parallel_street())
+  @memory.record(frame, parallel, @scene.signal.light(@crosswalk.crossed_street()))
 }
 
 // Returns the light that faces the traffic coming in on a leg.
@@ -65,7 +83,7 @@ export fn Intersection.request_walk(edit self) {
 
 // Returns the sound of every vehicle on the road, to be played until the next step.
 export fn Intersection.sounds(self) -> List<Sound> {
-  @scene.traffic.cars().map(car => voice_of(car, @scene.layout, @crosswalk).sound)
+  @memory.present().voices.map(voice => voice.sound)
 }
 
 // **No conflicting greens.** Through traffic on a leg conflicts with that on the legs beside it.

@@ -47,6 +47,7 @@ inline crossing_Setup main_street(int64_t seed) {
       .drivers = {.gap_s = 4.5, .may_turn_right_on_red = true},
       .learner = {.crosses = crossing_Leg_east, .parallel_traffic_on = crossing_Side_left,
                   .walking_speed = 1.1},
+      .background_db = 48,
       .seed = seed,
   };
 }

@@ -1,0 +1,45 @@
+// Keeps the sounds that a review may need.
+
+import ./hearing { Frame }
+import ./signal { Light, step_ms }
+
+// A review covers what was heard in this long before the chosen moment.
+const recent_ms = 5_000
+
+// A surge is listened for during this much of the start of the parallel green.
+const onset_ms = 10_000
+
+pub type Memory {
+  // The last of these is the present.
+  pub readonly recent: List<Frame>,
+  // This is empty from when the crossed street gets its green until the parallel street does.
+  pub readonly onset: List<Frame> = [],
+  was_parallel_green: Bool,
+} where not recent.is_empty()
+
+// A green that's already showing has no onset, since the learner wasn't there to hear it.
+pub fn Memory.new(take first: Frame, parallel: Light) -> Memory {
+  Memory { recent: [first], was_parallel_green: parallel is :green }
+}
+
+pub fn Memory.present(self) -> read Frame { @recent[@recent.size - 1] }
+
+pub fn Memory.record(edit self, take frame: Frame, parallel: Light, crossed: Light) {
+  // Nothing gets into the memory except by being the present.
+  claim identical(@present(), old frame)
+  claim identical(@recent, (old @recent)[old @recent.size + 1 - @recent.size..] + [old frame])
+  claim @onset.is_empty()
+    or identical(@onset, old @onset)
+    or identical(@onset, old @onset + [old frame])
+
+  is_new_green = parallel is :green and not @was_parallel_green
+  @was_parallel_green = parallel is :green
+  if crossed is :green {
+    @onset.clear()
+  } else if is_new_green or 0 < @onset.size < onset_ms / step_ms {
+    @onset.push(frame)
+  }
+
+  @recent.push(frame)
+  if @recent.size > recent_ms / step_ms { _ = @recent.remove(0) }
+}
