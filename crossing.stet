@@ -5,6 +5,8 @@ import ./src/crosswalk { Crosswalk, Learner }
 import ./src/hearing { Frame }
 import ./src/layout { BadSetup, LaneWidth, Layout, Road }
 import ./src/memory { Memory }
+import ./src/outlook { look_ahead }
+import ./src/review { Review, review_of }
 import ./src/scene { Scene }
 import ./src/signal { Light, Signal, Timing, WalkSignal, keeps_lights, keeps_walk, step_ms }
 import ./src/sound { Power, Sound, power_of, voice_of }
@@ -84,6 +86,15 @@ export fn Intersection.request_walk(edit self) {
 // Returns the sound of every vehicle on the road, to be played until the next step.
 export fn Intersection.sounds(self) -> List<Sound> {
   @memory.present().voices.map(voice => voice.sound)
+}
+
+// Reviews the present as a moment to step off the curb. The lesson can go on afterward, unchanged.
+export fn Intersection.review(self) -> Review {
+  claim result.calls_audible_fairly(@memory)
+  claim result.blames_fairly(@memory)
+
+  outlook = look_ahead(@scene, @crosswalk)
+  review_of(@memory, outlook, @crosswalk.crossed_street(), @walk_signal())
 }
 
 // **No conflicting greens.** Through traffic on a leg conflicts with that on the legs beside it.

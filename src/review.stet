@@ -1,0 +1,174 @@
+// Gives an account of the moment that the learner chose. What would have happened, and whether the
+// learner could have known, are judged apart: a fault needs both.
+
+import ./compass { Street }
+import ./hearing { Account, Frame, account_of, noticed_at, rose_above_noise, vehicles_in }
+import ./memory { Memory }
+import ./outlook { Encounter, Outlook }
+import ./signal { WalkSignal }
+import ./vehicle { Vehicle }
+
+// A vehicle that would arrive later than this couldn't be foreseen, however loud it is.
+const foresight_ms = 5_000
+
+// A learner may take this long to be sure of a surge.
+const prompt_ms = 4_000
+
+pub type Verdict =
+  // The learner would be across before the cross traffic's green, with no vehicle passing close.
+  | clear
+  // They wouldn't, but nothing that they could hear said so.
+  | risky
+  // They wouldn't, and an audible vehicle said so. The review's faults name it.
+  | at_fault
+
+pub type Mistake =
+  // The vehicle was heard moving, and would have passed close within five seconds.
+  | stepped_in_front
+  // The crossed street had green or yellow, and the vehicle was heard driving through on it.
+  | against_traffic
+  // The vehicle's surge was heard over four seconds ago, and now there's no walk signal and too
+  // little time.
+  | late_after_surge
+
+pub data Fault { mistake: Mistake, vehicle: Vehicle }
+
+// A vehicle that would have driven over the crosswalk within a lane's width of the learner.
+pub data CloseCall {
+  after_ms: Int,
+  // This covers only the time since it last stood still, since an idling engine is no warning.
+  account: Account,
+}
+
+// Parallel traffic pulling away from its red light, to go straight on.
+pub data Surge {
+  // The first vehicle that could be heard doing so, or if none could, the first that did.
+  account: Account,
+  // This is none unless it was audible.
+  heard_ms_ago: Int?,
+}
+
+pub data Review {
+  verdict: Verdict,
+  faults: List<Fault>,
+  walk_signal: WalkSignal,
+  // How long the learner needs to get across.
+  crossing_ms: Int,
+  // When the crossed street gets its green, if that's before the learner is across. This is 0 if it
+  // has green or yellow now.
+  cross_traffic_after_ms: Int?,
+  // This is none if there has been no surge since the crossed street last had green.
+  surge: Surge?,
+  // The earliest comes first.
+  close_calls: List<CloseCall>,
+  // Every vehicle that was on the road in the last five seconds, and how it sounded in that time.
+  vehicles: List<Account>,
+}
+
+// **Audible only above the noise.** This covers every place where a review calls a vehicle audible.
+pub spec fn Review.calls_audible_fairly(self, memory: Memory) -> Bool {
+  (every account in @vehicles { account.is_fair_to(memory.recent) })
+    and (every call in @close_calls { call.account.is_fair_to(memory.recent) })
+    and (if @surge is some(surge) { surge.account.is_fair_to(memory.onset) } else { true })
+}
+
+spec fn Fault.is_fair_to(self, memory: Memory) -> Bool {
+  rose_above_noise(
+    if @mistake is :late_after_surge { memory.onset } else { memory.recent },
+    @vehicle,
+  )
+}
+
+// **No fault for the unheard.** There's no blame without a fault, and each fault names a vehicle
+// that rose above the noise.
+pub spec fn Review.blames_fairly(self, memory: Memory) -> Bool {
+  (@verdict is :at_fault) == (@faults.size > 0)
+    and every fault in @faults { fault.is_fair_to(memory) }
+}
+
+pub fn review_of(
+  memory: Memory,
+  outlook: Outlook,
+  crossed: Street,
+  walk_signal: WalkSignal,
+) -> Review {
+  claim result.calls_audible_fairly(memory)
+  claim result.blames_fairly(memory)
+
+  // A danger is never hidden just because it was silent, and a safe moment is never faulted.
+  claim (result.verdict is :clear)
+    == (outlook.encounters.is_empty() and outlook.cross_traffic_after_ms is none)
+  claim result.close_calls.size == outlook.encounters.size
+
+  surge = surge_of(memory, crossed.other())
+  close_calls = outlook.encounters.map(encounter => close_call_of(memory.recent, encounter))
+  var faults = close_calls.filter_map(call => fault_for(call))
+  if timing_fault(memory, outlook, crossed, walk_signal, surge) is some(fault) {
+    faults.push(fault)
+  }
+
+  is_clear = close_calls.is_empty() and outlook.cross_traffic_after_ms is none
+  Review {
+    verdict: if not faults.is_empty() { :at_fault } else if is_clear { :clear } else { :risky },
+    faults,
+    walk_signal,
+    crossing_ms: outlook.crossing_ms,
+    cross_traffic_after_ms: outlook.cross_traffic_after_ms,
+    surge,
+    close_calls,
+    vehicles: vehicles_in(memory.recent).map(vehicle => account_of(memory.recent, vehicle)),
+  }
+}
+
+fn close_call_of(recent: [Frame], encounter: Encounter) -> CloseCall {
+  claim result.account.is_fair_to(recent)
+
+  vehicle = encounter.vehicle
+  stood = recent.find_last_where(frame => frame.voice_of(vehicle)?.sound.speed_kmh == 0.0)
+  moving = recent[(stood else -1) + 1..]
+  CloseCall { after_ms: encounter.after_ms, account: account_of(moving, vehicle) }
+}
+
+fn fault_for(call: CloseCall) -> Fault? {
+  if call.account.hearing is not :audible or call.after_ms > foresight_ms { return none }
+  Fault { mistake: :stepped_in_front, vehicle: call.account.vehicle }
+}
+
+fn surge_of(memory: Memory, parallel: Street) -> Surge? {
+  claim if result is some(surge) {
+    surge.account.is_fair_to(memory.onset)
+      and (surge.heard_ms_ago is not none) == (surge.account.hearing is :audible)
+  }
+
+  onset = memory.onset
+  vehicles = vehicles_in(onset, :surge(parallel))
+  first =
+    try vehicles.min_by(each => noticed_at(onset, each, :surge(parallel)) else Int.max_value())
+  Surge {
+    account: account_of(onset, first, :surge(parallel)),
+    heard_ms_ago: noticed_at(onset, first, :surge(parallel))
+      .map(ms => memory.present().time_ms - ms),
+  }
+}
+
+// The learner can't see the lights, so bad timing is a fault only if a vehicle announced it.
+fn timing_fault(
+  memory: Memory,
+  outlook: Outlook,
+  crossed: Street,
+  walk_signal: WalkSignal,
+  surge: Surge?,
+) -> Fault? {
+  after_ms = try outlook.cross_traffic_after_ms
+  if after_ms == 0 {
+    vehicle = try vehicles_in(memory.recent).first_where(each => {
+      noticed_at(memory.recent, each, :through_traffic(crossed)) is not none
+    })
+
+    return Fault { mistake: :against_traffic, vehicle }
+  }
+
+  Surge { account, heard_ms_ago } = try surge
+  if walk_signal is :walk or (try heard_ms_ago) <= prompt_ms { return none }
+  Fault { mistake: :late_after_surge, vehicle: account.vehicle }
+}

@@ -1,0 +1,110 @@
+import ./hearing { Hearing }
+import ./samples { vehicle, voice }
+import ./signal { Light, step_ms }
+import ./sound { Voice }
+
+// The learner crosses the east-west street, and the background's power is 100.
+const parallel = vehicle(1, :south)
+const follower = vehicle(2, :south)
+const turner = vehicle(3, :south, :right)
+const crossing = vehicle(4, :east)
+const bus = vehicle(5, :west)
+const idling_bus = voice(bus, 50_000)
+
+fn Memory.hear(edit self, ms: Int, voices: [Voice], light: Light = :green) {
+  for _ in 0..ms by step_ms {
+    frame = Frame.new(@present().time_ms + step_ms, 100, copy voices)
+    @record(frame, light, if light is :red { :green } else { :red })
+  }
+}
+
+fn after(ms: Int, voices: [Voice], light: Light = :green) -> Memory {
+  var memory = Memory.new(Frame.new(0, 100, []), :red)
+  memory.hear(ms, voices, light)
+  memory
+}
+
+fn Memory.meeting(self, other: Vehicle, after_ms: Int) -> Review {
+  outlook = Outlook { crossing_ms: 9_000, encounters: [Encounter { vehicle: other, after_ms }] }
+  review_of(self, outlook, :east_west, :walk)
+}
+
+fn Memory.with_time(self, after_ms: Int?, signal: WalkSignal = :dont_walk) -> Review {
+  review_of(
+    self,
+    Outlook { crossing_ms: 9_000, cross_traffic_after_ms: after_ms },
+    :east_west,
+    signal,
+  )
+}
+
+fn Review.is_faulted_for(self, mistake: Mistake, cause: Vehicle) -> Bool {
+  @verdict is :at_fault and @faults == [Fault { mistake, vehicle: cause }]
+}
+
+test "going with the surge is clear" {
+  review = after(2_000, [voice(parallel, 900, 10.0)]).with_time(none)
+  expect review.verdict == :clear and review.surge?.heard_ms_ago == 1_500
+}
+
+test "stepping in front of an audible turning car is a fault, if it could be foreseen" {
+  memory = after(2_000, [voice(turner, 900, 10.0)])
+  expect memory.meeting(turner, 5_000).is_faulted_for(:stepped_in_front, turner)
+  expect memory.meeting(turner, 5_050).verdict == :risky
+  expect memory.with_time(none).surge is none
+}
+
+test "the same car masked by a bus is reported, and is no fault" {
+  review = after(2_000, [voice(turner, 900, 10.0), idling_bus]).meeting(turner, 1_000)
+  expect review.verdict == :risky and review.close_calls[0].account.hearing == :masked_by(bus)
+  expect review.vehicles.map(account => account.hearing)
+    == [Hearing.masked_by(bus), Hearing.audible]
+}
+
+test "a car that was heard arriving and idling, but left unheard, is no fault" {
+  var memory = after(1_000, [voice(turner, 900, 10.0)])
+  memory.hear(1_000, [voice(turner, 900)])
+  expect memory.meeting(turner, 2_000).close_calls[0].account.hearing == :not_yet
+
+  memory.hear(1_000, [voice(turner, 50, 5.0)])
+  review = memory.meeting(turner, 1_000)
+  expect review.verdict == :risky and review.close_calls[0].account.hearing == :under_background
+}
+
+test "a car that was last audible over five seconds ago is no fault" {
+  var memory = after(1_000, [voice(turner, 900, 10.0)])
+  memory.hear(5_000, [voice(turner, 900, 10.0), idling_bus])
+  expect memory.meeting(turner, 1_000).verdict == :risky
+}
+
+test "crossing against the light is a fault only if its traffic was heard going through" {
+  expect after(1_000, [voice(crossing, 900, 40.0)], :red)
+    .with_time(0)
+    .is_faulted_for(:against_traffic, crossing)
+  expect after(1_000, [voice(crossing, 90, 40.0)], :red).with_time(0).verdict == :risky
+  expect after(1_000, [idling_bus], :red).with_time(0).verdict == :risky
+  expect after(1_000, [], :red).with_time(0).verdict == :risky
+}
+
+test "starting late is a fault only when time runs out and the walk signal is over" {
+  memory = after(4_550, [voice(parallel, 900, 10.0)])
+  expect memory.with_time(6_000, each(:flashing, :dont_walk))
+    .is_faulted_for(:late_after_surge, parallel)
+  expect memory.with_time(6_000, :walk).verdict == :risky
+  expect memory.with_time(none).verdict == :clear
+  expect after(4_500, [voice(parallel, 900, 10.0)]).with_time(6_000).verdict == :risky
+}
+
+test "a surge that was masked can't be missed" {
+  review = after(8_000, [voice(parallel, 900, 10.0), idling_bus]).with_time(3_000)
+  expect review.verdict == :risky
+  expect review.surge?.account.hearing == :masked_by(bus) and review.surge?.heard_ms_ago is none
+}
+
+test "lateness counts from the first car that could be heard, and not from a quiet one ahead of it" {
+  var memory = after(5_000, [voice(parallel, 50, 10.0)])
+  memory.hear(2_000, [voice(parallel, 50, 30.0), voice(follower, 900, 10.0)])
+  review = memory.with_time(3_000)
+  expect review.verdict == :risky
+  expect review.surge?.account.vehicle == follower and review.surge?.heard_ms_ago == 1_500
+}
