@@ -1,0 +1,159 @@
+// These run whole lessons, and check each review using only what a caller is given.
+
+import ./src/crosswalk { Side }
+import ./src/review { Mistake, Verdict }
+import ./src/samples { busy_road, lane, plain_road, usual }
+import ./src/vehicle { Vehicle }
+
+const background_db = 48.0
+
+fn busy_setup(seed: Int, crosses: Leg = :east, side: Side = :left) -> Setup {
+  Setup {
+    north: busy_road(),
+    east: plain_road(30, 120, 60),
+    south: busy_road(),
+    west: plain_road(30, 120, 60),
+    lane_width_m: 3.5,
+    north_south: usual,
+    east_west: usual,
+    detector_m: 20.0,
+    drivers: Drivers { gap_s: 4.5, may_turn_right_on_red: true },
+    learner: Learner { crosses, parallel_traffic_on: side, walking_speed: 1.0 },
+    background_db,
+    seed,
+  }
+}
+
+// What the caller saw at each step of a lesson. The learner asks for a review every two seconds.
+data Played { sounds: List<Sound>, crossed_light: Light, review: Review? }
+
+fn play(setup: Setup, seconds: Int) -> List<Played> {
+  var intersection = Intersection.new(setup), moments = List<Played>()
+  for ms in 0..seconds * 1000 by step_ms {
+    if ms % 100_000 == 0 { intersection.request_walk() }
+    moments.push(Played {
+      sounds: intersection.sounds(),
+      crossed_light: intersection.light(setup.learner.crosses),
+      review: if ms % 2_000 == 0 { intersection.review() } else { none },
+    })
+
+    intersection.step()
+  }
+
+  moments
+}
+
+// Returns for how long the vehicle was played louder than everything else together.
+fn loudest_ms(moments: [Played], vehicle: Vehicle) -> Int {
+  step_ms * moments.count(moment => {
+    var own = 0.0, noise = 10.0.pow(background_db / 10.0)
+    for sound in moment.sounds {
+      power = 10.0.pow(sound.loudness_db / 10.0)
+      if sound.vehicle == vehicle { own = power } else { noise += power }
+    }
+
+    own > noise
+  })
+}
+
+test "reviews agree with the sounds that were played" {
+  set_time_limit(120s)
+  moments = play(busy_setup(1, each(:east, :south), each(:left, :right)), 600)
+  var verdicts = Set<Verdict>(), mistakes = Set<Mistake>(), masked = 0
+
+  for now, moment in moments {
+    review = moment.review else continue
+    recent = moments[..now + 1].last_items(100)
+    verdicts.add(review.verdict)
+
+    for account in review.vehicles {
+      expect (account.hearing is :audible) == (loudest_ms(recent, account.vehicle) >= 500)
+      if account.hearing is :masked_by(_) { masked += 1 }
+    }
+
+    for fault in review.faults {
+      mistakes.add(fault.mistake)
+      if fault.mistake is :late_after_surge {
+        heard = now - (review.surge?.heard_ms_ago else panic("it was heard")) / step_ms
+        expect loudest_ms(moments[..heard + 1].last_items(200), fault.vehicle) >= 500
+      } else {
+        expect loudest_ms(recent, fault.vehicle) >= 500
+      }
+    }
+  }
+
+  expect verdicts.size == 3 and mistakes.size == 3 and masked > 0
+}
+
+// Returns how far a sound is from a learner who has walked that far straight ahead.
+fn distance_from(sound: Sound, walked_m: F64) -> F64 {
+  angle = sound.bearing.to_radians()
+  (sound.distance_m * angle.sin()).hypot(sound.distance_m * angle.cos() - walked_m)
+}
+
+test "reviews foresee the traffic and the lights that really come" {
+  set_time_limit(120s)
+  moments = play(busy_setup(2, each(:west, :north), each(:left, :right)), 400)
+  var hits = 0
+
+  for now, moment in moments[..moments.size - 400] {
+    review = moment.review else continue
+    ahead = moments[now..now + review.crossing_ms / step_ms]
+
+    // A press of the push button during the crossing would change the future.
+    if now / 2_000 != (now + ahead.size) / 2_000 { continue }
+
+    green = ahead.find_where(each => each.crossed_light is not :red)
+    expect review.cross_traffic_after_ms == green.map(steps => steps * step_ms)
+
+    for steps, later in ahead {
+      for sound in later.sounds {
+        distance = distance_from(sound, F64(steps * step_ms) / 1000.0)
+        call = review.close_calls.first_where(each => each.account.vehicle == sound.vehicle)
+        if call?.after_ms == steps * step_ms { expect distance < 8.5 and sound.speed_kmh > 0.0 }
+        if distance < 2.0 and sound.speed_kmh > 0.0 {
+          expect call is not none and review.verdict is not :clear
+          hits += 1
+        }
+      }
+    }
+  }
+
+  expect hits > 0
+}
+
+test "a learner who can hear nothing is never faulted" {
+  reviews =
+    play(Setup { ..busy_setup(3), background_db: 100.0 }, 300).filter_map(each => each.review)
+  expect reviews.all(review => review.verdict is not :at_fault)
+  expect reviews.any(review => review.close_calls.size > 0)
+}
+
+test "a seed repeats its lesson, and another seed doesn't" {
+  expect play(busy_setup(4), 20) == play(busy_setup(4), 20)
+  expect play(busy_setup(4), 20) != play(busy_setup(5), 20)
+}
+
+test "a T has no crosswalk on its missing leg, and its stem may be one-way" {
+  nothing = Road { lanes: [], exit_lanes: 0, speed_kmh: 50.0, mix: [] }
+  tee = Setup {
+    ..busy_setup(6, :south),
+    north: nothing,
+    east: plain_road(0, 300, 0),
+    south: Road { ..plain_road(0, 0, 0), lanes: [lane(100, 0, 0), lane(0, 0, 100)], exit_lanes: 0 },
+    west: plain_road(0, 300, 0),
+  }
+
+  expect play(tee, 200).any(moment => moment.review?.surge is not none)
+  expect Intersection.new(Setup {
+    ..tee,
+    learner: Learner { ..tee.learner, crosses: :north },
+  }) fails :no_street_to_cross
+}
+
+test "a deserted intersection is silent" {
+  road = plain_road(0, 0, 0)
+  intersection =
+    Intersection.new(Setup { ..busy_setup(7), north: road, east: road, south: road, west: road })
+  expect intersection.sounds().is_empty() and intersection.review().verdict == :clear
+}
