@@ -1,6 +1,6 @@
 #!/bin/sh
 set -e
-# Builds the library for C++, and runs the C++ tests. It runs in the package's folder.
+# Builds the library for C++, and runs the C++ tests and the demo. It runs in the package's folder.
 
 stet build --lib c crossing.stet -o dist/c
 (cd dist/c && cc -O2 -DSTET_HIDES_NOTHING -c crossing_rt.c crossing_try.c)
@@ -12,3 +12,7 @@ compile() {
 
 compile tests
 dist/tests
+
+compile trainer
+dist/trainer 1 38 | grep 'electric car 56 (from the south, turning right), masked by'
+dist/trainer 1 41 | grep 'Fault: stepped in front of electric car 56'

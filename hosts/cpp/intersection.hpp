@@ -2,8 +2,10 @@
 #pragma once
 
 #include <memory>
+#include <optional>
 #include <stdexcept>
 #include <string>
+#include <type_traits>
 #include <vector>
 
 // Include this file in place of crossing.h. Without this line, the C types would be hidden symbols,
@@ -17,6 +19,18 @@ namespace crossing {
 // destroyed.
 struct Error : std::runtime_error {
   using std::runtime_error::runtime_error;
+};
+
+// A copy of a crossing_Review that owns its lists. crossing.h describes the fields.
+struct Review {
+  crossing_Verdict verdict;
+  std::vector<crossing_Fault> faults;
+  crossing_WalkSignal walk_signal;
+  int64_t crossing_ms;
+  std::optional<int64_t> cross_traffic_after_ms;
+  std::optional<crossing_Surge> surge;
+  std::vector<crossing_CloseCall> close_calls;
+  std::vector<crossing_Account> vehicles;
 };
 
 class Intersection {
@@ -40,9 +54,26 @@ class Intersection {
   std::vector<crossing_Sound> sounds() const {
     crossing_SoundList list;
     check(crossing_try_Intersection_sounds(heap_.get(), &handle_, &list));
-    std::vector<crossing_Sound> sounds(list.data, list.data + list.size);
+    std::vector<crossing_Sound> sounds = to_vector(list);
     check(crossing_try_drop_SoundList(heap_.get(), &list));
     return sounds;
+  }
+
+  Review review() const {
+    crossing_Review made;
+    check(crossing_try_Intersection_review(heap_.get(), &handle_, &made));
+    Review review{
+        .verdict = made.verdict,
+        .faults = to_vector(made.faults),
+        .walk_signal = made.walk_signal,
+        .crossing_ms = made.crossing_ms,
+        .cross_traffic_after_ms = to_optional(made.cross_traffic_after_ms),
+        .surge = to_optional(made.surge),
+        .close_calls = to_vector(made.close_calls),
+        .vehicles = to_vector(made.vehicles),
+    };
+    check(crossing_try_drop_Review(heap_.get(), &made));
+    return review;
   }
 
   crossing_WalkSignal walk_signal() const {
@@ -60,6 +91,17 @@ class Intersection {
  private:
   static void check(crossing_TryStatus status) {
     if (status != crossing_RETURNED) throw Error(crossing_stopped());
+  }
+
+  template <class List>
+  static std::vector<std::remove_pointer_t<decltype(List::data)>> to_vector(const List &list) {
+    return {list.data, list.data + list.size};
+  }
+
+  template <class OrNone>
+  static std::optional<decltype(OrNone::value)> to_optional(const OrNone &maybe) {
+    if (!maybe.is_some) return std::nullopt;
+    return maybe.value;
   }
 
   // Freeing the heap frees everything that the library made for this intersection.

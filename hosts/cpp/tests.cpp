@@ -99,6 +99,49 @@ void sounds_move_smoothly_and_begin_faintly() {
   }
 }
 
+void a_review_names_masked_cars_and_changes_nothing() {
+  crossing::Intersection reviewed(main_street(4)), untouched(main_street(4));
+  int masked_electric_cars = 0, faults = 0;
+  for (int step = 0; step < 900 * kStepsPerSecond; step++) {
+    reviewed.step();
+    untouched.step();
+    if (step % kStepsPerSecond != 0) continue;
+
+    crossing::Review review = reviewed.review();
+    EXPECT((review.verdict == crossing_Verdict_at_fault) == !review.faults.empty());
+    faults += review.faults.size();
+    for (const crossing_CloseCall &call : review.close_calls) {
+      if (call.account.hearing.kind != crossing_Hearing_masked_by) continue;
+      masked_electric_cars += call.account.vehicle.tag == kElectricCar;
+      for (const crossing_Fault &fault : review.faults) {
+        EXPECT(fault.mistake != crossing_Mistake_stepped_in_front ||
+               fault.vehicle.id != call.account.vehicle.id);
+      }
+    }
+  }
+  EXPECT(masked_electric_cars > 0 && faults > 0);
+  EXPECT(reviewed.sounds().at(0).bearing == untouched.sounds().at(0).bearing);
+}
+
+// The widest roads, jammed with the shortest and loudest vehicles, and the slowest learner.
+void the_largest_setup_runs() {
+  std::vector<crossing_Lane> lanes(10, {0, 3600, 0});
+  lanes.front().left_per_hour = lanes.back().right_per_hour = 3600;
+  crossing_VehicleKind kind{.tag = 0, .share = 1, .length_m = 1, .acceleration = 6,
+                            .idle_db = 120, .pulling_db = 120, .rolling_db = 120};
+
+  crossing_Setup setup = main_street(5);
+  setup.north = setup.east = setup.south = setup.west = {
+      .lanes = {lanes.data(), lanes.size(), 0}, .exit_lanes = 10, .speed_kmh = 110, .mix = {&kind, 1, 0}};
+  setup.lane_width_m = 6;
+  setup.learner.walking_speed = 0.2;
+
+  crossing::Intersection intersection(setup);
+  for (int step = 0; step < 240 * kStepsPerSecond; step++) intersection.step();
+  crossing::Review review = intersection.review();
+  EXPECT(review.crossing_ms == 602'500 && review.vehicles.size() > 2000);
+}
+
 }  // namespace
 
 int main() {
@@ -106,5 +149,7 @@ int main() {
   the_streets_take_turns_for_an_hour();
   the_push_button_brings_a_whole_pedestrian_phase();
   sounds_move_smoothly_and_begin_faintly();
+  a_review_names_masked_cars_and_changes_nothing();
+  the_largest_setup_runs();
   std::puts("The C++ tests passed.");
 }
