@@ -8,7 +8,9 @@ import ./src/memory { Memory }
 import ./src/outlook { look_ahead }
 import ./src/review { Review, review_of }
 import ./src/scene { Scene }
-import ./src/signal { Light, Signal, Timing, WalkSignal, keeps_lights, keeps_walk, step_ms }
+import ./src/signal {
+  Light, Signal, Timing, WalkSignal, keeps_lights, keeps_walk, shows_the_same, step_ms,
+}
 import ./src/sound { Power, Sound, power_of, voice_of }
 import ./src/traffic { DetectorLength, Drivers, Traffic }
 import ./src/vehicle { Level }
@@ -35,8 +37,22 @@ pub data Setup {
 const warm_up_ms = 120_000
 
 pub type Intersection { scene: Scene, crosswalk: Crosswalk, memory: Memory }
+  // Only time changes the signals, and nothing changes their settings or moves the learner.
+  claim every pub method except [step] { shows_the_same((old self).scene.signal, @scene.signal) }
+  claim every pub method {
+    identical(@crosswalk, old @crosswalk) and every street: Street {
+      @scene.signal.timing(street) == (old self).scene.signal.timing(street)
+    }
+  }
 
+// Begins a lesson, with traffic already on the roads.
 export fn Intersection.new(setup: Setup) -> Intersection fails BadSetup {
+  claim if succeeds {
+    result.scene.signal.timing(:north_south) == setup.north_south
+      and result.scene.signal.timing(:east_west) == setup.east_west
+      and result.crosswalk.learner.crosses == setup.learner.crosses
+  }
+
   var scene = Scene {
     layout: Layout.new([setup.north, setup.east, setup.south, setup.west], setup.lane_width_m),
     detector_m: setup.detector_m,

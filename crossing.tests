@@ -1,9 +1,10 @@
 // These run whole lessons, and check each review using only what a caller is given.
 
 import ./src/crosswalk { Side }
+import ./src/layout { SpeedLimit }
 import ./src/review { Mistake, Verdict }
 import ./src/samples { busy_road, lane, plain_road, usual }
-import ./src/vehicle { Vehicle }
+import ./src/vehicle { Vehicle, VehicleKind }
 
 const background_db = 48.0
 
@@ -156,4 +157,21 @@ test "a deserted intersection is silent" {
   intersection =
     Intersection.new(Setup { ..busy_setup(7), north: road, east: road, south: road, west: road })
   expect intersection.sounds().is_empty() and intersection.review().verdict == :clear
+}
+
+// Generated lanes seldom fit together, so this keeps the lanes and generates everything else.
+test "any setup that's accepted runs and can be reviewed" (
+  any_setup: Setup,
+  kind: VehicleKind,
+  speed_kmh: SpeedLimit,
+) {
+  set_time_limit(120s)
+  road = Road { ..plain_road(100, 200, 100), speed_kmh, mix: [kind] }
+  var intersection =
+    Intersection.new(Setup { ..any_setup, north: road, east: road, south: road, west: road })
+  for _ in 0..200 { intersection.step() }
+
+  expect intersection.sounds()
+    .all(sound => sound.bearing.abs() <= 180.0 and 0.0 <= sound.loudness_db < 151.0)
+  expect intersection.review().vehicles.size >= intersection.sounds().size
 }

@@ -55,9 +55,7 @@ pub type Signal {
 }
   claim @served_walk is :dont_walk or @served_light is :green
   // Only time changes what the signal shows.
-  claim every pub method except [step] {
-    identical(self, Signal { ..old self, is_walk_requested: @is_walk_requested })
-  }
+  claim every pub method except [step] { shows_the_same(old self, self) }
 
 // Begins with red all round. The north-south street gets the first green.
 pub fn Signal.new(north_south: Timing, east_west: Timing) -> Signal {
@@ -66,7 +64,7 @@ pub fn Signal.new(north_south: Timing, east_west: Timing) -> Signal {
   Signal { timings: [north_south, east_west] }
 }
 
-fn Signal.timing(self, street: Street) -> Timing { @timings[Int(street)] }
+pub fn Signal.timing(self, street: Street) -> Timing { @timings[Int(street)] }
 
 pub fn Signal.light(self, street: Street) -> Light {
   if street == @served { @served_light } else { :red }
@@ -123,6 +121,11 @@ pub spec fn keeps_lights(before: Signal, after: Signal) -> Bool {
     :yellow => age >= timing.yellow_ms and is_same_street and after.served_light is :red
     :red => age >= timing.all_red_ms and not is_same_street and after.served_light is :green
   }
+}
+
+// Nothing differs but the presses of the push button.
+pub spec fn shows_the_same(before: Signal, after: Signal) -> Bool {
+  identical(after, Signal { ..before, is_walk_requested: after.is_walk_requested })
 }
 
 pub fn Signal.step(edit self, detected: Detected) {
