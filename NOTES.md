@@ -2,8 +2,9 @@
 
 ## Open questions
 - **Which button is "the learner's button"?** It's taken to mean "I would cross now". A signal that responds to traffic also has a push button on the pole, so the library has a call for each.
-- **What is "the surrounding noise"?** It's taken to be the background plus every other vehicle, from any direction. People can pick out a somewhat quieter sound by its direction or pitch, so this errs in the learner's favor.
+- **What is "the surrounding noise"?** It's taken to be the background plus every other vehicle, from any direction. People can pick out a somewhat quieter sound by its direction or pitch, so this errs in the learner's favor. It also means that cars in one surge can mask each other, and the surge is then reported as unheard.
 - **Is it a fault to cross at a bad moment when there was nothing to hear?** It's taken not to be. The review calls the moment risky, and leaves the rest to the trainer.
+- **Do drivers yield to the learner?** It's taken that they don't, even during the walk signal. So a fault is a mistake in listening, and says nothing about who had the right of way.
 
 ## Rules that must always hold
 1. Through traffic on the two streets never has green together.
@@ -13,3 +14,27 @@
 5. The review judges the same sounds that the learner was given, and the same traffic that would really have come.
 6. Nobody who waits at a red light, or presses the push button, waits forever.
 7. Vehicles never drive through each other.
+
+## Other rules
+### Roads and drivers
+- The streets meet at right angles, and traffic keeps right. There are no turn arrows, cyclists or other pedestrians.
+- Only the lane at the center line may turn left, and only the one at the curb may turn right. Through traffic keeps straight, so it needs an exit lane in line with its own. A setup that breaks these is refused.
+- Vehicles arrive at random, 250 m out, and never change lanes. If a queue reaches that far, they wait out of earshot.
+- A driver who is turning left pulls past the stop line to wait for a gap, and finishes the turn once the green ends. The cross street waits for them.
+- A driver who is too near to stop when the yellow begins goes on, even if a short yellow turns red first.
+- The traffic has run for two minutes before a lesson begins. A surge from before the lesson doesn't count.
+
+### Signals
+- Time moves in steps of 50 ms, and each signal time is rounded up to a whole step.
+- A green rests until someone else is waiting, and its maximum counts from then. A pedestrian phase holds it past the maximum.
+- A walk signal begins only at the start of a green, where a surge can announce it. A press during that green, even during its walk signal, asks for the next one.
+- The flashing time is the trainer's choice, and may be too short for the learner. The review shows that.
+
+### Reviews
+- A vehicle is audible if it was above the noise for half a second in all, out of the last five seconds.
+- A surge is a parallel vehicle that had stopped and then goes straight on, in the first ten seconds of its green. It's judged on those seconds, however long ago they were, and is forgotten when the crossed street gets its green.
+- A close call is a moving vehicle on the crosswalk, within a lane's width of where the learner would be by then.
+- A close call is a fault only if it would come within five seconds, and the vehicle has been audible since it last stood still.
+- Crossing while the crossed street has green or yellow is a fault only if its through traffic was audible, driving through.
+- Running out of time is a fault only if the walk signal isn't on, and the surge was first audible over four seconds ago.
+- A moment can be clear with no walk signal and no surge. The review reports both, so that the trainer can tell judgment from luck.

@@ -17,9 +17,9 @@ const prompt_ms = 4_000
 pub type Verdict =
   // The learner would be across before the cross traffic's green, with no vehicle passing close.
   | clear
-  // They wouldn't, but nothing that they could hear said so.
+  // They wouldn't, but no audible vehicle gave a fair warning.
   | risky
-  // They wouldn't, and an audible vehicle said so. The review's faults name it.
+  // They wouldn't, and an audible vehicle did warn them. The review's faults name it.
   | at_fault
 
 pub type Mistake =
