@@ -21,6 +21,7 @@
 - Only the lane at the center line may turn left, and only the one at the curb may turn right. Through traffic keeps straight, so it needs an exit lane in line with its own. A setup that breaks these is refused.
 - Vehicles arrive at random, 250 m out, and never change lanes. If a queue reaches that far, they wait out of earshot.
 - A driver who is turning left pulls past the stop line to wait for a gap, and finishes the turn once the green ends. The cross street waits for them.
+- A driver who has stood at the stop line through one whole green is let through by those who would turn left across their path. After two, or after two minutes of green in all, everyone who would cross it gives way, even at a green light. Whoever has waited longer goes first.
 - A driver who is too near to stop when the yellow begins goes on, even if a short yellow turns red first.
 - The traffic has run for two minutes before a lesson begins. A surge from before the lesson doesn't count.
 

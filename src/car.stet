@@ -1,7 +1,8 @@
 // How one vehicle speeds up, follows and stops. Units are meters and seconds.
 
-import ./signal { step_ms }
+import ./signal { Light, step_ms }
 import ./vehicle { Vehicle, VehicleKind }
+import ./wait { Wait }
 
 const step_s = F64(step_ms) / 1000.0
 
@@ -42,6 +43,7 @@ pub data Car {
   // How long the driver takes to move off once the way is clear, and how much of that has passed.
   reaction_s: F64,
   reacted_s: F64 = 0.0,
+  wait: Wait = Wait.new(),
 }
 
 pub fn Car.rear(self) -> F64 { @position - @kind.length_m }
@@ -76,6 +78,11 @@ pub fn Car.must_decide_about(self, position: F64) -> Bool {
 // Returns whether another driver would expect this one at its stop line within that time.
 pub fn Car.is_due_within(self, seconds: F64) -> Bool {
   -@position < seconds * max(@speed, queue_speed)
+}
+
+// Counts one step of the wait, if the driver has reached the stop line and isn't yet going.
+pub fn Car.keep_waiting(edit self, light: Light) {
+  if @progress is not :going and @must_decide_about(0.0) { @wait.add_step(light) }
 }
 
 pub fn Car.commit(edit self, progress: Progress) {

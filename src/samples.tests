@@ -3,12 +3,14 @@
 import ./car { Car }
 import ./compass { Leg, Turn }
 import ./hearing { Frame }
-import ./layout { Flow, Lane, LaneWidth, Layout, Road }
+import ./layout { Flow, Lane, LaneWidth, Layout, Road, SpeedLimit }
 import ./scene { Scene }
 import ./signal { Detected, Signal, Timing, step_ms }
 import ./sound { Power, Sound, Voice, decibels }
 import ./traffic { Drivers, Traffic }
-import ./vehicle { Vehicle, diesel_bus, electric_car, gasoline_car }
+import ./vehicle {
+  Acceleration, Vehicle, VehicleKind, VehicleLength, diesel_bus, electric_car, gasoline_car,
+}
 
 pub const usual = Timing {
   min_green_ms: 5_000,
@@ -43,6 +45,24 @@ pub fn busy_road() -> Road {
     exit_lanes: 2,
     speed_kmh: 50.0,
     mix: [gasoline_car(0, 6), electric_car(1, 3), diesel_bus(2, 1)],
+  }
+}
+
+// A road for generated tests. Half of its vehicles are of a generated kind.
+pub data AnyRoad {
+  speed_kmh: SpeedLimit,
+  length_m: VehicleLength,
+  acceleration: Acceleration,
+  is_wide: Bool,
+}
+
+pub fn AnyRoad.road(self) -> Road {
+  odd = VehicleKind { ..gasoline_car(1, 1), length_m: @length_m, acceleration: @acceleration }
+  Road {
+    lanes: if @is_wide { [lane(200, 200, 0), lane(0, 200, 200)] } else { [lane(150, 300, 150)] },
+    exit_lanes: 2,
+    speed_kmh: @speed_kmh,
+    mix: [gasoline_car(0, 1), odd],
   }
 }
 

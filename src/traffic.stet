@@ -99,7 +99,11 @@ fn Traffic.move_coming(edit self, layout: Layout, signal: Signal, exit_tails: Ta
       is_next = ahead.progress is :going
     }
 
-    if is_next { car.commit(@decide(car, layout, signal)) }
+    if is_next {
+      car.keep_waiting(signal.light(car.vehicle.from.street()))
+      car.commit(@decide(car, layout, signal))
+    }
+
     match car.progress {
       :approaching => allowed = min(allowed, car.speed_to_stop_at(0.0))
       :waiting_to_turn => allowed = min(allowed, car.speed_to_stop_at(stop_line_setback))
@@ -127,13 +131,16 @@ fn Traffic.decide(self, car: Car, layout: Layout, signal: Signal) -> Progress {
         :red => @may_turn_on_red(car) and @has_gap(car, layout, signal)
       }
 
-      if may_enter and @is_box_free(route, wanted, layout) { return wanted }
+      if may_enter and @is_box_free(route, wanted, layout) and not @must_give_way(car, layout) {
+        return wanted
+      }
     }
 
     // This driver is past the stop line, and so finishes the turn whatever the light has become.
-    // Only oncoming traffic needs a gap, since the cross street is waiting for this driver.
+    // Only oncoming traffic needs a gap, since the cross street is waiting for this driver. Once
+    // the driver is overdue, oncoming traffic stops too, and then it would never leave one.
     :waiting_to_turn if car.must_decide_about(stop_line_setback) => {
-      has_gap = light is not :green or @has_gap(car, layout, signal)
+      has_gap = light is not :green or car.wait.is_overdue() or @has_gap(car, layout, signal)
       if has_gap and @is_box_free(route, :going, layout) { return :going }
     }
     else => {}
@@ -155,6 +162,16 @@ fn Traffic.is_box_free(self, route: Route, wanted: Progress, layout: Layout) -> 
     // Oncoming traffic passes a driver who is waiting to turn.
     is_oncoming = route.entry.leg.street() == other_route.entry.leg.street()
     is_oncoming and (wanted is :waiting_to_turn or other.progress is :waiting_to_turn)
+  })
+}
+
+// Returns whether the driver stays at the stop line for someone who has waited too long.
+fn Traffic.must_give_way(self, car: Car, layout: Layout) -> Bool {
+  route = layout.routes[car.route]
+  @coming.any(other => {
+    other.progress is not :going
+      and other.wait.goes_before(car.wait, route.turn is :left)
+      and route.conflicts_with(layout.routes[other.route])
   })
 }
 

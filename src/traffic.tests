@@ -1,10 +1,10 @@
 import ./compass { Leg, Point, Turn }
-import ./layout { LaneWidth, Road, SpeedLimit }
+import ./layout { LaneWidth, Road }
 import ./samples {
-  busy_road, empty_scene, lane, place, plain_road, scene_of, turn_north_south_green,
+  AnyRoad, busy_road, empty_scene, lane, place, plain_road, scene_of, turn_north_south_green,
 }
 import ./scene { Scene }
-import ./vehicle { Acceleration, VehicleKind, VehicleLength, gasoline_car }
+import ./vehicle { VehicleKind, gasoline_car }
 
 // Runs the traffic while the signal stays as it is.
 fn Scene.hold(edit self, seconds: Int) {
@@ -160,23 +160,6 @@ fn Scene.has_collision(self) -> Bool {
   }
 
   false
-}
-
-data AnyRoad {
-  speed_kmh: SpeedLimit,
-  length_m: VehicleLength,
-  acceleration: Acceleration,
-  is_wide: Bool,
-}
-
-fn AnyRoad.road(self) -> Road {
-  odd = VehicleKind { ..gasoline_car(1, 1), length_m: @length_m, acceleration: @acceleration }
-  Road {
-    lanes: if @is_wide { [lane(200, 200, 0), lane(0, 200, 200)] } else { [lane(150, 300, 150)] },
-    exit_lanes: 2,
-    speed_kmh: @speed_kmh,
-    mix: [gasoline_car(0, 1), odd],
-  }
 }
 
 test "vehicles never drive through each other" (roads: [AnyRoad; 4], width: LaneWidth, seed: Int) {

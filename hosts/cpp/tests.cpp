@@ -1,4 +1,5 @@
 // Tests the built library from C++.
+#include <algorithm>
 #include <cmath>
 #include <cstdio>
 #include <cstdlib>
@@ -78,6 +79,37 @@ void the_push_button_brings_a_whole_pedestrian_phase() {
   EXPECT(shown_ms[crossing_WalkSignal_flashing] == 7000);
 }
 
+// Returns the longest that any vehicle is heard standing still, in an hour.
+int longest_stand_s(const crossing_Setup &setup) {
+  crossing::Intersection intersection(setup);
+  std::map<int64_t, int> stood_s;
+  int longest = 0;
+  for (int second = 0; second < 3600; second++) {
+    for (int step = 0; step < kStepsPerSecond; step++) intersection.step();
+    for (const crossing_Sound &sound : intersection.sounds()) {
+      int &stood = stood_s[sound.vehicle.id];
+      stood = sound.speed_kmh == 0 ? stood + 1 : 0;
+      longest = std::max(longest, stood);
+    }
+  }
+  return longest;
+}
+
+void slow_left_turns_strand_nobody_on_the_side_street() {
+  crossing_Lane lanes[] = {{250, 280, 0}, {0, 280, 80}};
+  crossing_VehicleKind kind = crossing_diesel_bus(kBus, 1);
+  crossing_Setup setup = main_street(1);
+  setup.north.lanes = setup.south.lanes = {lanes, std::size(lanes), 0};
+  setup.north.mix = setup.south.mix = {&kind, 1, 0};
+  setup.east_west.min_green_ms = setup.east_west.max_green_ms = 4'000;
+  EXPECT(longest_stand_s(setup) < 240);
+
+  kind.length_m = 20;
+  kind.acceleration = 0.6;
+  setup.east_west.min_green_ms = setup.east_west.max_green_ms = 7'000;
+  EXPECT(longest_stand_s(setup) < 240);
+}
+
 void sounds_move_smoothly_and_begin_faintly() {
   crossing::Intersection intersection(main_street(3));
   std::map<int64_t, crossing_Sound> last;
@@ -148,6 +180,7 @@ int main() {
   bad_settings_are_refused_with_a_reason();
   the_streets_take_turns_for_an_hour();
   the_push_button_brings_a_whole_pedestrian_phase();
+  slow_left_turns_strand_nobody_on_the_side_street();
   sounds_move_smoothly_and_begin_faintly();
   a_review_names_masked_cars_and_changes_nothing();
   the_largest_setup_runs();

@@ -1,0 +1,97 @@
+// These watch the signal and the traffic together, under any drivers and any signal times. They go
+// by where the vehicles are, and not by what the drivers have decided.
+
+import ./car { Car }
+import ./layout { LaneWidth, Road, stop_line_setback }
+import ./samples { AnyRoad, busy_road, lane, plain_road, scene_of, usual }
+import ./signal { Interval, Timing, step_ms }
+import ./traffic { Drivers }
+import ./vehicle { VehicleKind, diesel_bus }
+
+// Longer times only leave more room for traffic to clear, and would use up a run on one cycle.
+type Brief = Int where 1 <= it <= 8_000
+
+data AnyTiming {
+  green_ms: Brief,
+  more_green_ms: Brief,
+  extension_ms: Brief,
+  yellow_ms: Brief,
+  all_red_ms: Brief,
+  is_always_served: Bool,
+}
+
+fn AnyTiming.timing(self) -> Timing {
+  Timing {
+    ..usual,
+    min_green_ms: @green_ms,
+    max_green_ms: @green_ms + 2 * (@more_green_ms - 1),
+    extension_ms: @extension_ms,
+    yellow_ms: @yellow_ms,
+    all_red_ms: @all_red_ms,
+    is_always_served: @is_always_served,
+  }
+}
+
+data AnyScene {
+  roads: [AnyRoad; 4],
+  lane_width: LaneWidth,
+  timings: [AnyTiming; 2],
+  detector_m: DetectorLength,
+  drivers: Drivers,
+  seed: Int,
+}
+
+fn AnyScene.scene(self) -> Scene {
+  roads = [@roads[0].road(), @roads[1].road(), @roads[2].road(), @roads[3].road()]
+  Scene {
+    ..scene_of(roads, @seed, @lane_width),
+    detector_m: @detector_m,
+    signal: Signal.new(@timings[0].timing(), @timings[1].timing()),
+    traffic: Traffic.new(@drivers, @seed),
+  }
+}
+
+// Returns the longest that any vehicle took to get from its stop line into the box.
+fn Scene.longest_wait_s(edit self, seconds: Int) -> Int {
+  var reached_ms = Map<Int, Int>(), longest_ms = 0
+  for ms in 0..seconds * 1000 by step_ms {
+    @step()
+    for car in @traffic.coming {
+      if not -1.0 < car.position < stop_line_setback + 1.0 { continue }
+      longest_ms = max(longest_ms, ms - reached_ms.get_or_insert(car.vehicle.id, ms))
+    }
+  }
+
+  longest_ms / 1000
+}
+
+test "nobody is stranded at a stop line" (any_scene: AnyScene) {
+  set_time_limit(120s)
+  var scene = any_scene.scene()
+  expect scene.longest_wait_s(600) < 360
+}
+
+fn fixed(green_ms: Interval, yellow_ms: Interval = 4_000, all_red_ms: Interval = 2_000) -> Timing {
+  Timing { ..usual, min_green_ms: green_ms, max_green_ms: green_ms, yellow_ms, all_red_ms }
+}
+
+test "trucks that are still turning left don't use up every one of the side street's greens" {
+  truck = VehicleKind { ..diesel_bus(0, 1), length_m: 20.0, acceleration: 0.6 }
+  main = Road { ..busy_road(), lanes: [lane(250, 280, 0), lane(0, 280, 80)], mix: [truck] }
+  var scene = scene_of([main, plain_road(30, 130, 50), main, plain_road(30, 130, 50)])
+  scene.signal = Signal.new(fixed(40_000), fixed(7_000))
+  expect scene.longest_wait_s(900) < 240
+}
+
+test "everyone gets through at a crawl, though the lights change at every step" {
+  road = Road { ..plain_road(150, 300, 150), speed_kmh: 7.0 }
+  var scene = scene_of([road, road, road, road])
+  scene.signal = Signal.new(fixed(1, 1, 1), fixed(1, 1, 1))
+  expect scene.longest_wait_s(600) < 120
+}
+
+test "a driver gets to turn left under a green that rests, though oncoming traffic leaves no gap" {
+  nobody = plain_road(0, 0, 0)
+  var scene = scene_of([plain_road(100, 0, 0), nobody, plain_road(0, 3600, 0), nobody])
+  expect 120 <= scene.longest_wait_s(600) < 140
+}
