@@ -22,7 +22,7 @@
 - Vehicles arrive at random, 250 m out, and never change lanes. If a queue reaches that far, they wait out of earshot.
 - A driver who is turning left pulls past the stop line to wait for a gap, and finishes the turn once the green ends. The cross street waits for them.
 - A driver who has stood at the stop line through one whole green is let through by those who would turn left across their path. After two, or after two minutes of green in all, everyone who would cross it gives way, even at a green light. Whoever has waited longer goes first.
-- A driver who is too near to stop when the yellow begins goes on, even if a short yellow turns red first.
+- A driver who is too near to stop when the yellow begins goes on, even if a short yellow turns red first. So does one who has begun to move off at the line. One who is still standing when it turns red stays, and moves off at once at a later green if they've missed a whole one.
 - The traffic has run for two minutes before a lesson begins. A surge from before the lesson doesn't count.
 
 ### Signals

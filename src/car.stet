@@ -86,8 +86,11 @@ pub fn Car.keep_waiting(edit self, light: Light) {
 }
 
 pub fn Car.commit(edit self, progress: Progress) {
-  // A driver who has been watching for a gap saw it coming, and moves off at once.
-  if @progress is :waiting_to_turn and progress is :going { @reacted_s = @reaction_s }
+  // A driver who has been watching for a gap saw it coming, and moves off at once. So does one who
+  // has missed a green, since the next may also be over before they could react.
+  has_gap = @progress is :waiting_to_turn and progress is :going
+  has_next_green = @progress is :approaching and progress is not :approaching
+  if has_gap or (has_next_green and @wait.has_missed_green()) { @reacted_s = @reaction_s }
   @progress = progress
 }
 

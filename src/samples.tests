@@ -1,7 +1,7 @@
 // Settings that several modules' tests share.
 
 import ./car { Car }
-import ./compass { Leg, Turn }
+import ./compass { Leg, Point, Turn }
 import ./hearing { Frame }
 import ./layout { Flow, Lane, LaneWidth, Layout, Road, SpeedLimit }
 import ./scene { Scene }
@@ -127,4 +127,23 @@ pub fn place(edit scene: Scene, from: Leg, turn: Turn, position: F64, speed: F64
   car.vehicle.id = -1 - scene.traffic.coming.size
   scene.traffic.add(car)
   car.vehicle.id
+}
+
+// Returns points along the middle of the vehicle, no more than a meter apart.
+fn spine(car: Car, layout: Layout) -> List<Point> {
+  route = layout.routes[car.route]
+  List.filled_by(26, i => route.point_at(car.position - car.kind.length_m * F64(i) / 25.0))
+}
+
+pub fn has_collision(scene: Scene) -> Bool {
+  cars = scene.traffic.cars()
+  spines = cars.map(car => spine(car, scene.layout))
+  for i, a in spines {
+    for j, b in spines[..i] {
+      if a[0].distance_to(b[0]) > cars[i].kind.length_m + cars[j].kind.length_m + 1.0 { continue }
+      if a.any(p => b.any(q => p.distance_to(q) < 0.9)) { return true }
+    }
+  }
+
+  false
 }

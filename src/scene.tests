@@ -3,10 +3,10 @@
 
 import ./car { Car }
 import ./layout { LaneWidth, Road, stop_line_setback }
-import ./samples { AnyRoad, busy_road, lane, plain_road, scene_of, usual }
+import ./samples { AnyRoad, busy_road, has_collision, lane, plain_road, scene_of, usual }
 import ./signal { Interval, Timing, step_ms }
 import ./traffic { Drivers }
-import ./vehicle { VehicleKind, diesel_bus }
+import ./vehicle { Vehicle, VehicleKind, diesel_bus }
 
 // Longer times only leave more room for traffic to clear, and would use up a run on one cycle.
 type Brief = Int where 1 <= it <= 8_000
@@ -94,4 +94,78 @@ test "a driver gets to turn left under a green that rests, though oncoming traff
   nobody = plain_road(0, 0, 0)
   var scene = scene_of([plain_road(100, 0, 0), nobody, plain_road(0, 3600, 0), nobody])
   expect 120 <= scene.longest_wait_s(600) < 140
+}
+
+// Returns whether stopping at the line would take firm braking, or the vehicle is at it already.
+fn is_too_near_to_stop(car: Car) -> Bool {
+  -car.position <= car.speed * car.speed / 6.0 + 0.25 * car.speed + 0.6
+}
+
+// Returns the first vehicle that crosses its stop line on red with no excuse.
+fn Scene.first_to_run_red(edit self, seconds: Int, may_turn_on_red: Bool) -> Vehicle? {
+  // Those who couldn't stop for their last yellow and haven't stood at the red since, and those who
+  // have stood at the line.
+  var caught = Set<Int>(), stopped = Set<Int>()
+  for _ in 0..seconds * 1000 by step_ms {
+    before = self
+    @step()
+    for car in before.traffic.coming {
+      if car.position > 0.0 { continue }
+      Vehicle { id, from, turn, .. } = car.vehicle
+      now = @traffic.coming.first_where(each => each.vehicle.id == id) else panic("it's not far")
+      light = @signal.light(from.street())
+
+      if before.signal.light(from.street()) is :green and light is :yellow {
+        caught.swap_remove(id)
+        if is_too_near_to_stop(car) { caught.add(id) }
+      }
+
+      if light is :red and now.speed == 0.0 {
+        caught.swap_remove(id)
+        if car.position > -1.0 { stopped.add(id) }
+      }
+
+      is_turn_on_red = may_turn_on_red and turn is :right and stopped.has(id)
+      if light is :red and now.position > 0.0 and not (caught.has(id) or is_turn_on_red) {
+        return car.vehicle
+      }
+    }
+  }
+
+  none
+}
+
+test "nobody runs a red light that they could have stopped for" (any_scene: AnyScene) {
+  set_time_limit(120s)
+  var scene = any_scene.scene()
+  expect scene.first_to_run_red(180, any_scene.drivers.may_turn_right_on_red) is none
+}
+
+test "nobody moves off on red because a green and its yellow were over before they could react" {
+  timing = each(fixed(1, 1, 1), fixed(500, 500), fixed(4_000, 500))
+  var scene = scene_of([busy_road(), busy_road(), busy_road(), busy_road()])
+  scene.signal = Signal.new(timing, timing)
+  expect scene.first_to_run_red(300, true) is none
+  expect scene.traffic.leaving.any(car => car.vehicle.turn is :through)
+}
+
+test "nobody brakes wildly" (any_scene: AnyScene) {
+  set_time_limit(120s)
+  var scene = any_scene.scene(), speeds = Map<Int, F64>()
+  for _ in 0..180_000 by step_ms {
+    scene.step()
+    for car in scene.traffic.cars() {
+      expect (speeds.get(car.vehicle.id) else 0.0) - car.speed < 0.5
+      speeds[car.vehicle.id] = car.speed
+    }
+  }
+}
+
+test "vehicles never drive through each other, whatever the signal times" (any_scene: AnyScene) {
+  set_time_limit(120s)
+  var scene = any_scene.scene()
+  for ms in 0..120_000 by step_ms {
+    scene.step()
+    if ms % 500 == 0 { expect not has_collision(scene) }
+  }
 }

@@ -3,7 +3,7 @@
 import random
 import ./car { Car, Progress, speed_to_follow }
 import ./layout { LaneId, Layout, Route, lane_slots, stop_line_setback }
-import ./signal { Detected, Signal, step_ms }
+import ./signal { Detected, Light, Signal, step_ms }
 import ./vehicle { Vehicle }
 
 // Vehicles appear and vanish this many meters from the box, where they're far too faint to notice.
@@ -99,8 +99,10 @@ fn Traffic.move_coming(edit self, layout: Layout, signal: Signal, exit_tails: Ta
       is_next = ahead.progress is :going
     }
 
+    light = signal.light(car.vehicle.from.street())
+    if @has_lost_turn(car, light, is_next) { car.commit(:approaching) }
     if is_next {
-      car.keep_waiting(signal.light(car.vehicle.from.street()))
+      car.keep_waiting(light)
       car.commit(@decide(car, layout, signal))
     }
 
@@ -116,6 +118,13 @@ fn Traffic.move_coming(edit self, layout: Layout, signal: Signal, exit_tails: Ta
   }
 
   tails
+}
+
+// Returns whether a driver who meant to go has to stay behind the stop line after all. Those behind
+// them do too, or they'd hold the box with no way to reach it.
+fn Traffic.has_lost_turn(self, car: Car, light: Light, is_next: Bool) -> Bool {
+  is_standing_at_red = light is :red and car.speed == 0.0 and not @may_turn_on_red(car)
+  car.position <= 0.0 and (is_standing_at_red or not is_next)
 }
 
 // Returns how far the first driver in a lane who isn't yet going may go now.

@@ -1,7 +1,8 @@
-import ./compass { Leg, Point, Turn }
+import ./compass { Leg, Turn }
 import ./layout { LaneWidth, Road }
 import ./samples {
-  AnyRoad, busy_road, empty_scene, lane, place, plain_road, scene_of, turn_north_south_green,
+  AnyRoad, busy_road, empty_scene, has_collision, place, plain_road, scene_of,
+  turn_north_south_green,
 }
 import ./scene { Scene }
 import ./vehicle { VehicleKind, gasoline_car }
@@ -143,23 +144,15 @@ test "a driver turns right on red only where that's allowed, and yields to the c
   expect scene.ids_past_box() == if is_allowed { [crossing, turner] } else { [crossing] }
 }
 
-// Returns points along the middle of the vehicle, no more than a meter apart.
-fn spine(car: Car, layout: Layout) -> List<Point> {
-  route = layout.routes[car.route]
-  List.filled_by(26, i => route.point_at(car.position - car.kind.length_m * F64(i) / 25.0))
-}
+test "a driver who has stood still until the red stays, and frees the box along with those behind" {
+  var scene = empty_scene()
+  turn_north_south_green(edit scene)
+  _ = place(edit scene, :east, :through, 0.0, 0.0)
+  _ = place(edit scene, :east, :through, -12.0, 3.0)
+  for edit car in scene.traffic.coming { car.progress = :going }
 
-fn Scene.has_collision(self) -> Bool {
-  cars = @traffic.cars()
-  spines = cars.map(car => spine(car, @layout))
-  for i, a in spines {
-    for j, b in spines[..i] {
-      if a[0].distance_to(b[0]) > cars[i].kind.length_m + cars[j].kind.length_m + 1.0 { continue }
-      if a.any(p => b.any(q => p.distance_to(q) < 0.9)) { return true }
-    }
-  }
-
-  false
+  scene.traffic.step(scene.layout, scene.signal)
+  expect scene.traffic.coming.all(car => car.progress is :approaching)
 }
 
 test "vehicles never drive through each other" (roads: [AnyRoad; 4], width: LaneWidth, seed: Int) {
@@ -168,6 +161,6 @@ test "vehicles never drive through each other" (roads: [AnyRoad; 4], width: Lane
     scene_of([roads[0].road(), roads[1].road(), roads[2].road(), roads[3].road()], seed, width)
   for ms in 0..120_000 by step_ms {
     scene.step()
-    if ms % 500 == 0 { expect not scene.has_collision() }
+    if ms % 500 == 0 { expect not has_collision(scene) }
   }
 }

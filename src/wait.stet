@@ -21,11 +21,12 @@ pub fn Wait.add_step(edit self, light: Light) {
   @was_green = light is :green
 }
 
+pub fn Wait.has_missed_green(self) -> Bool { @missed_greens > 0 }
 pub fn Wait.is_overdue(self) -> Bool { @missed_greens >= 2 or @green_ms >= patience_ms }
 
 // Returns whether this driver is let through by another, who would cross their path. Left turns
 // give way a green sooner, since they're the ones that linger, and that's usually enough.
 pub fn Wait.goes_before(self, other: Wait, is_other_turning_left: Bool) -> Bool {
   // Both waits grow at the same rate, so the order never changes and nobody waits in a circle.
-  @ms > other.ms and (@is_overdue() or (is_other_turning_left and @missed_greens > 0))
+  @ms > other.ms and (@is_overdue() or (is_other_turning_left and @has_missed_green()))
 }
