@@ -44,6 +44,25 @@ pub type Intersection { scene: Scene, crosswalk: Crosswalk, memory: Memory }
       @scene.signal.timing(street) == (old self).scene.signal.timing(street)
     }
   }
+  // A press of the push button is remembered until its walk signal begins, and is never set back.
+  claim every pub method {
+    if (old self).owes_walk() {
+      if @owes_walk() {
+        @countdown_ms() <= (old self).countdown_ms()
+      } else {
+        (old self).walk_signal() is :dont_walk and @walk_signal() is :walk
+      }
+    }
+  }
+
+// Whether a press of the push button is waiting, and the longest that it still can.
+spec fn Intersection.owes_walk(self) -> Bool {
+  @scene.signal.owes_walk_beside(@crosswalk.parallel_street())
+}
+
+spec fn Intersection.countdown_ms(self) -> Int {
+  @scene.signal.countdown_ms(@crosswalk.parallel_street())
+}
 
 // Begins a lesson, with traffic already on the roads.
 export fn Intersection.new(setup: Setup) -> Intersection fails BadSetup {
@@ -77,6 +96,7 @@ fn listen(scene: Scene, crosswalk: Crosswalk, time_ms: Int, background: Power) -
 export fn Intersection.step(edit self) {
   claim keeps_lights((old self).scene.signal, @scene.signal)
   claim every street: Street { keeps_walk((old self).scene.signal, @scene.signal, street) }
+  claim if @owes_walk() { @countdown_ms() <= (old self).countdown_ms() - step_ms }
 
   @scene.step()
 
@@ -96,6 +116,8 @@ export fn Intersection.walk_signal(self) -> WalkSignal {
 
 // Presses the button on the pole, which brings a walk signal with the next parallel green.
 export fn Intersection.request_walk(edit self) {
+  claim @owes_walk()
+
   @scene.signal.request_walk_beside(@crosswalk.parallel_street())
 }
 
@@ -124,5 +146,26 @@ pub proof fn no_conflicting_greens(intersection: Intersection, leg: Leg) {
 pub proof fn walk_is_protected(intersection: Intersection) {
   claim if intersection.walk_signal() is not :dont_walk {
     intersection.light(intersection.crosswalk.learner.crosses) is :red
+  }
+}
+
+// **No press waits forever.** This makes a caller's own calls: it presses the button, and steps
+// until a walk signal begins. That takes no longer than a cycle, whatever the traffic does.
+pub fn time_a_press(take intersection: Intersection) -> Int {
+  spec cycle_ms = (old intersection).scene.signal.longest_cycle_ms()
+
+  claim terminates
+  claim result <= cycle_ms
+
+  intersection.request_walk()
+  var waited_ms = 0
+  loop {
+    invariant intersection.owes_walk() and waited_ms + intersection.countdown_ms() <= cycle_ms
+    decreases intersection.countdown_ms()
+
+    was_walk = intersection.walk_signal() is :walk
+    intersection.step()
+    waited_ms += step_ms
+    if intersection.walk_signal() is :walk and not was_walk { return waited_ms }
   }
 }

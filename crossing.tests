@@ -123,6 +123,16 @@ test "reviews foresee the traffic and the lights that really come" {
   expect hits > 0
 }
 
+test "a press at any point in the cycle brings a walk signal within one cycle" {
+  var intersection = Intersection.new(busy_setup(8, each(:east, :south)))
+  intersection.request_walk()
+  for _ in 0..30 {
+    // The longest cycle is a pedestrian phase of 25 s, a green of 20 s, and 6 s after each.
+    expect time_a_press(intersection) <= 57_000
+    for _ in 0..3_000 by step_ms { intersection.step() }
+  }
+}
+
 test "a learner who can hear nothing is never faulted" {
   reviews =
     play(Setup { ..busy_setup(3), background_db: 100.0 }, 300).filter_map(each => each.review)

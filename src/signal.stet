@@ -54,6 +54,7 @@ pub type Signal {
   waited_ms: Int = 0,
 }
   claim @served_walk is :dont_walk or @served_light is :green
+  claim @light_age_ms >= 0 and @walk_age_ms >= 0 and @waited_ms >= 0
   // Only time changes what the signal shows.
   claim every pub method except [step] { shows_the_same(old self, self) }
 
@@ -75,9 +76,15 @@ pub fn Signal.walk_beside(self, street: Street) -> WalkSignal {
   if street == @served { @served_walk } else { :dont_walk }
 }
 
+// Whether a press of the push button is waiting for its walk signal.
+pub spec fn Signal.owes_walk_beside(self, street: Street) -> Bool {
+  @is_walk_requested[Int(street)]
+}
+
 // Asks for a walk signal at the start of the street's next green.
 pub fn Signal.request_walk_beside(edit self, street: Street) {
-  claim @is_walk_requested[Int(street)]
+  claim @owes_walk_beside(street)
+  claim @owes_walk_beside(street.other()) == (old self).owes_walk_beside(street.other())
 
   @is_walk_requested[Int(street)] = true
 }
@@ -128,6 +135,41 @@ pub spec fn shows_the_same(before: Signal, after: Signal) -> Bool {
   identical(after, Signal { ..before, is_walk_requested: after.is_walk_requested })
 }
 
+// The longest that a street's green, yellow and red all round can take while someone is waiting.
+// The extra steps are for rounding.
+pub spec fn Timing.longest_turn_ms(self) -> Int {
+  max(@max_green_ms, @walk_ms + @flashing_ms) + @yellow_ms + @all_red_ms + 4 * step_ms
+}
+
+pub spec fn Signal.longest_cycle_ms(self) -> Int {
+  @timing(:north_south).longest_turn_ms() + @timing(:east_west).longest_turn_ms()
+}
+
+// The longest that it can be until the street's next green, if someone waits for it throughout.
+pub spec fn Signal.countdown_ms(self, street: Street) -> Int {
+  timing = @timing(@served)
+  walk_left = match @served_walk {
+    :walk => max(timing.walk_ms - @walk_age_ms, 0) + step_ms + timing.flashing_ms
+    :flashing => timing.flashing_ms - @walk_age_ms
+    :dont_walk => 0
+  }
+
+  timers_left = max(timing.min_green_ms - @light_age_ms, timing.max_green_ms - @waited_ms)
+  green_left = max(max(walk_left, timers_left), 0)
+  turn_left = step_ms + match @served_light {
+    :green => green_left + step_ms + timing.yellow_ms + step_ms + timing.all_red_ms
+    :yellow => max(timing.yellow_ms - @light_age_ms, 0) + step_ms + timing.all_red_ms
+    :red => max(timing.all_red_ms - @light_age_ms, 0)
+  }
+
+  turn_left + if street == @served { @timing(street.other()).longest_turn_ms() } else { 0 }
+}
+
+// A countdown never starts from more than one cycle, and can't go on past zero.
+pub proof fn countdown_is_bounded(signal: Signal, street: Street) {
+  claim 0 < signal.countdown_ms(street) <= signal.longest_cycle_ms()
+}
+
 pub fn Signal.step(edit self, detected: Detected) {
   claim every street: Street { keeps_walk(old self, self, street) }
   claim keeps_lights(old self, self)
@@ -135,8 +177,20 @@ pub fn Signal.step(edit self, detected: Detected) {
 
   // A press of the push button is remembered until its walk signal begins.
   claim every street: Street {
-    if (old self).is_walk_requested[Int(street)] and not @is_walk_requested[Int(street)] {
-      @walk_beside(street) is :walk and @walk_age_ms == 0
+    if (old self).owes_walk_beside(street) and not @owes_walk_beside(street) {
+      (old self).walk_beside(street) is :dont_walk
+        and @walk_beside(street) is :walk
+        and @walk_age_ms == 0
+    }
+  }
+
+  // Each step brings a press nearer to its walk signal, and a detected driver to their green.
+  claim every street: Street {
+    is_driver_waiting = detected.on(street)
+      and (old self).light(street) is not :green
+      and @light(street) is not :green
+    if @owes_walk_beside(street) or is_driver_waiting {
+      @countdown_ms(street) <= (old self).countdown_ms(street) - step_ms
     }
   }
 
