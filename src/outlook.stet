@@ -20,8 +20,18 @@ pub data Outlook {
 }
 
 pub fn look_ahead(take scene: Scene, crosswalk: Crosswalk) -> Outlook {
+  spec is_red_now = (old scene).signal.light(crosswalk.crossed_street()) is :red
+
+  claim (result.cross_traffic_after_ms == 0) == (result.crossing_ms > 0 and not is_red_now)
+
   var outlook = Outlook { crossing_ms: crosswalk.crossing_ms() }
   for after_ms in 0..outlook.crossing_ms by step_ms {
+    invariant if after_ms == 0 {
+      identical(scene, old scene) and outlook.cross_traffic_after_ms is none
+    } else {
+      (outlook.cross_traffic_after_ms == 0) == not is_red_now
+    }
+
     is_red = scene.signal.light(crosswalk.crossed_street()) is :red
     if not is_red and outlook.cross_traffic_after_ms is none {
       outlook.cross_traffic_after_ms = after_ms

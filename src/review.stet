@@ -86,6 +86,20 @@ pub spec fn Review.blames_fairly(self, memory: Memory) -> Bool {
     and every fault in @faults { fault.is_fair_to(memory) }
 }
 
+// **The verdict follows the look ahead.** A danger is never hidden just because it was silent, and
+// a safe moment is never faulted.
+pub spec fn Review.reports(self, outlook: Outlook) -> Bool {
+  is_safe = outlook.encounters.is_empty() and outlook.cross_traffic_after_ms is none
+  (@verdict is :clear) == is_safe
+    and @crossing_ms == outlook.crossing_ms
+    and @cross_traffic_after_ms == outlook.cross_traffic_after_ms
+    and @close_calls.size == outlook.encounters.size
+    and every i, call in @close_calls {
+      call.account.vehicle == outlook.encounters[i].vehicle
+        and call.after_ms == outlook.encounters[i].after_ms
+    }
+}
+
 pub fn review_of(
   memory: Memory,
   outlook: Outlook,
@@ -94,11 +108,7 @@ pub fn review_of(
 ) -> Review {
   claim result.calls_audible_fairly(memory)
   claim result.blames_fairly(memory)
-
-  // A danger is never hidden just because it was silent, and a safe moment is never faulted.
-  claim (result.verdict is :clear)
-    == (outlook.encounters.is_empty() and outlook.cross_traffic_after_ms is none)
-  claim result.close_calls.size == outlook.encounters.size
+  claim result.reports(outlook) and result.walk_signal == walk_signal
 
   surge = surge_of(memory, crossed.other())
   close_calls = outlook.encounters.map(encounter => close_call_of(memory.recent, encounter))
