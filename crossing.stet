@@ -128,15 +128,14 @@ export fn Intersection.sounds(self) -> List<Sound> {
 
 // Reviews the present as a moment to step off the curb. The lesson can go on afterward, unchanged.
 export fn Intersection.review(self) -> Review {
-  claim result.calls_audible_fairly(@memory)
-  claim result.blames_fairly(@memory)
+  claim result.calls_audible_fairly(@memory, @crosswalk.learner.crosses.street())
+  claim result.blames_fairly(@memory, @crosswalk.learner.crosses.street())
   claim result.reports(look_ahead(@scene, @crosswalk))
   claim result.walk_signal == @walk_signal()
 
   // The crossed street is said to have green or yellow now exactly when it does.
-  claim if result.crossing_ms > 0 {
-    (result.cross_traffic_after_ms == 0) == (@light(@crosswalk.learner.crosses) is not :red)
-  }
+  claim (result.cross_traffic_after_ms == 0)
+    == (result.crossing_ms > 0 and @light(@crosswalk.learner.crosses) is not :red)
 
   outlook = look_ahead(@scene, @crosswalk)
   review_of(@memory, outlook, @crosswalk.crossed_street(), @walk_signal())

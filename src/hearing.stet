@@ -25,14 +25,6 @@ pub spec fn Frame.is_above_noise(self, voice: Voice) -> Bool {
   voice.power > @background + others
 }
 
-pub spec fn rose_above_noise(frames: [Frame], vehicle: Vehicle) -> Bool {
-  any frame in frames {
-    any voice in frame.voices {
-      voice.sound.vehicle == vehicle and frame.is_above_noise(voice)
-    }
-  }
-}
-
 fn Frame.noise_around(self, voice: Voice) -> Int { @total - voice.power }
 
 // What the learner is listening for. A vehicle only counts while it's giving that cue.
@@ -47,6 +39,29 @@ pub fn Cue.is_given_by(self, voice: Voice) -> Bool {
   }
 }
 
+// Whether the vehicle was above the noise during this step, while it was giving the cue.
+pub spec fn Frame.carries(self, vehicle: Vehicle, cue: Cue) -> Bool {
+  any voice in @voices {
+    voice.sound.vehicle == vehicle and @is_above_noise(voice) and match cue {
+      :any_sound => true
+      :through_traffic(street) => voice.drives_through_on(street)
+      :surge(street) => voice.drives_through_on(street) and voice.has_queued
+    }
+  }
+}
+
+// Whether that was so for half a second in all.
+pub spec fn was_heard(frames: [Frame], vehicle: Vehicle, cue: Cue) -> Bool {
+  frames.count(frame => frame.carries(vehicle, cue)) * step_ms >= 500
+}
+
+// Whether it had been by that time.
+pub spec fn was_heard_by(frames: [Frame], vehicle: Vehicle, cue: Cue, time_ms: Int) -> Bool {
+  any last in 0..frames.size {
+    frames[last].time_ms == time_ms and was_heard(frames[..last + 1], vehicle, cue)
+  }
+}
+
 pub fn Frame.voice_of(self, vehicle: Vehicle, cue: Cue = :any_sound) -> Voice? {
   @voices.first_where(voice => voice.sound.vehicle == vehicle and cue.is_given_by(voice))
 }
@@ -56,10 +71,14 @@ const notice_ms = 500
 
 // Returns the time at which the vehicle had been above the noise for long enough to notice.
 pub fn noticed_at(frames: [Frame], vehicle: Vehicle, cue: Cue) -> Int? {
-  claim if result is not none { rose_above_noise(frames, vehicle) }
+  claim if result is some(time_ms) {
+    was_heard(frames, vehicle, cue) and was_heard_by(frames, vehicle, cue, time_ms)
+  }
 
   var above_ms = 0
-  for frame in frames {
+  for at, frame in frames {
+    invariant above_ms <= frames[..at].count(each => each.carries(vehicle, cue)) * step_ms
+
     voice = frame.voice_of(vehicle, cue) else continue
     if voice.power <= frame.noise_around(voice) { continue }
     above_ms += step_ms
@@ -89,12 +108,12 @@ pub data Account {
   margin_db: F64?,
 }
 
-pub spec fn Account.is_fair_to(self, frames: [Frame]) -> Bool {
-  @hearing is not :audible or rose_above_noise(frames, @vehicle)
+pub spec fn Account.is_fair_to(self, frames: [Frame], cue: Cue) -> Bool {
+  @hearing is not :audible or was_heard(frames, @vehicle, cue)
 }
 
 pub fn account_of(frames: [Frame], vehicle: Vehicle, cue: Cue = :any_sound) -> Account {
-  claim result.vehicle == vehicle and result.is_fair_to(frames)
+  claim result.vehicle == vehicle and result.is_fair_to(frames, cue)
   claim (result.hearing is :audible) == (noticed_at(frames, vehicle, cue) is not none)
 
   samples = frames.filter_map(frame => frame.sample(vehicle, cue))

@@ -2,7 +2,7 @@
 // learner could have known, are judged apart: a fault needs both.
 
 import ./compass { Street }
-import ./hearing { Account, Frame, account_of, noticed_at, rose_above_noise, vehicles_in }
+import ./hearing { Account, Frame, account_of, noticed_at, vehicles_in, was_heard, was_heard_by }
 import ./memory { Memory }
 import ./outlook { Encounter, Outlook }
 import ./signal { WalkSignal }
@@ -66,24 +66,75 @@ pub data Review {
 }
 
 // **Audible only above the noise.** This covers every place where a review calls a vehicle audible.
-pub spec fn Review.calls_audible_fairly(self, memory: Memory) -> Bool {
-  (every account in @vehicles { account.is_fair_to(memory.recent) })
-    and (every call in @close_calls { call.account.is_fair_to(memory.recent) })
-    and (if @surge is some(surge) { surge.account.is_fair_to(memory.onset) } else { true })
+pub spec fn Review.calls_audible_fairly(self, memory: Memory, crossed: Street) -> Bool {
+  (every account in @vehicles { account.is_fair_to(memory.recent, :any_sound) })
+    and (every call in @close_calls { call.is_fair_to(memory.recent) })
+    and (if @surge is some(surge) { surge.is_fair_to(memory, crossed.other()) } else { true })
 }
 
-spec fn Fault.is_fair_to(self, memory: Memory) -> Bool {
-  rose_above_noise(
-    if @mistake is :late_after_surge { memory.onset } else { memory.recent },
-    @vehicle,
-  )
+spec fn CloseCall.is_fair_to(self, recent: [Frame]) -> Bool {
+  @account.hearing is not :audible or was_heard_moving(recent, @account.vehicle)
 }
 
-// **No fault for the unheard.** There's no blame without a fault, and each fault names a vehicle
-// that rose above the noise.
-pub spec fn Review.blames_fairly(self, memory: Memory) -> Bool {
+// Whether the vehicle was heard in a stretch that runs up to the present, in which it never stood.
+spec fn was_heard_moving(recent: [Frame], vehicle: Vehicle) -> Bool {
+  any start in 0..=recent.size {
+    was_heard(recent[start..], vehicle, :any_sound) and every frame in recent[start..] {
+      every voice in frame.voices {
+        voice.sound.vehicle != vehicle or voice.sound.speed_kmh != 0.0
+      }
+    }
+  }
+}
+
+spec fn Surge.is_fair_to(self, memory: Memory, parallel: Street) -> Bool {
+  ms_ago = @heard_ms_ago else return @account.hearing is not :audible
+  @account.hearing is :audible
+    and was_heard(memory.onset, @account.vehicle, :surge(parallel))
+    and was_heard_by(
+      memory.onset,
+      @account.vehicle,
+      :surge(parallel),
+      memory.present().time_ms - ms_ago,
+    )
+}
+
+// Whether the fault's vehicle is the one that made this a mistake, and was heard doing so. The
+// times are written out, so that a slip in a constant above can't change the rule too.
+spec fn Review.supports(self, fault: Fault, memory: Memory, crossed: Street) -> Bool {
+  match fault.mistake {
+    :stepped_in_front => {
+      was_heard_moving(memory.recent, fault.vehicle) and any call in @close_calls {
+        call.account.vehicle == fault.vehicle
+          and call.account.hearing is :audible
+          and call.after_ms <= 5_000
+      }
+    }
+    :against_traffic => {
+      @cross_traffic_after_ms == 0
+        and was_heard(memory.recent, fault.vehicle, :through_traffic(crossed))
+    }
+    :late_after_surge => {
+      surge = @surge else return false
+      surge.account.vehicle == fault.vehicle
+        and surge.is_fair_to(memory, crossed.other())
+        and (surge.heard_ms_ago else 0) > 4_000
+        and (@cross_traffic_after_ms else 0) != 0
+        and @walk_signal is not :walk
+    }
+  }
+}
+
+// **No fault for the unheard.** There's no blame without a fault, and no fault without its grounds.
+// A review can't meet this by never faulting anyone, since an audible close call has to be faulted.
+pub spec fn Review.blames_fairly(self, memory: Memory, crossed: Street) -> Bool {
   (@verdict is :at_fault) == (@faults.size > 0)
-    and every fault in @faults { fault.is_fair_to(memory) }
+    and (every fault in @faults { @supports(fault, memory, crossed) })
+    and every call in @close_calls {
+      if call.account.hearing is :audible and call.after_ms <= 5_000 {
+        @faults.has(Fault { mistake: :stepped_in_front, vehicle: call.account.vehicle })
+      }
+    }
 }
 
 // **The verdict follows the look ahead.** A danger is never hidden just because it was silent, and
@@ -106,8 +157,8 @@ pub fn review_of(
   crossed: Street,
   walk_signal: WalkSignal,
 ) -> Review {
-  claim result.calls_audible_fairly(memory)
-  claim result.blames_fairly(memory)
+  claim result.calls_audible_fairly(memory, crossed)
+  claim result.blames_fairly(memory, crossed)
   claim result.reports(outlook) and result.walk_signal == walk_signal
 
   surge = surge_of(memory, crossed.other())
@@ -131,10 +182,14 @@ pub fn review_of(
 }
 
 fn close_call_of(recent: [Frame], encounter: Encounter) -> CloseCall {
-  claim result.account.is_fair_to(recent)
+  claim result.is_fair_to(recent)
+  claim result.account.vehicle == encounter.vehicle and result.after_ms == encounter.after_ms
 
   vehicle = encounter.vehicle
-  stood = recent.find_last_where(frame => frame.voice_of(vehicle)?.sound.speed_kmh == 0.0)
+  stood = recent.find_last_where(frame => {
+    frame.voices.any(voice => voice.sound.vehicle == vehicle and voice.sound.speed_kmh == 0.0)
+  })
+
   moving = recent[(stood else -1) + 1..]
   CloseCall { after_ms: encounter.after_ms, account: account_of(moving, vehicle) }
 }
@@ -145,10 +200,7 @@ fn fault_for(call: CloseCall) -> Fault? {
 }
 
 fn surge_of(memory: Memory, parallel: Street) -> Surge? {
-  claim if result is some(surge) {
-    surge.account.is_fair_to(memory.onset)
-      and (surge.heard_ms_ago is not none) == (surge.account.hearing is :audible)
-  }
+  claim if result is some(surge) { surge.is_fair_to(memory, parallel) }
 
   onset = memory.onset
   vehicles = vehicles_in(onset, :surge(parallel))

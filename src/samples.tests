@@ -88,12 +88,8 @@ pub fn vehicle(id: Int, from: Leg = :south, turn: Turn = :through) -> Vehicle {
 // Returns the voice of a vehicle that's standing, unless it's given a speed.
 pub fn voice(vehicle: Vehicle, power: Power, speed_kmh: F64 = 0.0) -> Voice {
   loudness_db = decibels(power)
-  Voice {
-    sound: Sound { vehicle, bearing: 0.0, loudness_db, distance_m: 9.0, speed_kmh, throttle: 0.0 },
-    power,
-    is_driving_through: speed_kmh > 0.0 and vehicle.turn is :through,
-    has_queued: true,
-  }
+  sound = Sound { vehicle, bearing: 0.0, loudness_db, distance_m: 9.0, speed_kmh, throttle: 0.0 }
+  Voice.new(sound, power, true, true)
 }
 
 // Returns the same voices for that long, over a background whose power is 100.

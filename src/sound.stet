@@ -1,6 +1,7 @@
 // Works out how each vehicle sounds from where the learner stands.
 
 import ./car { Car }
+import ./compass { Street }
 import ./crosswalk { Crosswalk }
 import ./layout { Layout }
 import ./vehicle { Level, Vehicle }
@@ -49,13 +50,31 @@ fn power_at(car: Car, distance_m: F64) -> Power {
 }
 
 // A sound, with what the review needs to know about it.
-pub data Voice {
-  sound: Sound,
+pub type Voice {
+  pub readonly sound: Sound,
   // The exact power that its loudness stands for.
-  power: Power,
+  pub readonly power: Power,
   // Whether it's going straight through the intersection, and so tells who has the green.
-  is_driving_through: Bool,
-  has_queued: Bool,
+  pub readonly is_driving_through: Bool,
+  pub readonly has_queued: Bool,
+}
+  // The review judges by the power and these marks, so they have to agree with what's played.
+  claim identical(@sound.loudness_db, decibels(@power))
+  claim if @is_driving_through { @sound.vehicle.turn is :through and @sound.speed_kmh > 0.0 }
+
+pub spec fn Voice.drives_through_on(self, street: Street) -> Bool {
+  @sound.vehicle.from.street() == street
+    and @sound.vehicle.turn is :through
+    and @sound.speed_kmh > 0.0
+    and @is_driving_through
+}
+
+// A vehicle is crossing from when it has the way through the box until it's well beyond.
+pub fn Voice.new(sound: Sound, power: Power, is_crossing: Bool, has_queued: Bool) -> Voice {
+  proved require identical(sound.loudness_db, decibels(power))
+
+  is_driving_through = is_crossing and sound.vehicle.turn is :through and sound.speed_kmh > 0.0
+  Voice { sound, power, is_driving_through, has_queued }
 }
 
 // A vehicle that's further than this past the box no longer says anything about the lights.
@@ -75,8 +94,6 @@ pub fn voice_of(car: Car, layout: Layout, crosswalk: Crosswalk) -> Voice {
     throttle: car.throttle,
   }
 
-  is_under_way = car.progress is :going and car.speed > 0.0
   is_near = car.position < route.box_end + telling_distance_m
-  is_driving_through = route.turn is :through and is_under_way and is_near
-  Voice { sound, power, is_driving_through, has_queued: car.has_queued }
+  Voice.new(sound, power, car.progress is :going and is_near, car.has_queued)
 }
