@@ -11,7 +11,7 @@ import ./src/scene { Scene }
 import ./src/signal {
   Light, Signal, Timing, WalkSignal, keeps_lights, keeps_walk, shows_the_same, step_ms,
 }
-import ./src/sound { Power, Sound, power_of, voice_of }
+import ./src/sound { Power, Sound, decibels, power_of, voice_of }
 import ./src/traffic { DetectorLength, Drivers, Traffic }
 import ./src/vehicle { Level }
 
@@ -44,6 +44,8 @@ pub type Intersection { scene: Scene, crosswalk: Crosswalk, memory: Memory }
       @scene.signal.timing(street) == (old self).scene.signal.timing(street)
     }
   }
+  // Only time changes what the learner has heard.
+  claim every pub method except [step] { identical(@memory, old @memory) }
   // A press of the push button is remembered until its walk signal begins, and is never set back.
   claim every pub method {
     if (old self).owes_walk() {
@@ -72,6 +74,13 @@ export fn Intersection.new(setup: Setup) -> Intersection fails BadSetup {
       and result.crosswalk.learner.crosses == setup.learner.crosses
   }
 
+  // A lesson remembers nothing from before its first sounds.
+  claim if succeeds {
+    result.memory.recent.size == 1
+      and result.memory.onset.is_empty()
+      and result.memory.present().background == power_of(setup.background_db)
+  }
+
   var scene = Scene {
     layout: Layout.new([setup.north, setup.east, setup.south, setup.west], setup.lane_width_m),
     detector_m: setup.detector_m,
@@ -98,6 +107,13 @@ export fn Intersection.step(edit self) {
   claim every street: Street { keeps_walk((old self).scene.signal, @scene.signal, street) }
   claim if @owes_walk() { @countdown_ms() <= (old self).countdown_ms() - step_ms }
 
+  claim @memory.follows(old @memory)
+  claim @memory.present().time_ms == (old @memory).present().time_ms + step_ms
+  claim @memory.present().background == (old @memory).present().background
+
+  // A surge is forgotten when the crossed street gets its green.
+  claim if @light(@crosswalk.learner.crosses) is :green { @memory.onset.is_empty() }
+
   @scene.step()
 
   last = @memory.present()
@@ -123,6 +139,14 @@ export fn Intersection.request_walk(edit self) {
 
 // Returns the sound of every vehicle on the road, to be played until the next step.
 export fn Intersection.sounds(self) -> List<Sound> {
+  // **The same sounds.** These are the ones that a review will judge, at the powers that it uses.
+  spec voices = @memory.present().voices
+
+  claim result.size == voices.size
+  claim every i, sound in result {
+    identical(sound, voices[i].sound) and identical(sound.loudness_db, decibels(voices[i].power))
+  }
+
   @memory.present().voices.map(voice => voice.sound)
 }
 

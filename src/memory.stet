@@ -16,27 +16,36 @@ pub type Memory {
   pub readonly onset: List<Frame> = [],
   was_parallel_green: Bool,
 } where not recent.is_empty()
+  claim @recent.size * step_ms <= 5_000 and @onset.size * step_ms <= 10_000
 
 // A green that's already showing has no onset, since the learner wasn't there to hear it.
 pub fn Memory.new(take first: Frame, parallel: Light) -> Memory {
+  claim identical(result.recent, [old first]) and result.onset.is_empty()
+
   Memory { recent: [first], was_parallel_green: parallel is :green }
 }
 
 pub fn Memory.present(self) -> read Frame { @recent[@recent.size - 1] }
 
+// Nothing gets into the memory except by being the present, and the last five seconds are whole.
+pub spec fn Memory.follows(self, before: Memory) -> Bool {
+  kept = before.recent[if before.recent.size * step_ms < 5_000 { 0 } else { 1 }..]
+  is_onset_kept = identical(@onset, before.onset) or identical(@onset, before.onset + [@present()])
+  is_onset_new = @onset.is_empty() or identical(@onset, [@present()])
+  identical(@recent, kept + [@present()]) and (is_onset_kept or is_onset_new)
+}
+
 pub fn Memory.record(edit self, take frame: Frame, parallel: Light, crossed: Light) {
-  // Nothing gets into the memory except by being the present.
-  claim identical(@present(), old frame)
-  claim identical(@recent, (old @recent)[old @recent.size + 1 - @recent.size..] + [old frame])
-  claim @onset.is_empty()
-    or identical(@onset, old @onset)
-    or identical(@onset, old @onset + [old frame])
+  claim identical(@present(), old frame) and @follows(old self)
+  claim if crossed is :green { @onset.is_empty() }
 
   is_new_green = parallel is :green and not @was_parallel_green
   @was_parallel_green = parallel is :green
   if crossed is :green {
     @onset.clear()
-  } else if is_new_green or 0 < @onset.size < onset_ms / step_ms {
+  } else if is_new_green {
+    @onset = [frame]
+  } else if 0 < @onset.size < onset_ms / step_ms {
     @onset.push(frame)
   }
 
