@@ -37,6 +37,7 @@ pub data Setup {
 const warm_up_ms = 120_000
 
 pub type Intersection { scene: Scene, crosswalk: Crosswalk, memory: Memory }
+  claim @scene.traffic.takes_turns(@scene.layout)
   // Only time changes the signals, and nothing changes their settings or moves the learner.
   claim every pub method except [step] { shows_the_same((old self).scene.signal, @scene.signal) }
   claim every pub method {

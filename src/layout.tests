@@ -75,3 +75,36 @@ test "routes have no jumps, and those that don't conflict stay a car's width apa
     }
   }
 }
+
+type FewOrNone = Int where 0 <= it <= 3
+
+// Each lane has every movement that it's allowed, so this makes Ts and one-way streets too.
+fn lopsided_layout(entries: [FewOrNone; 4], exits: [FewOrNone; 4], width: LaneWidth) -> Layout {
+  var roads = [road([], 0), road([], 0), road([], 0), road([], 0)]
+  for leg, count in entries {
+    lanes = List.filled_by(count, index => Lane {
+      left_per_hour: if index == 0 and exits[(leg + 1) % 4] > 0 { 1 } else { 0 },
+      through_per_hour: if index < exits[(leg + 2) % 4] { 1 } else { 0 },
+      right_per_hour: if index == count - 1 and exits[(leg + 3) % 4] > 0 { 1 } else { 0 },
+    })
+
+    roads[leg] = road(lanes, exits[leg])
+  }
+
+  Layout.new(roads, width)
+}
+
+test "routes that don't conflict stay a car's width apart at lopsided intersections too" (
+  entries: [FewOrNone; 4],
+  exits: [FewOrNone; 4],
+  lane_width: LaneWidth,
+) {
+  routes = lopsided_layout(entries, exits, lane_width).routes
+  for a in routes {
+    points = a.samples()
+    for b in routes {
+      if a.entry == b.entry or a.conflicts_with(b) { continue }
+      expect b.samples().all(p => points.all(q => p.distance_to(q) > 2.0))
+    }
+  }
+}

@@ -43,7 +43,24 @@ pub type Traffic {
 // The last vehicle that has been moved in each lane, which the next one follows.
 type Tails = [Car?; lane_slots]
 
+// **Turns in the box.** No two vehicles whose routes conflict both have the way through it.
+pub spec fn Traffic.takes_turns(self, layout: Layout) -> Bool {
+  every a in @coming {
+    every b in @coming { not would_meet(a, b, layout) }
+  }
+}
+
+spec fn would_meet(a: Car, b: Car, layout: Layout) -> Bool {
+  a.progress is :going
+    and b.progress is :going
+    and a.route < layout.routes.size
+    and b.route < layout.routes.size
+    and layout.routes[a.route].conflicts_with(layout.routes[b.route])
+}
+
 pub fn Traffic.new(drivers: Drivers, seed: Int) -> Traffic {
+  claim result.coming.is_empty()
+
   Traffic { drivers, rng: random.new(seed) }
 }
 
@@ -63,6 +80,8 @@ pub fn Traffic.detected(self, detector_m: DetectorLength) -> Detected {
 }
 
 pub fn Traffic.step(edit self, layout: Layout, signal: Signal) {
+  claim if (old self).takes_turns(layout) { @takes_turns(layout) }
+
   exit_tails = @move_leaving(layout)
   entry_tails = @move_coming(layout, signal, exit_tails)
   @admit_arrivals(layout, entry_tails)
@@ -88,8 +107,12 @@ fn Traffic.move_leaving(edit self, layout: Layout) -> Tails {
 }
 
 fn Traffic.move_coming(edit self, layout: Layout, signal: Signal, exit_tails: Tails) -> Tails {
+  claim if (old self).takes_turns(layout) { @takes_turns(layout) }
+
   var tails: Tails = [none; lane_slots]
   for index in 0..@coming.size {
+    invariant if (old self).takes_turns(layout) { @takes_turns(layout) }
+
     var car = @coming[index]
     slot = layout.routes[car.route].entry.slot()
     var allowed = min(free_speed(car, layout), speed_behind_exit(car, layout, exit_tails))
@@ -233,6 +256,8 @@ fn speed_behind_exit(car: Car, layout: Layout, tails: Tails) -> F64 {
 }
 
 fn Traffic.admit_arrivals(edit self, layout: Layout, tails: Tails) {
+  claim if (old self).takes_turns(layout) { @takes_turns(layout) }
+
   for route in layout.routes {
     chance = F64(route.per_hour * step_ms) / 3_600_000.0
     if @rng.chance(chance) { @backlog[route.entry.slot()] += 1 }
