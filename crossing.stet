@@ -38,6 +38,7 @@ const warm_up_ms = 120_000
 
 pub type Intersection { scene: Scene, crosswalk: Crosswalk, memory: Memory }
   claim @scene.traffic.takes_turns(@scene.layout)
+  claim is_heard_whole(@scene, @memory.present())
   // Only time changes the signals, and nothing changes their settings or moves the learner.
   claim every pub method except [step] { shows_the_same((old self).scene.signal, @scene.signal) }
   claim every pub method {
@@ -57,6 +58,13 @@ pub type Intersection { scene: Scene, crosswalk: Crosswalk, memory: Memory }
       }
     }
   }
+
+// Whether the frame has a sound for each vehicle on the road, and for nothing else.
+spec fn is_heard_whole(scene: Scene, frame: Frame) -> Bool {
+  cars = scene.traffic.coming + scene.traffic.leaving
+  frame.voices.size == cars.size
+    and every i, car in cars { frame.voices[i].sound.vehicle == car.vehicle }
+}
 
 // Whether a press of the push button is waiting, and the longest that it still can.
 spec fn Intersection.owes_walk(self) -> Bool {

@@ -1,6 +1,6 @@
 import ./compass { Leg, Turn }
 import ./crosswalk { Learner, Side }
-import ./samples { empty_scene, place, turn_north_south_green }
+import ./samples { car_at, empty_scene, place, turn_north_south_green }
 import ./signal { Detected }
 
 // The learner crosses the east leg, which is 7 meters wide, beside the north-south green.
@@ -36,6 +36,14 @@ test "a vehicle is only met where the learner has got to" {
   expect not meets(:south, :right, -70.0, 12.0)
   expect meets(:south, :right, -50.0, 12.0, :right)
   expect meets(:south, :right, 10.0, 4.5) and not meets(:south, :right, 10.0, 4.5, :right)
+}
+
+test "a close call reaches one lane's width from the learner" {
+  // The car crawls over the crosswalk, 5.75 meters from where the learner starts to walk toward it.
+  var scene = green_scene()
+  car = car_at(scene.layout, :south, :right, 12.0, 0.5)
+  scene.traffic.add(Car { ..car, haste: 0.04, progress: :going })
+  expect outlook_of(scene, :right).encounters.map(each => each.after_ms) == [2_250]
 }
 
 test "a driver who waits at the red isn't met, and one who turns on it is" {

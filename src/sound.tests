@@ -60,3 +60,23 @@ test "the loudest and the faintest vehicles that a setup allows have a level" {
   expect level_of(loudest, 121.0, 1.0, 1.0) < 151.0
   expect level_of(faintest, 0.0, 0.0, 500.0) == 0.0
 }
+
+test "only a vehicle that's moving straight through, and is still near, tells who has the green" {
+  layout = plain_layout()
+  crosswalk = crosswalk_of(layout, :east, :left)
+  has_queued = each(true, false)
+  car = Car { ..car_at(layout, :south, :through, 5.0, 8.0), progress: :going, has_queued }
+  box_end = layout.routes[car.route].box_end
+
+  for (other, is_telling) in [
+    (car, true),
+    (Car { ..car, position: box_end + 49.0 }, true),
+    (Car { ..car, position: box_end + 51.0 }, false),
+    (Car { ..car, position: -20.0, progress: :approaching }, false),
+    (Car { ..car, speed: 0.0 }, false),
+    (Car { ..car_at(layout, :south, :right, 5.0, 4.0), progress: :going, has_queued }, false),
+  ] {
+    voice = voice_of(other, layout, crosswalk)
+    expect voice.is_driving_through == is_telling and voice.has_queued == has_queued
+  }
+}

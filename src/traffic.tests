@@ -24,6 +24,7 @@ test "vehicles queue at a red light, over the detector" {
   expect scene.traffic.leaving.is_empty() and -0.1 < queue[0].position <= 0.0
   for i in 1..8 {
     expect queue[i].speed == 0.0 and 1.0 < queue[i - 1].rear() - queue[i].position < 2.5
+    expect queue[i].has_queued
   }
 
   expect scene.traffic.detected(1.0) == Detected { north_south: true, east_west: false }
@@ -38,6 +39,14 @@ test "a queue moves off from the front, at about one car in two seconds" {
   expect scene.traffic.coming[0].speed > 0.0 and scene.traffic.coming[4].speed == 0.0
   scene.hold(18)
   expect 8 <= scene.traffic.cars().count(car => car.position > 0.0) <= 11
+}
+
+test "a driver who meets a green hasn't queued, and so is no surge" {
+  var scene = empty_scene()
+  turn_north_south_green(edit scene)
+  _ = place(edit scene, :south, :through, -100.0, 13.0)
+  scene.hold(12)
+  expect not scene.traffic.leaving[0].has_queued
 }
 
 test "the flow and the mix are the ones that were asked for" {
