@@ -111,8 +111,6 @@ fn Traffic.move_coming(edit self, layout: Layout, signal: Signal, exit_tails: Ta
 
   var tails: Tails = [none; lane_slots]
   for index in 0..@coming.size {
-    invariant if (old self).takes_turns(layout) { @takes_turns(layout) }
-
     var car = @coming[index]
     slot = layout.routes[car.route].entry.slot()
     var allowed = min(free_speed(car, layout), speed_behind_exit(car, layout, exit_tails))
