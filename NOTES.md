@@ -5,6 +5,7 @@
 - **What is "the surrounding noise"?** It's taken to be the background plus every other vehicle, from any direction. People can pick out a somewhat quieter sound by its direction or pitch, so this errs in the learner's favor. It also means that cars in one surge can mask each other, and the surge is then reported as unheard.
 - **Is it a fault to cross at a bad moment when there was nothing to hear?** It's taken not to be. The review calls the moment risky, and leaves the rest to the trainer.
 - **Do drivers yield to the learner?** It's taken that they don't, even during the walk signal. So a fault is a mistake in listening, and says nothing about who had the right of way.
+- **What gives, when the signal times are too short for the traffic?** It's taken that the trainer's times stand, and that other drivers give way to one who has waited too long. So in such a lesson a street can now and then have a green with no surge. The other choice is to hold the signal past its settings until the intersection is clear.
 
 ## Rules that must always hold
 1. Through traffic on the two streets never has green together.
@@ -12,7 +13,7 @@
 3. A vehicle is called audible only if it rose above the surrounding noise.
 4. The learner is never faulted for missing a vehicle that didn't.
 5. The review judges the same sounds that the learner was given, and the same traffic that would really have come.
-6. Nobody who waits at a red light, or presses the push button, waits forever.
+6. Nobody waits forever. A driver who waits at a red light, or to turn left, gets to go, and a press of the push button brings a walk signal.
 7. Vehicles never drive through each other.
 
 ## Other rules

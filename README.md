@@ -52,20 +52,40 @@ A review assumes that you played every step's sounds at their levels, over a ste
 
 A review also gives the surge, each close call, and whether each vehicle was audible, too quiet, or masked and by what. NOTES.md has the exact rules.
 
-For the sample, a step takes a few microseconds and a review under a millisecond. With 3,000 vehicles on the widest roads and the slowest learner, a step takes 0.4 ms and a review 4 s. Calls allocate memory, so keep them off a real-time audio thread.
+For the sample, a step takes a few microseconds and a review under a millisecond. With 3,000 vehicles on the widest roads and the slowest learner, a step takes about 0.5 ms and a review 5 s. Calls allocate memory, so keep them off a real-time audio thread.
 
 ## What's proved
+These are proved of the calls that C++ makes, unless a line says otherwise. A proof covers the calls that return, and doesn't rule out a panic, which reaches C++ as an error.
+
+**Signals**
 - While one street has green or yellow, the other has red. A green only follows the other street's whole yellow and red clearance.
-- Once a walk signal begins, it and the flashing signal each run for the whole time in the setup, and the street being crossed has red throughout. A press of the push button is remembered until its walk signal begins.
-- A review calls a vehicle audible only if, in the sounds that the library remembers, its power was greater than that of the background and all other vehicles together.
-- The learner is at fault only if the review names a fault, and each fault names a vehicle that rose above the noise in that way.
-- A review is clear exactly when its look ahead finds no close call and no green for the cross traffic.
+- Once a walk signal begins, it and the flashing signal each run for the whole time in the setup, and the street being crossed has red throughout.
+- A press of the push button always registers, and no later call drops it before its walk signal begins. That takes at most one cycle, whatever the traffic does. A cycle is each street's maximum green or pedestrian phase, whichever is longer, with its yellow and red all round, plus 0.4 s for rounding.
+- The signal controller gives a street its green within a cycle too, if it's told throughout that a vehicle is there. That the detectors tell it, and that the driver then gets to go, are only tested.
+
+**Traffic**
+- Two vehicles whose routes conflict never both have the way through the middle of the intersection. Which routes conflict, and that a driver without the way stays out, are only tested.
+
+**Sounds**
+- There's one sound for each vehicle on the road. A review judges the sounds that `sounds()` had to give at each step of the lesson, by the powers that their decibels were worked out from, over the setup's background. The conversion between decibels and power is only tested.
+- A review calls a vehicle audible only if, for half a second in all, its power was greater than that of the background and all other vehicles together. Except for a surge, that was in the last five seconds.
+
+**Reviews**
+- A review is clear exactly when its look ahead finds no close call and no green for the cross traffic, and it lists just the close calls that were found. The finding is only tested.
+- The learner is at fault exactly when the review names a fault, and each fault's vehicle is tied to the mistake:
+
+| Mistake | The vehicle |
+|-|-|
+| stepped in front | It's one of the close calls, would come within five seconds, and has been audible since it last stood still. A close call within five seconds that the review calls audible is always faulted. |
+| against traffic | It was audible in the last five seconds while moving, and going straight, on the crossed street. That street has green or yellow now. |
+| late after surge | It's the surge's vehicle, and had been audible going straight on the parallel street over four seconds ago, since the crossed street last had green. The walk signal isn't on, and the look ahead found too little time. |
 
 ## What's only tested
-- That the remembered sounds are the ones that you were given, in decibels, and that the look ahead finds the traffic that really comes.
-- That a vehicle that could be heard is called audible, that a real mistake is faulted, and which vehicle masked which.
-- Green extension, and that everyone who waits at a signal is served.
-- Queues, turning through gaps, that vehicles never drive through each other, bearings and loudness.
+- That every driver gets to go, that nobody runs a red light or brakes wildly, and that vehicles never drive through each other. These are tried with generated speeds, mixes, drivers and signal times, down to a green, yellow or red all round of one step. No limit on a driver's wait is proved. The tests allow six minutes at the stop line, with greens of up to 24 s.
+- That the look ahead finds the traffic and the lights that really come.
+- That a vehicle that could be heard is called audible, that bad timing is faulted, and which vehicle masked which.
+- That a surge is listened for from the start of its green, that its vehicle had queued, and that through traffic counts only while it's at the intersection.
+- Green extension, queues, turning through gaps, bearings and loudness.
 - The C++ wrapper.
 
 The setup's ranges are checked at run time. The sound levels and drivers' habits are plausible figures, and haven't been compared with a real street or with real listeners.
