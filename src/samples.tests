@@ -7,7 +7,7 @@ import ./layout { Flow, Lane, LaneWidth, Layout, Road, SpeedLimit }
 import ./scene { Scene }
 import ./signal { Detected, Signal, Timing, step_ms }
 import ./sound { Power, Sound, Voice, decibels }
-import ./traffic { Drivers, Traffic }
+import ./traffic { DetectorLength, Drivers, Traffic }
 import ./vehicle {
   Acceleration, Vehicle, VehicleKind, VehicleLength, diesel_bus, electric_car, gasoline_car,
 }
@@ -103,6 +103,49 @@ pub fn scene_of(take roads: [Road; 4], seed: Int = 1, lane_width: LaneWidth = 3.
     detector_m: 20.0,
     signal: Signal.new(usual, usual),
     traffic: Traffic.new(Drivers { gap_s: 4.5, may_turn_right_on_red: true }, seed),
+  }
+}
+
+// Longer times only leave more room for traffic to clear, and would use up a run on one cycle.
+pub type Brief = Int where 1 <= it <= 8_000
+
+pub data AnyTiming {
+  green_ms: Brief,
+  more_green_ms: Brief,
+  extension_ms: Brief,
+  yellow_ms: Brief,
+  all_red_ms: Brief,
+  is_always_served: Bool,
+}
+
+fn AnyTiming.timing(self) -> Timing {
+  Timing {
+    ..usual,
+    min_green_ms: @green_ms,
+    max_green_ms: @green_ms + 2 * (@more_green_ms - 1),
+    extension_ms: @extension_ms,
+    yellow_ms: @yellow_ms,
+    all_red_ms: @all_red_ms,
+    is_always_served: @is_always_served,
+  }
+}
+
+pub data AnyScene {
+  roads: [AnyRoad; 4],
+  lane_width: LaneWidth,
+  timings: [AnyTiming; 2],
+  detector_m: DetectorLength,
+  drivers: Drivers,
+  seed: Int,
+}
+
+pub fn AnyScene.scene(self) -> Scene {
+  roads = [@roads[0].road(), @roads[1].road(), @roads[2].road(), @roads[3].road()]
+  Scene {
+    ..scene_of(roads, @seed, @lane_width),
+    detector_m: @detector_m,
+    signal: Signal.new(@timings[0].timing(), @timings[1].timing()),
+    traffic: Traffic.new(@drivers, @seed),
   }
 }
 

@@ -2,54 +2,10 @@
 // by where the vehicles are, and not by what the drivers have decided.
 
 import ./car { Car }
-import ./layout { LaneWidth, Road, stop_line_setback }
-import ./samples { AnyRoad, busy_road, has_collision, lane, plain_road, scene_of, usual }
+import ./layout { Road, stop_line_setback }
+import ./samples { AnyScene, busy_road, has_collision, lane, plain_road, scene_of, usual }
 import ./signal { Interval, Timing, step_ms }
-import ./traffic { Drivers }
 import ./vehicle { Vehicle, VehicleKind, diesel_bus }
-
-// Longer times only leave more room for traffic to clear, and would use up a run on one cycle.
-type Brief = Int where 1 <= it <= 8_000
-
-data AnyTiming {
-  green_ms: Brief,
-  more_green_ms: Brief,
-  extension_ms: Brief,
-  yellow_ms: Brief,
-  all_red_ms: Brief,
-  is_always_served: Bool,
-}
-
-fn AnyTiming.timing(self) -> Timing {
-  Timing {
-    ..usual,
-    min_green_ms: @green_ms,
-    max_green_ms: @green_ms + 2 * (@more_green_ms - 1),
-    extension_ms: @extension_ms,
-    yellow_ms: @yellow_ms,
-    all_red_ms: @all_red_ms,
-    is_always_served: @is_always_served,
-  }
-}
-
-data AnyScene {
-  roads: [AnyRoad; 4],
-  lane_width: LaneWidth,
-  timings: [AnyTiming; 2],
-  detector_m: DetectorLength,
-  drivers: Drivers,
-  seed: Int,
-}
-
-fn AnyScene.scene(self) -> Scene {
-  roads = [@roads[0].road(), @roads[1].road(), @roads[2].road(), @roads[3].road()]
-  Scene {
-    ..scene_of(roads, @seed, @lane_width),
-    detector_m: @detector_m,
-    signal: Signal.new(@timings[0].timing(), @timings[1].timing()),
-    traffic: Traffic.new(@drivers, @seed),
-  }
-}
 
 // Returns the longest that any vehicle took to get from its stop line into the box.
 fn Scene.longest_wait_s(edit self, seconds: Int) -> Int {
