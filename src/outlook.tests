@@ -2,6 +2,7 @@ import ./compass { Leg, Turn }
 import ./crosswalk { Learner, Side }
 import ./samples { car_at, empty_scene, place, turn_north_south_green }
 import ./signal { Detected }
+import ./vehicle { VehicleKind }
 
 // The learner crosses the east leg, which is 7 meters wide, beside the north-south green.
 fn outlook_of(scene: Scene, side: Side = :left) -> Outlook {
@@ -49,6 +50,20 @@ test "a close call reaches one lane's width from the learner" {
 test "a driver who waits at the red isn't met, and one who turns on it is" {
   expect not meets(:east, :through, 0.0, 0.0, :right)
   expect meets(:east, :right, 0.0, 0.0, :right)
+}
+
+test "a driver who stands across the crosswalk is met when the learner gets to their lane" {
+  // The car is waiting to turn left, and a slow truck holds it there until the learner is across.
+  var scene = green_scene()
+  car = car_at(scene.layout, :east, :left, stop_line_setback)
+  truck = car_at(scene.layout, :west, :right, 0.1, 0.1)
+  kind = VehicleKind { ..truck.kind, length_m: 25.0, acceleration: 0.3 }
+  scene.traffic.add(Car { ..car, progress: :waiting_to_turn })
+  scene.traffic.add(Car { ..truck, kind, progress: :going })
+
+  // Its lane begins 4 meters from the learner.
+  expect outlook_of(scene, :left).encounters
+    == [Encounter { vehicle: car.vehicle, after_ms: 4_000 }]
 }
 
 test "the outlook sees the green end before the learner is across" {
