@@ -1,6 +1,6 @@
 import ./compass { Leg, Turn }
 import ./crosswalk { Learner, Side }
-import ./samples { car_at, empty_scene, place, turn_north_south_green }
+import ./samples { AnyScene, car_at, empty_scene, place, spine, turn_north_south_green }
 import ./signal { Detected }
 import ./vehicle { VehicleKind }
 
@@ -77,4 +77,37 @@ test "the outlook sees the green end before the learner is across" {
   }
 
   expect outlook_of(scene).cross_traffic_after_ms == 0
+}
+
+// Walks the learner across while the scene really runs, and returns each vehicle that they touch.
+fn Scene.walk_across(edit self, crosswalk: Crosswalk) -> Set<Vehicle> {
+  half_width = 0.9
+  var touched = Set<Vehicle>()
+  for ms in 0..crosswalk.crossing_ms() by step_ms {
+    learner = crosswalk.point_after(ms)
+    for car in @traffic.cars() {
+      front = @layout.routes[car.route].point_at(car.position)
+      if front.distance_to(learner) > car.kind.length_m + half_width { continue }
+      if spine(car, @layout).any(point => point.distance_to(learner) < half_width) {
+        touched.add(car.vehicle)
+      }
+    }
+
+    @step()
+  }
+
+  touched
+}
+
+test "the outlook names every vehicle that the learner would touch" (
+  any_scene: AnyScene,
+  learner: Learner,
+) {
+  set_time_limit(120s)
+  var scene = any_scene.scene()
+  crosswalk = Crosswalk.new(scene.layout, learner)
+  for _ in 0..120_000 by crosswalk.crossing_ms() {
+    named = look_ahead(scene, crosswalk).encounters.map(encounter => encounter.vehicle)
+    for vehicle in scene.walk_across(crosswalk) { expect named.has(vehicle) }
+  }
 }

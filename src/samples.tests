@@ -169,7 +169,7 @@ pub fn place(edit scene: Scene, from: Leg, turn: Turn, position: F64, speed: F64
 }
 
 // Returns points along the middle of the vehicle, no more than a meter apart.
-fn spine(car: Car, layout: Layout) -> List<Point> {
+pub fn spine(car: Car, layout: Layout) -> List<Point> {
   route = layout.routes[car.route]
   List.filled_by(26, i => route.point_at(car.position - car.kind.length_m * F64(i) / 25.0))
 }
