@@ -35,7 +35,7 @@
 ### Reviews
 - A vehicle is audible if it was above the noise for half a second in all, out of the last five seconds.
 - A surge is a parallel vehicle that had stopped and then goes straight on, in the first ten seconds of its green. It's judged on those seconds, however long ago they were, and is forgotten when the crossed street gets its green.
-- A close call is a moving vehicle on the crosswalk, within a lane's width of where the learner would be by then.
+- A close call is a moving vehicle on the crosswalk, within a lane's width of where the learner would be by then. One that's standing on the crosswalk is a close call if the learner would step into its lane.
 - A close call is a fault only if it would come within five seconds, and the vehicle has been audible since it last stood still.
 - Crossing while the crossed street has green or yellow is a fault only if its through traffic was audible, driving through.
 - Running out of time is a fault only if the walk signal isn't on, and the surge was first audible over four seconds ago.

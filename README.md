@@ -46,7 +46,7 @@ A review assumes that you played every step's sounds at their levels, over a ste
 
 | Verdict | Meaning |
 |-|-|
-| clear | The learner would be across before the cross traffic's green, with no vehicle passing close. |
+| clear | The learner would be across before the cross traffic's green, with no vehicle passing close or standing in their way. |
 | risky | They wouldn't, but no audible vehicle gave a fair warning. |
 | at fault | They wouldn't, and one did. They stepped in front of it, went against its green, or went too long after its surge. |
 

@@ -108,11 +108,16 @@ test "reviews foresee the traffic and the lights that really come" {
     expect review.cross_traffic_after_ms == green.map(steps => steps * step_ms)
 
     for steps, later in ahead {
+      walked_m = F64(steps * step_ms) / 1000.0
       for sound in later.sounds {
-        distance = distance_from(sound, F64(steps * step_ms) / 1000.0)
+        distance = distance_from(sound, walked_m)
         call = review.close_calls.first_where(each => each.account.vehicle == sound.vehicle)
-        if call?.after_ms == steps * step_ms { expect distance < 8.5 and sound.speed_kmh > 0.0 }
-        if distance < 2.0 and sound.speed_kmh > 0.0 {
+        if call?.after_ms == steps * step_ms {
+          ahead_m = sound.distance_m * sound.bearing.to_radians().cos() - walked_m
+          expect distance < 8.5 and (sound.speed_kmh > 0.0 or ahead_m.abs() < 1.751)
+        }
+
+        if distance < 2.0 {
           expect call is not none and review.verdict is not :clear
           hits += 1
         }

@@ -8,7 +8,8 @@ import ./scene { Scene }
 import ./signal { step_ms }
 import ./vehicle { Vehicle }
 
-// A vehicle that would drive over the crosswalk within a lane's width of the learner.
+// A vehicle that would drive over the crosswalk within a lane's width of the learner, or stand
+// across it in their way.
 pub data Encounter { vehicle: Vehicle, after_ms: Int }
 
 pub data Outlook {
@@ -38,7 +39,7 @@ pub fn look_ahead(take scene: Scene, crosswalk: Crosswalk) -> Outlook {
     }
 
     for car in scene.traffic.cars() {
-      if not is_passing_close(car, scene.layout, crosswalk, after_ms) { continue }
+      if not is_close(car, scene.layout, crosswalk, after_ms) { continue }
       if outlook.encounters.any(encounter => encounter.vehicle == car.vehicle) { continue }
       outlook.encounters.push(Encounter { vehicle: car.vehicle, after_ms })
     }
@@ -49,10 +50,10 @@ pub fn look_ahead(take scene: Scene, crosswalk: Crosswalk) -> Outlook {
   outlook
 }
 
-fn is_passing_close(car: Car, layout: Layout, crosswalk: Crosswalk, after_ms: Int) -> Bool {
+fn is_close(car: Car, layout: Layout, crosswalk: Crosswalk, after_ms: Int) -> Bool {
   route = layout.routes[car.route]
   leg = crosswalk.learner.crosses
-  if car.speed == 0.0 or (route.entry.leg != leg and route.exit.leg != leg) { return false }
+  if route.entry.leg != leg and route.exit.leg != leg { return false }
 
   near_edge = if route.entry.leg == leg {
     stop_line_setback - crosswalk_width
@@ -62,6 +63,8 @@ fn is_passing_close(car: Car, layout: Layout, crosswalk: Crosswalk, after_ms: In
 
   if car.position < near_edge or car.rear() > near_edge + crosswalk_width { return false }
 
+  // A vehicle that's standing only matters once the learner steps into its lane.
+  reach = if car.speed == 0.0 { layout.lane_width / 2.0 } else { layout.lane_width }
   middle_of_lane = route.point_at(near_edge + crosswalk_width / 2.0)
-  middle_of_lane.distance_to(crosswalk.point_after(after_ms)) <= layout.lane_width
+  middle_of_lane.distance_to(crosswalk.point_after(after_ms)) <= reach
 }

@@ -15,7 +15,7 @@ const foresight_ms = 5_000
 const prompt_ms = 4_000
 
 pub type Verdict =
-  // The learner would be across before the cross traffic's green, with no vehicle passing close.
+  // The learner would be across before the cross traffic's green, with no close call.
   | clear
   // They wouldn't, but no audible vehicle gave a fair warning.
   | risky
@@ -23,7 +23,7 @@ pub type Verdict =
   | at_fault
 
 pub type Mistake =
-  // The vehicle was heard moving, and would have passed close within five seconds.
+  // The vehicle was heard moving, and would have been a close call within five seconds.
   | stepped_in_front
   // The crossed street had green or yellow, and the vehicle was heard driving through on it.
   | against_traffic
@@ -33,7 +33,8 @@ pub type Mistake =
 
 pub data Fault { mistake: Mistake, vehicle: Vehicle }
 
-// A vehicle that would have driven over the crosswalk within a lane's width of the learner.
+// A vehicle that would have driven over the crosswalk within a lane's width of the learner, or
+// stood across it in their way.
 pub data CloseCall {
   after_ms: Int,
   // This covers only the time since it last stood still, since an idling engine is no warning.
