@@ -1,10 +1,12 @@
 // These run whole lessons, and check each review using only what a caller is given.
 
+import ./src/car { Car }
 import ./src/crosswalk { Side }
+import ./src/hearing { Hearing }
 import ./src/layout { SpeedLimit }
 import ./src/review { Mistake, Verdict }
-import ./src/samples { busy_road, lane, plain_road, usual }
-import ./src/vehicle { Vehicle, VehicleKind }
+import ./src/samples { busy_road, car_at, lane, plain_road, usual }
+import ./src/vehicle { Vehicle, VehicleKind, diesel_bus }
 
 const background_db = 48.0
 
@@ -143,6 +145,50 @@ test "a learner who can hear nothing is never faulted" {
     play(Setup { ..busy_setup(3), background_db: 100.0 }, 300).filter_map(each => each.review)
   expect reviews.all(review => review.verdict is not :at_fault)
   expect reviews.any(review => review.close_calls.size > 0)
+}
+
+fn Intersection.step_until(edit self, leg: Leg, light: Light) {
+  while @light(leg) != light { @step() }
+}
+
+test "a bus that's still driving away from the last green is no surge, and no reason for a fault" {
+  // Each street has a turn of eight seconds, and one slow bus is all the traffic that there is.
+  from = each(Leg.south, Leg.west)
+  timing = Timing {
+    ..usual,
+    min_green_ms: 4_000,
+    max_green_ms: 4_000,
+    yellow_ms: 3_000,
+    all_red_ms: 1_000,
+    is_always_served: true,
+  }
+
+  road = Road { ..plain_road(0, 1, 0), speed_kmh: 15.0 }
+  var intersection = Intersection.new(Setup {
+    ..busy_setup(1),
+    north: road,
+    east: road,
+    south: road,
+    west: road,
+    north_south: timing,
+    east_west: timing,
+    background_db: 40.0,
+  })
+
+  intersection.step_until(from, :green)
+  intersection.step_until(from, :red)
+  bus = Car { ..car_at(intersection.scene.layout, from, :through, 0.0), kind: diesel_bus(0, 1) }
+  intersection.scene.traffic.add(bus)
+  for light in [Light.green, Light.red, Light.green] { intersection.step_until(from, light) }
+
+  for _ in 0..7_000 by step_ms {
+    intersection.step()
+    review = intersection.review()
+    expect review.faults == []
+    expect review.vehicles.map(account => account.hearing) == [Hearing.audible]
+  }
+
+  expect intersection.review().surge is none
 }
 
 test "a seed repeats its lesson, and another seed doesn't" {
