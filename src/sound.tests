@@ -1,6 +1,7 @@
 import ./compass { Leg }
 import ./crosswalk { Learner, Side }
-import ./samples { car_at, plain_road }
+import ./samples { AnyScene, car_at, plain_road }
+import ./signal { step_ms }
 import ./vehicle { VehicleKind, diesel_bus, electric_car, gasoline_car }
 
 fn plain_layout(lane_width: F64 = 3.5) -> Layout {
@@ -78,5 +79,26 @@ test "only a vehicle that's moving straight through, and is still near, tells wh
   ] {
     voice = voice_of(other, layout, crosswalk)
     expect voice.is_driving_through == is_telling and voice.has_queued == has_queued
+  }
+}
+
+// A review can only name a surge, or fault the learner's timing, by a voice with this mark.
+test "through traffic tells who has the green just until the other street gets one" (
+  any_scene: AnyScene,
+) {
+  set_time_limit(120s)
+  var scene = any_scene.scene(), outdated = Set<Int>()
+  crosswalk = crosswalk_of(scene.layout, :east, :left)
+  for _ in 0..120_000 by step_ms {
+    scene.step()
+    for car in scene.traffic.cars() {
+      Vehicle { id, from, turn, .. } = car.vehicle
+      is_in_middle = 0.0 < car.position < scene.layout.routes[car.route].box_end + 50.0
+      if turn is not :through or not is_in_middle { continue }
+      if scene.signal.light(from.street().other()) is :green { outdated.add(id) }
+
+      is_telling = voice_of(car, scene.layout, crosswalk).is_driving_through
+      expect is_telling == (car.speed > 0.0 and not outdated.has(id))
+    }
   }
 }
