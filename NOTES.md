@@ -38,5 +38,6 @@
 - A close call is a moving vehicle on the crosswalk, within a lane's width of where the learner would be by then. One that's standing on the crosswalk is a close call if the learner would step into its lane.
 - A close call is a fault only if it would come within five seconds, and the vehicle has been audible since it last stood still.
 - Crossing while the crossed street has green or yellow is a fault only if its through traffic was audible, driving through.
+- A vehicle counts as a surge or as through traffic until it's 50 m past the intersection, or until the other street has green, so one that's left over from an earlier green doesn't.
 - Running out of time is a fault only if the walk signal isn't on, and the surge was first audible over four seconds ago.
 - A moment can be clear with no walk signal and no surge. The review reports both, so that the trainer can tell judgment from luck.

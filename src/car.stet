@@ -1,6 +1,6 @@
 // How one vehicle speeds up, follows and stops. Units are meters and seconds.
 
-import ./signal { Light, step_ms }
+import ./signal { Light, Signal, step_ms }
 import ./vehicle { Vehicle, VehicleKind }
 import ./wait { Wait }
 
@@ -36,6 +36,8 @@ pub data Car {
   progress: Progress = :approaching,
   // Whether it has had to stop on the way.
   has_queued: Bool = false,
+  // Whether the other street has had green since it crossed its stop line.
+  is_straggler: Bool = false,
   // The driver's cruising speed, as a fraction of the limit.
   haste: F64,
   // The shortest gap in traffic that the driver will turn through.
@@ -83,6 +85,11 @@ pub fn Car.is_due_within(self, seconds: F64) -> Bool {
 // Counts one step of the wait, if the driver has reached the stop line and isn't yet going.
 pub fn Car.keep_waiting(edit self, light: Light) {
   if @progress is not :going and @must_decide_about(0.0) { @wait.add_step(light) }
+}
+
+pub fn Car.note_straggling(edit self, signal: Signal) {
+  is_other_green = signal.light(@vehicle.from.street().other()) is :green
+  if is_other_green and @position > 0.0 { @is_straggler = true }
 }
 
 pub fn Car.commit(edit self, progress: Progress) {

@@ -69,7 +69,8 @@ pub spec fn Voice.drives_through_on(self, street: Street) -> Bool {
     and @is_driving_through
 }
 
-// A vehicle is crossing from when it has the way through the box until it's well beyond.
+// A vehicle is crossing from when it has the way through the box until it's well beyond, or the
+// other street gets its green.
 pub fn Voice.new(sound: Sound, power: Power, is_crossing: Bool, has_queued: Bool) -> Voice {
   proved require identical(sound.loudness_db, decibels(power))
 
@@ -95,5 +96,6 @@ pub fn voice_of(car: Car, layout: Layout, crosswalk: Crosswalk) -> Voice {
   }
 
   is_near = car.position < route.box_end + telling_distance_m
-  Voice.new(sound, power, car.progress is :going and is_near, car.has_queued)
+  is_crossing = car.progress is :going and is_near and not car.is_straggler
+  Voice.new(sound, power, is_crossing, car.has_queued)
 }

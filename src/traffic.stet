@@ -82,7 +82,7 @@ pub fn Traffic.detected(self, detector_m: DetectorLength) -> Detected {
 pub fn Traffic.step(edit self, layout: Layout, signal: Signal) {
   claim if (old self).takes_turns(layout) { @takes_turns(layout) }
 
-  exit_tails = @move_leaving(layout)
+  exit_tails = @move_leaving(layout, signal)
   entry_tails = @move_coming(layout, signal, exit_tails)
   @admit_arrivals(layout, entry_tails)
 
@@ -96,10 +96,11 @@ pub fn Traffic.step(edit self, layout: Layout, signal: Signal) {
 
 fn is_past_box(car: Car, layout: Layout) -> Bool { car.rear() > layout.routes[car.route].box_end }
 
-fn Traffic.move_leaving(edit self, layout: Layout) -> Tails {
+fn Traffic.move_leaving(edit self, layout: Layout, signal: Signal) -> Tails {
   var tails: Tails = [none; lane_slots]
   for edit car in @leaving {
     car.drive(min(free_speed(car, layout), speed_behind_exit(car, layout, tails)))
+    car.note_straggling(signal)
     tails[layout.routes[car.route].exit.slot()] = car
   }
 
@@ -134,6 +135,7 @@ fn Traffic.move_coming(edit self, layout: Layout, signal: Signal, exit_tails: Ta
     }
 
     car.drive(allowed)
+    car.note_straggling(signal)
     @coming[index] = car
     tails[slot] = car
   }
