@@ -53,6 +53,19 @@ void bad_settings_are_refused_with_a_reason() {
   EXPECT(is_refused(setup, "valid LaneWidth"));
 }
 
+void a_kind_with_no_share_of_the_mix_is_refused() {
+  for (auto kind_of : {crossing_gasoline_car, crossing_electric_car, crossing_diesel_bus}) {
+    std::string why;
+    try {
+      kind_of(7, 0);
+    } catch (const crossing::Error &error) {
+      why = error.what();
+    }
+    EXPECT(why.find("valid Share") != std::string::npos);
+    EXPECT(kind_of(7, 3).tag == 7 && kind_of(7, 3).share == 3);
+  }
+}
+
 void the_streets_take_turns_for_an_hour() {
   crossing::Intersection intersection(main_street(1));
   int side_greens = 0;
@@ -178,6 +191,7 @@ void the_largest_setup_runs() {
 
 int main() {
   bad_settings_are_refused_with_a_reason();
+  a_kind_with_no_share_of_the_mix_is_refused();
   the_streets_take_turns_for_an_hour();
   the_push_button_brings_a_whole_pedestrian_phase();
   slow_left_turns_strand_nobody_on_the_side_street();
