@@ -5,6 +5,21 @@ set -e
 stet build --lib c crossing.stet -o dist/c
 (cd dist/c && cc -O2 -DSTET_HIDES_NOTHING -c crossing_rt.c crossing_try.c)
 
+# An export's plain form aborts the process if it stops. So the wrapper has to offer each one by its
+# crossing_try_ form, and nothing that a trainer would copy may use a plain one.
+exports=$(sed -n 's/^static inline [^ ]* crossing_\([A-Za-z_]*\)(.*/\1/p' dist/c/crossing.h | grep -v '^drop_')
+unsafe=
+for name in $exports; do
+  if grep -qw "crossing_$name" README.md hosts/cpp/* || ! grep -qw "crossing_try_$name" hosts/cpp/intersection.hpp; then
+    unsafe="$unsafe $name"
+  fi
+done
+
+if [ -n "$unsafe" ]; then
+  echo "These exports can abort a caller:$unsafe"
+  exit 1
+fi
+
 compile() {
   c++ -std=c++20 -O2 -Wall -Wextra -Werror -isystem dist/c "hosts/cpp/$1.cpp" \
     dist/c/*.o dist/c/libcrossing.a -pthread -o "dist/$1"
