@@ -17,7 +17,7 @@ That runs lesson 1, in which the learner chooses to cross after 38 seconds. It e
 Three seconds later that car can be heard, so `dist/trainer 1 41` faults the learner for it.
 
 ## Call it
-Copy hosts/cpp/intersection.hpp into your program, and start your own setup from hosts/cpp/main_street.hpp. dist/c/crossing.h describes every setting and result, with its range.
+Copy hosts/cpp/intersection.hpp into your program, and start your own setup from hosts/cpp/main_street.hpp. dist/c/crossing.h describes every setting and result, with its range. Make your calls through `crossing::`, since the plain functions in that header abort the process on a bad value.
 
 ```cpp
 #include <cstdio>

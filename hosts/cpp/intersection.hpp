@@ -1,4 +1,5 @@
-// A C++ owner for the library's Intersection. Use each one from one thread at a time.
+// The library's calls for C++. These throw where the plain ones in crossing.h would abort the
+// process. Use each Intersection from one thread at a time.
 #pragma once
 
 #include <memory>
@@ -20,6 +21,29 @@ namespace crossing {
 struct Error : std::runtime_error {
   using std::runtime_error::runtime_error;
 };
+
+inline void check(crossing_TryStatus status) {
+  if (status != crossing_RETURNED) throw Error(crossing_stopped());
+}
+
+// Ready-made kinds for a road's mix. A share is at least 1, so leave out a kind that you don't want.
+inline crossing_VehicleKind gasoline_car(int64_t tag, int64_t share) {
+  crossing_VehicleKind kind;
+  check(crossing_try_gasoline_car(nullptr, tag, share, &kind));
+  return kind;
+}
+
+inline crossing_VehicleKind electric_car(int64_t tag, int64_t share) {
+  crossing_VehicleKind kind;
+  check(crossing_try_electric_car(nullptr, tag, share, &kind));
+  return kind;
+}
+
+inline crossing_VehicleKind diesel_bus(int64_t tag, int64_t share) {
+  crossing_VehicleKind kind;
+  check(crossing_try_diesel_bus(nullptr, tag, share, &kind));
+  return kind;
+}
 
 // A copy of a crossing_Review that owns its lists. crossing.h describes the fields.
 struct Review {
@@ -89,10 +113,6 @@ class Intersection {
   }
 
  private:
-  static void check(crossing_TryStatus status) {
-    if (status != crossing_RETURNED) throw Error(crossing_stopped());
-  }
-
   template <class List>
   static std::vector<std::remove_pointer_t<decltype(List::data)>> to_vector(const List &list) {
     return {list.data, list.data + list.size};

@@ -12,9 +12,9 @@ inline crossing_Setup main_street(int64_t seed) {
   static crossing_Lane main_lanes[] = {{40, 280, 0}, {0, 280, 80}};
   static crossing_Lane side_lanes[] = {{30, 130, 50}};
   static crossing_VehicleKind mix[] = {
-      crossing_gasoline_car(kGasolineCar, 70),
-      crossing_electric_car(kElectricCar, 25),
-      crossing_diesel_bus(kBus, 5),
+      crossing::gasoline_car(kGasolineCar, 70),
+      crossing::electric_car(kElectricCar, 25),
+      crossing::diesel_bus(kBus, 5),
   };
 
   // A capacity of 0 tells the library that a list is the caller's.

@@ -54,7 +54,7 @@ void bad_settings_are_refused_with_a_reason() {
 }
 
 void a_kind_with_no_share_of_the_mix_is_refused() {
-  for (auto kind_of : {crossing_gasoline_car, crossing_electric_car, crossing_diesel_bus}) {
+  for (auto kind_of : {crossing::gasoline_car, crossing::electric_car, crossing::diesel_bus}) {
     std::string why;
     try {
       kind_of(7, 0);
@@ -110,7 +110,7 @@ int longest_stand_s(const crossing_Setup &setup) {
 
 void slow_left_turns_strand_nobody_on_the_side_street() {
   crossing_Lane lanes[] = {{250, 280, 0}, {0, 280, 80}};
-  crossing_VehicleKind kind = crossing_diesel_bus(kBus, 1);
+  crossing_VehicleKind kind = crossing::diesel_bus(kBus, 1);
   crossing_Setup setup = main_street(1);
   setup.north.lanes = setup.south.lanes = {lanes, std::size(lanes), 0};
   setup.north.mix = setup.south.mix = {&kind, 1, 0};
