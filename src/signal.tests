@@ -40,6 +40,11 @@ test "an unused green ends at its minimum, and yellow and red all round follow" 
   expect signal.light(:east_west) == :green
 }
 
+test "an unused green isn't extended, though the extension is longer than the minimum" {
+  var signal = fresh_green(Timing { ..usual, extension_ms: 9_000 })
+  expect signal.time_light(side_only) == 5_000
+}
+
 test "a detected vehicle extends the green" {
   var signal = fresh_green()
   for _ in 0..8_000 by step_ms { signal.step(both) }
