@@ -136,3 +136,23 @@ test "a stopwatch finds no pedestrian phase short and no wait endless" (
     }
   }
 }
+
+// The side street is always served, so someone is waiting throughout, and nobody asks to walk.
+test "a green lasts for its minimum, and then just as long as detected vehicles hold it" (
+  short: ShortTiming,
+  detections: List<Bool>,
+) {
+  timing = Timing { ..short.timing(), has_automatic_walk: false }
+  var signal = fresh_green(timing, Timing { ..usual, is_always_served: true })
+  var end_ms = timing.min_green_ms
+
+  for at, is_detected in detections + List.filled(20, false) {
+    ms = (at + 1) * step_ms
+    if is_detected { end_ms = max(end_ms, ms + timing.extension_ms) }
+    signal.step(Detected { north_south: is_detected, east_west: false })
+
+    is_over = ms >= min(end_ms, timing.max_green_ms)
+    expect signal.light(:north_south) == if is_over { Light.yellow } else { Light.green }
+    if is_over { break }
+  }
+}
