@@ -48,8 +48,8 @@ pub type Signal {
   served_walk: WalkSignal = :dont_walk,
   walk_age_ms: Int = 0,
   is_walk_requested: [Bool; 2] = [false, false],
-  // How long the served street's detectors have been empty.
-  gap_ms: Int = 0,
+  // How much longer the last detection holds this green.
+  held_ms: Int = 0,
   // How long someone has been waiting for this green to end.
   waited_ms: Int = 0,
 }
@@ -200,7 +200,7 @@ pub fn Signal.step(edit self, detected: Detected) {
 
   match @served_light {
     :green => {
-      @gap_ms = if detected.on(@served) { 0 } else { @gap_ms + step_ms }
+      @held_ms = if detected.on(@served) { timing.extension_ms } else { max(@held_ms - step_ms, 0) }
       @waited_ms = if @is_anyone_waiting(detected) { @waited_ms + step_ms } else { 0 }
       if @is_green_over(timing) { (@served_light, @light_age_ms) = (:yellow, 0) }
     }
@@ -233,12 +233,12 @@ fn Signal.is_anyone_waiting(self, detected: Detected) -> Bool {
 
 fn Signal.is_green_over(self, timing: Timing) -> Bool {
   if @served_walk is not :dont_walk or @light_age_ms < timing.min_green_ms { return false }
-  @waited_ms > 0 and (@gap_ms >= timing.extension_ms or @waited_ms >= timing.max_green_ms)
+  @waited_ms > 0 and (@held_ms == 0 or @waited_ms >= timing.max_green_ms)
 }
 
 fn Signal.serve(edit self, street: Street) {
   (@served, @served_light) = (street, :green)
-  (@light_age_ms, @gap_ms, @waited_ms) = (0, 0, 0)
+  (@light_age_ms, @held_ms, @waited_ms) = (0, 0, 0)
 
   if @is_walk_requested[Int(street)] or @timing(street).has_automatic_walk {
     (@served_walk, @walk_age_ms) = (:walk, 0)
