@@ -31,3 +31,6 @@ dist/tests
 compile trainer
 dist/trainer 1 38 | grep 'electric car 56 (from the south, turning right), masked by'
 dist/trainer 1 41 | grep 'Fault: stepped in front of electric car 56'
+
+# A review judges the sounds from before the first step too, so the trainer has to play them.
+dist/trainer 1 0 | grep '^   0 s '
