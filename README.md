@@ -25,16 +25,21 @@ Copy hosts/cpp/intersection.hpp into your program, and start your own setup from
 #include "intersection.hpp"
 #include "main_street.hpp"
 
+void play(const std::vector<crossing_Sound> &sounds) {
+  for (const crossing_Sound &sound : sounds) {
+    std::printf("%.0f dB at %.0f degrees\n", sound.loudness_db, sound.bearing);
+  }
+}
+
 int main() {
   crossing::Intersection intersection(main_street(1));  // A bad setup throws crossing::Error.
   intersection.request_walk();                          // This is the push button on the pole.
 
-  // Take a step every crossing_step_ms, until the learner presses their button.
+  // Play the first sounds, and then step every crossing_step_ms until the learner presses their button.
+  play(intersection.sounds());
   for (int ms = 0; ms < 8000; ms += crossing_step_ms) {
     intersection.step();
-    for (const crossing_Sound &sound : intersection.sounds()) {
-      std::printf("%.0f dB at %.0f degrees\n", sound.loudness_db, sound.bearing);
-    }
+    play(intersection.sounds());
   }
 
   crossing::Review review = intersection.review();
@@ -42,7 +47,7 @@ int main() {
 }
 ```
 
-A review assumes that you played every step's sounds at their levels, over a steady noise at the setup's `background_db`. Bearings are clockwise from the way across the street, so subtract the head's turn if you track it.
+A review assumes that you played the first sounds and every step's at their levels, over a steady noise at the setup's `background_db`. Bearings are clockwise from the way across the street, so subtract the head's turn if you track it.
 
 | Verdict | Meaning |
 |-|-|

@@ -75,7 +75,7 @@ spec fn Intersection.countdown_ms(self) -> Int {
   @scene.signal.countdown_ms(@crosswalk.parallel_street())
 }
 
-// Begins a lesson, with traffic already on the roads.
+// Begins a lesson, with traffic already on the roads. Play its sounds before the first step.
 export fn Intersection.new(setup: Setup) -> Intersection fails BadSetup {
   claim if succeeds {
     result.scene.signal.timing(:north_south) == setup.north_south

@@ -83,8 +83,8 @@ int main(int argc, char **argv) {
 
   crossing::Intersection intersection(main_street(seed));
   intersection.request_walk();
-  for (int ms = crossing_step_ms; ms <= seconds * 1000; ms += crossing_step_ms) {
-    intersection.step();
+  for (int ms = 0; ms <= seconds * 1000; ms += crossing_step_ms) {
+    if (ms > 0) intersection.step();
     if (ms % 1000 == 0 && ms > (seconds - 4) * 1000) play(ms, intersection.sounds());
   }
   print(intersection.review());
