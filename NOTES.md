@@ -2,10 +2,13 @@
 
 ## Open questions
 - **Which button is "the learner's button"?** It's taken to mean "I would cross now". A signal that responds to traffic also has a push button on the pole, so the library has a call for each.
-- **What is "the surrounding noise"?** It's taken to be the background plus every other vehicle, from any direction. People can pick out a somewhat quieter sound by its direction or pitch, so this errs in the learner's favor. It also means that cars in one surge can mask each other, and the surge is then reported as unheard.
+- **What is "the surrounding noise"?** It's taken to be the background plus every other vehicle, from any direction. People can pick out a somewhat quieter sound by its direction or pitch, so this errs in the learner's favor. It also means that cars in one surge can mask each other, and the surge is then reported as unheard. In the sample lesson about one surge in five is unheard, and more than half of those are masked by other parallel through traffic. The other choice is to judge a surge's vehicles as one sound.
 - **Is it a fault to cross at a bad moment when there was nothing to hear?** It's taken not to be. The review calls the moment risky, and leaves the rest to the trainer.
 - **Do drivers yield to the learner?** It's taken that they don't, even during the walk signal. So a fault is a mistake in listening, and says nothing about who had the right of way.
+- **Is it a fault to walk into a vehicle that has stopped across the crosswalk?** It's taken to be a close call like any other. So it's a fault if the learner steps off while they can hear it pulling up, and only risky once it's standing. The other choice is never to fault it.
 - **What gives, when the signal times are too short for the traffic?** It's taken that the trainer's times stand, and that other drivers give way to one who has waited too long. So in such a lesson a street can now and then have a green with no surge. The other choice is to hold the signal past its settings until the intersection is clear.
+- **How long may a driver wait?** No limit is set. With up to ten lanes a leg and a leg limited to 5 km/h, one driver stood at the stop line for 17 minutes. The other choice is to refuse such setups.
+- **How quiet may the background be?** Any level is accepted. But vehicles appear and vanish 250 m out, at up to 27 dB in the sample, so over a background near that the learner would hear them start and stop. The other choice is to fade them in and out.
 
 ## Rules that must always hold
 1. Through traffic on the two streets never has green together.

@@ -16,6 +16,8 @@ That runs lesson 1, in which the learner chooses to cross after 38 seconds. It e
 
 Three seconds later that car can be heard, so `dist/trainer 1 41` faults the learner for it.
 
+To ship the library, write `stet release` in place of `stet build`. That proves the claims and runs the tests first.
+
 ## Call it
 Copy hosts/cpp/intersection.hpp into your program, and start your own setup from hosts/cpp/main_street.hpp. dist/c/crossing.h describes every setting and result, with its range. Make your calls through `crossing::`, since the plain functions in that header abort the process on a bad value.
 
@@ -60,11 +62,11 @@ A review also gives the surge, each close call, and whether each vehicle was aud
 For the sample, a step takes a few microseconds and a review under a millisecond. With 3,000 vehicles on the widest roads and the slowest learner, a step takes about 0.5 ms and a review 5 s. Calls allocate memory, so keep them off a real-time audio thread.
 
 ## What's proved
-These are proved of the calls that C++ makes, unless a line says otherwise. A proof covers the calls that return, and doesn't rule out a panic, which reaches C++ as an error.
+These are proved of the calls that C++ makes, unless a line says otherwise. A proof covers the calls that return, and doesn't rule out a panic, which intersection.hpp throws as an error.
 
 **Signals**
 - While one street has green or yellow, the other has red. A green only follows the other street's whole yellow and red clearance.
-- Once a walk signal begins, it and the flashing signal each run for the whole time in the setup, and the street being crossed has red throughout.
+- Once a walk signal begins, it and the flashing signal each run for the whole time in the setup, and the street being crossed has red throughout. That's about the lights, and not an empty crosswalk: drivers still turn across it, and may run the red after a short yellow.
 - A press of the push button always registers, and no later call drops it before its walk signal begins. That takes at most one cycle, whatever the traffic does. A cycle is each street's maximum green or pedestrian phase, whichever is longer, with its yellow and red all round, plus 0.4 s for rounding.
 - The signal controller gives a street its green within a cycle too, if it's told throughout that a vehicle is there. That the detectors tell it, and that the driver then gets to go, are only tested.
 
@@ -87,9 +89,9 @@ These are proved of the calls that C++ makes, unless a line says otherwise. A pr
 
 ## What's only tested
 - That every driver gets to go, that nobody runs a red light or brakes wildly, and that vehicles never drive through each other. These are tried with generated speeds, mixes, drivers and signal times, down to a green, yellow or red all round of one step. No limit on a driver's wait is proved. The tests allow six minutes at the stop line, with greens of up to 24 s.
-- That the look ahead finds the traffic and the lights that really come.
+- That the look ahead finds the traffic and the lights that really come, and every vehicle that the learner would touch.
 - That a vehicle that could be heard is called audible, that bad timing is faulted, and which vehicle masked which.
-- That a surge is listened for from the start of its green, that its vehicle had queued, and that through traffic counts only while it's at the intersection.
+- That a surge is listened for from the start of its green, that its vehicle had queued, and that through traffic counts only while it's at the intersection and the other street hasn't had green since.
 - Green extension, queues, turning through gaps, bearings and loudness.
 - The C++ wrapper.
 
