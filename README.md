@@ -59,6 +59,8 @@ A review assumes that you played the first sounds and every step's at their leve
 
 A review also gives the surge, each close call, and whether each vehicle was audible, too quiet, or masked and by what. NOTES.md has the exact rules.
 
+Any setup that fits together is accepted, so watch for two things. Very slow, wide roads can keep a driver waiting many minutes. And a very quiet background lets the learner hear vehicles appear and vanish 250 m out, where the sample's reach 27 dB.
+
 For the sample, a step takes a few microseconds and a review under a millisecond. With 3,000 vehicles on the widest roads and the slowest learner, a step takes about 0.5 ms and a review 5 s. Calls allocate memory, so keep them off a real-time audio thread.
 
 ## What's proved
