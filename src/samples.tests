@@ -89,7 +89,7 @@ pub fn vehicle(id: Int, from: Leg = :south, turn: Turn = :through) -> Vehicle {
 pub fn voice(vehicle: Vehicle, power: Power, speed_kmh: F64 = 0.0) -> Voice {
   loudness_db = decibels(power)
   sound = Sound { vehicle, bearing: 0.0, loudness_db, distance_m: 9.0, speed_kmh, throttle: 0.0 }
-  Voice.new(sound, power, true, true)
+  Voice.new(sound, power, :crossing, true)
 }
 
 // Returns the same voices for that long, over a background whose power is 100.

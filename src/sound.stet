@@ -49,11 +49,16 @@ fn power_at(car: Car, distance_m: F64) -> Power {
   rounded((engine + tires) * loss)
 }
 
+// A vehicle is crossing from when it has the way through the box until it's well beyond, or the
+// other street gets its green.
+pub type Stage = approaching | crossing | gone
+
 // A sound, with what the review needs to know about it.
 pub type Voice {
   pub readonly sound: Sound,
   // The exact power that its loudness stands for.
   pub readonly power: Power,
+  pub readonly stage: Stage,
   // Whether it's going straight through the intersection, and so tells who has the green.
   pub readonly is_driving_through: Bool,
   pub readonly has_queued: Bool,
@@ -69,13 +74,20 @@ pub spec fn Voice.drives_through_on(self, street: Street) -> Bool {
     and @is_driving_through
 }
 
-// A vehicle is crossing from when it has the way through the box until it's well beyond, or the
-// other street gets its green.
-pub fn Voice.new(sound: Sound, power: Power, is_crossing: Bool, has_queued: Bool) -> Voice {
+pub fn Voice.new(sound: Sound, power: Power, stage: Stage, has_queued: Bool) -> Voice {
   proved require identical(sound.loudness_db, decibels(power))
 
-  is_driving_through = is_crossing and sound.vehicle.turn is :through and sound.speed_kmh > 0.0
-  Voice { sound, power, is_driving_through, has_queued }
+  is_driving_through = stage is :crossing and sound.is_moving_straight()
+  Voice { sound, power, stage, is_driving_through, has_queued }
+}
+
+fn Sound.is_moving_straight(self) -> Bool { @vehicle.turn is :through and @speed_kmh > 0.0 }
+
+// Returns whether this is part of the sound of a surge on that street, once one has begun. A queue
+// is heard pulling away well before its last drivers have the way through the box.
+pub fn Voice.joins_surge_on(self, street: Street) -> Bool {
+  is_moving_up = @stage is :approaching and @has_queued and @sound.is_moving_straight()
+  @sound.vehicle.from.street() == street and (@is_driving_through or is_moving_up)
 }
 
 // A vehicle that's further than this past the box no longer says anything about the lights.
@@ -95,7 +107,14 @@ pub fn voice_of(car: Car, layout: Layout, crosswalk: Crosswalk) -> Voice {
     throttle: car.throttle,
   }
 
-  is_near = car.position < route.box_end + telling_distance_m
-  is_crossing = car.progress is :going and is_near and not car.is_straggler
-  Voice.new(sound, power, is_crossing, car.has_queued)
+  is_gone = car.position >= route.box_end + telling_distance_m or car.is_straggler
+  stage: Stage = if is_gone {
+    :gone
+  } else if car.progress is :going {
+    :crossing
+  } else {
+    :approaching
+  }
+
+  Voice.new(sound, power, stage, car.has_queued)
 }

@@ -82,6 +82,32 @@ test "only a vehicle that's moving straight through, and is still near, tells wh
   }
 }
 
+test "a surge's sound takes in its whole moving queue and the through traffic, and nothing else" {
+  layout = plain_layout()
+  crosswalk = crosswalk_of(layout, :east, :left)
+  leg = each(Leg.north, Leg.south)
+  queued = Car { ..car_at(layout, leg, :through, -200.0, 2.0), has_queued: true }
+  going = Car { ..queued, position: 5.0, progress: :going }
+  box_end = layout.routes[going.route].box_end
+
+  for (car, is_joining) in [
+    (queued, true),
+    (going, true),
+    (Car { ..going, has_queued: false }, true),
+    (Car { ..going, position: box_end + 49.0 }, true),
+    (Car { ..going, position: box_end + 51.0 }, false),
+    (Car { ..going, is_straggler: true }, false),
+    (Car { ..queued, has_queued: false }, false),
+    (Car { ..queued, speed: 0.0 }, false),
+    (Car { ..going, speed: 0.0 }, false),
+    (Car { ..car_at(layout, leg, :left, -20.0, 2.0), has_queued: true }, false),
+    (Car { ..car_at(layout, leg, :right, 5.0, 4.0), progress: :going, has_queued: true }, false),
+  ] {
+    voice = voice_of(car, layout, crosswalk)
+    expect voice.joins_surge_on(:north_south) == is_joining and not voice.joins_surge_on(:east_west)
+  }
+}
+
 // A review can only name a surge, or fault the learner's timing, by a voice with this mark.
 test "through traffic tells who has the green just until the other street gets one" (
   any_scene: AnyScene,
