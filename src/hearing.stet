@@ -25,7 +25,7 @@ pub spec fn Frame.is_above_noise(self, voice: Voice) -> Bool {
   voice.power > @background + others
 }
 
-fn Frame.noise_around(self, voice: Voice) -> Int { @total - voice.power }
+fn Frame.noise_around(self, power: Int) -> Int { @total - power }
 
 // What the learner is listening for. A vehicle only counts while it's giving that cue.
 pub type Cue = any_sound | through_traffic(Street) | surge(Street)
@@ -66,7 +66,7 @@ pub fn Frame.voice_of(self, vehicle: Vehicle, cue: Cue = :any_sound) -> Voice? {
   @voices.first_where(voice => voice.sound.vehicle == vehicle and cue.is_given_by(voice))
 }
 
-// A vehicle has to be above the noise for this long in all, or nobody could be expected to notice.
+// A sound has to be above the noise for this long in all, or nobody could be expected to notice.
 const notice_ms = 500
 
 // Returns the time at which the vehicle had been above the noise for long enough to notice.
@@ -75,12 +75,17 @@ pub fn noticed_at(frames: [Frame], vehicle: Vehicle, cue: Cue) -> Int? {
     was_heard(frames, vehicle, cue) and was_heard_by(frames, vehicle, cue, time_ms)
   }
 
+  time_of_notice(frames, frame => {
+    frame.voice_of(vehicle, cue) is some(voice) and voice.power > frame.noise_around(voice.power)
+  })
+}
+
+fn time_of_notice(frames: [Frame], is_above_noise: pure fn(Frame) -> Bool) -> Int? {
   var above_ms = 0
   for at, frame in frames {
-    invariant above_ms <= frames[..at].count(each => each.carries(vehicle, cue)) * step_ms
+    invariant above_ms == frames[..at].count(is_above_noise) * step_ms and above_ms < notice_ms
 
-    voice = frame.voice_of(vehicle, cue) else continue
-    if voice.power <= frame.noise_around(voice) { continue }
+    if not is_above_noise(frame) { continue }
     above_ms += step_ms
     if above_ms >= notice_ms { return frame.time_ms }
   }
@@ -125,18 +130,22 @@ pub fn account_of(frames: [Frame], vehicle: Vehicle, cue: Cue = :any_sound) -> A
   }
 }
 
-// How one vehicle fared in one frame.
+// How one vehicle, or one surge, fared in one frame.
 data Sample { margin_db: F64, is_above_noise: Bool, is_above_background: Bool, rival: Vehicle? }
 
 fn Frame.sample(self, vehicle: Vehicle, cue: Cue) -> Sample? {
   voice = try @voice_of(vehicle, cue)
-  noise = @noise_around(voice)
   rival = @voices.max_by(each => if each.sound.vehicle == vehicle { 0 } else { each.power })
+  @sample_of(voice.power, if @voices.size > 1 { rival?.sound.vehicle } else { none })
+}
+
+fn Frame.sample_of(self, power: Int, rival: Vehicle?) -> Sample {
+  noise = @noise_around(power)
   Sample {
-    margin_db: decibels(voice.power) - decibels(noise),
-    is_above_noise: voice.power > noise,
-    is_above_background: voice.power > @background,
-    rival: if @voices.size > 1 { rival?.sound.vehicle } else { none },
+    margin_db: decibels(power) - decibels(noise),
+    is_above_noise: power > noise,
+    is_above_background: power > @background,
+    rival,
   }
 }
 
@@ -151,6 +160,48 @@ fn why_unheard(samples: [Sample]) -> Hearing {
   :masked_by(
     best.rival else panic("only another vehicle can cover one that's above the background")
   )
+}
+
+// How well a surge's vehicles could be heard together, as one sound. Everything else is its noise.
+pub data WholeSound {
+  // This is never `not_yet`. A vehicle that masks the surge was outside it at the time.
+  hearing: Hearing,
+  // How far above the noise it got at best. This is negative if it stayed below.
+  margin_db: F64,
+  // How long ago it became audible. This is none unless it did.
+  heard_ms_ago: Int?,
+}
+
+// Returns none if no surge began in these frames. What sounded before it began doesn't count.
+pub fn whole_sound_of(onset: [Frame], street: Street, now_ms: Int) -> WholeSound? {
+  cue = Cue.surge(street)
+  start = try onset.find_where(frame => frame.voices.any(voice => cue.is_given_by(voice)))
+  frames = onset[start..]
+
+  samples = frames.filter_map(frame => frame.surge_sample(street))
+  noticed_ms = time_of_notice(frames, frame => {
+    power = frame.surge_power(street)
+    power > frame.noise_around(power)
+  })
+
+  WholeSound {
+    hearing: if noticed_ms is not none { :audible } else { why_unheard(samples) },
+    margin_db: samples.map(sample => sample.margin_db).max()
+      else panic("the vehicle that begins a surge is part of its sound"),
+    heard_ms_ago: noticed_ms.map(ms => now_ms - ms),
+  }
+}
+
+fn Frame.surge_power(self, street: Street) -> Int {
+  @voices.sum(voice => if voice.joins_surge_on(street) { voice.power } else { 0 })
+}
+
+fn Frame.surge_sample(self, street: Street) -> Sample? {
+  power = @surge_power(street)
+  if power == 0 { return none }
+
+  outsiders = @voices.filter(voice => not voice.joins_surge_on(street))
+  @sample_of(power, outsiders.max_by(voice => voice.power)?.sound.vehicle)
 }
 
 // Returns each vehicle that gave the cue, in the order that they first did.

@@ -64,3 +64,30 @@ test "hearing agrees with a count of the loud moments" (moments: List<[Small; 3]
     :not_yet => expect moments.is_empty()
   }
 }
+
+// The car and the van are the surge, and each has the given power.
+fn surge_among(power: Power, others: [Voice], ms: Int = 1000) -> Hearing? {
+  frames = frames_of(ms, others + [voice(car, power, 10.0), voice(van, power, 5.0, :approaching)])
+  whole_sound_of(frames, :north_south, ms)?.hearing
+}
+
+test "a whole surge has to be louder than the noise for half a second, and a tie isn't enough" {
+  expect surge_among(51, [], 500) == :audible
+  expect surge_among(51, [], 450) == :too_brief
+  expect surge_among(50, []) == :under_background
+  expect surge_among(301, [voice(bus, 500)]) == :audible
+  expect surge_among(300, [voice(bus, 500)]) == :masked_by(bus)
+}
+
+test "a surge is masked by the loudest vehicle outside it, though its own are louder" {
+  others = List.filled_by(6, index => voice(vehicle(10 + index), 100))
+  expect surge_among(400, others + [voice(bus, 101)]) == :masked_by(bus)
+}
+
+test "a surge's half second needn't be unbroken, or come from the same vehicles" {
+  frames = frames_of(250, [voice(car, 1000, 10.0)])
+    + frames_of(1000, [voice(car, 1000)])
+    + frames_of(250, [voice(van, 200, 40.0, has_queued: false)])
+  whole = whole_sound_of(frames, :north_south, 1500)
+  expect whole?.hearing == :audible and whole?.margin_db == 10.0
+}

@@ -2,7 +2,10 @@
 // learner could have known, are judged apart: a fault needs both.
 
 import ./compass { Street }
-import ./hearing { Account, Frame, account_of, noticed_at, vehicles_in, was_heard, was_heard_by }
+import ./hearing {
+  Account, Frame, WholeSound, account_of, noticed_at, vehicles_in, was_heard, was_heard_by,
+  whole_sound_of,
+}
 import ./memory { Memory }
 import ./outlook { Encounter, Outlook }
 import ./signal { WalkSignal }
@@ -27,8 +30,8 @@ pub type Mistake =
   | stepped_in_front
   // The crossed street had green or yellow, and the vehicle was heard driving through on it.
   | against_traffic
-  // The vehicle's surge was heard over four seconds ago, and now there's no walk signal and too
-  // little time.
+  // The vehicle was heard surging, by itself, over four seconds ago, and now there's no walk signal
+  // and too little time.
   | late_after_surge
 
 pub data Fault { mistake: Mistake, vehicle: Vehicle }
@@ -45,8 +48,10 @@ pub data CloseCall {
 pub data Surge {
   // The first vehicle that could be heard doing so, or if none could, the first that did.
   account: Account,
-  // This is none unless it was audible.
+  // This is none unless that vehicle was audible by itself.
   heard_ms_ago: Int?,
+  // All of the surge's vehicles together. This is never grounds for a fault.
+  whole: WholeSound,
 }
 
 pub data Review {
@@ -211,6 +216,8 @@ fn surge_of(memory: Memory, parallel: Street) -> Surge? {
     account: account_of(onset, first, :surge(parallel)),
     heard_ms_ago: noticed_at(onset, first, :surge(parallel))
       .map(ms => memory.present().time_ms - ms),
+    whole: whole_sound_of(onset, parallel, memory.present().time_ms)
+      else panic("a surge that has a first vehicle has begun"),
   }
 }
 
@@ -231,7 +238,7 @@ fn timing_fault(
     return Fault { mistake: :against_traffic, vehicle }
   }
 
-  Surge { account, heard_ms_ago } = try surge
+  Surge { account, heard_ms_ago, .. } = try surge
   if walk_signal is :walk or (try heard_ms_ago) <= prompt_ms { return none }
   Fault { mistake: :late_after_surge, vehicle: account.vehicle }
 }

@@ -1,7 +1,7 @@
 import ./hearing { Hearing }
 import ./samples { vehicle, voice }
 import ./signal { Light, step_ms }
-import ./sound { Voice }
+import ./sound { Voice, power_of }
 
 // The learner crosses the east-west street, and the background's power is 100.
 const parallel = vehicle(1, :south)
@@ -13,7 +13,7 @@ const idling_bus = voice(bus, 50_000)
 
 fn Memory.hear(edit self, ms: Int, voices: [Voice], light: Light = :green) {
   for _ in 0..ms by step_ms {
-    frame = Frame.new(@present().time_ms + step_ms, 100, copy voices)
+    frame = Frame.new(@present().time_ms + step_ms, @present().background, copy voices)
     @record(frame, light, if light is :red { :green } else { :red })
   }
 }
@@ -107,4 +107,86 @@ test "lateness counts from the first car that could be heard, and not from a qui
   review = memory.with_time(3_000)
   expect review.verdict == :risky
   expect review.surge?.account.vehicle == follower and review.surge?.heard_ms_ago == 1_500
+}
+
+// Returns the memory of a parallel green that began that long ago, over a background of 48 dB.
+fn in_town(ms: Int, voices: [Voice]) -> Memory {
+  var memory = Memory.new(Frame.new(0, power_of(48.0), []), :red)
+  memory.hear(ms, voices)
+  memory
+}
+
+fn Memory.whole_surge(self) -> WholeSound {
+  @with_time(none).surge?.whole else panic("there's no surge")
+}
+
+fn three_cars() -> List<Voice> {
+  List.filled_by(3, index => voice(vehicle(10 + index), power_of(60.0), 10.0))
+}
+
+test "three cars that mask each other are audible as one surge" {
+  memory = in_town(2_000, three_cars())
+  whole = memory.whole_surge()
+  expect whole.hearing == :audible and whole.heard_ms_ago == 1_500
+  expect whole.margin_db.is_near(16.8, 0.05)
+
+  review = memory.with_time(none)
+  expect review.surge?.account.hearing is some(:masked_by(_)) and review.surge?.heard_ms_ago is none
+  expect review.vehicles.size == 3
+  for account in review.vehicles {
+    expect account.hearing is :masked_by(other) and other != account.vehicle
+  }
+}
+
+test "a bus that idles on the crossed street masks the whole surge" {
+  whole = in_town(2_000, three_cars() + [voice(bus, power_of(70.0))]).whole_surge()
+  expect whole.hearing == :masked_by(bus) and whole.heard_ms_ago is none
+  expect whole.margin_db.is_near(-5.3, 0.05)
+}
+
+test "a surge that was only audible as a whole doesn't make the learner late" {
+  review = in_town(8_000, three_cars()).with_time(3_000)
+  expect review.surge?.whole.hearing == :audible and review.surge?.whole.heard_ms_ago == 7_500
+  expect review.verdict == :risky and review.faults == []
+}
+
+test "a bus adds to a quiet car's surge only by going straight, and can't begin one without stopping" {
+  electric = voice(parallel, power_of(40.0), 10.0)
+  turning = voice(turner, power_of(70.0), 10.0)
+  rolling = voice(follower, power_of(70.0), 40.0, has_queued: false)
+  expect in_town(2_000, [electric, turning]).whole_surge().hearing == :under_background
+  expect in_town(2_000, [electric, rolling]).whole_surge().hearing == :audible
+  expect in_town(2_000, [rolling]).with_time(none).surge is none
+}
+
+test "lateness counts from the first vehicle, though the whole surge was audible sooner" {
+  var memory = in_town(3_000, three_cars())
+  memory.hear(4_500, three_cars() + [voice(parallel, power_of(70.0), 10.0)])
+  expect memory.whole_surge().heard_ms_ago == 7_000 and memory.with_time(3_000).verdict == :risky
+
+  memory.hear(step_ms, [])
+  expect memory.with_time(3_000).is_faulted_for(:late_after_surge, parallel)
+}
+
+test "what sounded before a surge began is no part of it" {
+  rolling = voice(follower, 9_000, 40.0, has_queued: false)
+  moving_up = voice(follower, 9_000, 5.0, :approaching)
+  var memory = after(2_000, [each(rolling, moving_up)])
+  expect memory.with_time(none).surge is none
+
+  memory.hear(1_000, [voice(parallel, 10, 10.0)])
+  expect memory.whole_surge()
+    == WholeSound { hearing: :under_background, margin_db: -10.0, heard_ms_ago: none }
+}
+
+test "a surge is heard until ten seconds after its green began, and kept until the crossed green" {
+  (quiet_ms, hearing, heard_ms_ago) =
+    each<(Int, Hearing, Int?)>((6_500, :audible, 20_000), (6_550, :too_brief, none))
+  var memory = after(3_000, [])
+  memory.hear(quiet_ms, [voice(parallel, 50, 10.0)])
+  memory.hear(20_500, [voice(parallel, 50, 10.0), voice(follower, 950, 5.0, :approaching)])
+  expect memory.whole_surge() == WholeSound { hearing, margin_db: 10.0, heard_ms_ago }
+
+  memory.hear(step_ms, [], :red)
+  expect memory.with_time(0).surge is none
 }

@@ -6,7 +6,7 @@ import ./hearing { Frame }
 import ./layout { Flow, Lane, LaneWidth, Layout, Road, SpeedLimit }
 import ./scene { Scene }
 import ./signal { Detected, Signal, Timing, step_ms }
-import ./sound { Power, Sound, Voice, decibels }
+import ./sound { Power, Sound, Stage, Voice, decibels }
 import ./traffic { DetectorLength, Drivers, Traffic }
 import ./vehicle {
   Acceleration, Vehicle, VehicleKind, VehicleLength, diesel_bus, electric_car, gasoline_car,
@@ -86,10 +86,16 @@ pub fn vehicle(id: Int, from: Leg = :south, turn: Turn = :through) -> Vehicle {
 }
 
 // Returns the voice of a vehicle that's standing, unless it's given a speed.
-pub fn voice(vehicle: Vehicle, power: Power, speed_kmh: F64 = 0.0) -> Voice {
+pub fn voice(
+  vehicle: Vehicle,
+  power: Power,
+  speed_kmh: F64 = 0.0,
+  stage: Stage = :crossing,
+  has_queued: Bool = true,
+) -> Voice {
   loudness_db = decibels(power)
   sound = Sound { vehicle, bearing: 0.0, loudness_db, distance_m: 9.0, speed_kmh, throttle: 0.0 }
-  Voice.new(sound, power, :crossing, true)
+  Voice.new(sound, power, stage, has_queued)
 }
 
 // Returns the same voices for that long, over a background whose power is 100.
