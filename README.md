@@ -11,7 +11,7 @@ That runs lesson 1, in which the learner chooses to cross after 38 seconds. It e
 
     Verdict: risky, through no fault of the learner's
     Signal: don't walk. Crossing takes 6.8 s.
-    Surge: bus 30 (from the north, going straight), audible 31.9 s ago
+    Surge: audible 32.2 s ago. Its first vehicle alone: bus 30 (from the north, going straight), audible 31.9 s ago
     Close call after 2.1 s: electric car 56 (from the south, turning right), masked by electric car 53 (from the north, going straight)
 
 Three seconds later that car can be heard, so `dist/trainer 1 41` faults the learner for it.
@@ -57,7 +57,7 @@ A review assumes that you played the first sounds and every step's at their leve
 | risky | They wouldn't, but no audible vehicle gave a fair warning. |
 | at fault | They wouldn't, and one did. They stepped in front of it, went against its green, or went too long after its surge. |
 
-A review also gives the surge, each close call, and whether each vehicle was audible, too quiet, or masked and by what. NOTES.md has the exact rules.
+A review also gives the surge, each close call, and whether each vehicle was audible, too quiet, or masked and by what. People hear a surge as one swell, so `surge->whole` judges its vehicles together, as one sound. `surge->account` judges its first vehicle alone, and only that can make the learner late. NOTES.md has the exact rules.
 
 Any setup that fits together is accepted, so watch for two things. Very slow, wide roads can keep a driver waiting many minutes. And a very quiet background lets the learner hear vehicles appear and vanish 250 m out, where the sample's reach 27 dB.
 

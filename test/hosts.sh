@@ -32,5 +32,9 @@ compile trainer
 dist/trainer 1 38 | grep 'electric car 56 (from the south, turning right), masked by'
 dist/trainer 1 41 | grep 'Fault: stepped in front of electric car 56'
 
+# The surge's line leads with its whole sound, which can be audible when no one vehicle is.
+dist/trainer 1 38 | grep '^Surge: audible 32.2 s ago. Its first vehicle alone: bus 30 .*, audible 31.9 s ago$'
+dist/trainer 2 38 | grep '^Surge: audible 18.8 s ago. Its first vehicle alone: car 48 .*, masked by car 58 '
+
 # A review judges the sounds from before the first step too, so the trainer has to play them.
 dist/trainer 1 0 | grep '^   0 s '

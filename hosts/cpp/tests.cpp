@@ -168,6 +168,29 @@ void a_review_names_masked_cars_and_changes_nothing() {
   EXPECT(reviewed.sounds().at(0).bearing == untouched.sounds().at(0).bearing);
 }
 
+void an_arterials_surges_are_heard_whole_though_their_cars_mask_each_other() {
+  crossing_Lane lanes[] = {{40, 450, 0}, {0, 500, 0}, {0, 450, 80}};
+  crossing_Setup setup = main_street(1);
+  setup.north.lanes = setup.south.lanes = {lanes, std::size(lanes), 0};
+  setup.north.exit_lanes = setup.south.exit_lanes = 3;
+
+  // Each surge is counted once, at the yellow that ends its green.
+  crossing::Intersection intersection(setup);
+  int surges = 0, heard_alone = 0, heard_whole = 0;
+  for (int step = 0; step < 3600 * kStepsPerSecond; step++) {
+    bool was_green = intersection.light(crossing_Leg_north) == crossing_Light_green;
+    intersection.step();
+    if (!was_green || intersection.light(crossing_Leg_north) == crossing_Light_green) continue;
+
+    std::optional<crossing_Surge> surge = intersection.review().surge;
+    if (!surge) continue;
+    surges++;
+    heard_alone += surge->account.hearing.kind == crossing_Hearing_audible;
+    heard_whole += surge->whole.hearing.kind == crossing_Hearing_audible;
+  }
+  EXPECT(surges > 40 && heard_alone < 0.8 * surges && heard_whole > 0.95 * surges);
+}
+
 // The widest roads, jammed with the shortest and loudest vehicles, and the slowest learner.
 void the_largest_setup_runs() {
   std::vector<crossing_Lane> lanes(10, {0, 3600, 0});
@@ -197,6 +220,7 @@ int main() {
   slow_left_turns_strand_nobody_on_the_side_street();
   sounds_move_smoothly_and_begin_faintly();
   a_review_names_masked_cars_and_changes_nothing();
+  an_arterials_surges_are_heard_whole_though_their_cars_mask_each_other();
   the_largest_setup_runs();
   std::puts("The C++ tests passed.");
 }

@@ -29,6 +29,13 @@ std::string describe(const crossing_Hearing &hearing) {
   }
 }
 
+std::string describe(const crossing_Hearing &hearing, const crossing_IntOrNone &heard_ms_ago) {
+  if (!heard_ms_ago.is_some) return describe(hearing);
+  char ago[32];
+  std::snprintf(ago, sizeof ago, " %.1f s ago", heard_ms_ago.value / 1000.0);
+  return describe(hearing) + ago;
+}
+
 // A real trainer would give every sound to its audio engine here, at every step.
 void play(int ms, const std::vector<crossing_Sound> &sounds) {
   auto loudest = std::ranges::max_element(sounds, {}, &crossing_Sound::loudness_db);
@@ -54,10 +61,10 @@ void print(const crossing::Review &review) {
   }
 
   if (auto surge = review.surge) {
-    std::printf("Surge: %s, %s", name(surge->account.vehicle).c_str(),
-                describe(surge->account.hearing).c_str());
-    if (surge->heard_ms_ago.is_some) std::printf(" %.1f s ago", surge->heard_ms_ago.value / 1000.0);
-    std::puts("");
+    std::printf("Surge: %s. Its first vehicle alone: %s, %s\n",
+                describe(surge->whole.hearing, surge->whole.heard_ms_ago).c_str(),
+                name(surge->account.vehicle).c_str(),
+                describe(surge->account.hearing, surge->heard_ms_ago).c_str());
   }
 
   for (const crossing_CloseCall &call : review.close_calls) {
