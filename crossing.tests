@@ -2,11 +2,11 @@
 
 import ./src/car { Car }
 import ./src/crosswalk { Side }
-import ./src/hearing { Hearing }
+import ./src/hearing { Hearing, WholeSound }
 import ./src/layout { SpeedLimit }
 import ./src/review { Mistake, Verdict }
-import ./src/samples { busy_road, car_at, lane, plain_road, usual }
-import ./src/vehicle { Vehicle, VehicleKind, diesel_bus }
+import ./src/samples { AnyScene, busy_road, car_at, lane, plain_road, scene_of, usual }
+import ./src/vehicle { Vehicle, VehicleKind, diesel_bus, electric_car }
 
 const background_db = 48.0
 
@@ -86,6 +86,134 @@ test "reviews agree with the sounds that were played" {
   }
 
   expect verdicts.size == 3 and mistakes.size == 3 and masked > 0
+}
+
+// A slow model of a surge's whole sound, from the words in NOTES.md. It goes by the sounds that are
+// played, the lights and where the vehicles are, and not by the marks on their voices.
+type Listener {
+  background: F64,
+  now_ms: Int = 0,
+  was_green: Bool = false,
+  green_began_ms: Int? = none,
+  stopped: Set<Vehicle> = Set(),
+  left_over: Set<Vehicle> = Set(),
+  // Each step since the surge began.
+  heard: List<Heard> = [],
+}
+
+data Heard { time_ms: Int, own: F64, noise: F64, loudest_other: Vehicle? }
+
+fn power_in(sounds: [Sound]) -> F64 {
+  var power = 0.0
+  for sound in sounds { power += 10.0.pow(sound.loudness_db / 10.0).round() }
+  power
+}
+
+fn Listener.hear_step(edit self, intersection: Intersection) {
+  crossed = intersection.crosswalk.learner.crosses
+  is_green = intersection.light(crossed.after(:left)) is :green
+  is_crossed_green = intersection.light(crossed) is :green
+  @now_ms += step_ms
+  if is_green and not @was_green { @green_began_ms = @now_ms }
+  if is_crossed_green { (@green_began_ms, @heard) = (none, []) }
+  @was_green = is_green
+
+  var own = List<Sound>(), others = List<Sound>(), has_begun = not @heard.is_empty()
+  cars = intersection.scene.traffic.cars()
+  for index, sound in intersection.sounds() {
+    (car, vehicle) = (cars[index], sound.vehicle)
+    if sound.speed_kmh == 0.0 { @stopped.add(vehicle) }
+    if is_crossed_green and car.position > 0.0 { @left_over.add(vehicle) }
+
+    (has_stopped, has_way) = (@stopped.has(vehicle), car.progress is :going)
+    is_noise = vehicle.turn is not :through
+      or sound.speed_kmh == 0.0
+      or vehicle.from.street() == crossed.street()
+      or car.position - intersection.scene.layout.routes[car.route].box_end > 50.0
+      or @left_over.has(vehicle)
+      or not (has_way or has_stopped)
+    if is_noise { others.push(sound) } else { own.push(sound) }
+    if not is_noise and has_way and has_stopped { has_begun = true }
+  }
+
+  if has_begun and @green_began_ms is some(began_ms) and @now_ms - began_ms < 10_000 {
+    @heard.push(Heard {
+      time_ms: @now_ms,
+      own: power_in(own),
+      noise: @background + power_in(others),
+      loudest_other: others.max_by(sound => sound.loudness_db)?.vehicle,
+    })
+  }
+}
+
+fn Listener.whole_sound(self) -> WholeSound? {
+  best = try @heard.max_by(step => step.own / step.noise)
+  loud = @heard.filter(step => step.own > step.noise)
+  covered = @heard.filter(step => step.own > @background).max_by(step => step.own / step.noise)
+  hearing: Hearing = if loud.size >= 10 {
+    :audible
+  } else if loud.size > 0 {
+    :too_brief
+  } else if covered?.loudest_other is some(other) {
+    :masked_by(other)
+  } else {
+    :under_background
+  }
+
+  WholeSound {
+    hearing,
+    margin_db: 10.0 * (best.own / best.noise).log10(),
+    heard_ms_ago: loud.get(9).map(step => @now_ms - step.time_ms),
+  }
+}
+
+// Runs a scene from its empty roads, checks a review every few seconds, and returns their surges.
+fn check_surges(take scene: Scene, crosses: Leg, level: Level, seconds: Int) -> List<WholeSound> {
+  learner = Learner { crosses, parallel_traffic_on: :left, walking_speed: 3.0 }
+  crosswalk = Crosswalk.new(scene.layout, learner)
+  memory = Memory.new(listen(scene, crosswalk, 0, power_of(level)), :red)
+  var intersection = Intersection { scene, crosswalk, memory }, surges = List<WholeSound>()
+  var listener = Listener { background: 10.0.pow(level / 10.0).ceil() }
+
+  for ms in 0..seconds * 1000 by step_ms {
+    intersection.step()
+    listener.hear_step(intersection)
+    if ms % 4_000 != 0 { continue }
+
+    (reviewed, modeled) = (intersection.review().surge, listener.whole_sound())
+    expect (reviewed is none) == (modeled is none)
+    if reviewed is some(surge) and modeled is some(whole) {
+      expect surge.whole.hearing == whole.hearing and surge.whole.heard_ms_ago == whole.heard_ms_ago
+      expect surge.whole.margin_db.is_near(whole.margin_db, 0.000_001)
+
+      // The whole is never harder to hear than one of its vehicles.
+      expect (surge.whole.heard_ms_ago else -1) >= (surge.heard_ms_ago else -1)
+      surges.push(whole)
+    }
+  }
+
+  surges
+}
+
+test "a busy street's whole surges agree with the sounds that were played" {
+  set_time_limit(120s)
+  scene = scene_of([busy_road(), busy_road(), busy_road(), busy_road()])
+  electric = Road { ..busy_road(), mix: [electric_car(0, 1)] }
+  buses = Road { ..busy_road(), mix: [diesel_bus(0, 1)] }
+  surges = check_surges(scene, :east, 48.0, 300)
+    + check_surges(scene, :south, 62.0, 300)
+    + check_surges(scene_of([electric, buses, electric, buses]), :west, 40.0, 300)
+  expect surges.any(whole => whole.hearing is :audible)
+  expect surges.any(whole => whole.hearing is :masked_by(_))
+  expect surges.any(whole => whole.hearing is :under_background)
+}
+
+test "a whole surge agrees with the sounds that were played, in any scene" (
+  any_scene: AnyScene,
+  crosses: Leg,
+) {
+  set_time_limit(120s)
+  _ = check_surges(any_scene.scene(), crosses, 45.0, 90)
 }
 
 // Returns how far a sound is from a learner who has walked that far straight ahead.
