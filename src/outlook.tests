@@ -1,12 +1,12 @@
 import ./compass { Leg, Turn }
-import ./crosswalk { Learner, Side }
+import ./crosswalk { Learner, Side, WalkingSpeed }
 import ./samples { AnyScene, car_at, empty_scene, place, spine, turn_north_south_green }
 import ./signal { Detected }
 import ./vehicle { VehicleKind }
 
 // The learner crosses the east leg, which is 7 meters wide, beside the north-south green.
-fn outlook_of(scene: Scene, side: Side = :left) -> Outlook {
-  learner = Learner { crosses: :east, parallel_traffic_on: side, walking_speed: 1.0 }
+fn outlook_of(scene: Scene, side: Side = :left, walking_speed: WalkingSpeed = 1.0) -> Outlook {
+  learner = Learner { crosses: :east, parallel_traffic_on: side, walking_speed }
   look_ahead(scene, Crosswalk.new(scene.layout, learner))
 }
 
@@ -45,6 +45,25 @@ test "a close call reaches one lane's width from the learner" {
   car = car_at(scene.layout, :south, :right, 12.0, 0.5)
   scene.traffic.add(Car { ..car, haste: 0.04, progress: :going })
   expect outlook_of(scene, :right).encounters.map(each => each.after_ms) == [2_250]
+}
+
+test "a close call follows the learner's own pace" {
+  // The car is on the crosswalk, in the lane nearest the learner, only from 8 s to 9 s. In that
+  // second it covers the crosswalk's 3 meters and its own 4.6.
+  var scene = green_scene()
+  speed = 7.6
+  car = car_at(scene.layout, :west, :through, 0.0, speed)
+  scene.traffic.add(Car {
+    ..car,
+    position: scene.layout.routes[car.route].box_end - 7.99 * speed,
+    haste: speed / scene.layout.speed_limit(:west),
+    progress: :going,
+  })
+
+  slow = outlook_of(scene, :left, 0.5)
+  expect slow.crossing_ms == 15_000
+  expect slow.encounters == [Encounter { vehicle: car.vehicle, after_ms: 8_000 }]
+  expect outlook_of(scene, :left, 1.0) == Outlook { crossing_ms: 7_500 }
 }
 
 test "a driver who waits at the red isn't met, and one who turns on it is" {
