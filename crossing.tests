@@ -319,6 +319,72 @@ test "a bus that's still driving away from the last green is no surge, and no re
   expect intersection.review().surge is none
 }
 
+// Returns a setup with traffic on one leg only. The north-south green comes back by itself.
+fn one_leg_setup(leg: Leg, take road: Road) -> Setup {
+  empty = plain_road(0, 0, 0)
+  Setup {
+    ..busy_setup(1),
+    north: if leg is :north { road } else { empty },
+    east: if leg is :east { road } else { empty },
+    south: if leg is :south { road } else { empty },
+    west: if leg is :west { road } else { empty },
+    north_south: Timing { ..usual, is_always_served: true },
+  }
+}
+
+test "traffic comes only from the leg that the setup gives it to" {
+  leg = each(Leg.all)
+  sounds = play(one_leg_setup(leg, plain_road(100, 300, 100)), 60).flat_map(each => each.sounds)
+  expect sounds.size > 0 and sounds.all(sound => sound.vehicle.from == leg)
+}
+
+fn Intersection.sound_of(self, vehicle: Vehicle) -> Sound {
+  @sounds().first_where(sound => sound.vehicle == vehicle) else panic("it's on the road")
+}
+
+// Returns how far a gasoline car on the east leg is short of its stop line, for a learner who
+// crosses that leg. The line is 2.5 meters beyond them, and the sound is 2.3 behind the car's
+// front.
+fn short_of_line_m(sound: Sound) -> F64 {
+  sound.distance_m * sound.bearing.to_radians().sin() - 2.5 - 2.3
+}
+
+test "a driver turns right on red just if the setup allows it" {
+  is_allowed = each(true, false)
+  var setup = one_leg_setup(:east, plain_road(0, 0, 60))
+  setup.drivers.may_turn_right_on_red = is_allowed
+  setup.north_south = Timing { ..setup.north_south, min_green_ms: 400_000, max_green_ms: 400_000 }
+
+  var intersection = Intersection.new(setup)
+  while intersection.sounds().all(sound => sound.speed_kmh > 0.0) { intersection.step() }
+  standing = intersection.sounds().first_where(sound => sound.speed_kmh == 0.0) else panic("one is")
+  expect short_of_line_m(standing).is_near(0.0, 0.1) and intersection.light(:east) == :red
+
+  while short_of_line_m(intersection.sound_of(standing.vehicle)) > -0.1 { intersection.step() }
+  expect intersection.light(:east) == if is_allowed { Light.red } else { Light.green }
+}
+
+test "a resting green ends as a car comes within the setup's detector" {
+  detector_m = each(100.0, 20.0)
+  var intersection =
+    Intersection.new(Setup { ..one_leg_setup(:east, plain_road(0, 20, 0)), detector_m })
+
+  var rested_ms = 0
+  while rested_ms < 60_000 {
+    intersection.step()
+    is_resting = intersection.light(:north) is :green and intersection.sounds().is_empty()
+    rested_ms = if is_resting { rested_ms + step_ms } else { 0 }
+  }
+
+  while intersection.sounds().all(sound => short_of_line_m(sound) > detector_m) {
+    intersection.step()
+    expect intersection.light(:north) == :green
+  }
+
+  intersection.step()
+  expect intersection.sounds().size == 1 and intersection.light(:north) == :yellow
+}
+
 test "a seed repeats its lesson, and another seed doesn't" {
   expect play(busy_setup(4), 20) == play(busy_setup(4), 20)
   expect play(busy_setup(4), 20) != play(busy_setup(5), 20)
