@@ -162,6 +162,7 @@ export fn Intersection.sounds(self) -> List<Sound> {
 // Reviews the present as a moment to step off the curb. The lesson can go on afterward, unchanged.
 export fn Intersection.review(self) -> Review {
   claim result.calls_audible_fairly(@memory, @crosswalk.learner.crosses.street())
+  claim result.hears_surge_whole(@memory, @crosswalk.learner.crosses.street())
   claim result.blames_fairly(@memory, @crosswalk.learner.crosses.street())
   claim result.reports(look_ahead(@scene, @crosswalk))
   claim result.walk_signal == @walk_signal()

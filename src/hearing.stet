@@ -81,6 +81,15 @@ pub fn noticed_at(frames: [Frame], vehicle: Vehicle, cue: Cue) -> Int? {
 }
 
 fn time_of_notice(frames: [Frame], is_above_noise: pure fn(Frame) -> Bool) -> Int? {
+  claim (result is not none) == (frames.count(is_above_noise) * step_ms >= notice_ms)
+  claim if result is some(time_ms) {
+    any last in 0..frames.size {
+      frames[last].time_ms == time_ms
+        and frames[..last + 1].count(is_above_noise) * step_ms >= notice_ms
+        and frames[..last].count(is_above_noise) * step_ms < notice_ms
+    }
+  }
+
   var above_ms = 0
   for at, frame in frames {
     invariant above_ms == frames[..at].count(is_above_noise) * step_ms and above_ms < notice_ms
@@ -172,24 +181,81 @@ pub data WholeSound {
   heard_ms_ago: Int?,
 }
 
+// Whether a vehicle that had stopped is going straight on, which is what begins a surge.
+spec fn Frame.begins_surge(self, street: Street) -> Bool {
+  any voice in @voices { voice.drives_through_on(street) and voice.has_queued }
+}
+
+// Whether the surge's vehicles together were above everything else during this step.
+spec fn Frame.carries_surge(self, street: Street) -> Bool {
+  own = @voices.sum(voice => if voice.is_in_surge_on(street) { voice.power } else { 0 })
+  others = @voices.sum(voice => voice.power) - own
+  own > @background + others
+}
+
+// Whether that was so for half a second in all.
+spec fn was_surge_heard(frames: [Frame], street: Street) -> Bool {
+  frames.count(frame => frame.carries_surge(street)) * step_ms >= 500
+}
+
+// Whether the half second was completed at just that time.
+spec fn was_surge_first_heard_at(frames: [Frame], street: Street, time_ms: Int) -> Bool {
+  any last in 0..frames.size {
+    frames[last].time_ms == time_ms
+      and was_surge_heard(frames[..last + 1], street)
+      and not was_surge_heard(frames[..last], street)
+  }
+}
+
+// **A surge is one sound.** There's an account just if a surge began. It says audible exactly when
+// the surge was heard from then on, and gives the step that completed the half second.
+pub spec fn is_true_of_surge(
+  account: WholeSound?,
+  onset: [Frame],
+  street: Street,
+  now_ms: Int,
+) -> Bool {
+  start = onset.find_where(frame => frame.begins_surge(street)) else return account is none
+  whole = account else return false
+  frames = onset[start..]
+  if not was_surge_heard(frames, street) {
+    return whole.hearing is not :audible and whole.heard_ms_ago is none
+  }
+
+  ms_ago = whole.heard_ms_ago else return false
+  whole.hearing is :audible and was_surge_first_heard_at(frames, street, now_ms - ms_ago)
+}
+
 // Returns none if no surge began in these frames. What sounded before it began doesn't count.
 pub fn whole_sound_of(onset: [Frame], street: Street, now_ms: Int) -> WholeSound? {
+  claim is_true_of_surge(result, onset, street, now_ms)
+
   cue = Cue.surge(street)
   start = try onset.find_where(frame => frame.voices.any(voice => cue.is_given_by(voice)))
   frames = onset[start..]
 
   samples = frames.filter_map(frame => frame.surge_sample(street))
-  noticed_ms = time_of_notice(frames, frame => {
-    power = frame.surge_power(street)
-    power > frame.noise_around(power)
-  })
-
+  noticed_ms = surge_noticed_at(frames, street)
   WholeSound {
     hearing: if noticed_ms is not none { :audible } else { why_unheard(samples) },
     margin_db: samples.map(sample => sample.margin_db).max()
       else panic("the vehicle that begins a surge is part of its sound"),
     heard_ms_ago: noticed_ms.map(ms => now_ms - ms),
   }
+}
+
+fn surge_noticed_at(frames: [Frame], street: Street) -> Int? {
+  claim (result is not none) == was_surge_heard(frames, street)
+  claim if result is some(time_ms) { was_surge_first_heard_at(frames, street, time_ms) }
+
+  time_of_notice(frames, frame => frame.is_surge_above_noise(street))
+}
+
+fn Frame.is_surge_above_noise(self, street: Street) -> Bool {
+  claim result == @carries_surge(street)
+
+  power = @surge_power(street)
+  power > @noise_around(power)
 }
 
 fn Frame.surge_power(self, street: Street) -> Int {

@@ -3,8 +3,8 @@
 
 import ./compass { Street }
 import ./hearing {
-  Account, Frame, WholeSound, account_of, noticed_at, vehicles_in, was_heard, was_heard_by,
-  whole_sound_of,
+  Account, Frame, WholeSound, account_of, is_true_of_surge, noticed_at, vehicles_in, was_heard,
+  was_heard_by, whole_sound_of,
 }
 import ./memory { Memory }
 import ./outlook { Encounter, Outlook }
@@ -105,6 +105,11 @@ spec fn Surge.is_fair_to(self, memory: Memory, parallel: Street) -> Bool {
     )
 }
 
+// **A surge is heard whole.** This can't be met by leaving the surge out, or by calling it unheard.
+pub spec fn Review.hears_surge_whole(self, memory: Memory, crossed: Street) -> Bool {
+  is_true_of_surge(@surge?.whole, memory.onset, crossed.other(), memory.present().time_ms)
+}
+
 // Whether the fault's vehicle is the one that made this a mistake, and was heard doing so. The
 // times are written out, so that a slip in a constant above can't change the rule too.
 spec fn Review.supports(self, fault: Fault, memory: Memory, crossed: Street) -> Bool {
@@ -164,6 +169,7 @@ pub fn review_of(
   walk_signal: WalkSignal,
 ) -> Review {
   claim result.calls_audible_fairly(memory, crossed)
+  claim result.hears_surge_whole(memory, crossed)
   claim result.blames_fairly(memory, crossed)
   claim result.reports(outlook) and result.walk_signal == walk_signal
 
@@ -207,17 +213,18 @@ fn fault_for(call: CloseCall) -> Fault? {
 
 fn surge_of(memory: Memory, parallel: Street) -> Surge? {
   claim if result is some(surge) { surge.is_fair_to(memory, parallel) }
+  claim is_true_of_surge(result?.whole, memory.onset, parallel, memory.present().time_ms)
 
   onset = memory.onset
+  whole = try whole_sound_of(onset, parallel, memory.present().time_ms)
   vehicles = vehicles_in(onset, :surge(parallel))
-  first =
-    try vehicles.min_by(each => noticed_at(onset, each, :surge(parallel)) else Int.max_value())
+  first = vehicles.min_by(each => noticed_at(onset, each, :surge(parallel)) else Int.max_value())
+    else panic("a vehicle began the surge")
   Surge {
     account: account_of(onset, first, :surge(parallel)),
     heard_ms_ago: noticed_at(onset, first, :surge(parallel))
       .map(ms => memory.present().time_ms - ms),
-    whole: whole_sound_of(onset, parallel, memory.present().time_ms)
-      else panic("a surge that has a first vehicle has begun"),
+    whole,
   }
 }
 

@@ -66,12 +66,22 @@ pub type Voice {
   // The review judges by the power and these marks, so they have to agree with what's played.
   claim identical(@sound.loudness_db, decibels(@power))
   claim if @is_driving_through { @sound.vehicle.turn is :through and @sound.speed_kmh > 0.0 }
+  claim @is_driving_through == (@stage is :crossing and @sound.is_moving_straight())
 
 pub spec fn Voice.drives_through_on(self, street: Street) -> Bool {
   @sound.vehicle.from.street() == street
     and @sound.vehicle.turn is :through
     and @sound.speed_kmh > 0.0
     and @is_driving_through
+}
+
+// Whether a surge on that street counts this as its own sound, and not as noise.
+pub spec fn Voice.is_in_surge_on(self, street: Street) -> Bool {
+  @sound.vehicle.from.street() == street
+    and @sound.vehicle.turn is :through
+    and @sound.speed_kmh > 0.0
+    and @stage is not :gone
+    and (@has_queued or @stage is :crossing)
 }
 
 pub fn Voice.new(sound: Sound, power: Power, stage: Stage, has_queued: Bool) -> Voice {
@@ -86,6 +96,8 @@ fn Sound.is_moving_straight(self) -> Bool { @vehicle.turn is :through and @speed
 // Returns whether this is part of the sound of a surge on that street, once one has begun. A queue
 // is heard pulling away well before its last drivers have the way through the box.
 pub fn Voice.joins_surge_on(self, street: Street) -> Bool {
+  claim result == @is_in_surge_on(street)
+
   is_moving_up = @stage is :approaching and @has_queued and @sound.is_moving_straight()
   @sound.vehicle.from.street() == street and (@is_driving_through or is_moving_up)
 }
