@@ -46,6 +46,12 @@ pub type Intersection { scene: Scene, crosswalk: Crosswalk, memory: Memory }
       @scene.signal.timing(street) == (old self).scene.signal.timing(street)
     }
   }
+  // Nothing changes the roads, the detectors or the drivers' habits.
+  claim every pub method {
+    identical(@scene.layout, old @scene.layout)
+      and identical(@scene.detector_m, old @scene.detector_m)
+      and identical(@scene.traffic.drivers, old @scene.traffic.drivers)
+  }
   // Only time changes what the learner has heard.
   claim every pub method except [step] { identical(@memory, old @memory) }
   // A press of the push button is remembered until its walk signal begins, and is never set back.
@@ -81,6 +87,18 @@ export fn Intersection.new(setup: Setup) -> Intersection fails BadSetup {
     result.scene.signal.timing(:north_south) == setup.north_south
       and result.scene.signal.timing(:east_west) == setup.east_west
       and result.crosswalk.learner.crosses == setup.learner.crosses
+  }
+
+  // The lesson is the one that was set up.
+  claim if succeeds {
+    identical(result.scene.layout.road(:north), setup.north)
+      and identical(result.scene.layout.road(:east), setup.east)
+      and identical(result.scene.layout.road(:south), setup.south)
+      and identical(result.scene.layout.road(:west), setup.west)
+      and identical(result.scene.layout.lane_width, setup.lane_width_m)
+      and identical(result.scene.detector_m, setup.detector_m)
+      and identical(result.scene.traffic.drivers, setup.drivers)
+      and identical(result.crosswalk.learner, setup.learner)
   }
 
   // A lesson remembers nothing from before its first sounds.

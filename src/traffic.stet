@@ -30,7 +30,7 @@ pub data Drivers {
 // The order of both lists matters: in any one lane, a vehicle comes after those that are ahead of
 // it.
 pub type Traffic {
-  drivers: Drivers,
+  pub readonly drivers: Drivers,
   rng: random.Rng,
   next_id: Int = 1,
   // For each lane, the drivers who have arrived but have no room on the road yet.
