@@ -75,9 +75,29 @@ pub fn noticed_at(frames: [Frame], vehicle: Vehicle, cue: Cue) -> Int? {
     was_heard(frames, vehicle, cue) and was_heard_by(frames, vehicle, cue, time_ms)
   }
 
-  time_of_notice(frames, frame => {
-    frame.voice_of(vehicle, cue) is some(voice) and voice.power > frame.noise_around(voice.power)
-  })
+  prove every end in 0..=frames.size {
+    frames[..end].count(frame => frame.is_vehicle_above_noise(vehicle, cue))
+      <= frames[..end].count(frame => frame.carries(vehicle, cue))
+  } by {
+    counts_only_what_carries(frames[..end], vehicle, cue)
+  }
+
+  time_of_notice(frames, frame => frame.is_vehicle_above_noise(vehicle, cue))
+}
+
+proof fn counts_only_what_carries(frames: [Frame], vehicle: Vehicle, cue: Cue) {
+  claim frames.count(frame => frame.is_vehicle_above_noise(vehicle, cue))
+    <= frames.count(frame => frame.carries(vehicle, cue))
+
+  if frames.size > 0 {
+    counts_only_what_carries(frames[..frames.size - 1], vehicle, cue)
+  }
+}
+
+fn Frame.is_vehicle_above_noise(self, vehicle: Vehicle, cue: Cue) -> Bool {
+  claim if result { @carries(vehicle, cue) }
+
+  @voice_of(vehicle, cue) is some(voice) and voice.power > @noise_around(voice.power)
 }
 
 fn time_of_notice(frames: [Frame], is_above_noise: pure fn(Frame) -> Bool) -> Int? {
