@@ -66,6 +66,9 @@ For the sample, a step takes a few microseconds and a review under a millisecond
 ## What's proved
 These are proved of the calls that C++ makes, unless a line says otherwise. A proof covers the calls that return, and doesn't rule out a panic, which intersection.hpp throws as an error.
 
+**The setup**
+- A lesson begins with the setup's road on each leg, and with its lane width, signal settings, detector length, drivers' habits, learner and background. No later call changes them. That the routes, the traffic and the crosswalk then follow those settings is only tested.
+
 **Signals**
 - While one street has green or yellow, the other has red. A green only follows the other street's whole yellow and red clearance.
 - Once a walk signal begins, it and the flashing signal each run for the whole time in the setup, and the street being crossed has red throughout. That's about the lights, and not an empty crosswalk: drivers still turn across it, and may run the red after a short yellow.
@@ -77,7 +80,8 @@ These are proved of the calls that C++ makes, unless a line says otherwise. A pr
 
 **Sounds**
 - There's one sound for each vehicle on the road. A review judges the sounds that `sounds()` had to give at each step of the lesson, by the powers that their decibels were worked out from, over the setup's background. The conversion between decibels and power is only tested.
-- A review calls a vehicle audible only if, for half a second in all, its power was greater than that of the background and all other vehicles together. Except for a surge, that was in the last five seconds.
+- A review calls a vehicle audible only if, for half a second in all, its power was greater than that of the background and all other vehicles together. Except for a surge's first vehicle, that was in the last five seconds. Being part of an audible surge isn't enough.
+- A review has a surge exactly when one began in the sounds that it kept from the start of the green. It calls the whole surge audible exactly when, for half a second in all from that beginning, its vehicles' summed power was greater than that of the background and all other vehicles together. The time that it gives is the step that completed the half second. Keeping the right ten seconds, and marking which vehicles had stopped, have the way or have gone, are only tested.
 
 **Reviews**
 - A review is clear exactly when its look ahead finds no close call and no green for the cross traffic, and it lists just the close calls that were found. The finding is only tested.
@@ -87,13 +91,14 @@ These are proved of the calls that C++ makes, unless a line says otherwise. A pr
 |-|-|
 | stepped in front | It's one of the close calls, would come within five seconds, and has been audible since it last stood still. A close call within five seconds that the review calls audible is always faulted. |
 | against traffic | It was audible in the last five seconds while moving, and going straight, on the crossed street. That street has green or yellow now. |
-| late after surge | It's the surge's vehicle, and had been audible going straight on the parallel street over four seconds ago, since the crossed street last had green. The walk signal isn't on, and the look ahead found too little time. |
+| late after surge | It's the surge's first vehicle, and had been audible by itself, going straight on the parallel street over four seconds ago, since the crossed street last had green. The walk signal isn't on, and the look ahead found too little time. |
 
 ## What's only tested
 - That every driver gets to go, that nobody runs a red light or brakes wildly, and that vehicles never drive through each other. These are tried with generated speeds, mixes, drivers and signal times, down to a green, yellow or red all round of one step. No limit on a driver's wait is proved. The tests allow six minutes at the stop line, with greens of up to 24 s.
-- That the look ahead finds the traffic and the lights that really come, and every vehicle that the learner would touch.
+- That the look ahead finds the traffic and the lights that really come, and every vehicle that the learner would touch. That the learner walks at their own pace, from the chosen curb to the far one.
 - That a vehicle that could be heard is called audible, that bad timing is faulted, and which vehicle masked which.
 - That a surge is listened for from the start of its green, that its vehicle had queued, and that through traffic counts only while it's at the intersection and the other street hasn't had green since.
+- A whole surge's margin, and why an unheard one was unheard. The whole account is checked against a slow model, over generated lessons.
 - Green extension, queues, turning through gaps, bearings and loudness.
 - The C++ wrapper.
 
