@@ -208,6 +208,15 @@ void the_largest_setup_runs() {
   for (int step = 0; step < 240 * kStepsPerSecond; step++) intersection.step();
   crossing::Review review = intersection.review();
   EXPECT(review.crossing_ms == 602'500 && review.vehicles.size() > 2000);
+
+  // That review has no surge. This one, with no left turns, is at the end of a green that had one.
+  lanes.front().left_per_hour = 0;
+  crossing::Intersection surging(setup);
+  for (int step = 0; step < 240 * kStepsPerSecond; step++) surging.step();
+  while (surging.light(crossing_Leg_north) != crossing_Light_yellow) surging.step();
+  review = surging.review();
+  EXPECT(review.vehicles.size() > 2000 && review.surge);
+  EXPECT(review.surge->whole.hearing.kind == crossing_Hearing_audible);
 }
 
 }  // namespace
