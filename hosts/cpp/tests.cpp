@@ -191,6 +191,66 @@ void an_arterials_surges_are_heard_whole_though_their_cars_mask_each_other() {
   EXPECT(surges > 40 && heard_alone < 0.8 * surges && heard_whole > 0.95 * surges);
 }
 
+// Boils ten minutes of a lesson's lights, sounds and reviews down to one number.
+uint64_t digest_of(const crossing_Setup &setup) {
+  uint64_t digest = 0;
+  auto add = [&](auto... numbers) {
+    ((digest = digest * 1'000'003 + std::llround(100.0 * numbers)), ...);
+  };
+  auto add_account = [&](const crossing_Account &account) {
+    add(account.vehicle.id, account.hearing.kind);
+    if (account.hearing.kind == crossing_Hearing_masked_by) add(account.hearing.masked_by.id);
+    if (account.margin_db.is_some) add(account.margin_db.value);
+  };
+
+  crossing::Intersection intersection(setup);
+  for (int step = 0; step < 600 * kStepsPerSecond; step++) {
+    if (step % (100 * kStepsPerSecond) == 0) intersection.request_walk();
+    intersection.step();
+    add(intersection.light(crossing_Leg_north), intersection.light(crossing_Leg_east),
+        intersection.walk_signal());
+    for (const crossing_Sound &sound : intersection.sounds()) {
+      add(sound.vehicle.id, sound.bearing, sound.loudness_db, sound.speed_kmh, sound.throttle);
+    }
+    if (step % kStepsPerSecond != 0) continue;
+
+    crossing::Review review = intersection.review();
+    add(review.verdict, review.cross_traffic_after_ms.value_or(-1));
+    for (const crossing_Fault &fault : review.faults) add(fault.mistake, fault.vehicle.id);
+    for (const crossing_Account &account : review.vehicles) add_account(account);
+    for (const crossing_CloseCall &call : review.close_calls) {
+      add(call.after_ms);
+      add_account(call.account);
+    }
+    if (auto surge = review.surge) {
+      add_account(surge->account);
+      add(surge->whole.hearing.kind, surge->whole.margin_db);
+      if (surge->heard_ms_ago.is_some) add(surge->heard_ms_ago.value);
+      if (surge->whole.heard_ms_ago.is_some) add(surge->whole.heard_ms_ago.value);
+    }
+  }
+  return digest;
+}
+
+// These numbers came from the library as it was before it had arrows.
+void lessons_without_arrows_stay_as_they_were() {
+  crossing_Setup setup = main_street(1);
+  EXPECT(digest_of(setup) == 12623654725395040569u);
+
+  // The learner crosses the main street, which has a busy lane for left turns only.
+  crossing_Lane lanes[] = {{300, 0, 0}, {0, 400, 150}};
+  setup.north.lanes = setup.south.lanes = {lanes, std::size(lanes), 0};
+  setup.learner.crosses = crossing_Leg_south;
+  EXPECT(digest_of(setup) == 395359690554344847u);
+
+  // The lights change so fast that vehicles are left over from earlier greens.
+  for (crossing_Timing *timing : {&setup.north_south, &setup.east_west}) {
+    timing->min_green_ms = timing->max_green_ms = 1'500;
+    timing->yellow_ms = timing->all_red_ms = 100;
+  }
+  EXPECT(digest_of(setup) == 5715327440283507756u);
+}
+
 // The widest roads, jammed with the shortest and loudest vehicles, and the slowest learner.
 void the_largest_setup_runs() {
   std::vector<crossing_Lane> lanes(10, {0, 3600, 0});
@@ -230,6 +290,7 @@ int main() {
   sounds_move_smoothly_and_begin_faintly();
   a_review_names_masked_cars_and_changes_nothing();
   an_arterials_surges_are_heard_whole_though_their_cars_mask_each_other();
+  lessons_without_arrows_stay_as_they_were();
   the_largest_setup_runs();
   std::puts("The C++ tests passed.");
 }
