@@ -152,6 +152,9 @@ export fn Intersection.step(edit self) {
 // Returns the light that faces the traffic coming in on a leg.
 export fn Intersection.light(self, leg: Leg) -> Light { @scene.signal.light(leg.street()) }
 
+// Returns the left-turn arrow that faces that traffic. It's always red on a street without arrows.
+export fn Intersection.arrow(self, leg: Leg) -> Light { @scene.signal.arrow(leg.street()) }
+
 // Returns the pedestrian signal for the learner's crosswalk.
 export fn Intersection.walk_signal(self) -> WalkSignal {
   @scene.signal.walk_beside(@crosswalk.parallel_street())

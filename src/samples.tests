@@ -5,7 +5,7 @@ import ./compass { Leg, Point, Turn }
 import ./hearing { Frame }
 import ./layout { Flow, Lane, LaneWidth, Layout, Road, SpeedLimit }
 import ./scene { Scene }
-import ./signal { Detected, Signal, Timing, step_ms }
+import ./signal { Arrows, Detected, Signal, Timing, step_ms }
 import ./sound { Power, Sound, Stage, Voice, decibels }
 import ./traffic { DetectorLength, Drivers, Traffic }
 import ./vehicle {
@@ -23,6 +23,16 @@ pub const usual = Timing {
   is_always_served: false,
   has_automatic_walk: false,
 }
+
+pub const usual_arrows = Arrows {
+  min_green_ms: 4_000,
+  max_green_ms: 12_000,
+  extension_ms: 2_000,
+  yellow_ms: 3_000,
+  all_red_ms: 1_000,
+}
+
+pub const with_arrows = Timing { ..usual, arrows: usual_arrows }
 
 pub fn lane(left: Flow, through: Flow, right: Flow) -> Lane {
   Lane { left_per_hour: left, through_per_hour: through, right_per_hour: right }

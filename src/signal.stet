@@ -1,5 +1,6 @@
 // The signal controller. It gives green to the two streets in turn, holds a green while vehicles
-// keep coming, and serves pedestrians who walk beside the street that has green.
+// keep coming, and serves pedestrians who walk beside the street that has green. A street's turn
+// may begin with its left-turn arrows.
 
 import ./compass { Street }
 
@@ -8,6 +9,18 @@ export const step_ms = 50
 
 // A length of time in milliseconds, up to ten minutes. It runs on to the end of a step.
 pub type Interval = Int where 1 <= it <= 600_000
+
+// The settings for a street's left-turn arrows, which come just before its green.
+pub data Arrows {
+  min_green_ms: Interval,
+  // The longest that detected left turners can hold the arrow, from its start.
+  max_green_ms: Interval,
+  // How long the arrow is held after each detection of a left turner.
+  extension_ms: Interval,
+  yellow_ms: Interval,
+  // How long everything is red between the arrow's yellow and the street's green.
+  all_red_ms: Interval,
+} where min_green_ms <= max_green_ms
 
 // The signal settings for one street.
 pub data Timing {
@@ -26,17 +39,29 @@ pub data Timing {
   is_always_served: Bool,
   // Whether the walk signal comes in every cycle, with no need for the push button.
   has_automatic_walk: Bool,
+  arrows: Arrows? = none,
 } where min_green_ms <= max_green_ms
 
 pub type Light = red | yellow | green
 pub type WalkSignal = dont_walk | walk | flashing
 
-// Says which streets have a vehicle over a detector.
-pub data Detected { north_south: Bool, east_west: Bool }
+// Says which streets have a vehicle over a detector. Left turners are counted apart from the rest.
+pub data Detected {
+  north_south: Bool,
+  east_west: Bool,
+  north_south_left: Bool = false,
+  east_west_left: Bool = false,
+}
 
-fn Detected.on(self, street: Street) -> Bool {
+fn Detected.left_on(self, street: Street) -> Bool {
+  if street is :north_south { @north_south_left } else { @east_west_left }
+}
+
+fn Detected.others_on(self, street: Street) -> Bool {
   if street is :north_south { @north_south } else { @east_west }
 }
+
+fn Detected.on(self, street: Street) -> Bool { @left_on(street) or @others_on(street) }
 
 // Only the street that's being served has a light and a walk signal of its own. The other one has
 // red and don't walk.
@@ -44,6 +69,8 @@ pub type Signal {
   timings: [Timing; 2],
   served: Street = :east_west,
   served_light: Light = :red,
+  // Whether that light is the street's arrow, and not its ordinary one.
+  is_serving_arrow: Bool = false,
   light_age_ms: Int = 0,
   served_walk: WalkSignal = :dont_walk,
   walk_age_ms: Int = 0,
@@ -53,7 +80,8 @@ pub type Signal {
   // How long someone has been waiting for this green to end.
   waited_ms: Int = 0,
 }
-  claim @served_walk is :dont_walk or @served_light is :green
+  claim @served_walk is :dont_walk or (@served_light is :green and not @is_serving_arrow)
+  claim if @is_serving_arrow { @timings[Int(@served)].arrows is not none }
   claim @light_age_ms >= 0 and @walk_age_ms >= 0 and @waited_ms >= 0
   // Only time changes what the signal shows.
   claim every pub method except [step] { shows_the_same(old self, self) }
@@ -68,7 +96,11 @@ pub fn Signal.new(north_south: Timing, east_west: Timing) -> Signal {
 pub fn Signal.timing(self, street: Street) -> Timing { @timings[Int(street)] }
 
 pub fn Signal.light(self, street: Street) -> Light {
-  if street == @served { @served_light } else { :red }
+  if street == @served and not @is_serving_arrow { @served_light } else { :red }
+}
+
+pub fn Signal.arrow(self, street: Street) -> Light {
+  if street == @served and @is_serving_arrow { @served_light } else { :red }
 }
 
 // Returns the signal for those who walk beside `street`, and so cross the other one.
@@ -115,17 +147,27 @@ pub spec fn keeps_walk(before: Signal, after: Signal, street: Street) -> Bool {
 }
 
 // **Time to clear.** Green, yellow and red all round follow in that order, and none ends early.
+// That goes for an arrow too, which only the same street's green can follow.
 pub spec fn keeps_lights(before: Signal, after: Signal) -> Bool {
   timing = before.timing(before.served)
   age = before.light_age_ms + step_ms
   is_same_street = after.served == before.served
-  if is_same_street and after.served_light == before.served_light {
+  is_same_phase = is_same_street and after.is_serving_arrow == before.is_serving_arrow
+  if is_same_phase and after.served_light == before.served_light {
     return after.light_age_ms == age
   }
 
+  if before.is_serving_arrow and timing.arrows is some(arrows) {
+    return after.light_age_ms == 0 and match before.served_light {
+      :green => age >= arrows.min_green_ms and is_same_phase and after.served_light is :yellow
+      :yellow => age >= arrows.yellow_ms and is_same_phase and after.served_light is :red
+      :red => age >= arrows.all_red_ms and after.light(before.served) is :green
+    }
+  }
+
   after.light_age_ms == 0 and match before.served_light {
-    :green => age >= timing.min_green_ms and is_same_street and after.served_light is :yellow
-    :yellow => age >= timing.yellow_ms and is_same_street and after.served_light is :red
+    :green => age >= timing.min_green_ms and is_same_phase and after.served_light is :yellow
+    :yellow => age >= timing.yellow_ms and is_same_phase and after.served_light is :red
     :red => age >= timing.all_red_ms and not is_same_street and after.served_light is :green
   }
 }
@@ -197,16 +239,39 @@ pub fn Signal.step(edit self, detected: Detected) {
   timing = @timing(@served)
   @light_age_ms += step_ms
   @step_walk(timing)
+  if @is_serving_arrow {
+    @step_arrow(timing.arrows else panic("only a street with arrows is served one"), detected)
+    return
+  }
 
   match @served_light {
     :green => {
-      @held_ms = if detected.on(@served) { timing.extension_ms } else { max(@held_ms - step_ms, 0) }
+      @hold(detected.on(@served), timing.extension_ms)
       @waited_ms = if @is_anyone_waiting(detected) { @waited_ms + step_ms } else { 0 }
       if @is_green_over(timing) { (@served_light, @light_age_ms) = (:yellow, 0) }
     }
     :yellow => if @light_age_ms >= timing.yellow_ms { (@served_light, @light_age_ms) = (:red, 0) }
-    :red => if @light_age_ms >= timing.all_red_ms { @serve(@served.other()) }
+    :red => if @light_age_ms >= timing.all_red_ms { @serve(@served.other(), detected) }
   }
+}
+
+// An arrow never rests, since its street's green is always waiting for it.
+fn Signal.step_arrow(edit self, arrows: Arrows, detected: Detected) {
+  match @served_light {
+    :green => {
+      @hold(detected.left_on(@served), arrows.extension_ms)
+      is_held = @held_ms > 0 and @light_age_ms < arrows.max_green_ms
+      if @light_age_ms >= arrows.min_green_ms and not is_held {
+        (@served_light, @light_age_ms) = (:yellow, 0)
+      }
+    }
+    :yellow => if @light_age_ms >= arrows.yellow_ms { (@served_light, @light_age_ms) = (:red, 0) }
+    :red => if @light_age_ms >= arrows.all_red_ms { @begin_green(@served) }
+  }
+}
+
+fn Signal.hold(edit self, is_detected: Bool, extension_ms: Interval) {
+  @held_ms = if is_detected { extension_ms } else { max(@held_ms - step_ms, 0) }
 }
 
 fn Signal.step_walk(edit self, timing: Timing) {
@@ -236,8 +301,17 @@ fn Signal.is_green_over(self, timing: Timing) -> Bool {
   @waited_ms > 0 and (@held_ms == 0 or @waited_ms >= timing.max_green_ms)
 }
 
-fn Signal.serve(edit self, street: Street) {
-  (@served, @served_light) = (street, :green)
+fn Signal.serve(edit self, street: Street, detected: Detected) {
+  if @timing(street).arrows is not none and detected.left_on(street) {
+    (@served, @served_light, @is_serving_arrow) = (street, :green, true)
+    (@light_age_ms, @held_ms) = (0, 0)
+  } else {
+    @begin_green(street)
+  }
+}
+
+fn Signal.begin_green(edit self, street: Street) {
+  (@served, @served_light, @is_serving_arrow) = (street, :green, false)
   (@light_age_ms, @held_ms, @waited_ms) = (0, 0, 0)
 
   if @is_walk_requested[Int(street)] or @timing(street).has_automatic_walk {

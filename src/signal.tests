@@ -1,4 +1,4 @@
-import ./samples { usual }
+import ./samples { usual, with_arrows }
 
 const nobody = Detected { north_south: false, east_west: false }
 const side_only = Detected { north_south: false, east_west: true }
@@ -83,6 +83,67 @@ test "a press during the green brings a walk signal with the next green, and onl
   expect signal.light(:north_south) == :green and signal.walk_beside(:north_south) == :dont_walk
 }
 
+const left_only = Detected { ..nobody, north_south_left: true }
+const through_only = Detected { ..nobody, north_south: true }
+const all_but_left = Detected { ..both, east_west_left: true }
+
+// Steps until the north-south arrow changes, and returns how long that took.
+fn Signal.time_arrow(edit self, detected: Detected) -> Int {
+  arrow = @arrow(:north_south)
+  var ms = 0
+  while @arrow(:north_south) == arrow {
+    expect Street.all.all(street => @light(street) is :red and @walk_beside(street) is :dont_walk)
+    expect @arrow(:east_west) == :red
+    @step(detected)
+    ms += step_ms
+  }
+
+  ms
+}
+
+fn fresh_arrow() -> Signal {
+  var signal = Signal.new(with_arrows, with_arrows)
+  _ = signal.time_arrow(left_only)
+  signal
+}
+
+test "left turners hold an arrow for its maximum, and a press during it is served by the green" {
+  var signal = fresh_arrow()
+  for _ in 0..5_000 by step_ms { signal.step(left_only) }
+  signal.request_walk_beside(:north_south)
+  expect signal.arrow(:north_south) == :green and signal.time_arrow(left_only) == 12_000 - 5_000
+  expect signal.arrow(:north_south) == :yellow and signal.time_arrow(left_only) == 3_000
+  expect signal.walk_beside(:north_south) == :dont_walk and signal.time_light(left_only) == 1_000
+  expect signal.light(:north_south) == :green and signal.walk_beside(:north_south) == :walk
+}
+
+test "only its own street's left turners extend an arrow" {
+  (last_detected_ms, green_ms) = each((1_000, 4_000), (5_000, 7_000))
+  var signal = fresh_arrow()
+  for _ in 0..last_detected_ms by step_ms { signal.step(left_only) }
+  expect last_detected_ms + signal.time_arrow(each(nobody, all_but_left)) == green_ms
+}
+
+test "an arrow that nobody is there for is skipped, until the other street has had its green" {
+  var signal = Signal.new(with_arrows, usual)
+  expect signal.time_light(through_only) == usual.all_red_ms
+  expect signal.light(:north_south) == :green
+
+  detected = Detected { ..left_only, east_west: true }
+  while signal.light(:east_west) is not :green {
+    signal.step(detected)
+    expect signal.arrow(:north_south) == :red
+  }
+
+  while signal.light(:east_west) is not :red { signal.step(detected) }
+  expect signal.time_arrow(detected) == usual.all_red_ms
+}
+
+test "a street without arrows gives its left turners the green at once" {
+  var signal = Signal.new(usual, with_arrows)
+  expect signal.time_light(left_only) == usual.all_red_ms and signal.arrow(:north_south) == :red
+}
+
 // These are short, and not whole steps, so that a run has many cycles and has to round.
 type Short = Int where 1 <= it <= 400
 data ShortTiming { times: [Short; 7], is_always_served: Bool, has_automatic_walk: Bool }
@@ -155,4 +216,31 @@ test "a green lasts for its minimum, and then just as long as detected vehicles 
     expect signal.light(:north_south) == if is_over { Light.yellow } else { Light.green }
     if is_over { break }
   }
+}
+
+fn ShortTiming.arrows(self) -> Arrows {
+  Timing { min_green_ms, max_green_ms, extension_ms, yellow_ms, all_red_ms, .. } = @timing()
+  Arrows { min_green_ms, max_green_ms, extension_ms, yellow_ms, all_red_ms }
+}
+
+test "an arrow lasts for its minimum, and then just as long as detected left turners hold it" (
+  short: ShortTiming,
+  detections: List<Detected>,
+) {
+  arrows = short.arrows()
+  var signal = Signal.new(Timing { ..usual, arrows }, usual), end_ms = arrows.min_green_ms
+  _ = signal.time_arrow(left_only)
+
+  for at, detected in detections + List.filled(20, nobody) {
+    ms = (at + 1) * step_ms
+    if detected.north_south_left { end_ms = max(end_ms, ms + arrows.extension_ms) }
+    signal.step(detected)
+
+    is_over = ms >= min(end_ms, arrows.max_green_ms)
+    expect signal.arrow(:north_south) == if is_over { Light.yellow } else { Light.green }
+    if is_over { break }
+  }
+
+  expect signal.time_arrow(left_only) == arrows.yellow_ms.round_up(step_ms)
+  expect signal.time_light(left_only) == arrows.all_red_ms.round_up(step_ms)
 }

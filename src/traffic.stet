@@ -71,7 +71,9 @@ pub fn Traffic.detected(self, detector_m: DetectorLength) -> Detected {
   for car in @coming {
     if car.position < -detector_m or car.rear() > 0.0 { continue }
     match car.vehicle.from.street() {
+      :north_south if car.vehicle.turn is :left => detected.north_south_left = true
       :north_south => detected.north_south = true
+      :east_west if car.vehicle.turn is :left => detected.east_west_left = true
       :east_west => detected.east_west = true
     }
   }

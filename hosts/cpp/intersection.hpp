@@ -112,6 +112,12 @@ class Intersection {
     return light;
   }
 
+  crossing_Light arrow(crossing_Leg leg) const {
+    crossing_Light arrow;
+    check(crossing_try_Intersection_arrow(heap_.get(), &handle_, leg, &arrow));
+    return arrow;
+  }
+
  private:
   template <class List>
   static std::vector<std::remove_pointer_t<decltype(List::data)>> to_vector(const List &list) {

@@ -39,10 +39,10 @@ inline crossing_Setup main_street(int64_t seed) {
       .lane_width_m = 3.5,
       .north_south = {.min_green_ms = 15'000, .max_green_ms = 40'000, .extension_ms = 3'000,
                       .yellow_ms = 4'000, .all_red_ms = 2'000, .walk_ms = 7'000, .flashing_ms = 7'000,
-                      .is_always_served = true, .has_automatic_walk = false},
+                      .is_always_served = true, .has_automatic_walk = false, .arrows = {}},
       .east_west = {.min_green_ms = 5'000, .max_green_ms = 25'000, .extension_ms = 2'000,
                     .yellow_ms = 3'500, .all_red_ms = 2'000, .walk_ms = 7'000, .flashing_ms = 14'000,
-                    .is_always_served = false, .has_automatic_walk = false},
+                    .is_always_served = false, .has_automatic_walk = false, .arrows = {}},
       .detector_m = 20,
       .drivers = {.gap_s = 4.5, .may_turn_right_on_red = true},
       .learner = {.crosses = crossing_Leg_east, .parallel_traffic_on = crossing_Side_left,
