@@ -115,6 +115,10 @@ export fn Intersection.new(setup: Setup) -> Intersection fails BadSetup {
     traffic: Traffic.new(setup.drivers, setup.seed),
   }
 
+  for street in Street.all {
+    if scene.signal.timing(street).arrows is not none { scene.layout.check_left_lanes(street) }
+  }
+
   crosswalk = Crosswalk.new(scene.layout, setup.learner)
   for _ in 0..warm_up_ms by step_ms { scene.step() }
 

@@ -3,9 +3,11 @@
 import ./src/car { Car }
 import ./src/crosswalk { Side }
 import ./src/hearing { Hearing, WholeSound }
-import ./src/layout { SpeedLimit }
+import ./src/layout { LaneId, SpeedLimit }
 import ./src/review { Mistake, Verdict }
-import ./src/samples { AnyScene, busy_road, car_at, lane, plain_road, scene_of, usual }
+import ./src/samples {
+  AnyScene, arrow_road, busy_road, car_at, lane, plain_road, scene_of, usual, with_arrows,
+}
 import ./src/vehicle { Vehicle, VehicleKind, diesel_bus, electric_car }
 
 const background_db = 48.0
@@ -407,6 +409,37 @@ test "a T has no crosswalk on its missing leg, and its stem may be one-way" {
   }) fails :no_street_to_cross
 }
 
+test "a lane that mixes left turns with other traffic is refused just on a street with arrows" {
+  leg = each(Leg.all)
+  mixed = each(plain_road(1, 1, 0), plain_road(1, 0, 1))
+  roads = Leg.all.map(other => if other == leg { mixed } else { arrow_road(1, 0, 1) })
+  var setup = Setup {
+    ..busy_setup(1),
+    north: roads[0],
+    east: roads[1],
+    south: roads[2],
+    west: roads[3],
+  }
+
+  street = each(Street.all)
+  if street is :north_south {
+    setup.north_south = with_arrows
+  } else {
+    setup.east_west = with_arrows
+  }
+
+  if street == leg.street() {
+    _ = Intersection.new(setup) catch problem {
+      expect problem == :mixed_left_lane(LaneId { leg, index: 0 })
+      return
+    }
+
+    panic("it wasn't refused")
+  }
+
+  expect Intersection.new(setup) succeeds
+}
+
 test "a deserted intersection is silent" {
   road = plain_road(0, 0, 0)
   intersection =
@@ -421,9 +454,19 @@ test "any setup that's accepted runs and can be reviewed" (
   speed_kmh: SpeedLimit,
 ) {
   set_time_limit(120s)
-  road = Road { ..plain_road(100, 200, 100), speed_kmh, mix: [kind] }
-  var intersection =
-    Intersection.new(Setup { ..any_setup, north: road, east: road, south: road, west: road })
+  roads = [any_setup.north_south, any_setup.east_west].map(timing => {
+    road = if timing.arrows is none { plain_road(100, 200, 100) } else { arrow_road(100, 200, 100) }
+    Road { ..road, speed_kmh, mix: [kind] }
+  })
+
+  var intersection = Intersection.new(Setup {
+    ..any_setup,
+    north: roads[0],
+    east: roads[1],
+    south: roads[0],
+    west: roads[1],
+  })
+
   for _ in 0..200 { intersection.step() }
 
   expect intersection.sounds()

@@ -1,6 +1,6 @@
 // Turns the caller's lanes into the routes that vehicles follow. Distances are in meters.
 
-import ./compass { Leg, Point, Turn }
+import ./compass { Leg, Point, Street, Turn }
 import ./vehicle { VehicleKind }
 
 // The most lanes that a leg can have each way.
@@ -48,7 +48,11 @@ pub data LaneId { leg: Leg, index: Size }
 // Numbers the lanes that go one way, from 0 up to `lane_slots`.
 pub fn LaneId.slot(self) -> Int { Int(@leg) * max_lanes + @index }
 
-pub type BadSetup = turn_crosses_lane(LaneId) | no_exit_lane(LaneId) | no_street_to_cross
+pub type BadSetup =
+  | turn_crosses_lane(LaneId)
+  | no_exit_lane(LaneId)
+  | no_street_to_cross
+  | mixed_left_lane(LaneId)
 
 // Says what's wrong, in words for whoever wrote the setup.
 export fn BadSetup.message(self) -> Text {
@@ -56,6 +60,9 @@ export fn BadSetup.message(self) -> Text {
     :turn_crosses_lane(lane) => "{lane.words()} has a turn across the lane beside it"
     :no_exit_lane(lane) => "{lane.words()} has traffic with no exit lane to go to"
     :no_street_to_cross => "the leg that the learner crosses has no lanes"
+    :mixed_left_lane(lane) => {
+      "{lane.words()} mixes left turns with other traffic, on a street with arrows"
+    }
   }
 }
 
@@ -119,6 +126,15 @@ pub fn Layout.new(take roads: [Road; 4], lane_width: LaneWidth) -> Layout {
 }
 
 pub fn Layout.road(self, leg: Leg) -> read Road { @roads[Int(leg)] }
+
+// Checks that a street can have arrows. Anyone else in a left turner's lane would block the arrow.
+pub fn Layout.check_left_lanes(self, street: Street) {
+  for id in @entry_lanes {
+    lane = @road(id.leg).lanes[id.index]
+    is_mixed = lane.left_per_hour > 0 and lane.through_per_hour + lane.right_per_hour > 0
+    if is_mixed and id.leg.street() == street { fail BadSetup.mixed_left_lane(id) }
+  }
+}
 
 // Returns the leg's speed limit in meters per second.
 pub fn Layout.speed_limit(self, leg: Leg) -> F64 { @road(leg).speed_kmh / 3.6 }

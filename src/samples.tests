@@ -58,6 +58,11 @@ pub fn busy_road() -> Road {
   }
 }
 
+// Returns a road with a lane for left turns only, and another for the rest.
+pub fn arrow_road(left: Flow, through: Flow, right: Flow) -> Road {
+  Road { ..plain_road(0, 0, 0), lanes: [lane(left, 0, 0), lane(0, through, right)], exit_lanes: 2 }
+}
+
 // A road for generated tests. Half of its vehicles are of a generated kind.
 pub data AnyRoad {
   speed_kmh: SpeedLimit,

@@ -53,6 +53,21 @@ void bad_settings_are_refused_with_a_reason() {
   EXPECT(is_refused(setup, "valid LaneWidth"));
 }
 
+void bad_arrows_are_refused_with_a_reason() {
+  crossing_Setup setup = main_street(1);
+  setup.north_south.arrows = {
+      .is_some = true,
+      .value = {.min_green_ms = 4'000, .max_green_ms = 12'000, .extension_ms = 2'000,
+                .yellow_ms = 3'000, .all_red_ms = 1'000}};
+  EXPECT(is_refused(setup, "lane 0 of the north leg mixes left turns with other traffic"));
+
+  setup.north_south.arrows.value.max_green_ms = 3'999;
+  EXPECT(is_refused(setup, "min_green_ms <= max_green_ms"));
+
+  setup.north_south.arrows.value.max_green_ms = 600'001;
+  EXPECT(is_refused(setup, "valid Interval"));
+}
+
 void a_kind_with_no_share_of_the_mix_is_refused() {
   for (auto kind_of : {crossing::gasoline_car, crossing::electric_car, crossing::diesel_bus}) {
     std::string why;
@@ -283,6 +298,7 @@ void the_largest_setup_runs() {
 
 int main() {
   bad_settings_are_refused_with_a_reason();
+  bad_arrows_are_refused_with_a_reason();
   a_kind_with_no_share_of_the_mix_is_refused();
   the_streets_take_turns_for_an_hour();
   the_push_button_brings_a_whole_pedestrian_phase();
