@@ -5,7 +5,7 @@ import ./compass { Leg, Point, Turn }
 import ./hearing { Frame }
 import ./layout { Flow, Lane, LaneWidth, Layout, Road, SpeedLimit }
 import ./scene { Scene }
-import ./signal { Arrows, Detected, Signal, Timing, step_ms }
+import ./signal { Arrows, Detected, Light, Signal, Timing, step_ms }
 import ./sound { Power, Sound, Stage, Voice, decibels }
 import ./traffic { DetectorLength, Drivers, Traffic }
 import ./vehicle {
@@ -180,6 +180,19 @@ pub fn turn_north_south_green(edit scene: Scene) {
 pub fn empty_scene() -> Scene {
   road = plain_road(1, 1, 1)
   scene_of([road, road, road, road])
+}
+
+// Returns an empty intersection whose north-south street has arrows, and lanes to suit.
+pub fn arrow_scene(timing: Timing = with_arrows) -> Scene {
+  (main, side) = (arrow_road(1, 1, 1), plain_road(1, 1, 1))
+  Scene { ..scene_of([main, side, main, side]), signal: Signal.new(timing, usual) }
+}
+
+// Runs the signal alone, with a north-south left turner detected, until their arrow is as given.
+pub fn turn_north_south_arrow(edit scene: Scene, arrow: Light) {
+  while scene.signal.arrow(:north_south) != arrow {
+    scene.signal.step(Detected { north_south: false, east_west: false, north_south_left: true })
+  }
 }
 
 pub fn place(edit scene: Scene, from: Leg, turn: Turn, position: F64, speed: F64) -> Int {

@@ -2,7 +2,7 @@
 // keep coming, and serves pedestrians who walk beside the street that has green. A street's turn
 // may begin with its left-turn arrows.
 
-import ./compass { Street }
+import ./compass { Street, Turn }
 
 // The time that one step takes, in milliseconds.
 export const step_ms = 50
@@ -101,6 +101,11 @@ pub fn Signal.light(self, street: Street) -> Light {
 
 pub fn Signal.arrow(self, street: Street) -> Light {
   if street == @served and @is_serving_arrow { @served_light } else { :red }
+}
+
+// Returns the light that a driver on the street obeys.
+pub fn Signal.light_for(self, street: Street, turn: Turn) -> Light {
+  if turn is :left and @arrow(street) is not :red { @arrow(street) } else { @light(street) }
 }
 
 // Returns the signal for those who walk beside `street`, and so cross the other one.

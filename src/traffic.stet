@@ -123,10 +123,10 @@ fn Traffic.move_coming(edit self, layout: Layout, signal: Signal, exit_tails: Ta
       is_next = ahead.progress is :going
     }
 
-    light = signal.light(car.vehicle.from.street())
-    if @has_lost_turn(car, light, is_next) { car.commit(:approaching) }
+    (street, turn) = (car.vehicle.from.street(), car.vehicle.turn)
+    if @has_lost_turn(car, signal.light_for(street, turn), is_next) { car.commit(:approaching) }
     if is_next {
-      car.keep_waiting(light)
+      car.keep_waiting(signal.light(street))
       car.commit(@decide(car, layout, signal))
     }
 
@@ -155,11 +155,11 @@ fn Traffic.has_lost_turn(self, car: Car, light: Light, is_next: Bool) -> Bool {
 // Returns how far the first driver in a lane who isn't yet going may go now.
 fn Traffic.decide(self, car: Car, layout: Layout, signal: Signal) -> Progress {
   route = layout.routes[car.route]
-  light = signal.light(route.entry.leg.street())
+  street = route.entry.leg.street()
   match car.progress {
     :approaching if car.must_decide_about(0.0) => {
-      wanted: Progress = if route.turn is :left { :waiting_to_turn } else { :going }
-      may_enter = match light {
+      wanted: Progress = if needs_gap(route, signal) { :waiting_to_turn } else { :going }
+      may_enter = match signal.light_for(street, route.turn) {
         :green => true
         :yellow => false
         :red => @may_turn_on_red(car) and @has_gap(car, layout, signal)
@@ -174,13 +174,18 @@ fn Traffic.decide(self, car: Car, layout: Layout, signal: Signal) -> Progress {
     // Only oncoming traffic needs a gap, since the cross street is waiting for this driver. Once
     // the driver is overdue, oncoming traffic stops too, and then it would never leave one.
     :waiting_to_turn if car.must_decide_about(stop_line_setback) => {
-      has_gap = light is not :green or car.wait.is_overdue() or @has_gap(car, layout, signal)
+      is_green = signal.light(street) is :green
+      has_gap = not is_green or car.wait.is_overdue() or @has_gap(car, layout, signal)
       if has_gap and @is_box_free(route, :going, layout) { return :going }
     }
     else => {}
   }
 
   car.progress
+}
+
+fn needs_gap(route: Route, signal: Signal) -> Bool {
+  route.turn is :left and signal.arrow(route.entry.leg.street()) is not :green
 }
 
 fn Traffic.may_turn_on_red(self, car: Car) -> Bool {
@@ -209,21 +214,20 @@ fn Traffic.must_give_way(self, car: Car, layout: Layout) -> Bool {
   })
 }
 
-// Returns whether the driver has time to turn ahead of everyone who has a green light.
+// Returns whether the driver has time to turn ahead of everyone who has a green light or arrow.
 fn Traffic.has_gap(self, car: Car, layout: Layout, signal: Signal) -> Bool {
-  // A driver who has yet to turn left holds up those behind. If they counted, two who faced each
-  // other would wait forever.
+  // A driver who has yet to find a gap to turn left holds up those behind. If they counted, two who
+  // faced each other would wait forever.
   var is_held_up = [false; lane_slots]
 
   for other in @coming {
     route = layout.routes[other.route]
-    if route.turn is :left and other.progress is not :going {
+    if needs_gap(route, signal) and other.progress is not :going {
       is_held_up[route.entry.slot()] = true
     }
 
-    if is_held_up[route.entry.slot()] or signal.light(route.entry.leg.street()) is not :green {
-      continue
-    }
+    light = signal.light_for(route.entry.leg.street(), route.turn)
+    if is_held_up[route.entry.slot()] or light is not :green { continue }
 
     if route.conflicts_with(layout.routes[car.route]) and other.is_due_within(car.gap_s) {
       return false

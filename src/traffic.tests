@@ -1,8 +1,8 @@
 import ./compass { Leg, Turn }
 import ./layout { LaneWidth, Road }
 import ./samples {
-  AnyRoad, busy_road, empty_scene, has_collision, place, plain_road, scene_of,
-  turn_north_south_green,
+  AnyRoad, arrow_scene, busy_road, empty_scene, has_collision, lane, place, plain_road, scene_of,
+  turn_north_south_arrow, turn_north_south_green,
 }
 import ./scene { Scene }
 import ./vehicle { VehicleKind, gasoline_car }
@@ -162,6 +162,75 @@ test "a driver who has stood still until the red stays, and frees the box along 
 
   scene.traffic.step(scene.layout, scene.signal)
   expect scene.traffic.coming.all(car => car.progress is :approaching)
+}
+
+test "a detector tells left turners from the rest" {
+  (from, turn) = (each(Leg.all), each(Turn.all))
+  var scene = arrow_scene()
+  _ = place(edit scene, from, turn, -10.0, 0.0)
+  (is_main, is_left) = (from is :north | :south, turn is :left)
+  expect scene.traffic.detected(20.0) == Detected {
+    north_south: is_main and not is_left,
+    east_west: not is_main and not is_left,
+    north_south_left: is_main and is_left,
+    east_west_left: not is_main and is_left,
+  }
+}
+
+test "on a green arrow a driver turns left with no gap, and everyone else stays" {
+  var scene = arrow_scene()
+  turn_north_south_arrow(edit scene, :green)
+  turner = place(edit scene, :south, :left, 0.0, 0.0)
+  _ = place(edit scene, :north, :through, -30.0, 10.0)
+  for from in [Leg.south, Leg.east] { _ = place(edit scene, from, :through, 0.0, 0.0) }
+  _ = place(edit scene, :west, :left, 0.0, 0.0)
+
+  scene.hold(8)
+  expect scene.ids_past_box() == [turner]
+  expect scene.traffic.coming.all(car => car.position <= 0.0 and car.speed == 0.0)
+}
+
+test "a left turner stops for a yellow arrow, unless they're too near" {
+  (distance, goes_on) = each((8.0, true), (30.0, false))
+  var scene = arrow_scene()
+  turn_north_south_arrow(edit scene, :green)
+  turner = place(edit scene, :south, :left, -distance, 8.0)
+  scene.traffic.step(scene.layout, scene.signal)
+  turn_north_south_arrow(edit scene, :yellow)
+
+  scene.hold(10)
+  expect scene.ids_past_box().has(turner) == goes_on
+  expect scene.traffic.coming.all(car => car.position <= 0.0)
+}
+
+test "a driver turning right on red gives way to a near left turner with the arrow" {
+  (distance, is_gap) = each((0.0, false), (40.0, false), (120.0, true))
+  var scene = arrow_scene()
+  turn_north_south_arrow(edit scene, :green)
+  right = place(edit scene, :south, :right, 0.0, 0.0)
+  left = place(edit scene, :north, :left, -distance, if distance == 0.0 { 0.0 } else { 12.0 })
+
+  scene.hold(20)
+  expect scene.ids_past_box() == if is_gap { [right, left] } else { [left, right] }
+}
+
+test "oncoming left turners share an arrow, together if there's room and otherwise in turn" {
+  (side_lanes, is_room) = each((2, true), (1, false))
+  side = Road {
+    ..plain_road(0, 0, 0),
+    lanes: List.filled(side_lanes, lane(0, 0, 0)),
+    exit_lanes: side_lanes,
+  }
+
+  main = Road { ..plain_road(1, 0, 0), exit_lanes: side_lanes }
+  var scene = Scene { ..arrow_scene(), layout: Layout.new([main, side, main, side], 3.5) }
+  turn_north_south_arrow(edit scene, :green)
+  for from in [Leg.north, Leg.south] { _ = place(edit scene, from, :left, 0.0, 0.0) }
+
+  scene.hold(3)
+  expect scene.traffic.coming.count(car => car.position > 0.0) == if is_room { 2 } else { 1 }
+  scene.hold(12)
+  expect scene.ids_past_box().size == 2
 }
 
 test "vehicles never drive through each other" (roads: [AnyRoad; 4], width: LaneWidth, seed: Int) {
