@@ -30,9 +30,15 @@ pub const usual_arrows = Arrows {
   extension_ms: 2_000,
   yellow_ms: 3_000,
   all_red_ms: 1_000,
+  may_turn_on_green: true,
 }
 
 pub const with_arrows = Timing { ..usual, arrows: usual_arrows }
+
+pub const arrow_only = Timing {
+  ..usual,
+  arrows: Arrows { ..usual_arrows, may_turn_on_green: false },
+}
 
 pub fn lane(left: Flow, through: Flow, right: Flow) -> Lane {
   Lane { left_per_hour: left, through_per_hour: through, right_per_hour: right }

@@ -20,6 +20,8 @@ pub data Arrows {
   yellow_ms: Interval,
   // How long everything is red between the arrow's yellow and the street's green.
   all_red_ms: Interval,
+  // Whether left turns may also go through gaps on the green. If not, they go only on the arrow.
+  may_turn_on_green: Bool,
 } where min_green_ms <= max_green_ms
 
 // The signal settings for one street.
@@ -103,9 +105,19 @@ pub fn Signal.arrow(self, street: Street) -> Light {
   if street == @served and @is_serving_arrow { @served_light } else { :red }
 }
 
-// Returns the light that a driver on the street obeys.
+fn Signal.turns_only_on_arrow(self, street: Street) -> Bool {
+  @timings[Int(street)].arrows is some(arrows) and not arrows.may_turn_on_green
+}
+
+// Returns the light whose green a driver on the street can count on, and so waits for.
+pub fn Signal.awaited_light(self, street: Street, turn: Turn) -> Light {
+  if turn is :left and @turns_only_on_arrow(street) { @arrow(street) } else { @light(street) }
+}
+
+// Returns the light that the driver obeys.
 pub fn Signal.light_for(self, street: Street, turn: Turn) -> Light {
-  if turn is :left and @arrow(street) is not :red { @arrow(street) } else { @light(street) }
+  has_arrow = turn is :left and @arrow(street) is not :red
+  if has_arrow { @arrow(street) } else { @awaited_light(street, turn) }
 }
 
 // Returns the signal for those who walk beside `street`, and so cross the other one.
@@ -251,7 +263,7 @@ pub fn Signal.step(edit self, detected: Detected) {
 
   match @served_light {
     :green => {
-      @hold(detected.on(@served), timing.extension_ms)
+      @hold(@is_green_in_use(detected), timing.extension_ms)
       @waited_ms = if @is_anyone_waiting(detected) { @waited_ms + step_ms } else { 0 }
       if @is_green_over(timing) { (@served_light, @light_age_ms) = (:yellow, 0) }
     }
@@ -288,13 +300,19 @@ fn Signal.step_walk(edit self, timing: Timing) {
   }
 }
 
+fn Signal.is_green_in_use(self, detected: Detected) -> Bool {
+  detected.others_on(@served) or (detected.left_on(@served) and not @turns_only_on_arrow(@served))
+}
+
 // A walk signal only begins with a fresh green, where a surge can announce it. So a request beside
-// the street that has green is waiting for that green to end too.
+// the street that has green is waiting for that green to end too, as is a driver who needs its
+// arrow.
 fn Signal.is_anyone_waiting(self, detected: Detected) -> Bool {
   other = @served.other()
   timing = @timing(other)
 
   detected.on(other)
+    or (detected.left_on(@served) and @turns_only_on_arrow(@served))
     or timing.is_always_served
     or timing.has_automatic_walk
     or @is_walk_requested[0]

@@ -1,4 +1,4 @@
-import ./samples { usual, with_arrows }
+import ./samples { arrow_only, usual, with_arrows }
 
 const nobody = Detected { north_south: false, east_west: false }
 const side_only = Detected { north_south: false, east_west: true }
@@ -144,6 +144,19 @@ test "a street without arrows gives its left turners the green at once" {
   expect signal.time_light(left_only) == usual.all_red_ms and signal.arrow(:north_south) == :red
 }
 
+test "a left turner extends the green only if they may turn on it" {
+  (timing, green_ms) = each((usual, 20_000), (with_arrows, 20_000), (arrow_only, 5_000))
+  var signal = fresh_green(timing)
+  expect signal.time_light(Detected { ..left_only, east_west: true }) == green_ms
+}
+
+test "a left turner who needs the arrow is waiting, so the green's maximum counts from them" {
+  (timing, green_ms) = each<(Timing, Int?)>((with_arrows, none), (arrow_only, 20_000))
+  var signal = fresh_green(timing)
+  for _ in 0..60_000 by step_ms { signal.step(through_only) }
+  expect signal.time_light(Detected { ..through_only, north_south_left: true }) == green_ms
+}
+
 // These are short, and not whole steps, so that a run has many cycles and has to round.
 type Short = Int where 1 <= it <= 400
 data ShortTiming { times: [Short; 7], is_always_served: Bool, has_automatic_walk: Bool }
@@ -218,16 +231,17 @@ test "a green lasts for its minimum, and then just as long as detected vehicles 
   }
 }
 
-fn ShortTiming.arrows(self) -> Arrows {
+fn ShortTiming.arrows(self, may_turn_on_green: Bool) -> Arrows {
   Timing { min_green_ms, max_green_ms, extension_ms, yellow_ms, all_red_ms, .. } = @timing()
-  Arrows { min_green_ms, max_green_ms, extension_ms, yellow_ms, all_red_ms }
+  Arrows { min_green_ms, max_green_ms, extension_ms, yellow_ms, all_red_ms, may_turn_on_green }
 }
 
 test "an arrow lasts for its minimum, and then just as long as detected left turners hold it" (
   short: ShortTiming,
+  may_turn_on_green: Bool,
   detections: List<Detected>,
 ) {
-  arrows = short.arrows()
+  arrows = short.arrows(may_turn_on_green)
   var signal = Signal.new(Timing { ..usual, arrows }, usual), end_ms = arrows.min_green_ms
   _ = signal.time_arrow(left_only)
 

@@ -126,7 +126,7 @@ fn Traffic.move_coming(edit self, layout: Layout, signal: Signal, exit_tails: Ta
     (street, turn) = (car.vehicle.from.street(), car.vehicle.turn)
     if @has_lost_turn(car, signal.light_for(street, turn), is_next) { car.commit(:approaching) }
     if is_next {
-      car.keep_waiting(signal.light(street))
+      car.keep_waiting(signal.awaited_light(street, turn))
       car.commit(@decide(car, layout, signal))
     }
 

@@ -1,10 +1,11 @@
 import ./compass { Leg, Turn }
 import ./layout { LaneWidth, Road }
 import ./samples {
-  AnyRoad, arrow_scene, busy_road, empty_scene, has_collision, lane, place, plain_road, scene_of,
-  turn_north_south_arrow, turn_north_south_green,
+  AnyRoad, arrow_only, arrow_scene, busy_road, car_at, empty_scene, has_collision, lane, place,
+  plain_road, scene_of, turn_north_south_arrow, turn_north_south_green, usual, with_arrows,
 }
 import ./scene { Scene }
+import ./signal { Timing }
 import ./vehicle { VehicleKind, gasoline_car }
 
 // Runs the traffic while the signal stays as it is.
@@ -231,6 +232,81 @@ test "oncoming left turners share an arrow, together if there's room and otherwi
   expect scene.traffic.coming.count(car => car.position > 0.0) == if is_room { 2 } else { 1 }
   scene.hold(12)
   expect scene.ids_past_box().size == 2
+}
+
+// Returns a scene whose north-south green has rested for a minute, with a car coming to turn left.
+fn lone_left_turner(timing: Timing) -> Scene {
+  var scene = arrow_scene(timing)
+  for _ in 0..60_000 by step_ms { scene.step() }
+  expect scene.traffic.cars().is_empty()
+  _ = place(edit scene, :north, :left, -100.0, 13.0)
+  scene
+}
+
+test "a lone driver who may turn left on the green does, and the green goes on resting" {
+  var scene = lone_left_turner(with_arrows)
+  for _ in 0..20_000 by step_ms {
+    scene.step()
+    expect scene.signal.light(:north_south) == :green
+  }
+
+  expect scene.ids_past_box().size == 1
+}
+
+test "a lone driver who needs the arrow ends the green, and waits behind the line for the arrow" {
+  var scene = lone_left_turner(arrow_only)
+  while scene.traffic.coming[0].position < -scene.detector_m {
+    scene.step()
+    expect scene.signal.light(:north_south) == :green
+  }
+
+  scene.step()
+  expect scene.signal.light(:north_south) == :yellow
+
+  var side_green_ms = 0
+  while scene.signal.arrow(:north_south) is :red {
+    car = scene.traffic.coming[0]
+    expect car.position <= 0.0
+    if scene.signal.light(:east_west) is :green {
+      expect car.speed == 0.0
+      side_green_ms += step_ms
+    }
+
+    scene.step()
+  }
+
+  expect side_green_ms == usual.min_green_ms
+  while scene.signal.arrow(:north_south) is :green { scene.step() }
+  expect scene.traffic.coming[0].position > stop_line_setback
+}
+
+test "a driver who needs the arrow stays behind the line through an empty green" {
+  var scene = arrow_scene(arrow_only)
+  turn_north_south_green(edit scene)
+  _ = place(edit scene, :north, :left, -30.0, 10.0)
+  scene.hold(150)
+
+  // Two minutes of a green that isn't theirs don't make them overdue.
+  car = scene.traffic.coming[0]
+  expect -0.1 < car.position <= 0.0 and not car.wait.is_overdue()
+}
+
+test "an arrow counts as a missed green only for a driver who needs it" {
+  (timing, is_missed) = each((arrow_only, true), (with_arrows, false))
+  var scene = arrow_scene(timing)
+  _ = place(edit scene, :north, :left, 0.0, 0.0)
+  scene.hold(1)
+
+  // A truck is crawling through the box for the whole arrow.
+  truck = car_at(scene.layout, :east, :through, 5.0, 0.4)
+  scene.traffic.add(Car { ..truck, haste: 0.03, progress: :going })
+  turn_north_south_arrow(edit scene, :green)
+  scene.hold(4)
+  turn_north_south_arrow(edit scene, :yellow)
+  scene.hold(1)
+
+  car = scene.traffic.coming[0]
+  expect car.position <= 0.0 and car.wait.has_missed_green() == is_missed
 }
 
 test "vehicles never drive through each other" (roads: [AnyRoad; 4], width: LaneWidth, seed: Int) {

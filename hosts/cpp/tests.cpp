@@ -58,7 +58,7 @@ void bad_arrows_are_refused_with_a_reason() {
   setup.north_south.arrows = {
       .is_some = true,
       .value = {.min_green_ms = 4'000, .max_green_ms = 12'000, .extension_ms = 2'000,
-                .yellow_ms = 3'000, .all_red_ms = 1'000}};
+                .yellow_ms = 3'000, .all_red_ms = 1'000, .may_turn_on_green = false}};
   EXPECT(is_refused(setup, "lane 0 of the north leg mixes left turns with other traffic"));
 
   setup.north_south.arrows.value.max_green_ms = 3'999;
