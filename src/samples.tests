@@ -1,7 +1,7 @@
 // Settings that several modules' tests share.
 
 import ./car { Car }
-import ./compass { Leg, Point, Turn }
+import ./compass { Leg, Point, Street, Turn }
 import ./hearing { Frame }
 import ./layout { Flow, Lane, LaneWidth, Layout, Road, SpeedLimit }
 import ./scene { Scene }
@@ -173,6 +173,44 @@ pub fn AnyScene.scene(self) -> Scene {
     detector_m: @detector_m,
     signal: Signal.new(@timings[0].timing(), @timings[1].timing()),
     traffic: Traffic.new(@drivers, @seed),
+  }
+}
+
+// The same, with arrows on one street or both.
+pub data AnyArrowScene {
+  plain: AnyScene,
+  without_arrows: Street?,
+  arrows: [AnyTiming; 2],
+  may_turn_on_green: [Bool; 2],
+}
+
+fn AnyArrowScene.timing(self, street: Street) -> Timing {
+  timing = @plain.timings[Int(street)].timing()
+  if @without_arrows == street { return timing }
+
+  arrows = arrows_like(@arrows[Int(street)].timing(), @may_turn_on_green[Int(street)])
+  Timing { ..timing, arrows }
+}
+
+pub fn arrows_like(timing: Timing, may_turn_on_green: Bool) -> Arrows {
+  Timing { min_green_ms, max_green_ms, extension_ms, yellow_ms, all_red_ms, .. } = timing
+  Arrows { min_green_ms, max_green_ms, extension_ms, yellow_ms, all_red_ms, may_turn_on_green }
+}
+
+fn AnyArrowScene.road(self, leg: Leg) -> Road {
+  any_road = @plain.roads[Int(leg)]
+  if @without_arrows == leg.street() { return any_road.road() }
+
+  left = if any_road.is_wide { 400 } else { 100 }
+  Road { ..any_road.road(), lanes: arrow_road(left, 250, 150).lanes }
+}
+
+pub fn AnyArrowScene.scene(self) -> Scene {
+  roads = [@road(:north), @road(:east), @road(:south), @road(:west)]
+  Scene {
+    ..@plain.scene(),
+    layout: Layout.new(roads, @plain.lane_width),
+    signal: Signal.new(@timing(:north_south), @timing(:east_west)),
   }
 }
 

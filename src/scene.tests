@@ -3,8 +3,11 @@
 
 import ./car { Car }
 import ./layout { Road, stop_line_setback }
-import ./samples { AnyScene, busy_road, has_collision, lane, plain_road, scene_of, usual }
-import ./signal { Interval, Timing, step_ms }
+import ./samples {
+  AnyArrowScene, AnyScene, arrow_road, arrows_like, busy_road, has_collision, lane, plain_road,
+  scene_of, usual,
+}
+import ./signal { Interval, Light, Timing, step_ms }
 import ./vehicle { Vehicle, VehicleKind, diesel_bus }
 
 // Returns the longest that any vehicle took to get from its stop line into the box.
@@ -22,6 +25,12 @@ fn Scene.longest_wait_s(edit self, seconds: Int) -> Int {
 }
 
 test "nobody is stranded at a stop line" (any_scene: AnyScene) {
+  set_time_limit(120s)
+  var scene = any_scene.scene()
+  expect scene.longest_wait_s(600) < 360
+}
+
+test "nobody is stranded at a stop line, with arrows" (any_scene: AnyArrowScene) {
   set_time_limit(120s)
   var scene = any_scene.scene()
   expect scene.longest_wait_s(600) < 360
@@ -46,6 +55,22 @@ test "everyone gets through at a crawl, though the lights change at every step" 
   expect scene.longest_wait_s(600) < 120
 }
 
+test "everyone gets through at a crawl, though the arrows too change at every step" {
+  road = Road { ..arrow_road(150, 300, 150), speed_kmh: 7.0 }
+  timing = Timing { ..fixed(1, 1, 1), arrows: arrows_like(fixed(1, 1, 1), each(true, false)) }
+  var scene = scene_of([road, road, road, road])
+  scene.signal = Signal.new(timing, timing)
+  expect scene.longest_wait_s(600) < 120
+}
+
+test "an endless stream of oncoming left turners doesn't use up every one of a driver's arrows" {
+  // There's no room for the two turns to pass each other.
+  nobody = plain_road(0, 0, 0)
+  var scene = scene_of([plain_road(100, 0, 0), nobody, plain_road(3600, 0, 0), nobody])
+  scene.signal = Signal.new(Timing { ..usual, arrows: arrows_like(fixed(12_000), false) }, usual)
+  expect scene.longest_wait_s(900) < 90
+}
+
 test "a driver gets to turn left under a green that rests, though oncoming traffic leaves no gap" {
   nobody = plain_road(0, 0, 0)
   var scene = scene_of([plain_road(100, 0, 0), nobody, plain_road(0, 3600, 0), nobody])
@@ -55,6 +80,18 @@ test "a driver gets to turn left under a green that rests, though oncoming traff
 // Returns whether stopping at the line would take firm braking, or the vehicle is at it already.
 fn is_too_near_to_stop(car: Car) -> Bool {
   -car.position <= car.speed * car.speed / 6.0 + 0.25 * car.speed + 0.6
+}
+
+// Returns the light that applies to the vehicle, from what's shown and the trainer's choice.
+fn Scene.light_of(self, vehicle: Vehicle) -> Light {
+  street = vehicle.from.street()
+  (light, arrow) = (@signal.light(street), @signal.arrow(street))
+  arrows = @signal.timing(street).arrows else return light
+  if vehicle.turn is not :left or (arrows.may_turn_on_green and arrow is :red) {
+    light
+  } else {
+    arrow
+  }
 }
 
 // Returns the first vehicle that crosses its stop line on red with no excuse.
@@ -67,11 +104,11 @@ fn Scene.first_to_run_red(edit self, seconds: Int, may_turn_on_red: Bool) -> Veh
     @step()
     for car in before.traffic.coming {
       if car.position > 0.0 { continue }
-      Vehicle { id, from, turn, .. } = car.vehicle
+      Vehicle { id, turn, .. } = car.vehicle
       now = @traffic.coming.first_where(each => each.vehicle.id == id) else panic("it's not far")
-      light = @signal.light(from.street())
+      light = @light_of(car.vehicle)
 
-      if before.signal.light(from.street()) is :green and light is :yellow {
+      if before.light_of(car.vehicle) is :green and light is :yellow {
         caught.swap_remove(id)
         if is_too_near_to_stop(car) { caught.add(id) }
       }
@@ -97,6 +134,14 @@ test "nobody runs a red light that they could have stopped for" (any_scene: AnyS
   expect scene.first_to_run_red(180, any_scene.drivers.may_turn_right_on_red) is none
 }
 
+test "nobody runs a red light or arrow that they could have stopped for" (
+  any_scene: AnyArrowScene,
+) {
+  set_time_limit(120s)
+  var scene = any_scene.scene()
+  expect scene.first_to_run_red(180, any_scene.plain.drivers.may_turn_right_on_red) is none
+}
+
 test "nobody moves off on red because a green and its yellow were over before they could react" {
   timing = each(fixed(1, 1, 1), fixed(500, 500), fixed(4_000, 500))
   var scene = scene_of([busy_road(), busy_road(), busy_road(), busy_road()])
@@ -105,9 +150,8 @@ test "nobody moves off on red because a green and its yellow were over before th
   expect scene.traffic.leaving.any(car => car.vehicle.turn is :through)
 }
 
-test "nobody brakes wildly" (any_scene: AnyScene) {
-  set_time_limit(120s)
-  var scene = any_scene.scene(), speeds = Map<Int, F64>()
+fn check_braking(take scene: Scene) {
+  var speeds = Map<Int, F64>()
   for _ in 0..180_000 by step_ms {
     scene.step()
     for car in scene.traffic.cars() {
@@ -117,11 +161,29 @@ test "nobody brakes wildly" (any_scene: AnyScene) {
   }
 }
 
-test "vehicles never drive through each other, whatever the signal times" (any_scene: AnyScene) {
+test "nobody brakes wildly" (any_scene: AnyScene) {
   set_time_limit(120s)
-  var scene = any_scene.scene()
+  check_braking(any_scene.scene())
+}
+
+test "nobody brakes wildly, with arrows" (any_scene: AnyArrowScene) {
+  set_time_limit(120s)
+  check_braking(any_scene.scene())
+}
+
+fn check_for_collisions(take scene: Scene) {
   for ms in 0..120_000 by step_ms {
     scene.step()
     if ms % 500 == 0 { expect not has_collision(scene) }
   }
+}
+
+test "vehicles never drive through each other, whatever the signal times" (any_scene: AnyScene) {
+  set_time_limit(120s)
+  check_for_collisions(any_scene.scene())
+}
+
+test "vehicles never drive through each other, with arrows" (any_scene: AnyArrowScene) {
+  set_time_limit(120s)
+  check_for_collisions(any_scene.scene())
 }

@@ -1,4 +1,4 @@
-import ./samples { arrow_only, usual, with_arrows }
+import ./samples { arrow_only, arrows_like, usual, with_arrows }
 
 const nobody = Detected { north_south: false, east_west: false }
 const side_only = Detected { north_south: false, east_west: true }
@@ -231,17 +231,12 @@ test "a green lasts for its minimum, and then just as long as detected vehicles 
   }
 }
 
-fn ShortTiming.arrows(self, may_turn_on_green: Bool) -> Arrows {
-  Timing { min_green_ms, max_green_ms, extension_ms, yellow_ms, all_red_ms, .. } = @timing()
-  Arrows { min_green_ms, max_green_ms, extension_ms, yellow_ms, all_red_ms, may_turn_on_green }
-}
-
 test "an arrow lasts for its minimum, and then just as long as detected left turners hold it" (
   short: ShortTiming,
   may_turn_on_green: Bool,
   detections: List<Detected>,
 ) {
-  arrows = short.arrows(may_turn_on_green)
+  arrows = arrows_like(short.timing(), may_turn_on_green)
   var signal = Signal.new(Timing { ..usual, arrows }, usual), end_ms = arrows.min_green_ms
   _ = signal.time_arrow(left_only)
 
