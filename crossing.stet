@@ -4,7 +4,7 @@ import ./src/compass { Leg, Street }
 import ./src/crosswalk { Crosswalk, Learner }
 import ./src/hearing { Frame }
 import ./src/layout { BadSetup, LaneWidth, Layout, Road }
-import ./src/memory { Memory }
+import ./src/memory { Lights, Memory }
 import ./src/outlook { look_ahead }
 import ./src/review { Review, review_of }
 import ./src/scene { Scene }
@@ -123,13 +123,23 @@ export fn Intersection.new(setup: Setup) -> Intersection fails BadSetup {
   for _ in 0..warm_up_ms by step_ms { scene.step() }
 
   first = listen(scene, crosswalk, 0, power_of(setup.background_db))
-  memory = Memory.new(first, scene.signal.light(crosswalk.parallel_street()))
+  memory = Memory.new(first, lights_around(crosswalk, scene.signal))
   Intersection { scene, crosswalk, memory }
 }
 
 fn listen(scene: Scene, crosswalk: Crosswalk, time_ms: Int, background: Power) -> Frame {
   voices = scene.traffic.cars().map(car => voice_of(car, scene.layout, crosswalk))
   Frame.new(time_ms, background, voices)
+}
+
+fn lights_around(crosswalk: Crosswalk, signal: Signal) -> Lights {
+  (parallel, crossed) = (crosswalk.parallel_street(), crosswalk.crossed_street())
+  Lights {
+    parallel: signal.light(parallel),
+    crossed: signal.light(crossed),
+    parallel_arrow: signal.arrow(parallel),
+    crossed_arrow: signal.arrow(crossed),
+  }
 }
 
 // Moves everything on by `step_ms`.
@@ -142,15 +152,16 @@ export fn Intersection.step(edit self) {
   claim @memory.present().time_ms == (old @memory).present().time_ms + step_ms
   claim @memory.present().background == (old @memory).present().background
 
-  // A surge is forgotten when the crossed street gets its green.
-  claim if @light(@crosswalk.learner.crosses) is :green { @memory.onset.is_empty() }
+  // A surge is forgotten when the crossed street gets its arrow or its green.
+  spec crosses = (old @crosswalk).learner.crosses
+
+  claim if @light(crosses) is :green or @arrow(crosses) is :green { @memory.onset.is_empty() }
 
   @scene.step()
 
   last = @memory.present()
   frame = listen(@scene, @crosswalk, last.time_ms + step_ms, last.background)
-  parallel = @scene.signal.light(@crosswalk.parallel_street())
-  @memory.record(frame, parallel, @scene.signal.light(@crosswalk.crossed_street()))
+  @memory.record(frame, lights_around(@crosswalk, @scene.signal))
 }
 
 // Returns the light that faces the traffic coming in on a leg.

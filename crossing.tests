@@ -173,7 +173,7 @@ fn Listener.whole_sound(self) -> WholeSound? {
 fn check_surges(take scene: Scene, crosses: Leg, level: Level, seconds: Int) -> List<WholeSound> {
   learner = Learner { crosses, parallel_traffic_on: :left, walking_speed: 3.0 }
   crosswalk = Crosswalk.new(scene.layout, learner)
-  memory = Memory.new(listen(scene, crosswalk, 0, power_of(level)), :red)
+  memory = Memory.new(listen(scene, crosswalk, 0, power_of(level)), Lights {})
   var intersection = Intersection { scene, crosswalk, memory }, surges = List<WholeSound>()
   var listener = Listener { background: 10.0.pow(level / 10.0).ceil() }
 

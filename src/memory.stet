@@ -9,20 +9,28 @@ const recent_ms = 5_000
 // A surge is listened for during this much of the start of the parallel green.
 const onset_ms = 10_000
 
+// What the street beside the learner, and the one that they cross, are shown during one step.
+pub data Lights {
+  parallel: Light = :red,
+  crossed: Light = :red,
+  parallel_arrow: Light = :red,
+  crossed_arrow: Light = :red,
+}
+
 pub type Memory {
   // The last of these is the present.
   pub readonly recent: List<Frame>,
-  // This is empty from when the crossed street gets its green until the parallel street does.
+  // This is empty from when the crossed street gets its arrow or green until the parallel green.
   pub readonly onset: List<Frame> = [],
-  was_parallel_green: Bool,
+  lights: Lights,
 } where not recent.is_empty()
   claim @recent.size * step_ms <= 5_000 and @onset.size * step_ms <= 10_000
 
 // A green that's already showing has no onset, since the learner wasn't there to hear it.
-pub fn Memory.new(take first: Frame, parallel: Light) -> Memory {
+pub fn Memory.new(take first: Frame, lights: Lights) -> Memory {
   claim identical(result.recent, [old first]) and result.onset.is_empty()
 
-  Memory { recent: [first], was_parallel_green: parallel is :green }
+  Memory { recent: [first], lights }
 }
 
 pub fn Memory.present(self) -> read Frame { @recent[@recent.size - 1] }
@@ -35,13 +43,13 @@ pub spec fn Memory.follows(self, before: Memory) -> Bool {
   identical(@recent, kept + [@present()]) and (is_onset_kept or is_onset_new)
 }
 
-pub fn Memory.record(edit self, take frame: Frame, parallel: Light, crossed: Light) {
+pub fn Memory.record(edit self, take frame: Frame, lights: Lights) {
   claim identical(@present(), old frame) and @follows(old self)
-  claim if crossed is :green { @onset.is_empty() }
+  claim if lights.crossed is :green or lights.crossed_arrow is :green { @onset.is_empty() }
 
-  is_new_green = parallel is :green and not @was_parallel_green
-  @was_parallel_green = parallel is :green
-  if crossed is :green {
+  is_new_green = lights.parallel is :green and @lights.parallel is not :green
+  @lights = lights
+  if lights.crossed is :green or lights.crossed_arrow is :green {
     @onset.clear()
   } else if is_new_green {
     @onset = [frame]

@@ -1,28 +1,28 @@
 // Records that long with the lights as they are.
-fn Memory.pass(edit self, ms: Int, parallel: Light, crossed: Light) {
+fn Memory.pass(edit self, ms: Int, lights: Lights) {
   for _ in 0..ms by step_ms {
-    @record(Frame.new(@present().time_ms + step_ms, 1, []), parallel, crossed)
+    @record(Frame.new(@present().time_ms + step_ms, 1, []), lights)
   }
 }
 
 fn span(frames: [Frame]) -> (Int, Int) { (frames[0].time_ms, frames[frames.size - 1].time_ms) }
 
 test "the last five seconds are kept, and the first ten of the parallel green" {
-  var memory = Memory.new(Frame.new(0, 1, []), :red)
-  memory.pass(2_000, :red, :red)
-  memory.pass(60_000, :green, :red)
+  var memory = Memory.new(Frame.new(0, 1, []), Lights {})
+  memory.pass(2_000, Lights {})
+  memory.pass(60_000, Lights { parallel: :green })
   expect span(memory.recent) == (57_050, 62_000)
   expect span(memory.onset) == (2_050, 12_000)
 
-  memory.pass(4_000, :yellow, :red)
+  memory.pass(4_000, Lights { parallel: :yellow })
   expect span(memory.onset) == (2_050, 12_000)
 
-  memory.pass(step_ms, :red, :green)
+  memory.pass(step_ms, each(Lights { crossed: :green }, Lights { crossed_arrow: :green }))
   expect memory.onset.is_empty()
 }
 
 test "a green that began before the lesson has no onset" {
-  var memory = Memory.new(Frame.new(0, 1, []), :green)
-  memory.pass(3_000, :green, :red)
+  var memory = Memory.new(Frame.new(0, 1, []), Lights { parallel: :green })
+  memory.pass(3_000, Lights { parallel: :green })
   expect memory.onset.is_empty()
 }

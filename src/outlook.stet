@@ -2,6 +2,7 @@
 // Drivers don't see the learner, so this is what happens if nobody yields.
 
 import ./car { Car }
+import ./compass { Street }
 import ./crosswalk { Crosswalk }
 import ./layout { Layout, crosswalk_width, stop_line_setback }
 import ./scene { Scene }
@@ -12,10 +13,15 @@ import ./vehicle { Vehicle }
 // across it in their way.
 pub data Encounter { vehicle: Vehicle, after_ms: Int }
 
+// A street's left-turn arrow, and how long after the chosen moment it would first be showing.
+pub data ShowingArrow { street: Street, after_ms: Int }
+
 pub data Outlook {
   crossing_ms: Int,
   // When the crossed street stops having red, if that's before the learner is across.
   cross_traffic_after_ms: Int? = none,
+  // The first arrow that's green or yellow before the learner is across.
+  arrow: ShowingArrow? = none,
   // The earliest comes first.
   encounters: List<Encounter> = [],
 }
@@ -36,6 +42,10 @@ pub fn look_ahead(take scene: Scene, crosswalk: Crosswalk) -> Outlook {
     is_red = scene.signal.light(crosswalk.crossed_street()) is :red
     if not is_red and outlook.cross_traffic_after_ms is none {
       outlook.cross_traffic_after_ms = after_ms
+    }
+
+    if outlook.arrow is none and scene.signal.street_with_arrow() is some(street) {
+      outlook.arrow = ShowingArrow { street, after_ms }
     }
 
     for car in scene.traffic.cars() {

@@ -1,7 +1,10 @@
 import ./compass { Leg, Turn }
 import ./crosswalk { Learner, Side, WalkingSpeed }
-import ./samples { AnyScene, car_at, empty_scene, place, spine, turn_north_south_green }
-import ./signal { Detected }
+import ./samples {
+  AnyArrowScene, AnyScene, arrow_scene, car_at, empty_scene, place, spine, turn_north_south_arrow,
+  turn_north_south_green,
+}
+import ./signal { Detected, Light }
 import ./vehicle { VehicleKind }
 
 // The learner crosses the east leg, which is 7 meters wide, beside the north-south green.
@@ -98,6 +101,25 @@ test "the outlook sees the green end before the learner is across" {
   expect outlook_of(scene).cross_traffic_after_ms == 0
 }
 
+test "the outlook gives an arrow at 0 while it's green or yellow, and none in its red all round" {
+  var scene = arrow_scene()
+  for arrow in [Light.green, Light.yellow] {
+    turn_north_south_arrow(edit scene, arrow)
+    expect outlook_of(scene).arrow == ShowingArrow { street: :north_south, after_ms: 0 }
+  }
+
+  turn_north_south_arrow(edit scene, :red)
+  expect outlook_of(scene) == Outlook { crossing_ms: 7_500 }
+}
+
+test "the outlook sees an arrow coming, just if a left turner will be there for it" {
+  // The red all round ends in two seconds.
+  (position, after_ms) = each<(F64, Int?)>((-30.0, 2_000), (-60.0, none))
+  var scene = arrow_scene()
+  _ = place(edit scene, :south, :left, position, 10.0)
+  expect outlook_of(scene).arrow?.after_ms == after_ms
+}
+
 // Walks the learner across while the scene really runs, and returns each vehicle that they touch.
 fn Scene.walk_across(edit self, crosswalk: Crosswalk) -> Set<Vehicle> {
   half_width = 0.9
@@ -118,15 +140,26 @@ fn Scene.walk_across(edit self, crosswalk: Crosswalk) -> Set<Vehicle> {
   touched
 }
 
-test "the outlook names every vehicle that the learner would touch" (
-  any_scene: AnyScene,
-  learner: Learner,
-) {
-  set_time_limit(120s)
-  var scene = any_scene.scene()
+fn check_encounters(take scene: Scene, learner: Learner) {
   crosswalk = Crosswalk.new(scene.layout, learner)
   for _ in 0..120_000 by crosswalk.crossing_ms() {
     named = look_ahead(scene, crosswalk).encounters.map(encounter => encounter.vehicle)
     for vehicle in scene.walk_across(crosswalk) { expect named.has(vehicle) }
   }
+}
+
+test "the outlook names every vehicle that the learner would touch" (
+  any_scene: AnyScene,
+  learner: Learner,
+) {
+  set_time_limit(120s)
+  check_encounters(any_scene.scene(), learner)
+}
+
+test "the outlook names every vehicle that the learner would touch, with arrows" (
+  any_scene: AnyArrowScene,
+  learner: Learner,
+) {
+  set_time_limit(120s)
+  check_encounters(any_scene.scene(), learner)
 }

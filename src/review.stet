@@ -7,7 +7,7 @@ import ./hearing {
   was_heard_by, whole_sound_of,
 }
 import ./memory { Memory }
-import ./outlook { Encounter, Outlook }
+import ./outlook { Encounter, Outlook, ShowingArrow }
 import ./signal { WalkSignal }
 import ./vehicle { Vehicle }
 
@@ -18,7 +18,7 @@ const foresight_ms = 5_000
 const prompt_ms = 4_000
 
 pub type Verdict =
-  // The learner would be across before the cross traffic's green, with no close call.
+  // The learner would be across before the cross traffic's green or any arrow, with no close call.
   | clear
   // They wouldn't, but no audible vehicle gave a fair warning.
   | risky
@@ -63,7 +63,10 @@ pub data Review {
   // When the crossed street gets its green, if that's before the learner is across. This is 0 if it
   // has green or yellow now.
   cross_traffic_after_ms: Int?,
-  // This is none if there has been no surge since the crossed street last had green.
+  // The first arrow that either street would show before the learner is across. Its time is 0 if it
+  // is green or yellow now.
+  arrow: ShowingArrow?,
+  // This is none if there has been no surge since the crossed street last had its arrow or green.
   surge: Surge?,
   // The earliest comes first.
   close_calls: List<CloseCall>,
@@ -130,7 +133,7 @@ spec fn Review.supports(self, fault: Fault, memory: Memory, crossed: Street) -> 
       surge.account.vehicle == fault.vehicle
         and surge.is_fair_to(memory, crossed.other())
         and (surge.heard_ms_ago else 0) > 4_000
-        and (@cross_traffic_after_ms else 0) != 0
+        and ((@cross_traffic_after_ms else 0) != 0 or (@arrow?.after_ms else 0) != 0)
         and @walk_signal is not :walk
     }
   }
@@ -151,10 +154,13 @@ pub spec fn Review.blames_fairly(self, memory: Memory, crossed: Street) -> Bool 
 // **The verdict follows the look ahead.** A danger is never hidden just because it was silent, and
 // a safe moment is never faulted.
 pub spec fn Review.reports(self, outlook: Outlook) -> Bool {
-  is_safe = outlook.encounters.is_empty() and outlook.cross_traffic_after_ms is none
+  is_safe = outlook.encounters.is_empty()
+    and outlook.cross_traffic_after_ms is none
+    and outlook.arrow is none
   (@verdict is :clear) == is_safe
     and @crossing_ms == outlook.crossing_ms
     and @cross_traffic_after_ms == outlook.cross_traffic_after_ms
+    and @arrow == outlook.arrow
     and @close_calls.size == outlook.encounters.size
     and every i, call in @close_calls {
       call.account.vehicle == outlook.encounters[i].vehicle
@@ -180,17 +186,22 @@ pub fn review_of(
     faults.push(fault)
   }
 
-  is_clear = close_calls.is_empty() and outlook.cross_traffic_after_ms is none
+  is_clear = close_calls.is_empty() and has_time(outlook)
   Review {
     verdict: if not faults.is_empty() { :at_fault } else if is_clear { :clear } else { :risky },
     faults,
     walk_signal,
     crossing_ms: outlook.crossing_ms,
     cross_traffic_after_ms: outlook.cross_traffic_after_ms,
+    arrow: outlook.arrow,
     surge,
     close_calls,
     vehicles: vehicles_in(memory.recent).map(vehicle => account_of(memory.recent, vehicle)),
   }
+}
+
+fn has_time(outlook: Outlook) -> Bool {
+  outlook.cross_traffic_after_ms is none and outlook.arrow is none
 }
 
 fn close_call_of(recent: [Frame], encounter: Encounter) -> CloseCall {
@@ -236,8 +247,8 @@ fn timing_fault(
   walk_signal: WalkSignal,
   surge: Surge?,
 ) -> Fault? {
-  after_ms = try outlook.cross_traffic_after_ms
-  if after_ms == 0 {
+  if has_time(outlook) or outlook.arrow?.after_ms == 0 { return none }
+  if outlook.cross_traffic_after_ms == 0 {
     vehicle = try vehicles_in(memory.recent).first_where(each => {
       noticed_at(memory.recent, each, :through_traffic(crossed)) is not none
     })

@@ -1,6 +1,7 @@
 import ./hearing { Hearing }
+import ./memory { Lights }
 import ./samples { vehicle, voice }
-import ./signal { Light, step_ms }
+import ./signal { step_ms }
 import ./sound { Voice, power_of }
 
 // The learner crosses the east-west street, and the background's power is 100.
@@ -11,16 +12,20 @@ const crossing = vehicle(4, :east)
 const bus = vehicle(5, :west)
 const idling_bus = voice(bus, 50_000)
 
-fn Memory.hear(edit self, ms: Int, voices: [Voice], light: Light = :green) {
+const parallel_green = Lights { parallel: :green }
+const crossed_green = Lights { crossed: :green }
+const crossed_arrow = Lights { crossed_arrow: :green }
+
+fn Memory.hear(edit self, ms: Int, voices: [Voice], lights: Lights = parallel_green) {
   for _ in 0..ms by step_ms {
     frame = Frame.new(@present().time_ms + step_ms, @present().background, copy voices)
-    @record(frame, light, if light is :red { :green } else { :red })
+    @record(frame, lights)
   }
 }
 
-fn after(ms: Int, voices: [Voice], light: Light = :green) -> Memory {
-  var memory = Memory.new(Frame.new(0, 100, []), :red)
-  memory.hear(ms, voices, light)
+fn after(ms: Int, voices: [Voice], lights: Lights = parallel_green) -> Memory {
+  var memory = Memory.new(Frame.new(0, 100, []), Lights {})
+  memory.hear(ms, voices, lights)
   memory
 }
 
@@ -78,12 +83,12 @@ test "a car that was last audible over five seconds ago is no fault" {
 }
 
 test "crossing against the light is a fault only if its traffic was heard going through" {
-  expect after(1_000, [voice(crossing, 900, 40.0)], :red)
+  expect after(1_000, [voice(crossing, 900, 40.0)], crossed_green)
     .with_time(0)
     .is_faulted_for(:against_traffic, crossing)
-  expect after(1_000, [voice(crossing, 90, 40.0)], :red).with_time(0).verdict == :risky
-  expect after(1_000, [idling_bus], :red).with_time(0).verdict == :risky
-  expect after(1_000, [], :red).with_time(0).verdict == :risky
+  expect after(1_000, [voice(crossing, 90, 40.0)], crossed_green).with_time(0).verdict == :risky
+  expect after(1_000, [idling_bus], crossed_green).with_time(0).verdict == :risky
+  expect after(1_000, [], crossed_green).with_time(0).verdict == :risky
 }
 
 test "starting late is a fault only when time runs out and the walk signal is over" {
@@ -111,7 +116,7 @@ test "lateness counts from the first car that could be heard, and not from a qui
 
 // Returns the memory of a parallel green that began that long ago, over a background of 48 dB.
 fn in_town(ms: Int, voices: [Voice]) -> Memory {
-  var memory = Memory.new(Frame.new(0, power_of(48.0), []), :red)
+  var memory = Memory.new(Frame.new(0, power_of(48.0), []), Lights {})
   memory.hear(ms, voices)
   memory
 }
@@ -187,6 +192,32 @@ test "a surge is heard until ten seconds after its green began, and kept until t
   memory.hear(20_500, [voice(parallel, 50, 10.0), voice(follower, 950, 5.0, :approaching)])
   expect memory.whole_surge() == WholeSound { hearing, margin_db: 10.0, heard_ms_ago }
 
-  memory.hear(step_ms, [], :red)
+  memory.hear(step_ms, [], crossed_green)
   expect memory.with_time(0).surge is none
+}
+
+fn Memory.with_arrow(
+  self,
+  street: Street,
+  after_ms: Int,
+  signal: WalkSignal = :dont_walk,
+) -> Review {
+  outlook = Outlook { crossing_ms: 14_500, arrow: ShowingArrow { street, after_ms } }
+  review_of(self, outlook, :east_west, signal)
+}
+
+test "an arrow that would cut the crossing short is too little time, and then ends the surge" {
+  var memory = in_town(20_500, [voice(parallel, power_of(60.0), 10.0)])
+  review = memory.with_arrow(:east_west, 10_000)
+  expect review.surge?.heard_ms_ago == 20_000 and review.is_faulted_for(:late_after_surge, parallel)
+  expect review.arrow == ShowingArrow { street: :east_west, after_ms: 10_000 }
+  expect memory.with_arrow(:east_west, 10_000, :walk).verdict == :risky
+
+  memory.hear(step_ms, [], crossed_arrow)
+  expect memory.with_arrow(:east_west, 0).surge is none
+}
+
+test "a moment with an arrow to come is risky, if the surge is fresh or there was none" {
+  memory = each(after(4_500, [voice(parallel, 900, 10.0)]), after(9_000, []))
+  expect memory.with_arrow(:east_west, 10_000).verdict == :risky
 }

@@ -105,6 +105,13 @@ pub fn Signal.arrow(self, street: Street) -> Light {
   if street == @served and @is_serving_arrow { @served_light } else { :red }
 }
 
+// Returns the street whose arrow is green or yellow, if there is one.
+pub fn Signal.street_with_arrow(self) -> Street? {
+  claim every street: Street { (result == street) == (@arrow(street) is not :red) }
+
+  if @arrow(@served) is :red { none } else { @served }
+}
+
 fn Signal.turns_only_on_arrow(self, street: Street) -> Bool {
   @timings[Int(street)].arrows is some(arrows) and not arrows.may_turn_on_green
 }

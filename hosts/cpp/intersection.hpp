@@ -52,6 +52,7 @@ struct Review {
   crossing_WalkSignal walk_signal;
   int64_t crossing_ms;
   std::optional<int64_t> cross_traffic_after_ms;
+  std::optional<crossing_ShowingArrow> arrow;
   std::optional<crossing_Surge> surge;
   std::vector<crossing_CloseCall> close_calls;
   std::vector<crossing_Account> vehicles;
@@ -92,6 +93,7 @@ class Intersection {
         .walk_signal = made.walk_signal,
         .crossing_ms = made.crossing_ms,
         .cross_traffic_after_ms = to_optional(made.cross_traffic_after_ms),
+        .arrow = to_optional(made.arrow),
         .surge = to_optional(made.surge),
         .close_calls = to_vector(made.close_calls),
         .vehicles = to_vector(made.vehicles),
