@@ -36,7 +36,8 @@ pub data Car {
   progress: Progress = :approaching,
   // Whether it has had to stop on the way.
   has_queued: Bool = false,
-  // Whether the other street has had green since it crossed its stop line.
+  // Whether the other street has had green since it crossed its stop line, or for a left turner,
+  // since it was let in.
   is_straggler: Bool = false,
   // The driver's cruising speed, as a fraction of the limit.
   haste: F64,
@@ -89,7 +90,11 @@ pub fn Car.keep_waiting(edit self, light: Light) {
 
 pub fn Car.note_straggling(edit self, signal: Signal) {
   is_other_green = signal.light(@vehicle.from.street().other()) is :green
-  if is_other_green and @position > 0.0 { @is_straggler = true }
+
+  // A left turner who's still short of the line on an earlier light isn't turning on the next
+  // arrow.
+  has_entered = @position > 0.0 or (@vehicle.turn is :left and @progress is not :approaching)
+  @is_straggler = has_entered and (@is_straggler or is_other_green)
 }
 
 pub fn Car.commit(edit self, progress: Progress) {

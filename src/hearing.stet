@@ -27,8 +27,9 @@ pub spec fn Frame.is_above_noise(self, voice: Voice) -> Bool {
 
 fn Frame.noise_around(self, power: Int) -> Int { @total - power }
 
-// What the learner is listening for. A vehicle only counts while it's giving that cue.
-pub type Cue = any_sound | through_traffic(Street) | surge(Street)
+// What the learner is listening for. A vehicle only counts while it's giving that cue. Left
+// turns tell of an arrow only in the frames from that arrow.
+pub type Cue = any_sound | through_traffic(Street) | surge(Street) | left_turns(Street)
 
 pub fn Cue.is_given_by(self, voice: Voice) -> Bool {
   street = voice.sound.vehicle.from.street()
@@ -36,6 +37,7 @@ pub fn Cue.is_given_by(self, voice: Voice) -> Bool {
     :any_sound => true
     :through_traffic(wanted) => street == wanted and voice.is_driving_through
     :surge(wanted) => street == wanted and voice.is_driving_through and voice.has_queued
+    :left_turns(wanted) => voice.is_crossing_from(wanted, :left)
   }
 }
 
@@ -46,6 +48,7 @@ pub spec fn Frame.carries(self, vehicle: Vehicle, cue: Cue) -> Bool {
       :any_sound => true
       :through_traffic(street) => voice.drives_through_on(street)
       :surge(street) => voice.drives_through_on(street) and voice.has_queued
+      :left_turns(street) => voice.is_under_way(street, :left)
     }
   }
 }

@@ -17,11 +17,15 @@ pub data Lights {
   crossed_arrow: Light = :red,
 }
 
+fn Lights.has_arrow(self) -> Bool { @parallel_arrow is not :red or @crossed_arrow is not :red }
+
 pub type Memory {
   // The last of these is the present.
   pub readonly recent: List<Frame>,
   // This is empty from when the crossed street gets its arrow or green until the parallel green.
   pub readonly onset: List<Frame> = [],
+  // For how many steps, up to the present, an arrow has been green or yellow.
+  pub readonly arrow_steps: Size,
   lights: Lights,
 } where not recent.is_empty()
   claim @recent.size * step_ms <= 5_000 and @onset.size * step_ms <= 10_000
@@ -30,10 +34,13 @@ pub type Memory {
 pub fn Memory.new(take first: Frame, lights: Lights) -> Memory {
   claim identical(result.recent, [old first]) and result.onset.is_empty()
 
-  Memory { recent: [first], lights }
+  Memory { recent: [first], arrow_steps: if lights.has_arrow() { 1 } else { 0 }, lights }
 }
 
 pub fn Memory.present(self) -> read Frame { @recent[@recent.size - 1] }
+
+// Returns the recent frames that are from the arrow that's showing now.
+pub fn Memory.under_arrow(self) -> [Frame] { @recent.last_items(@arrow_steps) }
 
 // Nothing gets into the memory except by being the present, and the last five seconds are whole.
 pub spec fn Memory.follows(self, before: Memory) -> Bool {
@@ -49,6 +56,7 @@ pub fn Memory.record(edit self, take frame: Frame, lights: Lights) {
 
   is_new_green = lights.parallel is :green and @lights.parallel is not :green
   @lights = lights
+  @arrow_steps = if lights.has_arrow() { @arrow_steps + 1 } else { 0 }
   if lights.crossed is :green or lights.crossed_arrow is :green {
     @onset.clear()
   } else if is_new_green {

@@ -3,7 +3,7 @@
 
 import ./compass { Street }
 import ./hearing {
-  Account, Frame, WholeSound, account_of, is_true_of_surge, noticed_at, vehicles_in, was_heard,
+  Account, Cue, Frame, WholeSound, account_of, is_true_of_surge, noticed_at, vehicles_in, was_heard,
   was_heard_by, whole_sound_of,
 }
 import ./memory { Memory }
@@ -33,6 +33,8 @@ pub type Mistake =
   // The vehicle was heard surging, by itself, over four seconds ago, and now there's no walk signal
   // and too little time.
   | late_after_surge
+  // An arrow was green or yellow, and the vehicle was heard turning left on it.
+  | went_on_arrow
 
 pub data Fault { mistake: Mistake, vehicle: Vehicle }
 
@@ -135,6 +137,11 @@ spec fn Review.supports(self, fault: Fault, memory: Memory, crossed: Street) -> 
         and (surge.heard_ms_ago else 0) > 4_000
         and ((@cross_traffic_after_ms else 0) != 0 or (@arrow?.after_ms else 0) != 0)
         and @walk_signal is not :walk
+    }
+    :went_on_arrow => {
+      arrow = @arrow else return false
+      frames = memory.recent[max(memory.recent.size - memory.arrow_steps, 0)..]
+      arrow.after_ms == 0 and was_heard(frames, fault.vehicle, :left_turns(arrow.street))
     }
   }
 }
@@ -247,7 +254,14 @@ fn timing_fault(
   walk_signal: WalkSignal,
   surge: Surge?,
 ) -> Fault? {
-  if has_time(outlook) or outlook.arrow?.after_ms == 0 { return none }
+  if has_time(outlook) { return none }
+  if outlook.arrow is some(arrow) and arrow.after_ms == 0 {
+    (frames, cue) = (memory.under_arrow(), Cue.left_turns(arrow.street))
+    vehicle =
+      try vehicles_in(frames, cue).first_where(each => noticed_at(frames, each, cue) is not none)
+    return Fault { mistake: :went_on_arrow, vehicle }
+  }
+
   if outlook.cross_traffic_after_ms == 0 {
     vehicle = try vehicles_in(memory.recent).first_where(each => {
       noticed_at(memory.recent, each, :through_traffic(crossed)) is not none

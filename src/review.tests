@@ -1,3 +1,4 @@
+import ./compass { Leg }
 import ./hearing { Hearing }
 import ./memory { Lights }
 import ./samples { vehicle, voice }
@@ -8,12 +9,14 @@ import ./sound { Voice, power_of }
 const parallel = vehicle(1, :south)
 const follower = vehicle(2, :south)
 const turner = vehicle(3, :south, :right)
+const left_turner = vehicle(6, :north, :left)
 const crossing = vehicle(4, :east)
 const bus = vehicle(5, :west)
 const idling_bus = voice(bus, 50_000)
 
 const parallel_green = Lights { parallel: :green }
 const crossed_green = Lights { crossed: :green }
+const parallel_arrow = Lights { parallel_arrow: :green }
 const crossed_arrow = Lights { crossed_arrow: :green }
 
 fn Memory.hear(edit self, ms: Int, voices: [Voice], lights: Lights = parallel_green) {
@@ -114,10 +117,10 @@ test "lateness counts from the first car that could be heard, and not from a qui
   expect review.surge?.account.vehicle == follower and review.surge?.heard_ms_ago == 1_500
 }
 
-// Returns the memory of a parallel green that began that long ago, over a background of 48 dB.
-fn in_town(ms: Int, voices: [Voice]) -> Memory {
+// Returns the memory of lights that began that long ago, over a background of 48 dB.
+fn in_town(ms: Int, voices: [Voice], lights: Lights = parallel_green) -> Memory {
   var memory = Memory.new(Frame.new(0, power_of(48.0), []), Lights {})
-  memory.hear(ms, voices)
+  memory.hear(ms, voices, lights)
   memory
 }
 
@@ -220,4 +223,50 @@ test "an arrow that would cut the crossing short is too little time, and then en
 test "a moment with an arrow to come is risky, if the surge is fresh or there was none" {
   memory = each(after(4_500, [voice(parallel, 900, 10.0)]), after(9_000, []))
   expect memory.with_arrow(:east_west, 10_000).verdict == :risky
+}
+
+test "going on either street's arrow is a fault if a vehicle was heard turning on it" {
+  (from, green, yellow) = each(
+    (Leg.north, parallel_arrow, Lights { parallel_arrow: :yellow }),
+    (Leg.east, crossed_arrow, Lights { crossed_arrow: :yellow }),
+  )
+
+  // It needn't have stopped.
+  car = vehicle(1, from, :left)
+  var memory = after(450, [voice(car, 900, 20.0, has_queued: false)], green)
+  expect memory.with_arrow(from.street(), 0).verdict == :risky
+
+  memory.hear(step_ms, [voice(car, 900, 20.0, has_queued: false)], yellow)
+  memory.hear(4_500, [], yellow)
+  expect memory.with_arrow(from.street(), 0).is_faulted_for(:went_on_arrow, car)
+
+  memory.hear(step_ms, [], yellow)
+  expect memory.with_arrow(from.street(), 0).verdict == :risky
+}
+
+test "a loud vehicle that isn't turning on the arrow is no warning of it" {
+  other = each(
+    voice(left_turner, 900),
+    voice(left_turner, 900, 10.0, :approaching),
+    voice(left_turner, 900, 10.0, :gone),
+    voice(vehicle(1, :east, :left), 900, 10.0),
+    voice(turner, 900, 10.0),
+    voice(parallel, 900, 10.0),
+  )
+
+  expect after(2_000, [other], parallel_arrow).with_arrow(:north_south, 0).verdict == :risky
+}
+
+test "a left turn that was heard on an earlier green or arrow is no warning of this one" {
+  var memory = after(1_000, [voice(left_turner, 900, 10.0)], each(parallel_green, parallel_arrow))
+  memory.hear(500, [], crossed_green)
+  memory.hear(450, [voice(left_turner, 900, 10.0)], parallel_arrow)
+  expect memory.with_arrow(:north_south, 0).verdict == :risky
+}
+
+test "an arrow that was showing when the lesson began counts from its first sounds" {
+  turning = voice(left_turner, 900, 10.0)
+  var memory = Memory.new(Frame.new(0, 100, [turning]), parallel_arrow)
+  memory.hear(450, [turning], parallel_arrow)
+  expect memory.with_arrow(:north_south, 0).is_faulted_for(:went_on_arrow, left_turner)
 }

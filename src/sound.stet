@@ -1,7 +1,7 @@
 // Works out how each vehicle sounds from where the learner stands.
 
 import ./car { Car }
-import ./compass { Street }
+import ./compass { Street, Turn }
 import ./crosswalk { Crosswalk }
 import ./layout { Layout }
 import ./vehicle { Level, Vehicle }
@@ -75,6 +75,14 @@ pub spec fn Voice.drives_through_on(self, street: Street) -> Bool {
     and @is_driving_through
 }
 
+// Whether it has the way from that street, and is moving that way, on its street's latest turn.
+pub spec fn Voice.is_under_way(self, street: Street, turn: Turn) -> Bool {
+  @sound.vehicle.from.street() == street
+    and @sound.vehicle.turn == turn
+    and @sound.speed_kmh > 0.0
+    and @stage is :crossing
+}
+
 // Whether a surge on that street counts this as its own sound, and not as noise.
 pub spec fn Voice.is_in_surge_on(self, street: Street) -> Bool {
   @sound.vehicle.from.street() == street
@@ -92,6 +100,16 @@ pub fn Voice.new(sound: Sound, power: Power, stage: Stage, has_queued: Bool) -> 
 }
 
 fn Sound.is_moving_straight(self) -> Bool { @vehicle.turn is :through and @speed_kmh > 0.0 }
+
+fn Sound.is_moving_from(self, street: Street, turn: Turn) -> Bool {
+  @vehicle.from.street() == street and @vehicle.turn == turn and @speed_kmh > 0.0
+}
+
+pub fn Voice.is_crossing_from(self, street: Street, turn: Turn) -> Bool {
+  claim result == @is_under_way(street, turn)
+
+  @stage is :crossing and @sound.is_moving_from(street, turn)
+}
 
 // Returns whether this is part of the sound of a surge on that street, once one has begun. A queue
 // is heard pulling away well before its last drivers have the way through the box.

@@ -1,6 +1,6 @@
 import ./compass { Leg }
 import ./crosswalk { Learner, Side }
-import ./samples { AnyScene, car_at, plain_road }
+import ./samples { AnyArrowScene, AnyScene, car_at, plain_road }
 import ./signal { step_ms }
 import ./vehicle { VehicleKind, diesel_bus, electric_car, gasoline_car }
 
@@ -125,6 +125,33 @@ test "through traffic tells who has the green just until the other street gets o
 
       is_telling = voice_of(car, scene.layout, crosswalk).is_driving_through
       expect is_telling == (car.speed > 0.0 and not outdated.has(id))
+    }
+  }
+}
+
+test "a left turner counts as turning on an arrow just if that arrow gave them the way" (
+  any_scene: AnyArrowScene,
+) {
+  set_time_limit(120s)
+  var scene = any_scene.scene(), let_in_earlier = Set<Int>()
+  crosswalk = crosswalk_of(scene.layout, :east, :left)
+  for _ in 0..120_000 by step_ms {
+    scene.step()
+    for car in scene.traffic.cars() {
+      Vehicle { id, from, turn, .. } = car.vehicle
+      if turn is not :left { continue }
+
+      is_arrow_showing = scene.signal.arrow(from.street()) is not :red
+      if car.progress is :approaching {
+        let_in_earlier.swap_remove(id)
+      } else if not is_arrow_showing {
+        let_in_earlier.add(id)
+      }
+
+      if not is_arrow_showing { continue }
+      is_near = car.position < scene.layout.routes[car.route].box_end + 50.0
+      expect voice_of(car, scene.layout, crosswalk).is_crossing_from(from.street(), :left)
+        == (car.speed > 0.0 and car.progress is :going and is_near and not let_in_earlier.has(id))
     }
   }
 }

@@ -47,7 +47,8 @@ void play(int ms, const std::vector<crossing_Sound> &sounds) {
 void print(const crossing::Review &review) {
   const char *verdicts[] = {"clear", "risky, through no fault of the learner's", "at fault"};
   const char *signals[] = {"don't walk", "walk", "flashing"};
-  const char *mistakes[] = {"stepped in front of", "went against", "went too long after the surge of"};
+  const char *mistakes[] = {"stepped in front of", "went against", "went too long after the surge of",
+                            "went on the arrow, with"};
 
   std::printf("Verdict: %s\n", verdicts[review.verdict]);
   for (const crossing_Fault &fault : review.faults) {
