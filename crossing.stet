@@ -105,6 +105,7 @@ export fn Intersection.new(setup: Setup) -> Intersection fails BadSetup {
   claim if succeeds {
     result.memory.recent.size == 1
       and result.memory.onset.is_empty()
+      and result.memory.arrow_onset.is_empty()
       and result.memory.present().background == power_of(setup.background_db)
   }
 
@@ -152,10 +153,12 @@ export fn Intersection.step(edit self) {
   claim @memory.present().time_ms == (old @memory).present().time_ms + step_ms
   claim @memory.present().background == (old @memory).present().background
 
-  // A surge is forgotten when the crossed street gets its arrow or its green.
+  // A surge and a false surge are forgotten when the crossed street gets its arrow or its green.
   spec crosses = (old @crosswalk).learner.crosses
 
-  claim if @light(crosses) is :green or @arrow(crosses) is :green { @memory.onset.is_empty() }
+  claim if @light(crosses) is :green or @arrow(crosses) is :green {
+    @memory.onset.is_empty() and @memory.arrow_onset.is_empty()
+  }
 
   @scene.step()
 

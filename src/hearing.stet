@@ -1,6 +1,6 @@
 // Decides what the learner could hear, from the sounds that they were given.
 
-import ./compass { Street }
+import ./compass { Street, Turn }
 import ./signal { step_ms }
 import ./sound { Power, Voice, decibels }
 import ./vehicle { Vehicle }
@@ -195,6 +195,7 @@ fn why_unheard(samples: [Sample]) -> Hearing {
 }
 
 // How well a surge's vehicles could be heard together, as one sound. Everything else is its noise.
+// A surge goes straight on, and a false surge turns left.
 pub data WholeSound {
   // This is never `not_yet`. A vehicle that masks the surge was outside it at the time.
   hearing: Hearing,
@@ -204,29 +205,34 @@ pub data WholeSound {
   heard_ms_ago: Int?,
 }
 
-// Whether a vehicle that had stopped is going straight on, which is what begins a surge.
-spec fn Frame.begins_surge(self, street: Street) -> Bool {
-  any voice in @voices { voice.drives_through_on(street) and voice.has_queued }
+// Whether a vehicle that had stopped is going that way, which is what begins a surge.
+spec fn Frame.begins_surge(self, street: Street, turn: Turn) -> Bool {
+  any voice in @voices { voice.is_under_way(street, turn) and voice.has_queued }
 }
 
 // Whether the surge's vehicles together were above everything else during this step.
-spec fn Frame.carries_surge(self, street: Street) -> Bool {
-  own = @voices.sum(voice => if voice.is_in_surge_on(street) { voice.power } else { 0 })
+spec fn Frame.carries_surge(self, street: Street, turn: Turn) -> Bool {
+  own = @voices.sum(voice => if voice.is_in_surge_on(street, turn) { voice.power } else { 0 })
   others = @voices.sum(voice => voice.power) - own
   own > @background + others
 }
 
 // Whether that was so for half a second in all.
-spec fn was_surge_heard(frames: [Frame], street: Street) -> Bool {
-  frames.count(frame => frame.carries_surge(street)) * step_ms >= 500
+spec fn was_surge_heard(frames: [Frame], street: Street, turn: Turn) -> Bool {
+  frames.count(frame => frame.carries_surge(street, turn)) * step_ms >= 500
 }
 
 // Whether the half second was completed at just that time.
-spec fn was_surge_first_heard_at(frames: [Frame], street: Street, time_ms: Int) -> Bool {
+spec fn was_surge_first_heard_at(
+  frames: [Frame],
+  street: Street,
+  turn: Turn,
+  time_ms: Int,
+) -> Bool {
   any last in 0..frames.size {
     frames[last].time_ms == time_ms
-      and was_surge_heard(frames[..last + 1], street)
-      and not was_surge_heard(frames[..last], street)
+      and was_surge_heard(frames[..last + 1], street, turn)
+      and not was_surge_heard(frames[..last], street, turn)
   }
 }
 
@@ -236,29 +242,32 @@ pub spec fn is_true_of_surge(
   account: WholeSound?,
   onset: [Frame],
   street: Street,
+  turn: Turn,
   now_ms: Int,
 ) -> Bool {
-  start = onset.find_where(frame => frame.begins_surge(street)) else return account is none
+  start = onset.find_where(frame => frame.begins_surge(street, turn)) else return account is none
   whole = account else return false
   frames = onset[start..]
-  if not was_surge_heard(frames, street) {
+  if not was_surge_heard(frames, street, turn) {
     return whole.hearing is not :audible and whole.heard_ms_ago is none
   }
 
   ms_ago = whole.heard_ms_ago else return false
-  whole.hearing is :audible and was_surge_first_heard_at(frames, street, now_ms - ms_ago)
+  whole.hearing is :audible and was_surge_first_heard_at(frames, street, turn, now_ms - ms_ago)
 }
 
 // Returns none if no surge began in these frames. What sounded before it began doesn't count.
-pub fn whole_sound_of(onset: [Frame], street: Street, now_ms: Int) -> WholeSound? {
-  claim is_true_of_surge(result, onset, street, now_ms)
+pub fn whole_sound_of(onset: [Frame], street: Street, turn: Turn, now_ms: Int) -> WholeSound? {
+  claim is_true_of_surge(result, onset, street, turn, now_ms)
 
-  cue = Cue.surge(street)
-  start = try onset.find_where(frame => frame.voices.any(voice => cue.is_given_by(voice)))
+  start = try onset.find_where(frame => {
+    frame.voices.any(voice => voice.has_queued and voice.is_crossing_from(street, turn))
+  })
+
   frames = onset[start..]
 
-  samples = frames.filter_map(frame => frame.surge_sample(street))
-  noticed_ms = surge_noticed_at(frames, street)
+  samples = frames.filter_map(frame => frame.surge_sample(street, turn))
+  noticed_ms = surge_noticed_at(frames, street, turn)
   WholeSound {
     hearing: if noticed_ms is not none { :audible } else { why_unheard(samples) },
     margin_db: samples.map(sample => sample.margin_db).max()
@@ -267,29 +276,29 @@ pub fn whole_sound_of(onset: [Frame], street: Street, now_ms: Int) -> WholeSound
   }
 }
 
-fn surge_noticed_at(frames: [Frame], street: Street) -> Int? {
-  claim (result is not none) == was_surge_heard(frames, street)
-  claim if result is some(time_ms) { was_surge_first_heard_at(frames, street, time_ms) }
+fn surge_noticed_at(frames: [Frame], street: Street, turn: Turn) -> Int? {
+  claim (result is not none) == was_surge_heard(frames, street, turn)
+  claim if result is some(time_ms) { was_surge_first_heard_at(frames, street, turn, time_ms) }
 
-  time_of_notice(frames, frame => frame.is_surge_above_noise(street))
+  time_of_notice(frames, frame => frame.is_surge_above_noise(street, turn))
 }
 
-fn Frame.is_surge_above_noise(self, street: Street) -> Bool {
-  claim result == @carries_surge(street)
+fn Frame.is_surge_above_noise(self, street: Street, turn: Turn) -> Bool {
+  claim result == @carries_surge(street, turn)
 
-  power = @surge_power(street)
+  power = @surge_power(street, turn)
   power > @noise_around(power)
 }
 
-fn Frame.surge_power(self, street: Street) -> Int {
-  @voices.sum(voice => if voice.joins_surge_on(street) { voice.power } else { 0 })
+fn Frame.surge_power(self, street: Street, turn: Turn) -> Int {
+  @voices.sum(voice => if voice.joins_surge_on(street, turn) { voice.power } else { 0 })
 }
 
-fn Frame.surge_sample(self, street: Street) -> Sample? {
-  power = @surge_power(street)
+fn Frame.surge_sample(self, street: Street, turn: Turn) -> Sample? {
+  power = @surge_power(street, turn)
   if power == 0 { return none }
 
-  outsiders = @voices.filter(voice => not voice.joins_surge_on(street))
+  outsiders = @voices.filter(voice => not voice.joins_surge_on(street, turn))
   @sample_of(power, outsiders.max_by(voice => voice.power)?.sound.vehicle)
 }
 

@@ -68,7 +68,7 @@ test "hearing agrees with a count of the loud moments" (moments: List<[Small; 3]
 // The car and the van are the surge, and each has the given power.
 fn surge_among(power: Power, others: [Voice], ms: Int = 1000) -> Hearing? {
   frames = frames_of(ms, others + [voice(car, power, 10.0), voice(van, power, 5.0, :approaching)])
-  whole_sound_of(frames, :north_south, ms)?.hearing
+  whole_sound_of(frames, :north_south, :through, ms)?.hearing
 }
 
 test "a whole surge has to be louder than the noise for half a second, and a tie isn't enough" {
@@ -88,6 +88,6 @@ test "a surge's half second needn't be unbroken, or come from the same vehicles"
   frames = frames_of(250, [voice(car, 1000, 10.0)])
     + frames_of(1000, [voice(car, 1000)])
     + frames_of(250, [voice(van, 200, 40.0, has_queued: false)])
-  whole = whole_sound_of(frames, :north_south, 1500)
+  whole = whole_sound_of(frames, :north_south, :through, 1500)
   expect whole?.hearing == :audible and whole?.margin_db == 10.0
 }

@@ -26,3 +26,27 @@ test "a green that began before the lesson has no onset" {
   memory.pass(3_000, Lights { parallel: :green })
   expect memory.onset.is_empty()
 }
+
+test "an arrow's first ten seconds are kept, or until the green, and forgotten with the surge" {
+  (arrow_ms, last_ms) = each((4_000, 10_000), (12_000, 12_000))
+  var memory = Memory.new(Frame.new(0, 1, []), Lights {})
+  memory.pass(2_000, Lights {})
+  memory.pass(arrow_ms, Lights { parallel_arrow: :green })
+  memory.pass(3_000, Lights { parallel_arrow: :yellow })
+  memory.pass(1_000, Lights {})
+  expect memory.onset.is_empty()
+
+  memory.pass(60_000, Lights { parallel: :green })
+  expect span(memory.arrow_onset) == (2_050, last_ms)
+  expect span(memory.onset) == (arrow_ms + 6_050, arrow_ms + 16_000)
+
+  memory.pass(step_ms, each(Lights { crossed: :green }, Lights { crossed_arrow: :green }))
+  expect memory.arrow_onset.is_empty() and memory.onset.is_empty()
+}
+
+test "an arrow that began before the lesson has no onset, though its green does" {
+  var memory = Memory.new(Frame.new(0, 1, []), Lights { parallel_arrow: :green })
+  memory.pass(3_000, Lights { parallel_arrow: :green })
+  memory.pass(3_000, Lights { parallel: :green })
+  expect memory.arrow_onset.is_empty() and span(memory.onset) == (3_050, 6_000)
+}

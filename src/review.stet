@@ -70,6 +70,9 @@ pub data Review {
   arrow: ShowingArrow?,
   // This is none if there has been no surge since the crossed street last had its arrow or green.
   surge: Surge?,
+  // The parallel street's left turners pulling away on their arrow, as one sound. This is forgotten
+  // along with the surge, and is never grounds for a fault.
+  false_surge: WholeSound?,
   // The earliest comes first.
   close_calls: List<CloseCall>,
   // Every vehicle that was on the road in the last five seconds, and how it sounded in that time.
@@ -111,8 +114,11 @@ spec fn Surge.is_fair_to(self, memory: Memory, parallel: Street) -> Bool {
 }
 
 // **A surge is heard whole.** This can't be met by leaving the surge out, or by calling it unheard.
+// The same goes for a false surge.
 pub spec fn Review.hears_surge_whole(self, memory: Memory, crossed: Street) -> Bool {
-  is_true_of_surge(@surge?.whole, memory.onset, crossed.other(), memory.present().time_ms)
+  (parallel, now_ms) = (crossed.other(), memory.present().time_ms)
+  is_true_of_surge(@surge?.whole, memory.onset, parallel, :through, now_ms)
+    and is_true_of_surge(@false_surge, memory.arrow_onset, parallel, :left, now_ms)
 }
 
 // Whether the fault's vehicle is the one that made this a mistake, and was heard doing so. The
@@ -202,6 +208,12 @@ pub fn review_of(
     cross_traffic_after_ms: outlook.cross_traffic_after_ms,
     arrow: outlook.arrow,
     surge,
+    false_surge: whole_sound_of(
+      memory.arrow_onset,
+      crossed.other(),
+      :left,
+      memory.present().time_ms,
+    ),
     close_calls,
     vehicles: vehicles_in(memory.recent).map(vehicle => account_of(memory.recent, vehicle)),
   }
@@ -231,10 +243,10 @@ fn fault_for(call: CloseCall) -> Fault? {
 
 fn surge_of(memory: Memory, parallel: Street) -> Surge? {
   claim if result is some(surge) { surge.is_fair_to(memory, parallel) }
-  claim is_true_of_surge(result?.whole, memory.onset, parallel, memory.present().time_ms)
+  claim is_true_of_surge(result?.whole, memory.onset, parallel, :through, memory.present().time_ms)
 
   onset = memory.onset
-  whole = try whole_sound_of(onset, parallel, memory.present().time_ms)
+  whole = try whole_sound_of(onset, parallel, :through, memory.present().time_ms)
   vehicles = vehicles_in(onset, :surge(parallel))
   first = vehicles.min_by(each => noticed_at(onset, each, :surge(parallel)) else Int.max_value())
     else panic("a vehicle began the surge")

@@ -270,3 +270,62 @@ test "an arrow that was showing when the lesson began counts from its first soun
   memory.hear(450, [turning], parallel_arrow)
   expect memory.with_arrow(:north_south, 0).is_faulted_for(:went_on_arrow, left_turner)
 }
+
+fn left_turners(count: Size) -> List<Voice> {
+  List.filled_by(count, index => voice(vehicle(6 + index, :north, :left), power_of(60.0), 10.0))
+}
+
+fn Review.whole_false_surge(self) -> WholeSound { @false_surge else panic("there's none") }
+
+test "three left turners that mask each other are an audible false surge, and no fault" {
+  review = in_town(2_000, left_turners(3), parallel_arrow).with_arrow(:north_south, 0)
+  whole = review.whole_false_surge()
+  expect whole.hearing == :audible and whole.heard_ms_ago == 1_500
+  expect whole.margin_db.is_near(16.8, 0.05) and review.surge is none
+  expect review.arrow == ShowingArrow { street: :north_south, after_ms: 0 }
+  expect review.vehicles.size == 3 and review.vehicles.all(each => each.hearing is :masked_by(_))
+  expect review.verdict == :risky and review.faults == []
+}
+
+test "one left turner is a false surge and a warning, unless a bus masks it" {
+  heard = in_town(2_000, left_turners(1), parallel_arrow).with_arrow(:north_south, 0)
+  expect heard.whole_false_surge().margin_db.is_near(12.0, 0.05)
+  expect heard.is_faulted_for(:went_on_arrow, left_turner)
+
+  voices = left_turners(1) + [voice(bus, power_of(70.0))]
+  masked = in_town(2_000, voices, parallel_arrow).with_arrow(:north_south, 0)
+  expect masked.whole_false_surge().hearing == :masked_by(bus)
+  expect masked.whole_false_surge().margin_db.is_near(-10.0, 0.05)
+  expect masked.verdict == :risky and masked.faults == []
+}
+
+test "lateness counts from the surge, and not from the false surge before it" {
+  var memory = in_town(2_000, left_turners(1), parallel_arrow)
+  memory.hear(2_000, [], parallel_arrow)
+  memory.hear(3_000, [], Lights { parallel_arrow: :yellow })
+  memory.hear(1_000, [], Lights {})
+  expect memory.with_time(7_000).verdict == :risky
+
+  memory.hear(2_000, [voice(parallel, power_of(60.0), 10.0)])
+  review = memory.with_time(7_000)
+  expect review.surge?.whole.heard_ms_ago == 1_500 and review.false_surge?.heard_ms_ago == 9_500
+  expect review.verdict == :risky and review.faults == []
+
+  memory.hear(step_ms, [], crossed_arrow)
+  forgotten = memory.with_arrow(:east_west, 0)
+  expect forgotten.surge is none and forgotten.false_surge is none
+}
+
+test "a false surge needs the parallel arrow, and a left turner who had stopped" {
+  rolling = voice(left_turner, 900, 20.0, has_queued: false)
+  moving_up = voice(left_turner, 900, 5.0, :approaching)
+  (voices, lights) = each<(List<Voice>, Lights)>(
+    ([rolling, moving_up], parallel_arrow),
+    ([voice(parallel, 900, 10.0), voice(turner, 900, 10.0)], parallel_arrow),
+    (left_turners(1), parallel_green),
+    ([voice(vehicle(1, :east, :left), 900, 10.0)], crossed_arrow),
+  )
+
+  review = after(2_000, voices, lights).with_time(none)
+  expect review.false_surge is none and review.surge is none
+}

@@ -83,10 +83,10 @@ pub spec fn Voice.is_under_way(self, street: Street, turn: Turn) -> Bool {
     and @stage is :crossing
 }
 
-// Whether a surge on that street counts this as its own sound, and not as noise.
-pub spec fn Voice.is_in_surge_on(self, street: Street) -> Bool {
+// Whether a surge that goes that way counts this as its own sound, and not as noise.
+pub spec fn Voice.is_in_surge_on(self, street: Street, turn: Turn) -> Bool {
   @sound.vehicle.from.street() == street
-    and @sound.vehicle.turn is :through
+    and @sound.vehicle.turn == turn
     and @sound.speed_kmh > 0.0
     and @stage is not :gone
     and (@has_queued or @stage is :crossing)
@@ -111,13 +111,13 @@ pub fn Voice.is_crossing_from(self, street: Street, turn: Turn) -> Bool {
   @stage is :crossing and @sound.is_moving_from(street, turn)
 }
 
-// Returns whether this is part of the sound of a surge on that street, once one has begun. A queue
-// is heard pulling away well before its last drivers have the way through the box.
-pub fn Voice.joins_surge_on(self, street: Street) -> Bool {
-  claim result == @is_in_surge_on(street)
+// Returns whether this is part of the sound of a surge that goes that way, once one has begun. A
+// queue is heard pulling away well before its last drivers have the way through the box.
+pub fn Voice.joins_surge_on(self, street: Street, turn: Turn) -> Bool {
+  claim result == @is_in_surge_on(street, turn)
 
-  is_moving_up = @stage is :approaching and @has_queued and @sound.is_moving_straight()
-  @sound.vehicle.from.street() == street and (@is_driving_through or is_moving_up)
+  is_moving_up = @stage is :approaching and @has_queued and @sound.is_moving_from(street, turn)
+  @is_crossing_from(street, turn) or is_moving_up
 }
 
 // A vehicle that's further than this past the box no longer says anything about the lights.

@@ -104,7 +104,8 @@ test "a surge's sound takes in its whole moving queue and the through traffic, a
     (Car { ..car_at(layout, leg, :right, 5.0, 4.0), progress: :going, has_queued: true }, false),
   ] {
     voice = voice_of(car, layout, crosswalk)
-    expect voice.joins_surge_on(:north_south) == is_joining and not voice.joins_surge_on(:east_west)
+    expect voice.joins_surge_on(:north_south, :through) == is_joining
+    expect not voice.joins_surge_on(:east_west, :through)
   }
 }
 

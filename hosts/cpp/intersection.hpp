@@ -54,6 +54,7 @@ struct Review {
   std::optional<int64_t> cross_traffic_after_ms;
   std::optional<crossing_ShowingArrow> arrow;
   std::optional<crossing_Surge> surge;
+  std::optional<crossing_WholeSound> false_surge;
   std::vector<crossing_CloseCall> close_calls;
   std::vector<crossing_Account> vehicles;
 };
@@ -95,6 +96,7 @@ class Intersection {
         .cross_traffic_after_ms = to_optional(made.cross_traffic_after_ms),
         .arrow = to_optional(made.arrow),
         .surge = to_optional(made.surge),
+        .false_surge = to_optional(made.false_surge),
         .close_calls = to_vector(made.close_calls),
         .vehicles = to_vector(made.vehicles),
     };
