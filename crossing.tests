@@ -1,13 +1,16 @@
 // These run whole lessons, and check each review using only what a caller is given.
 
 import ./src/car { Car }
-import ./src/crosswalk { Side }
+import ./src/compass { Turn }
+import ./src/crosswalk { Side, WalkingSpeed }
 import ./src/hearing { Hearing, WholeSound }
 import ./src/layout { LaneId, SpeedLimit }
 import ./src/review { Mistake, Verdict }
 import ./src/samples {
-  AnyScene, arrow_road, busy_road, car_at, lane, plain_road, scene_of, usual, with_arrows,
+  AnyArrowScene, AnyScene, arrow_only, arrow_road, busy_road, car_at, lane, place, plain_road,
+  scene_of, usual, usual_arrows, with_arrows,
 }
+import ./src/signal { Arrows }
 import ./src/vehicle { Vehicle, VehicleKind, diesel_bus, electric_car }
 
 const background_db = 48.0
@@ -91,9 +94,11 @@ test "reviews agree with the sounds that were played" {
 }
 
 // A slow model of a surge's whole sound, from the words in NOTES.md. It goes by the sounds that are
-// played, the lights and where the vehicles are, and not by the marks on their voices.
+// played, the lights and where the vehicles are, and not by the marks on their voices. With a left
+// turn, it's a model of the false surge.
 type Listener {
   background: F64,
+  turn: Turn = :through,
   now_ms: Int = 0,
   was_green: Bool = false,
   green_began_ms: Int? = none,
@@ -111,13 +116,28 @@ fn power_in(sounds: [Sound]) -> F64 {
   power
 }
 
+// A driver who's on their way during an ordinary green wasn't let in by the arrow that comes next.
+fn note_left_over(edit left_over: Set<Vehicle>, car: Car, intersection: Intersection) {
+  if car.progress is :approaching {
+    left_over.swap_remove(car.vehicle)
+  } else if Leg.all.any(leg => intersection.light(leg) is :green) {
+    left_over.add(car.vehicle)
+  }
+}
+
 fn Listener.hear_step(edit self, intersection: Intersection) {
   crossed = intersection.crosswalk.learner.crosses
-  is_green = intersection.light(crossed.after(:left)) is :green
+  (light, arrow) =
+    (intersection.light(crossed.after(:left)), intersection.arrow(crossed.after(:left)))
+  is_green = (if @turn is :left { arrow } else { light }) is :green
   is_crossed_green = intersection.light(crossed) is :green
   @now_ms += step_ms
   if is_green and not @was_green { @green_began_ms = @now_ms }
-  if is_crossed_green { (@green_began_ms, @heard) = (none, []) }
+  if @turn is :left and light is :green { @green_began_ms = none }
+  if is_crossed_green or intersection.arrow(crossed) is :green {
+    (@green_began_ms, @heard) = (none, [])
+  }
+
   @was_green = is_green
 
   var own = List<Sound>(), others = List<Sound>(), has_begun = not @heard.is_empty()
@@ -125,10 +145,14 @@ fn Listener.hear_step(edit self, intersection: Intersection) {
   for index, sound in intersection.sounds() {
     (car, vehicle) = (cars[index], sound.vehicle)
     if sound.speed_kmh == 0.0 { @stopped.add(vehicle) }
-    if is_crossed_green and car.position > 0.0 { @left_over.add(vehicle) }
+    if @turn is :left {
+      note_left_over(edit @left_over, car, intersection)
+    } else if is_crossed_green and car.position > 0.0 {
+      @left_over.add(vehicle)
+    }
 
     (has_stopped, has_way) = (@stopped.has(vehicle), car.progress is :going)
-    is_noise = vehicle.turn is not :through
+    is_noise = vehicle.turn != @turn
       or sound.speed_kmh == 0.0
       or vehicle.from.street() == crossed.street()
       or car.position - intersection.scene.layout.routes[car.route].box_end > 50.0
@@ -169,12 +193,22 @@ fn Listener.whole_sound(self) -> WholeSound? {
   }
 }
 
-// Runs a scene from its empty roads, checks a review every few seconds, and returns their surges.
-fn check_surges(take scene: Scene, crosses: Leg, level: Level, seconds: Int) -> List<WholeSound> {
-  learner = Learner { crosses, parallel_traffic_on: :left, walking_speed: 3.0 }
+// Begins a lesson with no warm-up, in a scene whose lights are all red.
+fn lesson_in(
+  take scene: Scene,
+  crosses: Leg,
+  level: Level,
+  walking_speed: WalkingSpeed = 3.0,
+) -> Intersection {
+  learner = Learner { crosses, parallel_traffic_on: :left, walking_speed }
   crosswalk = Crosswalk.new(scene.layout, learner)
   memory = Memory.new(listen(scene, crosswalk, 0, power_of(level)), Lights {})
-  var intersection = Intersection { scene, crosswalk, memory }, surges = List<WholeSound>()
+  Intersection { scene, crosswalk, memory }
+}
+
+// Runs a scene from its empty roads, checks a review every few seconds, and returns their surges.
+fn check_surges(take scene: Scene, crosses: Leg, level: Level, seconds: Int) -> List<WholeSound> {
+  var intersection = lesson_in(scene, crosses, level), surges = List<WholeSound>()
   var listener = Listener { background: 10.0.pow(level / 10.0).ceil() }
 
   for ms in 0..seconds * 1000 by step_ms {
@@ -216,6 +250,139 @@ test "a whole surge agrees with the sounds that were played, in any scene" (
 ) {
   set_time_limit(120s)
   _ = check_surges(any_scene.scene(), crosses, 45.0, 90)
+}
+
+test "a whole surge agrees with the sounds that were played, with arrows" (
+  any_scene: AnyArrowScene,
+  crosses: Leg,
+) {
+  set_time_limit(120s)
+  _ = check_surges(any_scene.scene(), crosses, 45.0, 90)
+}
+
+// A slow model of the warning that an arrow's traffic gives, from the words in NOTES.md.
+type ArrowListener {
+  background: F64,
+  left_over: Set<Vehicle> = Set(),
+  // For each step of the arrow that's showing, who was above the noise while turning on it.
+  heard: List<Vehicle?> = [],
+}
+
+fn ArrowListener.hear_step(edit self, intersection: Intersection) {
+  (cars, sounds) = (intersection.scene.traffic.cars(), intersection.sounds())
+  total = @background + power_in(sounds)
+  var heard: Vehicle? = none
+  for index, sound in sounds {
+    (car, vehicle) = (cars[index], sound.vehicle)
+    note_left_over(edit @left_over, car, intersection)
+    is_on_arrow = vehicle.turn is :left
+      and intersection.arrow(vehicle.from) is not :red
+      and sound.speed_kmh > 0.0
+      and car.progress is :going
+      and car.position - intersection.scene.layout.routes[car.route].box_end < 50.0
+      and not @left_over.has(vehicle)
+    if is_on_arrow and 2.0 * power_in([sound]) > total { heard = vehicle }
+  }
+
+  @heard.push(heard)
+  if Leg.all.all(leg => intersection.arrow(leg) is :red) { @heard.clear() }
+}
+
+fn ArrowListener.warnings(self) -> List<Vehicle> {
+  recent = @heard.last_items(100).filter_map(vehicle => vehicle)
+  recent.filter(vehicle => recent.count(each => each == vehicle) >= 10)
+}
+
+// Runs a scene from its empty roads, checks what its reviews say of arrows, and returns them.
+fn check_arrows(take scene: Scene, crosses: Leg, level: Level, seconds: Int) -> List<Review> {
+  background = 10.0.pow(level / 10.0).ceil()
+  var intersection = lesson_in(scene, crosses, level)
+  var false_surge = Listener { background, turn: :left }, warning = ArrowListener { background }
+  var reviews = List<Review>(), shown = List<Street?>()
+  period = 40
+
+  for step in 0..seconds * 1000 / step_ms {
+    intersection.step()
+    false_surge.hear_step(intersection)
+    warning.hear_step(intersection)
+    shown.push(
+      Leg.all.first_where(leg => intersection.arrow(leg) is not :red).map(leg => leg.street())
+    )
+    if step % period != 0 { continue }
+
+    (review, modeled) = (intersection.review(), false_surge.whole_sound())
+    expect review.false_surge?.hearing == modeled?.hearing
+    expect review.false_surge?.heard_ms_ago == modeled?.heard_ms_ago
+    expect (review.false_surge?.margin_db else 0.0).is_near(modeled?.margin_db else 0.0, 0.000_001)
+
+    faults = review.faults.filter(fault => fault.mistake is :went_on_arrow)
+    expect faults.size == min(warning.warnings().size, 1)
+    expect faults.all(fault => warning.warnings().has(fault.vehicle))
+    reviews.push(review)
+  }
+
+  // Each review foresaw the first arrow that really came.
+  for index, review in reviews {
+    ahead = shown[index * period..].first_items(review.crossing_ms.ceil_div(step_ms))
+    if ahead.size * step_ms < review.crossing_ms { break }
+    steps = ahead.find_where(street => street is not none)
+    expect review.arrow?.after_ms == steps.map(each => each * step_ms)
+    if steps is some(first) {
+      expect review.arrow?.street == ahead[first] and review.verdict is not :clear
+    }
+  }
+
+  reviews
+}
+
+test "a busy street's arrows are reviewed by the sounds that were played" {
+  set_time_limit(120s)
+  road = Road { ..arrow_road(150, 300, 80), mix: busy_road().mix }
+  scene = Scene {
+    ..scene_of([road, road, road, road]),
+    signal: Signal.new(arrow_only, with_arrows),
+  }
+
+  reviews = check_arrows(scene, :east, 48.0, 400) + check_arrows(scene, :south, 60.0, 400)
+
+  expect reviews.any(review => review.false_surge?.hearing is some(:audible))
+  expect reviews.any(review => review.false_surge?.hearing is some(:under_background))
+  expect reviews.any(review => review.faults.any(fault => fault.mistake is :went_on_arrow))
+  expect reviews.any(review => review.arrow?.after_ms == 0 and review.verdict is :risky)
+  expect reviews.any(review => (review.arrow?.after_ms else 0) > 0)
+}
+
+test "arrows are reviewed by the sounds that were played, in any scene" (
+  any_scene: AnyArrowScene,
+  crosses: Leg,
+) {
+  set_time_limit(120s)
+  _ = check_arrows(any_scene.scene(), crosses, 45.0, 90)
+}
+
+test "a learner is late for the crossed street's arrow, though its green is after the crossing" {
+  // The arrow, its yellow and its red all round take 8 s, and the green before it ends 6 s earlier.
+  road = arrow_road(1, 1, 0)
+  main = Timing { ..with_arrows, min_green_ms: 40_000, max_green_ms: 40_000 }
+  side = Timing { ..usual, arrows: Arrows { ..usual_arrows, max_green_ms: 4_000 } }
+  var scene = Scene { ..scene_of([road, road, road, road]), signal: Signal.new(main, side) }
+  leader = place(edit scene, :south, :through, 0.0, 0.0)
+  _ = place(edit scene, :west, :left, 0.0, 0.0)
+
+  var intersection = lesson_in(scene, :east, background_db, 1.0)
+  intersection.step_until(:north, :green)
+  for _ in 0..36_000 by step_ms { intersection.step() }
+  review = intersection.review()
+  expect review.crossing_ms == 14_500 and review.cross_traffic_after_ms is none
+  expect review.arrow?.street == :east_west and review.arrow?.after_ms == 10_000
+  expect review.faults.map(fault => (fault.mistake, fault.vehicle.id))
+    == [(Mistake.late_after_surge, leader)]
+
+  for _ in 0..10_000 by step_ms { intersection.step() }
+  showing = intersection.review()
+  expect intersection.arrow(:east) == :green and intersection.arrow(:west) == :green
+  expect showing.surge is none and showing.false_surge is none
+  expect showing.cross_traffic_after_ms == 8_000
 }
 
 // Returns how far a sound is from a learner who has walked that far straight ahead.

@@ -109,6 +109,29 @@ test "a surge's sound takes in its whole moving queue and the through traffic, a
   }
 }
 
+test "a false surge's sound takes in its whole moving queue and the left turns, and nothing else" {
+  layout = plain_layout()
+  crosswalk = crosswalk_of(layout, :east, :left)
+  queued = Car { ..car_at(layout, :north, :left, -200.0, 2.0), has_queued: true }
+  going = Car { ..queued, position: 5.0, progress: :going }
+  box_end = layout.routes[going.route].box_end
+
+  for (car, is_joining) in [
+    (queued, true),
+    (Car { ..going, has_queued: false }, true),
+    (Car { ..going, position: box_end + 49.0 }, true),
+    (Car { ..going, position: box_end + 51.0 }, false),
+    (Car { ..going, is_straggler: true }, false),
+    (Car { ..queued, has_queued: false }, false),
+    (Car { ..going, speed: 0.0 }, false),
+    (Car { ..car_at(layout, :north, :through, -20.0, 2.0), has_queued: true }, false),
+  ] {
+    voice = voice_of(car, layout, crosswalk)
+    expect voice.joins_surge_on(:north_south, :left) == is_joining
+    expect not voice.joins_surge_on(:east_west, :left)
+  }
+}
+
 // A review can only name a surge, or fault the learner's timing, by a voice with this mark.
 test "through traffic tells who has the green just until the other street gets one" (
   any_scene: AnyScene,
