@@ -38,3 +38,14 @@ dist/trainer 2 38 | grep '^Surge: audible 18.8 s ago. Its first vehicle alone: c
 
 # A review judges the sounds from before the first step too, so the trainer has to play them.
 dist/trainer 1 0 | grep '^   0 s '
+
+# The second lesson has arrows. The learner goes on one, and then too late for the next.
+dist/trainer --arrows 1 58 > dist/on_arrow.txt
+grep '^Arrows: north-south green, east-west red$' dist/on_arrow.txt
+grep '^Fault: went on the arrow with car 45 (from the south, turning left)$' dist/on_arrow.txt
+grep '^The north-south arrow is showing now.$' dist/on_arrow.txt
+grep '^False surge: audible 4.7 s ago, with a margin of 14.5 dB$' dist/on_arrow.txt
+
+dist/trainer --arrows 1 78 > dist/late.txt
+grep '^Fault: went too long after the surge of car 48 ' dist/late.txt
+grep '^The east-west arrow would show after 8.5 s.$' dist/late.txt

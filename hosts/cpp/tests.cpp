@@ -5,6 +5,7 @@
 #include <cstdlib>
 #include <map>
 
+#include "arrow_street.hpp"
 #include "intersection.hpp"
 #include "main_street.hpp"
 
@@ -93,6 +94,28 @@ void the_streets_take_turns_for_an_hour() {
     was_side_green = is_side_green;
   }
   EXPECT(side_greens > 40);
+}
+
+void an_arrow_shows_alone_for_an_hour() {
+  crossing::Intersection intersection(arrow_street(1));
+  std::map<crossing_Light, int> main_steps, side_steps;
+  for (int step = 0; step < 3600 * kStepsPerSecond; step++) {
+    if (step % (100 * kStepsPerSecond) == 0) intersection.request_walk();
+    intersection.step();
+    crossing_Light main = intersection.arrow(crossing_Leg_north);
+    crossing_Light side = intersection.arrow(crossing_Leg_east);
+    EXPECT(intersection.arrow(crossing_Leg_south) == main);
+    EXPECT(intersection.arrow(crossing_Leg_west) == side);
+    main_steps[main]++;
+    side_steps[side]++;
+    if (main == crossing_Light_red && side == crossing_Light_red) continue;
+
+    EXPECT(main == crossing_Light_red || side == crossing_Light_red);
+    EXPECT(intersection.light(crossing_Leg_north) == crossing_Light_red);
+    EXPECT(intersection.light(crossing_Leg_east) == crossing_Light_red);
+    EXPECT(intersection.walk_signal() == crossing_WalkSignal_dont_walk);
+  }
+  EXPECT(main_steps.size() == 3 && side_steps.size() == 3);
 }
 
 void the_push_button_brings_a_whole_pedestrian_phase() {
@@ -292,6 +315,16 @@ void the_largest_setup_runs() {
   review = surging.review();
   EXPECT(review.vehicles.size() > 2000 && review.surge);
   EXPECT(review.surge->whole.hearing.kind == crossing_Hearing_audible);
+
+  // With arrows on both streets, this one is at the end of an arrow that had a false surge.
+  lanes.front() = {3600, 0, 0};
+  setup.north_south.arrows = setup.east_west.arrows = arrow_street(5).north_south.arrows;
+  crossing::Intersection turning(setup);
+  while (turning.arrow(crossing_Leg_north) != crossing_Light_red) turning.step();
+  while (turning.arrow(crossing_Leg_north) != crossing_Light_yellow) turning.step();
+  review = turning.review();
+  EXPECT(review.vehicles.size() > 2000 && review.false_surge && !review.surge);
+  EXPECT(review.arrow && review.arrow->after_ms == 0 && review.verdict != crossing_Verdict_clear);
 }
 
 }  // namespace
@@ -301,6 +334,7 @@ int main() {
   bad_arrows_are_refused_with_a_reason();
   a_kind_with_no_share_of_the_mix_is_refused();
   the_streets_take_turns_for_an_hour();
+  an_arrow_shows_alone_for_an_hour();
   the_push_button_brings_a_whole_pedestrian_phase();
   slow_left_turns_strand_nobody_on_the_side_street();
   sounds_move_smoothly_and_begin_faintly();

@@ -1,11 +1,12 @@
 // A trainer with text in place of headphones. The learner presses the push button on the pole, and
 // then chooses to cross after SECONDS. It prints the loudest vehicle in each of the last few
-// seconds, and then the review.
+// seconds, and then the review. With --arrows, it runs the second lesson, which has left-turn arrows.
 #include <algorithm>
 #include <charconv>
 #include <cstdio>
 #include <cstring>
 
+#include "arrow_street.hpp"
 #include "intersection.hpp"
 #include "main_street.hpp"
 
@@ -44,11 +45,17 @@ void play(int ms, const std::vector<crossing_Sound> &sounds) {
               loudest->bearing, name(loudest->vehicle).c_str());
 }
 
+void print_arrows(const crossing::Intersection &intersection) {
+  const char *lights[] = {"red", "yellow", "green"};
+  std::printf("Arrows: north-south %s, east-west %s\n", lights[intersection.arrow(crossing_Leg_north)],
+              lights[intersection.arrow(crossing_Leg_east)]);
+}
+
 void print(const crossing::Review &review) {
   const char *verdicts[] = {"clear", "risky, through no fault of the learner's", "at fault"};
   const char *signals[] = {"don't walk", "walk", "flashing"};
   const char *mistakes[] = {"stepped in front of", "went against", "went too long after the surge of",
-                            "went on the arrow, with"};
+                            "went on the arrow with"};
 
   std::printf("Verdict: %s\n", verdicts[review.verdict]);
   for (const crossing_Fault &fault : review.faults) {
@@ -59,6 +66,21 @@ void print(const crossing::Review &review) {
               review.crossing_ms / 1000.0);
   if (auto ms = review.cross_traffic_after_ms) {
     std::printf("Cross traffic may go after %.1f s.\n", *ms / 1000.0);
+  }
+
+  if (auto arrow = review.arrow) {
+    const char *streets[] = {"north-south", "east-west"};
+    if (arrow->after_ms == 0) {
+      std::printf("The %s arrow is showing now.\n", streets[arrow->street]);
+    } else {
+      std::printf("The %s arrow would show after %.1f s.\n", streets[arrow->street],
+                  arrow->after_ms / 1000.0);
+    }
+  }
+
+  if (auto whole = review.false_surge) {
+    std::printf("False surge: %s, with a margin of %.1f dB\n",
+                describe(whole->hearing, whole->heard_ms_ago).c_str(), whole->margin_db);
   }
 
   if (auto surge = review.surge) {
@@ -83,17 +105,21 @@ bool parse(const char *text, int &number) {
 }  // namespace
 
 int main(int argc, char **argv) {
+  bool has_arrows = argc > 1 && std::strcmp(argv[1], "--arrows") == 0;
+  if (has_arrows) argc--, argv++;
+
   int seed, seconds;
   if (argc != 3 || !parse(argv[1], seed) || !parse(argv[2], seconds) || seconds < 0 || seconds > 86'400) {
-    std::fputs("usage: trainer SEED SECONDS, with SECONDS up to a day\n", stderr);
+    std::fputs("usage: trainer [--arrows] SEED SECONDS, with SECONDS up to a day\n", stderr);
     return 2;
   }
 
-  crossing::Intersection intersection(main_street(seed));
+  crossing::Intersection intersection(has_arrows ? arrow_street(seed) : main_street(seed));
   intersection.request_walk();
   for (int ms = 0; ms <= seconds * 1000; ms += crossing_step_ms) {
     if (ms > 0) intersection.step();
     if (ms % 1000 == 0 && ms > (seconds - 4) * 1000) play(ms, intersection.sounds());
   }
+  if (has_arrows) print_arrows(intersection);
   print(intersection.review());
 }
