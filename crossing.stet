@@ -106,6 +106,7 @@ export fn Intersection.new(setup: Setup) -> Intersection fails BadSetup {
     result.memory.recent.size == 1
       and result.memory.onset.is_empty()
       and result.memory.arrow_onset.is_empty()
+      and result.memory.arrow_steps <= 1
       and result.memory.present().background == power_of(setup.background_db)
   }
 
@@ -160,6 +161,14 @@ export fn Intersection.step(edit self) {
     @memory.onset.is_empty() and @memory.arrow_onset.is_empty()
   }
 
+  // Only the sounds since an arrow began can warn of it.
+  claim @memory.arrow_steps
+    == if @arrow(:north) is :red and @arrow(:east) is :red {
+      0
+    } else {
+      (old @memory).arrow_steps + 1
+    }
+
   @scene.step()
 
   last = @memory.present()
@@ -210,6 +219,12 @@ export fn Intersection.review(self) -> Review {
   claim (result.cross_traffic_after_ms == 0)
     == (result.crossing_ms > 0 and @light(@crosswalk.learner.crosses) is not :red)
 
+  // The same goes for each arrow.
+  claim every leg: Leg {
+    (result.arrow is some(arrow) and arrow.street == leg.street() and arrow.after_ms == 0)
+      == (result.crossing_ms > 0 and @arrow(leg) is not :red)
+  }
+
   outlook = look_ahead(@scene, @crosswalk)
   review_of(@memory, outlook, @crosswalk.crossed_street(), @walk_signal())
 }
@@ -218,6 +233,26 @@ export fn Intersection.review(self) -> Review {
 pub proof fn no_conflicting_greens(intersection: Intersection, leg: Leg) {
   claim if intersection.light(leg) is not :red {
     intersection.light(leg.after(:left)) is :red and intersection.light(leg.after(:right)) is :red
+  }
+}
+
+// **An arrow shows alone.** That's with no ordinary light, no arrow across it, and no pedestrian
+// phase on either street.
+pub proof fn arrow_shows_alone(intersection: Intersection, leg: Leg) {
+  claim if intersection.arrow(leg) is not :red {
+    (every other: Leg { intersection.light(other) is :red })
+      and intersection.arrow(leg.after(:left)) is :red
+      and intersection.arrow(leg.after(:right)) is :red
+      and intersection.walk_signal() is :dont_walk
+      and every street: Street { intersection.scene.signal.walk_beside(street) is :dont_walk }
+  }
+}
+
+// Both legs' arrows show together, and only on a street that was given them.
+pub proof fn arrows_belong_to_street(intersection: Intersection, leg: Leg) {
+  claim intersection.arrow(leg) == intersection.arrow(leg.after(:through))
+  claim if intersection.scene.signal.timing(leg.street()).arrows is none {
+    intersection.arrow(leg) is :red
   }
 }
 

@@ -38,7 +38,7 @@ pub type Memory {
 // it.
 pub fn Memory.new(take first: Frame, lights: Lights) -> Memory {
   claim identical(result.recent, [old first]) and result.onset.is_empty()
-  claim result.arrow_onset.is_empty()
+  claim result.arrow_onset.is_empty() and result.arrow_steps <= 1
 
   Memory { recent: [first], arrow_steps: if lights.has_arrow() { 1 } else { 0 }, lights }
 }

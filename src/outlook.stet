@@ -26,10 +26,16 @@ pub data Outlook {
   encounters: List<Encounter> = [],
 }
 
+spec fn Outlook.arrow_at_start(self) -> Street? {
+  if @arrow is some(arrow) and arrow.after_ms == 0 { arrow.street } else { none }
+}
+
 pub fn look_ahead(take scene: Scene, crosswalk: Crosswalk) -> Outlook {
   spec is_red_now = (old scene).signal.light(crosswalk.crossed_street()) is :red
+  spec arrow_now = (old scene).signal.street_with_arrow()
 
   claim (result.cross_traffic_after_ms == 0) == (result.crossing_ms > 0 and not is_red_now)
+  claim result.arrow_at_start() == if result.crossing_ms > 0 { arrow_now } else { none }
 
   var outlook = Outlook { crossing_ms: crosswalk.crossing_ms() }
   for after_ms in 0..outlook.crossing_ms by step_ms {
@@ -37,6 +43,12 @@ pub fn look_ahead(take scene: Scene, crosswalk: Crosswalk) -> Outlook {
       identical(scene, old scene) and outlook.cross_traffic_after_ms is none
     } else {
       (outlook.cross_traffic_after_ms == 0) == not is_red_now
+    }
+
+    invariant if after_ms == 0 {
+      outlook.arrow is none
+    } else {
+      outlook.arrow_at_start() == arrow_now
     }
 
     is_red = scene.signal.light(crosswalk.crossed_street()) is :red

@@ -203,17 +203,31 @@ pub spec fn shows_the_same(before: Signal, after: Signal) -> Bool {
 
 // The longest that a street's green, yellow and red all round can take while someone is waiting.
 // The extra steps are for rounding.
-pub spec fn Timing.longest_turn_ms(self) -> Int {
+spec fn Timing.longest_green_phase_ms(self) -> Int {
   max(@max_green_ms, @walk_ms + @flashing_ms) + @yellow_ms + @all_red_ms + 4 * step_ms
+}
+
+// The same for its arrow.
+spec fn Timing.longest_arrow_phase_ms(self) -> Int {
+  arrows = @arrows else return 0
+  arrows.max_green_ms + arrows.yellow_ms + arrows.all_red_ms + 3 * step_ms
+}
+
+pub spec fn Timing.longest_turn_ms(self) -> Int {
+  @longest_arrow_phase_ms() + @longest_green_phase_ms()
 }
 
 pub spec fn Signal.longest_cycle_ms(self) -> Int {
   @timing(:north_south).longest_turn_ms() + @timing(:east_west).longest_turn_ms()
 }
 
-// The longest that it can be until the street's next green, if someone waits for it throughout.
-pub spec fn Signal.countdown_ms(self, street: Street) -> Int {
+// The longest that it can be until the end of the next red all round, while someone is waiting.
+spec fn Signal.phase_left_ms(self) -> Int {
   timing = @timing(@served)
+  if @is_serving_arrow and timing.arrows is some(arrows) {
+    return @left_after_ms(arrows.max_green_ms - @light_age_ms, arrows.yellow_ms, arrows.all_red_ms)
+  }
+
   walk_left = match @served_walk {
     :walk => max(timing.walk_ms - @walk_age_ms, 0) + step_ms + timing.flashing_ms
     :flashing => timing.flashing_ms - @walk_age_ms
@@ -221,19 +235,34 @@ pub spec fn Signal.countdown_ms(self, street: Street) -> Int {
   }
 
   timers_left = max(timing.min_green_ms - @light_age_ms, timing.max_green_ms - @waited_ms)
-  green_left = max(max(walk_left, timers_left), 0)
-  turn_left = step_ms + match @served_light {
-    :green => green_left + step_ms + timing.yellow_ms + step_ms + timing.all_red_ms
-    :yellow => max(timing.yellow_ms - @light_age_ms, 0) + step_ms + timing.all_red_ms
-    :red => max(timing.all_red_ms - @light_age_ms, 0)
-  }
+  @left_after_ms(max(walk_left, timers_left), timing.yellow_ms, timing.all_red_ms)
+}
 
-  turn_left + if street == @served { @timing(street.other()).longest_turn_ms() } else { 0 }
+spec fn Signal.left_after_ms(self, green_left: Int, yellow_ms: Int, all_red_ms: Int) -> Int {
+  step_ms + match @served_light {
+    :green => max(green_left, 0) + step_ms + yellow_ms + step_ms + all_red_ms
+    :yellow => max(yellow_ms - @light_age_ms, 0) + step_ms + all_red_ms
+    :red => max(all_red_ms - @light_age_ms, 0)
+  }
+}
+
+// The longest that it can be until the street's next turn begins, with its arrow if it has one.
+spec fn Signal.turn_countdown_ms(self, street: Street) -> Int {
+  green_to_come = if @is_serving_arrow { @timing(@served).longest_green_phase_ms() } else { 0 }
+  turn_between = if street == @served { @timing(street.other()).longest_turn_ms() } else { 0 }
+  @phase_left_ms() + green_to_come + turn_between
+}
+
+// The longest that it can be until the street's next green, if someone waits for it throughout.
+pub spec fn Signal.countdown_ms(self, street: Street) -> Int {
+  if @is_serving_arrow and street == @served { return @phase_left_ms() }
+  @turn_countdown_ms(street) + @timing(street).longest_arrow_phase_ms()
 }
 
 // A countdown never starts from more than one cycle, and can't go on past zero.
 pub proof fn countdown_is_bounded(signal: Signal, street: Street) {
   claim 0 < signal.countdown_ms(street) <= signal.longest_cycle_ms()
+  claim 0 < signal.turn_countdown_ms(street) <= signal.longest_cycle_ms()
 }
 
 pub fn Signal.step(edit self, detected: Detected) {
@@ -260,6 +289,22 @@ pub fn Signal.step(edit self, detected: Detected) {
     }
   }
 
+  // And it brings a driver who may turn only on the arrow nearer to that.
+  claim every street: Street {
+    is_driver_waiting = @timing(street).arrows?.may_turn_on_green == false
+      and detected.left_on(street)
+      and (old self).arrow(street) is not :green
+      and @arrow(street) is not :green
+    if is_driver_waiting {
+      @turn_countdown_ms(street) <= (old self).turn_countdown_ms(street) - step_ms
+    }
+  }
+
+  // A street's turn begins with its arrow exactly when it has one, and a left turner is there.
+  claim if @served != old @served {
+    @is_serving_arrow == (@timing(@served).arrows is not none and detected.left_on(@served))
+  }
+
   timing = @timing(@served)
   @light_age_ms += step_ms
   @step_walk(timing)
@@ -281,6 +326,8 @@ pub fn Signal.step(edit self, detected: Detected) {
 
 // An arrow never rests, since its street's green is always waiting for it.
 fn Signal.step_arrow(edit self, arrows: Arrows, detected: Detected) {
+  proved require @is_serving_arrow
+
   match @served_light {
     :green => {
       @hold(detected.left_on(@served), arrows.extension_ms)
@@ -332,6 +379,8 @@ fn Signal.is_green_over(self, timing: Timing) -> Bool {
 }
 
 fn Signal.serve(edit self, street: Street, detected: Detected) {
+  proved require @served_light is :red
+
   if @timing(street).arrows is not none and detected.left_on(street) {
     (@served, @served_light, @is_serving_arrow) = (street, :green, true)
     (@light_age_ms, @held_ms) = (0, 0)
