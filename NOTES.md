@@ -1,7 +1,7 @@
 # Notes
 
 ## Open questions
-None.
+- Should oncoming left turns always be able to use their arrow at the same time? Their paths are the same as without arrows, and at a small intersection, such as a four-lane street and a two-lane one, they have no room to pass. Rule 7 comes first, so one leg waits behind its line for the other, even on a green arrow.
 
 ## Rules that must always hold
 1. Through traffic on the two streets never has green together.

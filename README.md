@@ -1,5 +1,5 @@
 # Listening for the Crossing
-A library for C++ programs that teach blind travelers to cross a street by ear. It runs an intersection with traffic-responsive lights and turning cars, gives each vehicle's bearing and loudness from the learner's curb, and reviews the moment that the learner chooses. Your program keeps the audio, the clock and the button.
+A library for C++ programs that teach blind travelers to cross a street by ear. It runs an intersection with traffic-responsive lights, left-turn arrows and turning cars, gives each vehicle's bearing and loudness from the learner's curb, and reviews the moment that the learner chooses. Your program keeps the audio, the clock and the button.
 
 ## Build it and try it
     stet build --lib c crossing.stet -o dist/c
@@ -15,6 +15,18 @@ That runs lesson 1, in which the learner chooses to cross after 38 seconds. It e
     Close call after 2.1 s: electric car 56 (from the south, turning right), masked by electric car 53 (from the north, going straight)
 
 Three seconds later that car can be heard, so `dist/trainer 1 41` faults the learner for it.
+
+The second lesson has left-turn arrows on both streets. In `dist/trainer --arrows 1 58`, the learner takes the left turners for the surge:
+
+    Arrows: north-south green, east-west red
+    Verdict: at fault
+    Fault: went on the arrow with car 45 (from the south, turning left)
+    Signal: don't walk. Crossing takes 13.2 s.
+    The north-south arrow is showing now.
+    False surge: audible 4.7 s ago, with a margin of 14.5 dB
+    Close call after 2.1 s: electric car 55 (from the north, turning left), quieter than the background
+
+At 70 seconds they've waited it out for the real surge, and the moment is clear. At 78 they're late, since the east-west arrow would show after 8.5 s.
 
 To ship the library, write `stet release` in place of `stet build`. That proves the claims and runs the tests first.
 
@@ -53,27 +65,31 @@ A review assumes that you played the first sounds and every step's at their leve
 
 | Verdict | Meaning |
 |-|-|
-| clear | The learner would be across before the cross traffic's green, with no vehicle passing close or standing in their way. |
+| clear | The learner would be across before the cross traffic's green or any arrow, with no vehicle passing close or standing in their way. |
 | risky | They wouldn't, but no audible vehicle gave a fair warning. |
-| at fault | They wouldn't, and one did. They stepped in front of it, went against its green, or went too long after its surge. |
+| at fault | They wouldn't, and one did. They stepped in front of it, went against its green, went on its arrow, or went too long after its surge. |
 
 A review also gives the surge, each close call, and whether each vehicle was audible, too quiet, or masked and by what. People hear a surge as one swell, so `surge->whole` judges its vehicles together, as one sound. `surge->account` judges its first vehicle alone, and only that can make the learner late. NOTES.md has the exact rules.
 
-Any setup that fits together is accepted, so watch for two things. Very slow, wide roads can keep a driver waiting many minutes. And a very quiet background lets the learner hear vehicles appear and vanish 250 m out, where the sample's reach 27 dB.
+To give a street left-turn arrows, set its timing's `arrows`, as hosts/cpp/arrow_street.hpp does, and keep its left turns in lanes of their own. A timing that leaves `arrows` out has none, and `.arrows = {}` says so without a warning from `-Wextra`. `intersection.arrow(leg)` gives a leg's arrow. A review's `arrow` says whose would first show during the crossing, and when, and its `false_surge` judges the parallel left turners as one sound. That's never a surge, or grounds for a fault.
 
-For the sample, a step takes a few microseconds and a review under a millisecond. With 3,000 vehicles on the widest roads and the slowest learner, a step takes about 0.5 ms and a review 5 s. Calls allocate memory, so keep them off a real-time audio thread.
+Any setup that fits together is accepted, so watch for three things. Very slow, wide roads can keep a driver waiting many minutes. Oncoming left turns may have no room to pass each other, as with a four-lane street and a two-lane one, and then they use their arrow one leg at a time. And a very quiet background lets the learner hear vehicles appear and vanish 250 m out, where the sample's reach 27 dB.
+
+For the sample, a step takes a few microseconds and a review under a millisecond. With 3,000 vehicles on the widest roads and the slowest learner, a step takes about 0.5 ms and a review 5 to 8 s. Calls allocate memory, so keep them off a real-time audio thread.
 
 ## What's proved
 These are proved of the calls that C++ makes, unless a line says otherwise. A proof covers the calls that return, and doesn't rule out a panic, which intersection.hpp throws as an error.
 
 **The setup**
-- A lesson begins with the setup's road on each leg, and with its lane width, signal settings, detector length, drivers' habits, learner and background. No later call changes them. That the routes, the traffic and the crosswalk then follow those settings is only tested.
+- A lesson begins with the setup's road on each leg, and with its lane width, signal settings, arrows, detector length, drivers' habits, learner and background. No later call changes them. That the routes, the traffic and the crosswalk then follow those settings is only tested.
 
 **Signals**
-- While one street has green or yellow, the other has red. A green only follows the other street's whole yellow and red clearance.
+- While one street has green or yellow, the other has red. A street's green or arrow only follows the other street's whole yellow and red clearance.
+- An arrow is never green or yellow together with an ordinary green or yellow, the other street's arrow, or a pedestrian phase. Both legs' arrows show together, and only on a street that was given them.
+- An arrow runs for at least its minimum, then its whole yellow and red all round, and only its own street's green can follow. The signal controller begins a street's turn with its arrow exactly when it has one and is told that a left turner is there.
 - Once a walk signal begins, it and the flashing signal each run for the whole time in the setup, and the street being crossed has red throughout. That's about the lights, and not an empty crosswalk: drivers still turn across it, and may run the red after a short yellow.
-- A press of the push button always registers, and no later call drops it before its walk signal begins. That takes at most one cycle, whatever the traffic does. A cycle is each street's maximum green or pedestrian phase, whichever is longer, with its yellow and red all round, plus 0.4 s for rounding.
-- The signal controller gives a street its green within a cycle too, if it's told throughout that a vehicle is there. That the detectors tell it, and that the driver then gets to go, are only tested.
+- A press of the push button always registers, and no later call drops it before its walk signal begins. That takes at most one cycle, whatever the traffic does. A cycle is each street's maximum green or pedestrian phase, whichever is longer, with its yellow and red all round, plus 0.4 s for rounding. A street with arrows adds their maximum, yellow and red all round, and 0.15 s.
+- The signal controller gives a street its green within a cycle too, if it's told throughout that a vehicle is there. The same goes for the arrow of a driver who may turn only on it. That the detectors tell it, and that the driver then gets to go, are only tested.
 
 **Traffic**
 - Two vehicles whose routes conflict never both have the way through the middle of the intersection. Which routes conflict, and that a driver without the way stays out, are only tested.
@@ -82,24 +98,29 @@ These are proved of the calls that C++ makes, unless a line says otherwise. A pr
 - There's one sound for each vehicle on the road. A review judges the sounds that `sounds()` had to give at each step of the lesson, by the powers that their decibels were worked out from, over the setup's background. The conversion between decibels and power is only tested.
 - A review calls a vehicle audible only if, for half a second in all, its power was greater than that of the background and all other vehicles together. Except for a surge's first vehicle, that was in the last five seconds. Being part of an audible surge isn't enough.
 - A review has a surge exactly when one began in the sounds that it kept from the start of the green. It calls the whole surge audible exactly when, for half a second in all from that beginning, its vehicles' summed power was greater than that of the background and all other vehicles together. The time that it gives is the step that completed the half second. Keeping the right ten seconds, and marking which vehicles had stopped, have the way or have gone, are only tested.
+- The same holds of the false surge, with left turns, in the sounds that were kept from the start of the arrow. Both are forgotten when the crossed street gets its arrow or its green.
 
 **Reviews**
-- A review is clear exactly when its look ahead finds no close call and no green for the cross traffic, and it lists just the close calls that were found. The finding is only tested.
+- A review is clear exactly when its look ahead finds no close call, no arrow and no green for the cross traffic, and it lists just the close calls that were found. It gives a street's arrow at 0 exactly when that is green or yellow now. The rest of the finding is only tested.
 - The learner is at fault exactly when the review names a fault, and each fault's vehicle is tied to the mistake:
 
 | Mistake | The vehicle |
 |-|-|
 | stepped in front | It's one of the close calls, would come within five seconds, and has been audible since it last stood still. A close call within five seconds that the review calls audible is always faulted. |
 | against traffic | It was audible in the last five seconds while moving, and going straight, on the crossed street. That street has green or yellow now. |
-| late after surge | It's the surge's first vehicle, and had been audible by itself, going straight on the parallel street over four seconds ago, since the crossed street last had green. The walk signal isn't on, and the look ahead found too little time. |
+| late after surge | It's the surge's first vehicle, and had been audible by itself, going straight on the parallel street over four seconds ago, since the crossed street last had its arrow or green. The walk signal isn't on, and the look ahead found the cross traffic's green or an arrow to come. |
+| went on arrow | A street's arrow is green or yellow now. In the last five seconds, and since that arrow began, the vehicle was audible by itself while moving, and turning left, from that street. |
 
 ## What's only tested
-- That every driver gets to go, that nobody runs a red light or brakes wildly, and that vehicles never drive through each other. These are tried with generated speeds, mixes, drivers and signal times, down to a green, yellow or red all round of one step. No limit on a driver's wait is proved. The tests allow six minutes at the stop line, with greens of up to 24 s.
-- That the look ahead finds the traffic and the lights that really come, and every vehicle that the learner would touch. That the learner walks at their own pace, from the chosen curb to the far one.
+- That every driver gets to go, that nobody runs a red light or brakes wildly, and that vehicles never drive through each other. These are tried with generated speeds, mixes, drivers and signal times, with and without arrows, down to a green, yellow or red all round of one step. No limit on a driver's wait is proved. The tests allow six minutes at the stop line, with greens and arrows of up to 24 s.
+- That the look ahead finds the traffic, the lights and the arrows that really come, and every vehicle that the learner would touch. That the learner walks at their own pace, from the chosen curb to the far one.
 - That a vehicle that could be heard is called audible, that bad timing is faulted, and which vehicle masked which.
 - That a surge is listened for from the start of its green, that its vehicle had queued, and that through traffic counts only while it's at the intersection and the other street hasn't had green since.
 - A whole surge's margin, and why an unheard one was unheard. The whole account is checked against a slow model, over generated lessons.
-- Green extension, queues, turning through gaps, bearings and loudness.
+- That going on the arrow is always faulted when its traffic was audible, that a vehicle left from an earlier green or arrow doesn't count, and the false surge's margin. These are checked against slow models too.
+- That a mixed lane is refused on a street with arrows.
+- That a setup without arrows gives the lights, sounds and reviews that it did before there were arrows. Three ten-minute lessons are pinned.
+- Green and arrow extension, queues, turning through gaps and on arrows, bearings and loudness.
 - The C++ wrapper.
 
 The setup's ranges are checked at run time. The sound levels and drivers' habits are plausible figures, and haven't been compared with a real street or with real listeners.
