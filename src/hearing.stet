@@ -65,7 +65,8 @@ pub spec fn was_heard_by(frames: [Frame], vehicle: Vehicle, cue: Cue, time_ms: I
   }
 }
 
-pub fn Frame.voice_of(self, vehicle: Vehicle, cue: Cue = :any_sound) -> Voice? {
+// A review calls this for each vehicle in each frame. Inlined, it need not test the cue each time.
+pub inline fn Frame.voice_of(self, vehicle: Vehicle, cue: Cue = :any_sound) -> Voice? {
   @voices.first_where(voice => voice.sound.vehicle == vehicle and cue.is_given_by(voice))
 }
 
