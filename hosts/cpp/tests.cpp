@@ -247,6 +247,9 @@ uint64_t digest_of(const crossing_Setup &setup) {
     intersection.step();
     add(intersection.light(crossing_Leg_north), intersection.light(crossing_Leg_east),
         intersection.walk_signal());
+    for (crossing_Leg leg : {crossing_Leg_north, crossing_Leg_east}) {
+      if (intersection.arrow(leg) != crossing_Light_red) add(leg, intersection.arrow(leg));
+    }
     for (const crossing_Sound &sound : intersection.sounds()) {
       add(sound.vehicle.id, sound.bearing, sound.loudness_db, sound.speed_kmh, sound.throttle);
     }
@@ -265,6 +268,11 @@ uint64_t digest_of(const crossing_Setup &setup) {
       add(surge->whole.hearing.kind, surge->whole.margin_db);
       if (surge->heard_ms_ago.is_some) add(surge->heard_ms_ago.value);
       if (surge->whole.heard_ms_ago.is_some) add(surge->whole.heard_ms_ago.value);
+    }
+    if (auto arrow = review.arrow) add(arrow->street, arrow->after_ms);
+    if (auto false_surge = review.false_surge) {
+      add(false_surge->hearing.kind, false_surge->margin_db);
+      if (false_surge->heard_ms_ago.is_some) add(false_surge->heard_ms_ago.value);
     }
   }
   return digest;
@@ -287,6 +295,10 @@ void lessons_without_arrows_stay_as_they_were() {
     timing->yellow_ms = timing->all_red_ms = 100;
   }
   EXPECT(digest_of(setup) == 5715327440283507756u);
+}
+
+void the_second_sample_lesson_stays_as_it_was() {
+  EXPECT(digest_of(arrow_street(1)) == 12003880003561335538u);
 }
 
 // The widest roads, jammed with the shortest and loudest vehicles, and the slowest learner.
@@ -341,6 +353,7 @@ int main() {
   a_review_names_masked_cars_and_changes_nothing();
   an_arterials_surges_are_heard_whole_though_their_cars_mask_each_other();
   lessons_without_arrows_stay_as_they_were();
+  the_second_sample_lesson_stays_as_it_was();
   the_largest_setup_runs();
   std::puts("The C++ tests passed.");
 }
