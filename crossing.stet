@@ -110,16 +110,13 @@ export fn Intersection.new(setup: Setup) -> Intersection fails BadSetup {
       and result.memory.present().background == power_of(setup.background_db)
   }
 
-  var scene = Scene {
-    layout: Layout.new([setup.north, setup.east, setup.south, setup.west], setup.lane_width_m),
-    detector_m: setup.detector_m,
-    signal: Signal.new(setup.north_south, setup.east_west),
-    traffic: Traffic.new(setup.drivers, setup.seed),
-  }
-
-  for street in Street.all {
-    if scene.signal.timing(street).arrows is not none { scene.layout.check_left_lanes(street) }
-  }
+  var scene = Scene.new(
+    [setup.north, setup.east, setup.south, setup.west],
+    setup.lane_width_m,
+    setup.detector_m,
+    Signal.new(setup.north_south, setup.east_west),
+    Traffic.new(setup.drivers, setup.seed),
+  )
 
   crosswalk = Crosswalk.new(scene.layout, setup.learner)
   for _ in 0..warm_up_ms by step_ms { scene.step() }

@@ -338,11 +338,7 @@ fn check_arrows(take scene: Scene, crosses: Leg, level: Level, seconds: Int) -> 
 test "a busy street's arrows are reviewed by the sounds that were played" {
   set_time_limit(120s)
   road = Road { ..arrow_road(150, 300, 80), mix: busy_road().mix }
-  scene = Scene {
-    ..scene_of([road, road, road, road]),
-    signal: Signal.new(arrow_only, with_arrows),
-  }
-
+  scene = scene_of([road, road, road, road], north_south: arrow_only, east_west: with_arrows)
   reviews = check_arrows(scene, :east, 48.0, 400) + check_arrows(scene, :south, 60.0, 400)
 
   expect reviews.any(review => review.false_surge?.hearing is some(:audible))
@@ -365,7 +361,7 @@ test "a learner is late for the crossed street's arrow, though its green is afte
   road = arrow_road(1, 1, 0)
   main = Timing { ..with_arrows, min_green_ms: 40_000, max_green_ms: 40_000 }
   side = Timing { ..usual, arrows: Arrows { ..usual_arrows, max_green_ms: 4_000 } }
-  var scene = Scene { ..scene_of([road, road, road, road]), signal: Signal.new(main, side) }
+  var scene = scene_of([road, road, road, road], north_south: main, east_west: side)
   leader = place(edit scene, :south, :through, 0.0, 0.0)
   _ = place(edit scene, :west, :left, 0.0, 0.0)
 

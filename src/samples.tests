@@ -124,13 +124,15 @@ pub fn frames_of(ms: Int, voices: [Voice]) -> List<Frame> {
   List.filled_by(ms / step_ms, step => Frame.new(step * step_ms, 100, copy voices))
 }
 
-pub fn scene_of(take roads: [Road; 4], seed: Int = 1, lane_width: LaneWidth = 3.5) -> Scene {
-  Scene {
-    layout: Layout.new(roads, lane_width),
-    detector_m: 20.0,
-    signal: Signal.new(usual, usual),
-    traffic: Traffic.new(Drivers { gap_s: 4.5, may_turn_right_on_red: true }, seed),
-  }
+pub fn scene_of(
+  take roads: [Road; 4],
+  seed: Int = 1,
+  lane_width: LaneWidth = 3.5,
+  north_south: Timing = usual,
+  east_west: Timing = usual,
+) -> Scene {
+  traffic = Traffic.new(Drivers { gap_s: 4.5, may_turn_right_on_red: true }, seed)
+  Scene.new(roads, lane_width, 20.0, Signal.new(north_south, east_west), traffic)
 }
 
 // Longer times only leave more room for traffic to clear, and would use up a run on one cycle.
@@ -168,12 +170,11 @@ pub data AnyScene {
 
 pub fn AnyScene.scene(self) -> Scene {
   roads = [@roads[0].road(), @roads[1].road(), @roads[2].road(), @roads[3].road()]
-  Scene {
-    ..scene_of(roads, @seed, @lane_width),
-    detector_m: @detector_m,
-    signal: Signal.new(@timings[0].timing(), @timings[1].timing()),
-    traffic: Traffic.new(@drivers, @seed),
-  }
+  @scene_with(roads, Signal.new(@timings[0].timing(), @timings[1].timing()))
+}
+
+fn AnyScene.scene_with(self, take roads: [Road; 4], signal: Signal) -> Scene {
+  Scene.new(roads, @lane_width, @detector_m, signal, Traffic.new(@drivers, @seed))
 }
 
 // The same, with arrows on one street or both.
@@ -207,11 +208,7 @@ fn AnyArrowScene.road(self, leg: Leg) -> Road {
 
 pub fn AnyArrowScene.scene(self) -> Scene {
   roads = [@road(:north), @road(:east), @road(:south), @road(:west)]
-  Scene {
-    ..@plain.scene(),
-    layout: Layout.new(roads, @plain.lane_width),
-    signal: Signal.new(@timing(:north_south), @timing(:east_west)),
-  }
+  @plain.scene_with(roads, Signal.new(@timing(:north_south), @timing(:east_west)))
 }
 
 pub fn turn_north_south_green(edit scene: Scene) {
@@ -229,7 +226,7 @@ pub fn empty_scene() -> Scene {
 // Returns an empty intersection whose north-south street has arrows, and lanes to suit.
 pub fn arrow_scene(timing: Timing = with_arrows) -> Scene {
   (main, side) = (arrow_road(1, 1, 1), plain_road(1, 1, 1))
-  Scene { ..scene_of([main, side, main, side]), signal: Signal.new(timing, usual) }
+  scene_of([main, side, main, side], north_south: timing)
 }
 
 // Runs the signal alone, with a north-south left turner detected, until their arrow is as given.

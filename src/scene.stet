@@ -1,10 +1,27 @@
 // The signal and the traffic, moving together. A copy of a scene has the same future as the scene.
 
-import ./layout { Layout }
+import ./compass { Street }
+import ./layout { LaneWidth, Layout, Road }
 import ./signal { Signal }
 import ./traffic { DetectorLength, Traffic }
 
 pub data Scene { layout: Layout, detector_m: DetectorLength, signal: Signal, traffic: Traffic }
+
+// Lays out the roads to suit the signal's arrows. They're in the order north, east, south, west.
+pub fn Scene.new(
+  take roads: [Road; 4],
+  lane_width: LaneWidth,
+  detector_m: DetectorLength,
+  signal: Signal,
+  take traffic: Traffic,
+) -> Scene {
+  layout = Layout.new(roads, lane_width)
+  for street in Street.all {
+    if signal.timing(street).arrows is not none { layout.check_left_lanes(street) }
+  }
+
+  Scene { layout, detector_m, signal, traffic }
+}
 
 pub fn Scene.step(edit self) {
   @signal.step(@traffic.detected(@detector_m))

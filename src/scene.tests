@@ -58,16 +58,18 @@ test "everyone gets through at a crawl, though the lights change at every step" 
 test "everyone gets through at a crawl, though the arrows too change at every step" {
   road = Road { ..arrow_road(150, 300, 150), speed_kmh: 7.0 }
   timing = Timing { ..fixed(1, 1, 1), arrows: arrows_like(fixed(1, 1, 1), each(true, false)) }
-  var scene = scene_of([road, road, road, road])
-  scene.signal = Signal.new(timing, timing)
+  var scene = scene_of([road, road, road, road], north_south: timing, east_west: timing)
   expect scene.longest_wait_s(600) < 120
 }
 
 test "an endless stream of oncoming left turners doesn't use up every one of a driver's arrows" {
   // There's no room for the two turns to pass each other.
   nobody = plain_road(0, 0, 0)
-  var scene = scene_of([plain_road(100, 0, 0), nobody, plain_road(3600, 0, 0), nobody])
-  scene.signal = Signal.new(Timing { ..usual, arrows: arrows_like(fixed(12_000), false) }, usual)
+  var scene = scene_of(
+    [plain_road(100, 0, 0), nobody, plain_road(3600, 0, 0), nobody],
+    north_south: Timing { ..usual, arrows: arrows_like(fixed(12_000), false) },
+  )
+
   expect scene.longest_wait_s(900) < 90
 }
 

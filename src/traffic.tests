@@ -224,7 +224,7 @@ test "oncoming left turners share an arrow, together if there's room and otherwi
   }
 
   main = Road { ..plain_road(1, 0, 0), exit_lanes: side_lanes }
-  var scene = Scene { ..arrow_scene(), layout: Layout.new([main, side, main, side], 3.5) }
+  var scene = scene_of([main, side, main, side], north_south: with_arrows)
   turn_north_south_arrow(edit scene, :green)
   for from in [Leg.north, Leg.south] { _ = place(edit scene, from, :left, 0.0, 0.0) }
 
