@@ -11,7 +11,7 @@ import ./src/samples {
   scene_of, usual, usual_arrows, with_arrows,
 }
 import ./src/signal { Arrows }
-import ./src/vehicle { Vehicle, VehicleKind, diesel_bus, electric_car }
+import ./src/vehicle { Vehicle, VehicleKind, diesel_bus, electric_car, gasoline_car }
 
 const background_db = 48.0
 
@@ -379,6 +379,65 @@ test "a learner is late for the crossed street's arrow, though its green is afte
   expect intersection.arrow(:east) == :green and intersection.arrow(:west) == :green
   expect showing.surge is none and showing.false_surge is none
   expect showing.cross_traffic_after_ms == 8_000
+}
+
+// The second sample lesson, with the first one's side streets and their signal settings.
+fn arrows_at_two_lane_street() -> Setup {
+  mix: List<VehicleKind> = [gasoline_car(0, 70), electric_car(1, 25), diesel_bus(2, 5)]
+  main = Road { ..arrow_road(150, 380, 60), mix }
+  side = Road { ..plain_road(30, 130, 50), speed_kmh: 40.0, mix }
+  Setup {
+    ..busy_setup(1),
+    north: main,
+    east: side,
+    south: main,
+    west: side,
+    north_south: Timing {
+      ..arrow_only,
+      min_green_ms: 15_000,
+      max_green_ms: 40_000,
+      flashing_ms: 14_000,
+      is_always_served: true,
+    },
+    east_west: Timing {
+      ..usual,
+      max_green_ms: 25_000,
+      extension_ms: 2_000,
+      yellow_ms: 3_500,
+      flashing_ms: 14_000,
+    },
+  }
+}
+
+fn Intersection.standing_left_turners(self) -> List<Car> {
+  @scene.traffic.coming.filter(car => {
+    car.vehicle.from is :north | :south and car.vehicle.turn is :left and car.speed == 0.0
+  })
+}
+
+test "both legs use their arrows for 20 minutes, where a four-lane street meets a two-lane one" {
+  set_time_limit(120s)
+  var intersection = Intersection.new(arrows_at_two_lane_street())
+  var arrows = 0, stood_through = 0, still_at_line = List<Vehicle>()
+  for ms in 0..1_200_000 by step_ms {
+    if ms % 20_000 == 0 { intersection.request_walk() }
+    was_green = intersection.arrow(:north) is :green
+    intersection.step()
+    is_green = intersection.arrow(:north) is :green
+    if not was_green and not is_green { continue }
+
+    at_line = intersection.standing_left_turners()
+      .filter(car => car.position > -1.0)
+      .map(car => car.vehicle)
+    still_at_line = at_line.filter(vehicle => not was_green or still_at_line.has(vehicle))
+    if not is_green {
+      arrows += 1
+      if not still_at_line.is_empty() { stood_through += 1 }
+    }
+  }
+
+  expect arrows > 10 and stood_through <= 1
+  expect intersection.standing_left_turners().size < 20
 }
 
 // Returns how far a sound is from a learner who has walked that far straight ahead.

@@ -2,13 +2,14 @@
 // by where the vehicles are, and not by what the drivers have decided.
 
 import ./car { Car }
+import ./compass { Leg, Point }
 import ./layout { Road, stop_line_setback }
 import ./samples {
-  AnyArrowScene, AnyScene, arrow_road, arrows_like, busy_road, has_collision, lane, plain_road,
-  scene_of, usual,
+  AnyArrowScene, AnyScene, arrow_only, arrow_road, arrows_like, busy_road, car_at, has_collision,
+  lane, plain_road, scene_of, usual,
 }
 import ./signal { Interval, Light, Timing, step_ms }
-import ./vehicle { Vehicle, VehicleKind, diesel_bus }
+import ./vehicle { Vehicle, VehicleKind, diesel_bus, gasoline_car }
 
 // Returns the longest that any vehicle took to get from its stop line into the box.
 fn Scene.longest_wait_s(edit self, seconds: Int) -> Int {
@@ -188,4 +189,68 @@ test "vehicles never drive through each other, whatever the signal times" (any_s
 test "vehicles never drive through each other, with arrows" (any_scene: AnyArrowScene) {
   set_time_limit(120s)
   check_for_collisions(any_scene.scene())
+}
+
+// Returns an empty four-lane street with arrows, where it meets a two-lane one.
+fn four_lanes_and_two(lane_width: LaneWidth = 3.5) -> Scene {
+  (main, side) = (arrow_road(1, 1, 1), plain_road(1, 1, 1))
+  scene_of([main, side, main, side], lane_width: lane_width, north_south: arrow_only)
+}
+
+// Stands a vehicle at each of those legs' stop lines, to turn left.
+fn Scene.with_left_turners(take self, legs: [Leg], kind: VehicleKind) -> Scene {
+  for leg in legs {
+    @traffic.add(Car { ..car_at(@layout, leg, :left, 0.0), kind })
+  }
+
+  self
+}
+
+// Returns the only vehicle from that leg, as it is after each step.
+fn Scene.follow(take self, leg: Leg) -> List<Car> {
+  List.filled_by(22_000 / step_ms, _ => {
+    @step()
+    @traffic.cars().first_where(car => car.vehicle.from == leg) else panic("it's not far")
+  })
+}
+
+fn Scene.front_of(self, car: Car) -> Point { @layout.routes[car.route].point_at(car.position) }
+
+fn Scene.is_in_box(self, car: Car) -> Bool {
+  stop_line_setback < car.position < @layout.routes[car.route].box_end
+}
+
+fn check_passing(scene: Scene, leg: Leg, kind: VehicleKind) {
+  oncoming = leg.after(:through)
+  both = scene.with_left_turners([leg, oncoming], kind)
+  (ours, theirs) = (both.follow(leg), both.follow(oncoming))
+  for (together, from) in [(ours, leg), (theirs, oncoming)] {
+    alone = scene.with_left_turners([from], kind).follow(from)
+    expect together.find_where(car => car.speed > 0.0) == alone.find_where(car => car.speed > 0.0)
+  }
+
+  var is_shared = false
+  for step, car in ours {
+    if scene.is_in_box(car) and scene.is_in_box(theirs[step]) { is_shared = true }
+    expect theirs.all(other => scene.front_of(car).distance_to(scene.front_of(other)) >= 2.5)
+  }
+
+  expect is_shared
+}
+
+test "oncoming left turners move off together, where a four-lane street meets a two-lane one" {
+  check_passing(four_lanes_and_two(), :north, gasoline_car(0, 1))
+}
+
+test "oncoming buses turn left together, in the narrowest lanes" {
+  check_passing(four_lanes_and_two(2.5), :north, diesel_bus(0, 1))
+}
+
+test "oncoming left turners move off together at the smallest intersection" {
+  (main, side) = (plain_road(1, 0, 0), plain_road(1, 1, 1))
+  check_passing(
+    scene_of([side, main, side, main], east_west: arrow_only),
+    :east,
+    gasoline_car(0, 1),
+  )
 }
