@@ -38,6 +38,10 @@ const warm_up_ms = 120_000
 
 pub type Intersection { scene: Scene, crosswalk: Crosswalk, memory: Memory }
   claim @scene.traffic.takes_turns(@scene.layout)
+  // On a street with arrows, oncoming left turns pass each other.
+  claim every street: Street {
+    @scene.signal.timing(street).arrows is none or @scene.layout.lets_left_turns_pass(street)
+  }
   claim is_heard_whole(@scene, @memory.present())
   // Only time changes the signals, and nothing changes their settings or moves the learner.
   claim every pub method except [step] { shows_the_same((old self).scene.signal, @scene.signal) }

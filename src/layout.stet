@@ -100,11 +100,24 @@ pub fn Route.conflicts_with(self, other: Route) -> Bool {
   @turn is :left or other.turn is :left
 }
 
+pub spec fn Route.turns_left_from(self, street: Street) -> Bool {
+  @turn is :left and @entry.leg.street() == street
+}
+
 pub type Layout {
   roads: [Road; 4],
   pub readonly lane_width: LaneWidth,
   pub readonly entry_lanes: List<LaneId> = [],
   pub readonly routes: List<Route> = [],
+}
+
+// Whether the street's left turners never have to take turns with each other.
+pub spec fn Layout.lets_left_turns_pass(self, street: Street) -> Bool {
+  every a in @routes {
+    every b in @routes {
+      if a.turns_left_from(street) and b.turns_left_from(street) { not a.conflicts_with(b) }
+    }
+  }
 }
 
 // The roads are in the order north, east, south, west.

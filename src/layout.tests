@@ -1,7 +1,9 @@
+import ./samples { scene_of, usual, with_arrows }
 import ./vehicle { gasoline_car }
 
 const any_way = Lane { left_per_hour: 1, through_per_hour: 1, right_per_hour: 1 }
 const straight = Lane { left_per_hour: 0, through_per_hour: 1, right_per_hour: 0 }
+const left_only = Lane { left_per_hour: 1, through_per_hour: 0, right_per_hour: 0 }
 
 fn road(take lanes: List<Lane>, exit_lanes: LaneCount) -> Road {
   Road { lanes, exit_lanes, speed_kmh: 50.0, mix: [gasoline_car(0, 1)] }
@@ -79,19 +81,20 @@ test "routes have no jumps, and those that don't conflict stay a car's width apa
 type FewOrNone = Int where 0 <= it <= 3
 
 // Each lane has every movement that it's allowed, so this makes Ts and one-way streets too.
-fn lopsided_layout(entries: [FewOrNone; 4], exits: [FewOrNone; 4], width: LaneWidth) -> Layout {
+fn lopsided_roads(entries: [Int], exits: [Int], has_arrows: [Bool; 2]) -> [Road; 4] {
   var roads = [road([], 0), road([], 0), road([], 0), road([], 0)]
   for leg, count in entries {
-    lanes = List.filled_by(count, index => Lane {
+    var lanes = List.filled_by(count, index => Lane {
       left_per_hour: if index == 0 and exits[(leg + 1) % 4] > 0 { 1 } else { 0 },
       through_per_hour: if index < exits[(leg + 2) % 4] { 1 } else { 0 },
       right_per_hour: if index == count - 1 and exits[(leg + 3) % 4] > 0 { 1 } else { 0 },
     })
 
+    if has_arrows[leg % 2] and count > 0 and lanes[0].left_per_hour > 0 { lanes[0] = left_only }
     roads[leg] = road(lanes, exits[leg])
   }
 
-  Layout.new(roads, width)
+  roads
 }
 
 test "routes that don't conflict stay a car's width apart at lopsided intersections too" (
@@ -99,7 +102,8 @@ test "routes that don't conflict stay a car's width apart at lopsided intersecti
   exits: [FewOrNone; 4],
   lane_width: LaneWidth,
 ) {
-  routes = lopsided_layout(entries, exits, lane_width).routes
+  roads = lopsided_roads(entries.map(n => Int(n)), exits.map(n => Int(n)), [false, false])
+  routes = Layout.new(roads, lane_width).routes
   for a in routes {
     points = a.samples()
     for b in routes {
@@ -107,4 +111,57 @@ test "routes that don't conflict stay a car's width apart at lopsided intersecti
       expect b.samples().all(p => points.all(q => p.distance_to(q) > 2.0))
     }
   }
+}
+
+fn arrow_layout(take roads: [Road; 4], width: LaneWidth, has_arrows: [Bool; 2]) -> Layout {
+  timings = has_arrows.map(has => if has { with_arrows } else { usual })
+  scene_of(roads, 1, width, timings[0], timings[1]).layout
+}
+
+fn Point.distance_to_piece(self, a: Point, b: Point) -> F64 {
+  along = b.minus(a)
+  @distance_to(a.toward(b, (@minus(a).dot(along) / along.dot(along)).clamp(0.0, 1.0)))
+}
+
+// Two routes that don't cross are nearest at a waypoint of one, so ask this both ways round.
+fn Route.stays_from(self, other: Route, meters: F64) -> Bool {
+  points = @samples() + @waypoints.map(each => each.point)
+  for i in 1..other.waypoints.size {
+    (a, b) = (other.waypoints[i - 1].point, other.waypoints[i].point)
+    if not points.all(point => point.distance_to_piece(a, b) >= meters) { return false }
+  }
+
+  true
+}
+
+fn check_room(entries: [Int], exits: [Int], width: LaneWidth, has_arrows: [Bool; 2]) {
+  routes = arrow_layout(lopsided_roads(entries, exits, has_arrows), width, has_arrows).routes
+  for a in routes {
+    for b in routes {
+      if a.entry == b.entry or (a.turn is not :left and b.turn is not :left) { continue }
+      is_oncoming = a.turn == b.turn and b.entry.leg == a.entry.leg.after(:through)
+      if is_oncoming and has_arrows[Int(a.entry.leg.street())] {
+        expect not a.conflicts_with(b) and a.stays_from(b, 2.5)
+      } else {
+        expect a.conflicts_with(b) or a.stays_from(b, 2.0)
+      }
+    }
+  }
+}
+
+test "with arrows, oncoming left turns pass 2.5 m apart and crowd nobody, on any roads" (
+  entries: [LaneCount; 4],
+  exits: [LaneCount; 4],
+  width: LaneWidth,
+  has_arrows: [Bool; 2],
+) {
+  set_time_limit(120s)
+  check_room(entries.map(n => Int(n)), exits.map(n => Int(n)), width, has_arrows)
+}
+
+test "with arrows, oncoming left turns pass 2.5 m apart and crowd nobody, on the smallest roads" {
+  set_time_limit(120s)
+  lanes = [each(1..=3), each(1..=3), each(1..=3), each(1..=3)]
+  exits = each(lanes, [1, 1, 1, 1])
+  check_room(lanes, exits, each(2.5, 3.5, 6.0), [true, each(true, false)])
 }

@@ -177,10 +177,11 @@ fn AnyScene.scene_with(self, take roads: [Road; 4], signal: Signal) -> Scene {
   Scene.new(roads, @lane_width, @detector_m, signal, Traffic.new(@drivers, @seed))
 }
 
-// The same, with arrows on one street or both.
+// The same, with arrows on one street or both. A narrow street has one lane each way.
 pub data AnyArrowScene {
   plain: AnyScene,
   without_arrows: Street?,
+  is_narrow: [Bool; 2],
   arrows: [AnyTiming; 2],
   may_turn_on_green: [Bool; 2],
 }
@@ -200,9 +201,14 @@ pub fn arrows_like(timing: Timing, may_turn_on_green: Bool) -> Arrows {
 
 fn AnyArrowScene.road(self, leg: Leg) -> Road {
   any_road = @plain.roads[Int(leg)]
-  if @without_arrows == leg.street() { return any_road.road() }
-
+  has_arrows = @without_arrows != leg.street()
   left = if any_road.is_wide { 400 } else { 100 }
+  if @is_narrow[Int(leg.street())] {
+    only_lane = if has_arrows { lane(left, 0, 0) } else { lane(150, 300, 150) }
+    return Road { ..any_road.road(), lanes: [only_lane], exit_lanes: 1 }
+  }
+
+  if not has_arrows { return any_road.road() }
   Road { ..any_road.road(), lanes: arrow_road(left, 250, 150).lanes }
 }
 

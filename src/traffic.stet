@@ -2,6 +2,7 @@
 
 import random
 import ./car { Car, Progress, speed_to_follow }
+import ./compass { Street }
 import ./layout { LaneId, Layout, Route, lane_slots, stop_line_setback }
 import ./signal { Detected, Light, Signal, step_ms }
 import ./vehicle { Vehicle }
@@ -154,6 +155,19 @@ fn Traffic.has_lost_turn(self, car: Car, light: Light, is_next: Bool) -> Bool {
 
 // Returns how far the first driver in a lane who isn't yet going may go now.
 fn Traffic.decide(self, car: Car, layout: Layout, signal: Signal) -> Progress {
+  // **Never for an oncoming left turner.** It takes somebody else to hold a driver at a green
+  // arrow.
+  claim every from: Street {
+    is_at_arrow = layout.routes[car.route].turns_left_from(from)
+      and signal.arrow(from) is :green
+      and car.must_decide_about(if car.progress is :approaching { 0.0 } else { stop_line_setback })
+    if is_at_arrow and layout.lets_left_turns_pass(from) and result is not :going {
+      any other in @coming {
+        is_in_way(other, car, layout) and not layout.routes[other.route].turns_left_from(from)
+      }
+    }
+  }
+
   route = layout.routes[car.route]
   street = route.entry.leg.street()
   match car.progress {
@@ -182,6 +196,14 @@ fn Traffic.decide(self, car: Car, layout: Layout, signal: Signal) -> Progress {
   }
 
   car.progress
+}
+
+// Whether the other would cross a left turner's path, and has been let in or has waited too long.
+spec fn is_in_way(other: Car, turner: Car, layout: Layout) -> Bool {
+  other.route < layout.routes.size
+    and turner.route < layout.routes.size
+    and layout.routes[turner.route].conflicts_with(layout.routes[other.route])
+    and (other.progress is not :approaching or other.wait.goes_before(turner.wait, true))
 }
 
 fn needs_gap(route: Route, signal: Signal) -> Bool {
