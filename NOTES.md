@@ -1,7 +1,7 @@
 # Notes
 
 ## Open questions
-- Should oncoming left turns always be able to use their arrow at the same time? Their paths are the same as without arrows, and at a small intersection, such as a four-lane street and a two-lane one, they have no room to pass. Rule 7 comes first, so one leg waits behind its line for the other, even on a green arrow.
+None.
 
 ## Rules that must always hold
 1. Through traffic on the two streets never has green together.
@@ -15,6 +15,7 @@
 9. The lesson is the one that the trainer set up.
 10. An arrow is never green or yellow together with an ordinary green or yellow, the other street's arrow, or a pedestrian phase.
 11. A setup without arrows gives the same lights, sounds and reviews as it did before there were arrows.
+12. On a green arrow, a left turner never waits for an oncoming left turner.
 
 ## Other rules
 ### Roads and drivers
@@ -24,7 +25,11 @@
 - Vehicles arrive at random, 250 m out, and never change lanes. If a queue reaches that far, they wait out of earshot. They don't fade in or out, and no background is refused for being too quiet to hide that.
 - Drivers don't yield to the learner, even during the walk signal. So a fault is a mistake in listening, and says nothing about who had the right of way.
 - A driver who is turning left on an ordinary green pulls past the stop line to wait for a gap, and finishes the turn once the green ends. The cross street waits for them.
-- On a green arrow, left turners need no gap, and drivers turning right on red give way to them. Its yellow is like any other. They still wait, behind the stop line, for anyone who already has the way across their path. Where oncoming left turns have no room to pass each other, that includes those.
+- On a green arrow, left turners need no gap, and drivers turning right on red give way to them. Its yellow is like any other. They still wait, behind the stop line, for anyone who already has the way across their path.
+- On a street with arrows, oncoming left turners pass in front of each other and never wait for each other, on the arrow or the green. Their paths stay at least 2.5 m apart, and each is in the middle of its own lane at both crosswalks.
+- To pass, a driver cuts the corner just enough to stay 1.25 m to their own side of the intersection's diagonal, whether or not anyone is coming. Nobody cuts it where there's room already, or where the oncoming leg has no left turns. Bearings and loudness follow the path that's driven.
+- A driver who cuts the corner doesn't take turns with one who's turning right around it. Their paths stay over 2 m apart, which is a car's width.
+- On a street without arrows nobody cuts the corner, and oncoming left turners take turns where they have no room to pass.
 - The trainer chooses whether a street with arrows also lets left turns go through gaps on its green. A driver who may turn only on the arrow waits for it behind the stop line.
 - A driver who has stood at the stop line through one whole green is let through by those who would turn left across their path. After two, or after two minutes of green in all, everyone who would cross it gives way, even at a green light. Whoever has waited longer goes first.
 - In those rules, the arrow is the green of a driver who may turn only on it. For one who may also turn on the ordinary green, only that one counts. Drivers give way to a long wait even on a green arrow.

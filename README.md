@@ -73,7 +73,7 @@ A review also gives the surge, each close call, and whether each vehicle was aud
 
 To give a street left-turn arrows, set its timing's `arrows`, as hosts/cpp/arrow_street.hpp does, and keep its left turns in lanes of their own. A timing that leaves `arrows` out has none, and `.arrows = {}` says so without a warning from `-Wextra`. `intersection.arrow(leg)` gives a leg's arrow. A review's `arrow` says whose would first show during the crossing, and when, and its `false_surge` judges the parallel left turners as one sound. That's never a surge, or grounds for a fault.
 
-Any setup that fits together is accepted, so watch for three things. Very slow, wide roads can keep a driver waiting many minutes. Oncoming left turns may have no room to pass each other, as with a four-lane street and a two-lane one, and then they use their arrow one leg at a time. And a very quiet background lets the learner hear vehicles appear and vanish 250 m out, where the sample's reach 27 dB.
+Any setup that fits together is accepted, so watch for two things. Very slow, wide roads can keep a driver waiting many minutes. And a very quiet background lets the learner hear vehicles appear and vanish 250 m out, where the sample's reach 27 dB.
 
 For the sample, a step takes a few microseconds and a review under a millisecond. With 3,000 vehicles on the widest roads and the slowest learner, a step takes about 0.5 ms and a review 5 to 8 s. Calls allocate memory, so keep them off a real-time audio thread.
 
@@ -93,6 +93,8 @@ These are proved of the calls that C++ makes, unless a line says otherwise. A pr
 
 **Traffic**
 - Two vehicles whose routes conflict never both have the way through the middle of the intersection. Which routes conflict, and that a driver without the way stays out, are only tested.
+- On a street with arrows, oncoming left turns never conflict. That their paths leave room is checked each time that a lesson begins. That such paths always exist, and are 2.5 m apart, is only tested.
+- When a left turner at a green arrow decides whether to go, they stay only for someone whose route conflicts with theirs, and who has been let in or has waited too long. That's never an oncoming left turner. That they then move off as if alone is only tested.
 
 **Sounds**
 - There's one sound for each vehicle on the road. A review judges the sounds that `sounds()` had to give at each step of the lesson, by the powers that their decibels were worked out from, over the setup's background. The conversion between decibels and power is only tested.

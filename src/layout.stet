@@ -42,6 +42,8 @@ pub data Road {
   mix: List<VehicleKind>,
 } where lanes.size <= max_lanes, lanes.is_empty() or not mix.is_empty()
 
+fn Road.has_left_turns(self) -> Bool { @lanes.any(lane => lane.left_per_hour > 0) }
+
 // Counts a leg's lanes from 0 at its center line.
 pub data LaneId { leg: Leg, index: Size }
 
@@ -81,6 +83,7 @@ pub type Route {
   // Whether it turns far enough short of the middle for an oncoming left turn to pass it.
   turns_short: Bool,
 }
+  claim @exit.leg == @entry.leg.after(@turn)
 
 data Waypoint { position: F64, point: Point }
 
@@ -120,16 +123,51 @@ pub spec fn Layout.lets_left_turns_pass(self, street: Street) -> Bool {
   }
 }
 
+// Whether each left turn from those streets is one that its road has, and turns short if it faces
+// another.
+spec fn Layout.turns_short_on(self, streets: [Street]) -> Bool {
+  every route in @routes {
+    leg = route.entry.leg
+    if route.turn is :left and streets.has(leg.street()) {
+      @road(leg).has_left_turns()
+        and (route.turns_short or not @road(leg.after(:through)).has_left_turns())
+    }
+  }
+}
+
 // The roads are in the order north, east, south, west.
-pub fn Layout.new(take roads: [Road; 4], lane_width: LaneWidth) -> Layout {
+pub fn Layout.new(
+  take roads: [Road; 4],
+  lane_width: LaneWidth,
+  arrow_streets: [Street] = [],
+) -> Layout {
+  claim if succeeds {
+    every street in arrow_streets { result.lets_left_turns_pass(street) }
+  }
+
   var layout = Layout { roads, lane_width }
   for leg in Leg.all {
+    invariant layout.turns_short_on(arrow_streets)
+
+    // On an arrow, left turners have to be able to pass the oncoming ones.
+    must_pass =
+      arrow_streets.has(leg.street()) and layout.road(leg.after(:through)).has_left_turns()
     for index in 0..layout.road(leg).lanes.size {
-      layout.entry_lanes.push(LaneId { leg, index })
+      invariant layout.turns_short_on(arrow_streets)
+
+      entry = LaneId { leg, index }
+      layout.entry_lanes.push(entry)
       for turn in Turn.all {
+        invariant layout.turns_short_on(arrow_streets)
+
         per_hour = layout.road(leg).lanes[index].flow(turn)
         if per_hour == 0 { continue }
-        route = layout.plan_route(LaneId { leg, index }, turn, per_hour)
+        route = if turn is :left and must_pass {
+          layout.plan_short_left_turn(entry, per_hour)
+        } else {
+          layout.plan_route(entry, turn, per_hour)
+        }
+
         layout.routes.push(route)
       }
     }
@@ -182,7 +220,19 @@ fn Layout.exit_for(self, entry: LaneId, turn: Turn) -> LaneId {
 const pieces_in_curve = 12
 const half_passing_width = 1.25
 
-fn Layout.plan_route(self, entry: LaneId, turn: Turn, per_hour: Flow) -> Route {
+// Cuts the corner no more than it takes to pass an oncoming left turn. In the narrowest lanes, a
+// few centimeters more would crowd a driver who's turning right around the same corner.
+fn Layout.plan_short_left_turn(self, entry: LaneId, per_hour: Flow) -> Route {
+  for thousandths in 0..=1000 {
+    route = @plan_route(entry, :left, per_hour, F64(thousandths) / 1000.0)
+    if route.turns_short { return route }
+  }
+
+  panic("a straight line between the lanes is at least 3 meters from the middle")
+}
+
+// A turn's `cut` goes from 0, for the whole curve, to 1, for a straight line across the box.
+fn Layout.plan_route(self, entry: LaneId, turn: Turn, per_hour: Flow, cut: F64 = 0.0) -> Route {
   exit = @exit_for(entry, turn)
   (entry_edge, entry_across) = (@box_edge(entry.leg), @lane_offset(entry))
   (exit_edge, exit_across) = (@box_edge(exit.leg), -@lane_offset(exit))
@@ -191,7 +241,8 @@ fn Layout.plan_route(self, entry: LaneId, turn: Turn, per_hour: Flow) -> Route {
 
   // A quadratic Bezier curve joins the two lanes, bending toward the place where their lines meet.
   bend = entry.leg.point(end.dot(entry.leg.point(1.0, 0.0)), entry_across)
-  control = if turn is :through { start.toward(end, 0.5) } else { bend }
+  halfway = start.toward(end, 0.5)
+  control = if turn is :through { halfway } else { bend.toward(halfway, cut) }
 
   var point = entry.leg.point(entry_edge + stop_line_setback, entry_across), position = 0.0
   var waypoints: List<Waypoint> = [Waypoint { position, point }]

@@ -53,7 +53,7 @@ fn full_layout(counts: [FewLanes; 4], lane_width: LaneWidth) -> Layout {
   Layout.new(roads, lane_width)
 }
 
-test "oncoming left turns pass each other only where there's room" {
+test "without arrows, oncoming left turns pass each other only where there's room" {
   (lanes, is_conflict) = each((1, true), (2, false))
   lefts = full_layout([lanes, lanes, lanes, lanes], 3.5).routes.filter(route => route.turn is :left)
   expect lefts[0].conflicts_with(lefts[2]) == is_conflict

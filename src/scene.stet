@@ -15,11 +15,9 @@ pub fn Scene.new(
   signal: Signal,
   take traffic: Traffic,
 ) -> Scene {
-  layout = Layout.new(roads, lane_width)
-  for street in Street.all {
-    if signal.timing(street).arrows is not none { layout.check_left_lanes(street) }
-  }
-
+  arrow_streets = Street.all.filter(street => signal.timing(street).arrows is not none)
+  layout = Layout.new(roads, lane_width, arrow_streets)
+  for street in arrow_streets { layout.check_left_lanes(street) }
   Scene { layout, detector_m, signal, traffic }
 }
 

@@ -8,7 +8,7 @@ import ./samples {
   AnyArrowScene, AnyScene, arrow_only, arrow_road, arrows_like, busy_road, car_at, has_collision,
   lane, plain_road, scene_of, usual,
 }
-import ./signal { Detected, Interval, Light, Timing, step_ms }
+import ./signal { Interval, Light, Timing, step_ms }
 import ./vehicle { Vehicle, VehicleKind, diesel_bus, gasoline_car }
 
 // Returns the longest that any vehicle took to get from its stop line into the box.
@@ -64,7 +64,6 @@ test "everyone gets through at a crawl, though the arrows too change at every st
 }
 
 test "an endless stream of oncoming left turners doesn't use up every one of a driver's arrows" {
-  // There's no room for the two turns to pass each other.
   nobody = plain_road(0, 0, 0)
   var scene = scene_of(
     [plain_road(100, 0, 0), nobody, plain_road(3600, 0, 0), nobody],
@@ -253,44 +252,4 @@ test "oncoming left turners move off together at the smallest intersection" {
     :east,
     gasoline_car(0, 1),
   )
-}
-
-// A left turner some way behind the one in front, or behind the stop line.
-data AnyTurner { kind: VehicleKind, is_oncoming: Bool, room_m: u8 }
-
-// Returns where one leg's vehicles are at each step of an arrow that stays green.
-fn Scene.positions_on_arrow(take self, leg: Leg) -> List<List<F64>> {
-  List.filled_by(30_000 / step_ms, _ => {
-    @traffic.step(@layout, @signal)
-    @traffic.cars().filter(car => car.vehicle.from == leg).map(car => car.position)
-  })
-}
-
-test "left turners on a green arrow drive just as they would with no oncoming ones" (
-  any_scene: AnyArrowScene,
-  leg: Leg,
-  turners: [AnyTurner; 6],
-) {
-  set_time_limit(120s)
-  street = leg.street()
-  var empty = AnyArrowScene { ..any_scene, without_arrows: street.other() }.scene()
-  while empty.signal.arrow(street) is not :green {
-    empty.signal.step(Detected {
-      north_south: false,
-      east_west: false,
-      north_south_left: true,
-      east_west_left: true,
-    })
-  }
-
-  var both = empty, alone = empty, rears = [0.0, 0.0]
-  for AnyTurner { kind, is_oncoming, room_m } in turners {
-    (from, queue) = if is_oncoming { (leg.after(:through), 1) } else { (leg, 0) }
-    car = Car { ..car_at(empty.layout, from, :left, rears[queue] - F64(room_m % 16)), kind }
-    rears[queue] = car.rear() - 2.0
-    both.traffic.add(car)
-    if not is_oncoming { alone.traffic.add(car) }
-  }
-
-  expect both.positions_on_arrow(leg) == alone.positions_on_arrow(leg)
 }

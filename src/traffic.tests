@@ -1,8 +1,9 @@
 import ./compass { Leg, Turn }
 import ./layout { LaneWidth, Road }
 import ./samples {
-  AnyRoad, arrow_only, arrow_scene, busy_road, car_at, empty_scene, has_collision, lane, place,
-  plain_road, scene_of, turn_north_south_arrow, turn_north_south_green, usual, with_arrows,
+  AnyArrowScene, AnyRoad, arrow_only, arrow_scene, busy_road, car_at, empty_scene, has_collision,
+  lane, place, plain_road, scene_of, turn_north_south_arrow, turn_north_south_green, usual,
+  with_arrows,
 }
 import ./scene { Scene }
 import ./signal { Timing }
@@ -215,8 +216,8 @@ test "a driver turning right on red gives way to a near left turner with the arr
   expect scene.ids_past_box() == if is_gap { [right, left] } else { [left, right] }
 }
 
-test "oncoming left turners share an arrow, together if there's room and otherwise in turn" {
-  (side_lanes, is_room) = each((2, true), (1, false))
+test "oncoming left turners share an arrow, however narrow the side street is" {
+  side_lanes = each(2, 1)
   side = Road {
     ..plain_road(0, 0, 0),
     lanes: List.filled(side_lanes, lane(0, 0, 0)),
@@ -229,9 +230,51 @@ test "oncoming left turners share an arrow, together if there's room and otherwi
   for from in [Leg.north, Leg.south] { _ = place(edit scene, from, :left, 0.0, 0.0) }
 
   scene.hold(3)
-  expect scene.traffic.coming.count(car => car.position > 0.0) == if is_room { 2 } else { 1 }
+  expect scene.traffic.coming.count(car => car.position > 0.0) == 2
   scene.hold(12)
   expect scene.ids_past_box().size == 2
+}
+
+// A left turner some way behind the one in front, or behind the stop line.
+data AnyTurner { kind: VehicleKind, is_oncoming: Bool, room_m: u8 }
+
+// Returns where one leg's vehicles are at each step of an arrow that stays green. Those who
+// arrive are sent away, since one who turns right on red may rightly hold a left turner.
+fn Scene.positions_on_arrow(take self, leg: Leg) -> List<List<F64>> {
+  List.filled_by(30_000 / step_ms, _ => {
+    @traffic.step(@layout, @signal)
+    @traffic.coming.retain(car => car.vehicle.id == 0)
+    @traffic.cars().filter(car => car.vehicle.from == leg).map(car => car.position)
+  })
+}
+
+test "left turners on a green arrow drive just as they would with no oncoming ones" (
+  any_scene: AnyArrowScene,
+  leg: Leg,
+  turners: [AnyTurner; 6],
+) {
+  set_time_limit(120s)
+  street = leg.street()
+  var empty = AnyArrowScene { ..any_scene, without_arrows: street.other() }.scene()
+  while empty.signal.arrow(street) is not :green {
+    empty.signal.step(Detected {
+      north_south: false,
+      east_west: false,
+      north_south_left: true,
+      east_west_left: true,
+    })
+  }
+
+  var both = empty, alone = empty, rears = [0.0, 0.0]
+  for AnyTurner { kind, is_oncoming, room_m } in turners {
+    (from, queue) = if is_oncoming { (leg.after(:through), 1) } else { (leg, 0) }
+    car = Car { ..car_at(empty.layout, from, :left, rears[queue] - F64(room_m % 16)), kind }
+    rears[queue] = car.rear() - 2.0
+    both.traffic.add(car)
+    if not is_oncoming { alone.traffic.add(car) }
+  }
+
+  expect both.positions_on_arrow(leg) == alone.positions_on_arrow(leg)
 }
 
 // Returns a scene whose north-south green has rested for a minute, with a car coming to turn left.
