@@ -121,7 +121,8 @@ These are proved of the calls that C++ makes, unless a line says otherwise. A pr
 - A whole surge's margin, and why an unheard one was unheard. The whole account is checked against a slow model, over generated lessons.
 - That going on the arrow is always faulted when its traffic was audible, that a vehicle left from an earlier green or arrow doesn't count, and the false surge's margin. These are checked against slow models too.
 - That a mixed lane is refused on a street with arrows.
-- That a setup without arrows gives the lights, sounds and reviews that it did before there were arrows. Three ten-minute lessons are pinned.
+- That a left turn which cuts the corner is in the middle of its lane at both crosswalks, is heard where it drives, and stays a car's width from everyone who doesn't take turns with it. That arrows change no other route.
+- That a setup without arrows gives the lights, sounds and reviews that it did before there were arrows. Three ten-minute lessons are pinned, and so is the second sample.
 - Green and arrow extension, queues, turning through gaps and on arrows, bearings and loudness.
 - The C++ wrapper.
 

@@ -7,8 +7,8 @@ import ./src/hearing { Hearing, WholeSound }
 import ./src/layout { LaneId, SpeedLimit }
 import ./src/review { Mistake, Verdict }
 import ./src/samples {
-  AnyArrowScene, AnyScene, arrow_only, arrow_road, busy_road, car_at, lane, place, plain_road,
-  scene_of, usual, usual_arrows, with_arrows,
+  AnyArrowScene, AnyScene, arrow_only, arrow_road, arrow_scene, busy_road, car_at, lane, place,
+  plain_road, scene_of, usual, usual_arrows, with_arrows,
 }
 import ./src/signal { Arrows }
 import ./src/vehicle { Vehicle, VehicleKind, diesel_bus, electric_car, gasoline_car }
@@ -444,6 +444,31 @@ test "both legs use their arrows for 20 minutes, where a four-lane street meets 
 fn distance_from(sound: Sound, walked_m: F64) -> F64 {
   angle = sound.bearing.to_radians()
   (sound.distance_m * angle.sin()).hypot(sound.distance_m * angle.cos() - walked_m)
+}
+
+test "a left turn is heard cutting the corner, and then in the middle of the exit lane" {
+  var scene = arrow_scene(arrow_only)
+  _ = place(edit scene, :north, :left, 0.0, 0.0)
+  turner = scene.traffic.coming[0].vehicle
+  var intersection = lesson_in(scene, :east, background_db)
+
+  // The learner faces north, 11.5 m east and 4 m south of the middle of the intersection.
+  var nearest_m = F64.infinity(), steps_on_crosswalk = 0
+  for _ in 0..12_000 by step_ms {
+    intersection.step()
+    sound = intersection.sound_of(turner)
+    east = 11.5 + sound.distance_m * sound.bearing.to_radians().sin()
+    north = -4.0 + sound.distance_m * sound.bearing.to_radians().cos()
+    nearest_m = min(nearest_m, (east + north) / 2.0.sqrt())
+    if 10.0 <= east <= 13.0 {
+      expect north.is_near(-1.75, 0.000_001)
+      steps_on_crosswalk += 1
+    }
+  }
+
+  // That's from the diagonal between this turn and the oncoming one. The whole curve's is 0.95 m.
+  // Steps are 0.3 m apart, so they can miss the nearest point by a centimeter or two.
+  expect 1.25 <= nearest_m < 1.27 and steps_on_crosswalk > 5
 }
 
 test "reviews foresee the traffic and the lights that really come" {

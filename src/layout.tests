@@ -159,6 +159,34 @@ test "with arrows, oncoming left turns pass 2.5 m apart and crowd nobody, on any
   check_room(entries.map(n => Int(n)), exits.map(n => Int(n)), width, has_arrows)
 }
 
+test "arrows change a route only in the box, and only if it had no room for an oncoming left turn" (
+  entries: [FewOrNone; 4],
+  exits: [FewOrNone; 4],
+  width: LaneWidth,
+  has_arrows: [Bool; 2],
+) {
+  roads = lopsided_roads(entries.map(n => Int(n)), exits.map(n => Int(n)), has_arrows)
+  plain = Layout.new(roads, width).routes
+  for index, route in arrow_layout(roads, width, has_arrows).routes {
+    (before, leg) = (plain[index], route.entry.leg)
+    had_no_room = route.turn is :left and plain.any(other => {
+      other.turn is :left
+        and other.entry.leg == leg.after(:through)
+        and other.conflicts_with(before)
+    })
+
+    if not (had_no_room and has_arrows[Int(leg.street())]) { expect route == before }
+
+    // Each crosswalk is within four meters of the box.
+    for meters in [0.0, 1.0, 2.5, 4.0] {
+      expect route.point_at(meters).distance_to(before.point_at(meters)) < 1e-6
+      expect route.point_at(route.box_end + meters)
+          .distance_to(before.point_at(before.box_end + meters))
+        < 1e-6
+    }
+  }
+}
+
 test "with arrows, oncoming left turns pass 2.5 m apart and crowd nobody, on the smallest roads" {
   set_time_limit(120s)
   lanes = [each(1..=3), each(1..=3), each(1..=3), each(1..=3)]

@@ -230,9 +230,9 @@ pub fn empty_scene() -> Scene {
 }
 
 // Returns an empty intersection whose north-south street has arrows, and lanes to suit.
-pub fn arrow_scene(timing: Timing = with_arrows) -> Scene {
+pub fn arrow_scene(timing: Timing = with_arrows, lane_width: LaneWidth = 3.5) -> Scene {
   (main, side) = (arrow_road(1, 1, 1), plain_road(1, 1, 1))
-  scene_of([main, side, main, side], north_south: timing)
+  scene_of([main, side, main, side], 1, lane_width, timing)
 }
 
 // Runs the signal alone, with a north-south left turner detected, until their arrow is as given.

@@ -5,8 +5,8 @@ import ./car { Car }
 import ./compass { Leg, Point }
 import ./layout { Road, stop_line_setback }
 import ./samples {
-  AnyArrowScene, AnyScene, arrow_only, arrow_road, arrows_like, busy_road, car_at, has_collision,
-  lane, plain_road, scene_of, usual,
+  AnyArrowScene, AnyScene, arrow_only, arrow_road, arrow_scene, arrows_like, busy_road, car_at,
+  has_collision, lane, plain_road, scene_of, turn_north_south_arrow, usual,
 }
 import ./signal { Interval, Light, Timing, step_ms }
 import ./vehicle { Vehicle, VehicleKind, diesel_bus, gasoline_car }
@@ -190,12 +190,6 @@ test "vehicles never drive through each other, with arrows" (any_scene: AnyArrow
   check_for_collisions(any_scene.scene())
 }
 
-// Returns an empty four-lane street with arrows, where it meets a two-lane one.
-fn four_lanes_and_two(lane_width: LaneWidth = 3.5) -> Scene {
-  (main, side) = (arrow_road(1, 1, 1), plain_road(1, 1, 1))
-  scene_of([main, side, main, side], lane_width: lane_width, north_south: arrow_only)
-}
-
 // Stands a vehicle at each of those legs' stop lines, to turn left.
 fn Scene.with_left_turners(take self, legs: [Leg], kind: VehicleKind) -> Scene {
   for leg in legs {
@@ -238,11 +232,11 @@ fn check_passing(scene: Scene, leg: Leg, kind: VehicleKind) {
 }
 
 test "oncoming left turners move off together, where a four-lane street meets a two-lane one" {
-  check_passing(four_lanes_and_two(), :north, gasoline_car(0, 1))
+  check_passing(arrow_scene(arrow_only), :north, gasoline_car(0, 1))
 }
 
 test "oncoming buses turn left together, in the narrowest lanes" {
-  check_passing(four_lanes_and_two(2.5), :north, diesel_bus(0, 1))
+  check_passing(arrow_scene(arrow_only, 2.5), :north, diesel_bus(0, 1))
 }
 
 test "oncoming left turners move off together at the smallest intersection" {
@@ -252,4 +246,37 @@ test "oncoming left turners move off together at the smallest intersection" {
     :east,
     gasoline_car(0, 1),
   )
+}
+
+test "oncoming left turners both wait for a bus that's still in the box, and then both go" {
+  var scene = arrow_scene(arrow_only).with_left_turners([:north, :south], gasoline_car(0, 1))
+  bus = Car { ..car_at(scene.layout, :east, :through, 20.0, 2.0), kind: diesel_bus(0, 1) }
+  scene.traffic.add(Car { ..bus, haste: 0.15, progress: :going })
+
+  var held_ms = 0
+  while scene.traffic.leaving.is_empty() {
+    scene.step()
+    expect scene.traffic.coming[..2].all(car => car.position <= 0.0)
+    if scene.signal.arrow(:north_south) is :green { held_ms += step_ms }
+  }
+
+  expect held_ms > 4_000
+  for _ in 0..1_500 by step_ms { scene.step() }
+  expect scene.traffic.coming.map(car => car.position > 0.0) == [true, true]
+}
+
+test "a driver turns right on red inside a left turn that cuts the corner, and nobody touches" {
+  var scene =
+    arrow_scene(arrow_only, each(3.5, 2.5)).with_left_turners([:north, :south], gasoline_car(0, 1))
+  turn_north_south_arrow(edit scene, :green)
+  scene.traffic.add(car_at(scene.layout, :east, :right, 0.0))
+
+  var is_shared = false
+  for _ in 0..10_000 by step_ms {
+    scene.step()
+    expect not has_collision(scene)
+    if scene.traffic.coming.count(car => scene.is_in_box(car)) == 3 { is_shared = true }
+  }
+
+  expect is_shared and scene.traffic.leaving.size == 3
 }

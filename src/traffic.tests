@@ -235,6 +235,28 @@ test "oncoming left turners share an arrow, however narrow the side street is" {
   expect scene.ids_past_box().size == 2
 }
 
+test "oncoming left turners don't wait for each other on the ordinary green either" {
+  var scene = arrow_scene()
+  turn_north_south_green(edit scene)
+  for from in [Leg.north, Leg.south] { _ = place(edit scene, from, :left, 0.0, 0.0) }
+
+  scene.hold(5)
+  [north, south] = scene.traffic.coming else panic("both are turning")
+  expect north.position == south.position and north.position > stop_line_setback + 1.0
+}
+
+test "left turners on a green arrow give way to a long wait across their path" {
+  (from, is_north_held, is_south_held) = each((Leg.east, true, true), (Leg.south, true, false))
+  var scene = arrow_scene(arrow_only)
+  _ = place(edit scene, from, :through, 0.0, 0.0)
+  for light in [Light.red, Light.green, Light.red] { scene.traffic.coming[0].wait.add_step(light) }
+  turn_north_south_arrow(edit scene, :green)
+  for leg in [Leg.north, Leg.south] { _ = place(edit scene, leg, :left, 0.0, 0.0) }
+
+  scene.hold(3)
+  expect scene.traffic.coming[1..].map(car => car.position <= 0.0) == [is_north_held, is_south_held]
+}
+
 // A left turner some way behind the one in front, or behind the stop line.
 data AnyTurner { kind: VehicleKind, is_oncoming: Bool, room_m: u8 }
 
