@@ -27,7 +27,7 @@ None.
 - A driver who is turning left on an ordinary green pulls past the stop line to wait for a gap, and finishes the turn once the green ends. The cross street waits for them.
 - On a green arrow, left turners need no gap, and drivers turning right on red give way to them. Its yellow is like any other. They still wait, behind the stop line, for anyone who already has the way across their path.
 - On a street with arrows, oncoming left turners pass in front of each other and never wait for each other, on the arrow or the green. Their paths stay at least 2.5 m apart, and each is in the middle of its own lane at both crosswalks.
-- To pass, a driver cuts the corner just enough to stay 1.25 m to their own side of the intersection's diagonal, whether or not anyone is coming. Nobody cuts it where there's room already, or where the oncoming leg has no left turns. Bearings and loudness follow the path that's driven.
+- To pass, a driver cuts the corner just enough to stay 1.25 m to their own side of the intersection's diagonal, whether or not anyone is coming. Nobody cuts it if their whole curve already does, or if the oncoming leg has no left turns. Bearings and loudness follow the path that's driven.
 - A driver who cuts the corner doesn't take turns with one who's turning right around it. Their paths stay over 2 m apart, which is a car's width.
 - On a street without arrows nobody cuts the corner, and oncoming left turners take turns where they have no room to pass.
 - The trainer chooses whether a street with arrows also lets left turns go through gaps on its green. A driver who may turn only on the arrow waits for it behind the stop line.
