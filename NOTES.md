@@ -1,14 +1,14 @@
 # Notes
 
 ## Open questions
-None.
+- Is it right that a pedestrian phase delays the trainer's `end_green`? The ticket waits only for the green's minimum, but SPEC.md says that a pedestrian phase is never cut short. So the call is kept, and the yellow comes when the flashing ends. In the second sample, that's up to 6 s after the minimum.
 
 ## Rules that must always hold
 1. Through traffic on the two streets never has green together.
 2. A pedestrian phase is never cut short: the walk and flashing signals each run their whole time, and the street being crossed has red throughout.
 3. A vehicle is called audible only if it rose above the surrounding noise.
 4. The learner is never faulted for missing a vehicle that didn't, by itself.
-5. The review judges the same sounds that the learner was given, and the same traffic that would really have come.
+5. The review judges the same sounds that the learner was given, and the same lights and traffic that would really have come, even once the trainer has asked to end a green.
 6. Nobody waits forever. A driver who waits at a red light, for an arrow, or to turn left, gets to go, and a press of the push button brings a walk signal.
 7. Vehicles never drive through each other.
 8. A surge, or a false surge, is called audible exactly when its vehicles together were above everything else for half a second, in the sounds that the learner was given. That never makes one of them audible by itself.
@@ -16,6 +16,7 @@ None.
 10. An arrow is never green or yellow together with an ordinary green or yellow, the other street's arrow, or a pedestrian phase.
 11. A setup without arrows gives the same lights, sounds and reviews as it did before there were arrows.
 12. On a green arrow, a left turner never waits for an oncoming left turner.
+13. A lesson that never calls `end_green` gives the same lights, sounds and reviews as it did before there was such a call.
 
 ## Other rules
 ### Roads and drivers
@@ -40,6 +41,9 @@ None.
 ### Signals
 - Time moves in steps of 50 ms, and each signal time is rounded up to a whole step.
 - A green rests until someone else is waiting, and its maximum counts from then. A pedestrian phase holds it past the maximum.
+- The trainer can end the green that's showing, on either street, whoever is detected or waiting. It turns yellow at the first step at which it has had its minimum and any pedestrian phase beside it is over, even one on a crosswalk that isn't the learner's.
+- That call is for the one green, and a second adds nothing. During a yellow, a red all round or an arrow, it does nothing and isn't remembered. Nothing that's shown or heard changes until the next step.
+- The other street then has its turn as usual, even if nobody is there. Its green may then rest, like any other.
 - The trainer's times stand, even if they're too short for the traffic. Drivers then give way to one who has waited too long, so a street can now and then have a green with no surge.
 - A walk signal begins only at the start of a green, where a surge can announce it. A press during that green, even during its walk signal, asks for the next one.
 - A street may have left-turn arrows, with their own minimum, maximum, extension, yellow and red all round. A setup that doesn't mention them has none.
@@ -64,6 +68,7 @@ None.
 - A vehicle counts as turning on an arrow while it's moving, from when it has the way until it's 50 m past. One that an earlier green or arrow let in doesn't count.
 - The learner runs out of time if the cross traffic's green, or an arrow, would begin before they're across.
 - Running out of time is a fault only if the walk signal isn't on, and the surge's first vehicle became audible by itself over four seconds ago. The surge's whole sound is never grounds for a fault.
+- A review made after the trainer has asked to end a green goes by the shorter green. So the call can make a learner late, and at fault, though they couldn't hear it.
 - A moment can be clear with no walk signal and no surge. The review reports both, so that the trainer can tell judgment from luck.
 
 ### Surges
