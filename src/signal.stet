@@ -81,12 +81,16 @@ pub type Signal {
   held_ms: Int = 0,
   // How long someone has been waiting for this green to end.
   waited_ms: Int = 0,
+  // Whether the trainer has asked for this green to end.
+  is_end_requested: Bool = false,
 }
   claim @served_walk is :dont_walk or (@served_light is :green and not @is_serving_arrow)
   claim if @is_serving_arrow { @timings[Int(@served)].arrows is not none }
   claim @light_age_ms >= 0 and @walk_age_ms >= 0 and @waited_ms >= 0
   // Only time changes what the signal shows.
   claim every pub method except [step] { shows_the_same(old self, self) }
+  // Only the trainer asks for a green to end, and only time answers.
+  claim every pub method except [step, end_green] { @is_end_requested == old @is_end_requested }
 
 // Begins with red all round. The north-south street gets the first green.
 pub fn Signal.new(north_south: Timing, east_west: Timing) -> Signal {
@@ -145,6 +149,13 @@ pub fn Signal.request_walk_beside(edit self, street: Street) {
   @is_walk_requested[Int(street)] = true
 }
 
+// Asks for the ordinary green that's showing, if there is one, to turn yellow as soon as it can.
+pub fn Signal.end_green(edit self) {
+  claim @is_walk_requested == old @is_walk_requested
+
+  if @light(@served) is :green { @is_end_requested = true }
+}
+
 // **No conflicting greens.** While one street has green, yellow or a pedestrian phase beside it,
 // the other has red.
 pub proof fn streets_take_turns(signal: Signal, a: Street, b: Street) {
@@ -196,9 +207,10 @@ pub spec fn keeps_lights(before: Signal, after: Signal) -> Bool {
   }
 }
 
-// Nothing differs but the presses of the push button.
+// Nothing differs but the presses of the push button, and a request to end the green.
 pub spec fn shows_the_same(before: Signal, after: Signal) -> Bool {
-  identical(after, Signal { ..before, is_walk_requested: after.is_walk_requested })
+  Signal { is_walk_requested, is_end_requested, .. } = after
+  identical(after, Signal { ..before, is_walk_requested, is_end_requested })
 }
 
 // The longest that a street's green, yellow and red all round can take while someone is waiting.
@@ -317,7 +329,9 @@ pub fn Signal.step(edit self, detected: Detected) {
     :green => {
       @hold(@is_green_in_use(detected), timing.extension_ms)
       @waited_ms = if @is_anyone_waiting(detected) { @waited_ms + step_ms } else { 0 }
-      if @is_green_over(timing) { (@served_light, @light_age_ms) = (:yellow, 0) }
+      if @is_green_over(timing) {
+        (@served_light, @light_age_ms, @is_end_requested) = (:yellow, 0, false)
+      }
     }
     :yellow => if @light_age_ms >= timing.yellow_ms { (@served_light, @light_age_ms) = (:red, 0) }
     :red => if @light_age_ms >= timing.all_red_ms { @serve(@served.other(), detected) }
@@ -375,7 +389,7 @@ fn Signal.is_anyone_waiting(self, detected: Detected) -> Bool {
 
 fn Signal.is_green_over(self, timing: Timing) -> Bool {
   if @served_walk is not :dont_walk or @light_age_ms < timing.min_green_ms { return false }
-  @waited_ms > 0 and (@held_ms == 0 or @waited_ms >= timing.max_green_ms)
+  @is_end_requested or (@waited_ms > 0 and (@held_ms == 0 or @waited_ms >= timing.max_green_ms))
 }
 
 fn Signal.serve(edit self, street: Street, detected: Detected) {

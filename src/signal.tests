@@ -157,10 +157,52 @@ test "a left turner who needs the arrow is waiting, so the green's maximum count
   expect signal.time_light(Detected { ..through_only, north_south_left: true }) == green_ms
 }
 
+test "an ended green turns yellow at the next step or at its minimum, whoever is detected" {
+  (called_ms, yellow_ms) = each((0, 5_000), (4_900, 5_000), (4_950, 5_000), (5_000, 5_050))
+  detected = each(nobody, through_only, both)
+  var signal = fresh_green()
+  for _ in 0..called_ms by step_ms { signal.step(detected) }
+  signal.end_green()
+  expect signal.light(:north_south) == :green
+  expect signal.time_light(detected) == yellow_ms - called_ms
+}
+
+test "an ended green waits for its whole pedestrian phase, and no longer" {
+  called_ms = each(0, 6_000, 7_000, 24_950)
+  var signal = fresh_green(Timing { ..usual, has_automatic_walk: true })
+  for _ in 0..called_ms by step_ms { signal.step(through_only) }
+  signal.end_green()
+  expect signal.time_light(through_only) == 25_000 - called_ms
+}
+
+test "only that green is ended, so the other street's then rests though nobody is there" {
+  var signal = fresh_green()
+  signal.end_green()
+  for _ in 0..2 { _ = signal.time_light(nobody) }
+  expect signal.time_light(nobody) is none and signal.light(:east_west) == :green
+
+  expect signal.time_light(through_only) == step_ms + usual.yellow_ms + usual.all_red_ms
+  expect signal.time_light(through_only) is none
+}
+
+test "ending a green does nothing during a yellow, a red all round or an arrow" {
+  var signal = Signal.new(with_arrows, with_arrows), greens = 0
+  for _ in 0..120_000 by step_ms {
+    var ended = copy signal
+    ended.end_green()
+    has_green = Street.all.any(street => signal.light(street) is :green)
+    expect (ended != signal) == has_green
+    signal.step(Detected { ..all_but_left, north_south_left: true })
+    if not has_green and Street.all.any(street => signal.light(street) is :green) { greens += 1 }
+  }
+
+  expect greens == 3
+}
+
 // These are short, and not whole steps, so that a run has many cycles and has to round.
 type Short = Int where 1 <= it <= 400
 data ShortTiming { times: [Short; 7], is_always_served: Bool, has_automatic_walk: Bool }
-data Event { detected: Detected, press: Street?, steps: Short }
+data Event { detected: Detected, press: Street?, ends_green: Bool, steps: Short }
 
 fn ShortTiming.timing(self) -> Timing {
   Timing {
@@ -191,6 +233,8 @@ test "a stopwatch finds no pedestrian phase short and no wait endless" (
       signal.request_walk_beside(pressed)
       if pressed == street { walker_ms = walker_ms else 0 }
     }
+
+    if event.ends_green { signal.end_green() }
 
     for _ in 0..event.steps {
       signal.step(event.detected)
@@ -229,6 +273,34 @@ test "a green lasts for its minimum, and then just as long as detected vehicles 
     expect signal.light(:north_south) == if is_over { Light.yellow } else { Light.green }
     if is_over { break }
   }
+}
+
+test "an ended green lasts just until its minimum and its pedestrian phase are over" (
+  short: ShortTiming,
+  before: List<Detected>,
+  after: List<(Detected, Bool)>,
+) {
+  timing = short.timing()
+  walk_ms = timing.walk_ms.round_up(step_ms) + timing.flashing_ms.round_up(step_ms)
+  end_ms = max(timing.min_green_ms, if timing.has_automatic_walk { walk_ms } else { 0 })
+  var signal = fresh_green(timing), ms = 0
+
+  // Nobody is waiting yet, so the green is still there for the call.
+  for detected in before {
+    signal.step(Detected { ..detected, east_west: false, east_west_left: false })
+    ms += step_ms
+  }
+
+  signal.end_green()
+  for (detected, calls_again) in after + List.filled(20, (through_only, false)) {
+    if calls_again { signal.end_green() }
+    signal.step(detected)
+    ms += step_ms
+    expect signal.light(:north_south) == if ms >= end_ms { Light.yellow } else { Light.green }
+    if ms >= end_ms { break }
+  }
+
+  expect signal.time_light(nobody) == timing.yellow_ms.round_up(step_ms)
 }
 
 test "an arrow lasts for its minimum, and then just as long as detected left turners hold it" (
