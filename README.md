@@ -71,6 +71,8 @@ A review assumes that you played the first sounds and every step's at their leve
 
 A review also gives the surge, each close call, and whether each vehicle was audible, too quiet, or masked and by what. People hear a surge as one swell, so `surge->whole` judges its vehicles together, as one sound. `surge->account` judges its first vehicle alone, and only that can make the learner late. NOTES.md has the exact rules.
 
+To move the lights on, as when you've talked a crossing over, call `intersection.end_green()`. It ends the green that's showing, on either street, however many vehicles are detected and even if nobody is waiting. That turns yellow at the next step, or once it has had its minimum and any pedestrian phase is over, and the lights then go on as usual. The call is for that one green, and does nothing during a yellow, a red all round or an arrow. Nothing that's shown or heard changes until the next step, but a review takes account of the call at once, so a moment that was clear can become late.
+
 To give a street left-turn arrows, set its timing's `arrows`, as hosts/cpp/arrow_street.hpp does, and keep its left turns in lanes of their own. A timing that leaves `arrows` out has none, and `.arrows = {}` says so without a warning from `-Wextra`. `intersection.arrow(leg)` gives a leg's arrow. A review's `arrow` says whose would first show during the crossing, and when, and its `false_surge` judges the parallel left turners as one sound. That's never a surge, or grounds for a fault.
 
 Any setup that fits together is accepted, so watch for two things. Very slow, wide roads can keep a driver waiting many minutes. And a very quiet background lets the learner hear vehicles appear and vanish 250 m out, where the sample's reach 27 dB.

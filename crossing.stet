@@ -195,6 +195,11 @@ export fn Intersection.request_walk(edit self) {
   @scene.signal.request_walk_beside(@crosswalk.parallel_street())
 }
 
+// Ends the green that's showing, on either street, whoever is detected or waiting. It turns yellow
+// at the next step, or once it has had its minimum and any pedestrian phase is over. This does
+// nothing during a yellow, a red all round or an arrow.
+export fn Intersection.end_green(edit self) { @scene.signal.end_green() }
+
 // Returns the sound of every vehicle on the road, to be played until the next step.
 export fn Intersection.sounds(self) -> List<Sound> {
   // **The same sounds.** These are the ones that a review will judge, at the powers that it uses.

@@ -77,6 +77,8 @@ class Intersection {
 
   void request_walk() { check(crossing_try_Intersection_request_walk(heap_.get(), &handle_)); }
 
+  void end_green() { check(crossing_try_Intersection_end_green(heap_.get(), &handle_)); }
+
   std::vector<crossing_Sound> sounds() const {
     crossing_SoundList list;
     check(crossing_try_Intersection_sounds(heap_.get(), &handle_, &list));

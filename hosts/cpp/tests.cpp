@@ -4,6 +4,7 @@
 #include <cstdio>
 #include <cstdlib>
 #include <map>
+#include <set>
 
 #include "arrow_street.hpp"
 #include "intersection.hpp"
@@ -229,8 +230,15 @@ void an_arterials_surges_are_heard_whole_though_their_cars_mask_each_other() {
   EXPECT(surges > 40 && heard_alone < 0.8 * surges && heard_whole > 0.95 * surges);
 }
 
+// When the push button is pressed, and when the trainer ends a green.
+struct Calls {
+  std::set<int> request_walk_ms = {}, end_green_ms = {};
+};
+
+const Calls kPresses{.request_walk_ms = {0, 100'000, 200'000, 300'000, 400'000, 500'000}};
+
 // Boils ten minutes of a lesson's lights, sounds and reviews down to one number.
-uint64_t digest_of(const crossing_Setup &setup) {
+uint64_t digest_of(const crossing_Setup &setup, const Calls &calls = kPresses) {
   uint64_t digest = 0;
   auto add = [&](auto... numbers) {
     ((digest = digest * 1'000'003 + std::llround(100.0 * numbers)), ...);
@@ -243,7 +251,8 @@ uint64_t digest_of(const crossing_Setup &setup) {
 
   crossing::Intersection intersection(setup);
   for (int step = 0; step < 600 * kStepsPerSecond; step++) {
-    if (step % (100 * kStepsPerSecond) == 0) intersection.request_walk();
+    if (calls.request_walk_ms.contains(step * crossing_step_ms)) intersection.request_walk();
+    if (calls.end_green_ms.contains(step * crossing_step_ms)) intersection.end_green();
     intersection.step();
     add(intersection.light(crossing_Leg_north), intersection.light(crossing_Leg_east),
         intersection.walk_signal());
@@ -301,6 +310,134 @@ void the_second_sample_lesson_stays_as_it_was() {
   EXPECT(digest_of(arrow_street(1)) == 12003880003561335538u);
 }
 
+// A lesson with a clock.
+struct Lesson : crossing::Intersection {
+  using Intersection::Intersection;
+  int now_ms = 0;
+
+  void tick() {
+    step();
+    now_ms += crossing_step_ms;
+  }
+
+  void run_to(int ms) {
+    while (now_ms < ms) tick();
+  }
+
+  void end_green_at(int ms) {
+    run_to(ms);
+    end_green();
+  }
+
+  // Runs until the leg has that light, and returns the time. Gives up at 200 s.
+  int time_of(crossing_Leg leg, crossing_Light wanted) {
+    while (light(leg) != wanted && now_ms < 200'000) tick();
+    return now_ms;
+  }
+};
+
+constexpr crossing_Leg kMain = crossing_Leg_north, kSide = crossing_Leg_east;
+
+void an_ended_green_turns_yellow_at_the_next_step() {
+  Lesson untouched(main_street(1));
+  EXPECT(untouched.time_of(kMain, crossing_Light_green) == 4'200);
+  EXPECT(untouched.time_of(kMain, crossing_Light_yellow) == 55'750);
+  EXPECT(untouched.time_of(kSide, crossing_Light_green) == 61'750);
+  EXPECT(untouched.time_of(kSide, crossing_Light_yellow) == 86'750);
+  EXPECT(untouched.time_of(kMain, crossing_Light_green) == 92'250);
+
+  Lesson lesson(main_street(1));
+  lesson.end_green_at(30'000);
+  EXPECT(lesson.light(kMain) == crossing_Light_green);
+  EXPECT(lesson.time_of(kMain, crossing_Light_yellow) == 30'050);
+  EXPECT(lesson.time_of(kMain, crossing_Light_red) == 34'050);
+  EXPECT(lesson.time_of(kSide, crossing_Light_green) == 36'050);
+}
+
+void an_ended_green_has_its_minimum_and_a_second_call_adds_nothing() {
+  Lesson lesson(main_street(1));
+  lesson.end_green_at(10'000);
+  EXPECT(lesson.time_of(kMain, crossing_Light_yellow) == 19'200);
+  EXPECT(lesson.time_of(kSide, crossing_Light_green) == 25'200);
+
+  uint64_t once = digest_of(main_street(1), {.end_green_ms = {10'000}});
+  EXPECT(once != digest_of(main_street(1), {}));
+  EXPECT(once == digest_of(main_street(1), {.end_green_ms = {10'000, 12'000}}));
+}
+
+void the_side_streets_green_can_be_ended_and_a_press_is_still_served() {
+  for (bool is_pressed : {false, true}) {
+    Lesson lesson(main_street(1));
+    lesson.run_to(65'000);
+    if (is_pressed) lesson.request_walk();
+    lesson.end_green_at(70'000);
+    EXPECT(lesson.time_of(kSide, crossing_Light_yellow) == 70'050);
+    EXPECT(lesson.time_of(kSide, crossing_Light_red) == 73'550);
+    EXPECT(lesson.time_of(kMain, crossing_Light_green) == 75'550);
+    EXPECT((lesson.walk_signal() == crossing_WalkSignal_walk) == is_pressed);
+  }
+}
+
+void a_call_during_a_yellow_a_red_all_round_or_an_arrow_does_nothing() {
+  EXPECT(digest_of(main_street(1), {.end_green_ms = {1'000, 3'000}}) ==
+         digest_of(main_street(1), {}));
+  EXPECT(digest_of(arrow_street(1), {.end_green_ms = {55'000}}) == digest_of(arrow_street(1), {}));
+}
+
+void a_resting_green_can_be_ended_and_the_next_one_rests_again() {
+  crossing_Lane empty[] = {{0, 0, 0}, {0, 0, 0}};
+  crossing_Setup setup = main_street(1);
+  setup.north.lanes = setup.south.lanes = {empty, 2, 0};
+  setup.east.lanes = setup.west.lanes = {empty, 1, 0};
+
+  Lesson lesson(setup);
+  lesson.end_green_at(10'000);
+  EXPECT(lesson.time_of(kMain, crossing_Light_yellow) == 10'050);
+  EXPECT(lesson.time_of(kSide, crossing_Light_green) == 16'050);
+  EXPECT(lesson.time_of(kSide, crossing_Light_yellow) == 21'050);
+  EXPECT(lesson.time_of(kMain, crossing_Light_green) == 26'550);
+  EXPECT(lesson.time_of(kMain, crossing_Light_yellow) == 200'000);
+  EXPECT(lesson.light(kMain) == crossing_Light_green);
+}
+
+void a_review_takes_account_of_the_call_at_once() {
+  Lesson lesson(main_street(1));
+  lesson.run_to(30'000);
+  EXPECT(lesson.review().verdict == crossing_Verdict_clear);
+
+  lesson.end_green();
+  crossing::Review review = lesson.review();
+  EXPECT(review.cross_traffic_after_ms == 6'050 && review.verdict == crossing_Verdict_at_fault);
+  EXPECT(review.faults.size() == 1 && review.faults[0].mistake == crossing_Mistake_late_after_surge);
+  EXPECT(review.faults[0].vehicle.tag == kBus && review.faults[0].vehicle.id == 30);
+}
+
+void the_other_street_gets_its_arrow_after_an_ended_green() {
+  Lesson lesson(arrow_street(1));
+  lesson.end_green_at(44'000);
+  EXPECT(lesson.time_of(kSide, crossing_Light_yellow) == 44'050);
+  lesson.run_to(49'500);
+  EXPECT(lesson.arrow(kMain) == crossing_Light_red);
+  lesson.tick();
+  EXPECT(lesson.arrow(kMain) == crossing_Light_green);
+}
+
+// This sample's pedestrian phase takes 21 s, and its minimum green only 15 s.
+void ending_a_green_never_cuts_its_pedestrian_phase_short() {
+  Lesson lesson(arrow_street(1));
+  lesson.request_walk();
+  while (lesson.walk_signal() != crossing_WalkSignal_walk) lesson.tick();
+
+  lesson.end_green();
+  std::map<crossing_WalkSignal, int> shown_ms;
+  for (; lesson.light(kMain) == crossing_Light_green; lesson.tick()) {
+    shown_ms[lesson.walk_signal()] += crossing_step_ms;
+  }
+  EXPECT(shown_ms[crossing_WalkSignal_walk] == 7'000);
+  EXPECT(shown_ms[crossing_WalkSignal_flashing] == 14'000);
+  EXPECT(shown_ms[crossing_WalkSignal_dont_walk] == 0);
+}
+
 // The widest roads, jammed with the shortest and loudest vehicles, and the slowest learner.
 void the_largest_setup_runs() {
   std::vector<crossing_Lane> lanes(10, {0, 3600, 0});
@@ -354,6 +491,14 @@ int main() {
   an_arterials_surges_are_heard_whole_though_their_cars_mask_each_other();
   lessons_without_arrows_stay_as_they_were();
   the_second_sample_lesson_stays_as_it_was();
+  an_ended_green_turns_yellow_at_the_next_step();
+  an_ended_green_has_its_minimum_and_a_second_call_adds_nothing();
+  the_side_streets_green_can_be_ended_and_a_press_is_still_served();
+  a_call_during_a_yellow_a_red_all_round_or_an_arrow_does_nothing();
+  a_resting_green_can_be_ended_and_the_next_one_rests_again();
+  a_review_takes_account_of_the_call_at_once();
+  the_other_street_gets_its_arrow_after_an_ended_green();
+  ending_a_green_never_cuts_its_pedestrian_phase_short();
   the_largest_setup_runs();
   std::puts("The C++ tests passed.");
 }
