@@ -7,8 +7,8 @@ import ./src/hearing { Hearing, WholeSound }
 import ./src/layout { LaneId, SpeedLimit }
 import ./src/review { Mistake, Verdict }
 import ./src/samples {
-  AnyArrowScene, AnyScene, arrow_only, arrow_road, arrow_scene, busy_road, car_at, lane, place,
-  plain_road, scene_of, usual, usual_arrows, with_arrows,
+  AnyArrowScene, AnyScene, Brief, arrow_only, arrow_road, arrow_scene, busy_road, car_at, lane,
+  place, plain_road, scene_of, usual, usual_arrows, with_arrows,
 }
 import ./src/signal { Arrows }
 import ./src/vehicle { Vehicle, VehicleKind, diesel_bus, electric_car, gasoline_car }
@@ -35,10 +35,12 @@ fn busy_setup(seed: Int, crosses: Leg = :east, side: Side = :left) -> Setup {
 // What the caller saw at each step of a lesson. The learner asks for a review every two seconds.
 data Played { sounds: List<Sound>, crossed_light: Light, review: Review? }
 
-fn play(setup: Setup, seconds: Int) -> List<Played> {
+// They press the push button every 100 seconds, and the trainer may end the green every 20.
+fn play(setup: Setup, seconds: Int, ends_greens: Bool = false) -> List<Played> {
   var intersection = Intersection.new(setup), moments = List<Played>()
   for ms in 0..seconds * 1000 by step_ms {
     if ms % 100_000 == 0 { intersection.request_walk() }
+    if ends_greens and ms % 20_000 == 0 { intersection.end_green() }
     moments.push(Played {
       sounds: intersection.sounds(),
       crossed_light: intersection.light(setup.learner.crosses),
@@ -473,15 +475,17 @@ test "a left turn is heard cutting the corner, and then in the middle of the exi
 
 test "reviews foresee the traffic and the lights that really come" {
   set_time_limit(120s)
-  moments = play(busy_setup(2, each(:west, :north), each(:left, :right)), 400)
+  ends_greens = each(false, true)
+  moments = play(busy_setup(2, each(:west, :north), each(:left, :right)), 400, ends_greens)
+  steps_between_calls = if ends_greens { 400 } else { 2_000 }
   var hits = 0
 
   for now, moment in moments[..moments.size - 400] {
     review = moment.review else continue
     ahead = moments[now..now + review.crossing_ms / step_ms]
 
-    // A press of the push button during the crossing would change the future.
-    if now / 2_000 != (now + ahead.size) / 2_000 { continue }
+    // A press or a call during the crossing would change the future.
+    if now / steps_between_calls != (now + ahead.size) / steps_between_calls { continue }
 
     green = ahead.find_where(each => each.crossed_light is not :red)
     expect review.cross_traffic_after_ms == green.map(steps => steps * step_ms)
@@ -505,6 +509,37 @@ test "reviews foresee the traffic and the lights that really come" {
   }
 
   expect hits > 0
+}
+
+fn Intersection.shown(self) -> List<(Light, Light, WalkSignal)> {
+  Leg.all.map(leg => (@light(leg), @arrow(leg), @walk_signal()))
+}
+
+test "ending a green changes nothing yet, and a review foresees the lights, in any scene" (
+  any_scene: AnyArrowScene,
+  crosses: Leg,
+  pause_ms: Brief,
+) {
+  set_time_limit(120s)
+  var intersection = lesson_in(any_scene.scene(), crosses, background_db, 1.0)
+  for round in 0..4 {
+    if round == 2 { intersection.request_walk() }
+    for _ in 0..pause_ms by step_ms { intersection.step() }
+
+    before = (intersection.shown(), intersection.sounds())
+    intersection.end_green()
+    expect (intersection.shown(), intersection.sounds()) == before
+
+    review = intersection.review()
+    var cross_traffic_ms: Int? = none, arrow_ms: Int? = none
+    for ms in 0..review.crossing_ms by step_ms {
+      if intersection.light(crosses) is not :red { cross_traffic_ms = cross_traffic_ms else ms }
+      if Leg.all.any(leg => intersection.arrow(leg) is not :red) { arrow_ms = arrow_ms else ms }
+      intersection.step()
+    }
+
+    expect review.cross_traffic_after_ms == cross_traffic_ms and review.arrow?.after_ms == arrow_ms
+  }
 }
 
 test "a press at any point in the cycle brings a walk signal within one cycle" {

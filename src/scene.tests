@@ -5,17 +5,23 @@ import ./car { Car }
 import ./compass { Leg, Point }
 import ./layout { Road, stop_line_setback }
 import ./samples {
-  AnyArrowScene, AnyScene, arrow_only, arrow_road, arrow_scene, arrows_like, busy_road, car_at,
-  has_collision, lane, plain_road, scene_of, turn_north_south_arrow, usual,
+  AnyArrowScene, AnyScene, Brief, arrow_only, arrow_road, arrow_scene, arrows_like, busy_road,
+  car_at, has_collision, lane, plain_road, scene_of, turn_north_south_arrow, usual,
 }
 import ./signal { Interval, Light, Timing, step_ms }
 import ./vehicle { Vehicle, VehicleKind, diesel_bus, gasoline_car }
 
+// Takes the step that begins at `ms`, with a trainer who may be ending greens that often.
+fn Scene.step_at(edit self, ms: Int, end_green_every_ms: Brief?) {
+  if end_green_every_ms is some(period) and ms % period < step_ms { @signal.end_green() }
+  @step()
+}
+
 // Returns the longest that any vehicle took to get from its stop line into the box.
-fn Scene.longest_wait_s(edit self, seconds: Int) -> Int {
+fn Scene.longest_wait_s(edit self, seconds: Int, end_green_every_ms: Brief? = none) -> Int {
   var reached_ms = Map<Int, Int>(), longest_ms = 0
   for ms in 0..seconds * 1000 by step_ms {
-    @step()
+    @step_at(ms, end_green_every_ms)
     for car in @traffic.coming {
       if not -1.0 < car.position < stop_line_setback + 1.0 { continue }
       longest_ms = max(longest_ms, ms - reached_ms.get_or_insert(car.vehicle.id, ms))
@@ -35,6 +41,15 @@ test "nobody is stranded at a stop line, with arrows" (any_scene: AnyArrowScene)
   set_time_limit(120s)
   var scene = any_scene.scene()
   expect scene.longest_wait_s(600) < 360
+}
+
+test "nobody is stranded by a trainer who keeps ending greens" (
+  any_scene: AnyArrowScene,
+  every_ms: Brief,
+) {
+  set_time_limit(120s)
+  var scene = any_scene.scene()
+  expect scene.longest_wait_s(600, every_ms) < 360
 }
 
 fn fixed(green_ms: Interval, yellow_ms: Interval = 4_000, all_red_ms: Interval = 2_000) -> Timing {
@@ -173,9 +188,9 @@ test "nobody brakes wildly, with arrows" (any_scene: AnyArrowScene) {
   check_braking(any_scene.scene())
 }
 
-fn check_for_collisions(take scene: Scene) {
+fn check_for_collisions(take scene: Scene, end_green_every_ms: Brief? = none) {
   for ms in 0..120_000 by step_ms {
-    scene.step()
+    scene.step_at(ms, end_green_every_ms)
     if ms % 500 == 0 { expect not has_collision(scene) }
   }
 }
@@ -188,6 +203,14 @@ test "vehicles never drive through each other, whatever the signal times" (any_s
 test "vehicles never drive through each other, with arrows" (any_scene: AnyArrowScene) {
   set_time_limit(120s)
   check_for_collisions(any_scene.scene())
+}
+
+test "vehicles never drive through each other, though the trainer keeps ending greens" (
+  any_scene: AnyArrowScene,
+  every_ms: Brief,
+) {
+  set_time_limit(120s)
+  check_for_collisions(any_scene.scene(), every_ms)
 }
 
 // Stands a vehicle at each of those legs' stop lines, to turn left.
