@@ -91,6 +91,7 @@ These are proved of the calls that C++ makes, unless a line says otherwise. A pr
 - An arrow runs for at least its minimum, then its whole yellow and red all round, and only its own street's green can follow. The signal controller begins a street's turn with its arrow exactly when it has one and is told that a left turner is there.
 - Once a walk signal begins, it and the flashing signal each run for the whole time in the setup, and the street being crossed has red throughout. That's about the lights, and not an empty crosswalk: drivers still turn across it, and may run the red after a short yellow.
 - A press of the push button always registers, and no later call drops it before its walk signal begins. That takes at most one cycle, whatever the traffic does. A cycle is each street's maximum green or pedestrian phase, whichever is longer, with its yellow and red all round, plus 0.4 s for rounding. A street with arrows adds their maximum, yellow and red all round, and 0.15 s.
+- `end_green()` registers exactly when an ordinary green is showing, and itself changes no light, sound, vehicle or press of the push button. That green then turns yellow at the first step at which it has had its minimum and has no pedestrian phase, whatever the traffic does. The request ends there, and nothing else makes one. The rules above hold however often it's called.
 - The signal controller gives a street its green within a cycle too, if it's told throughout that a vehicle is there. The same goes for the arrow of a driver who may turn only on it. That the detectors tell it, and that the driver then gets to go, are only tested.
 
 **Traffic**
@@ -118,13 +119,14 @@ These are proved of the calls that C++ makes, unless a line says otherwise. A pr
 ## What's only tested
 - That every driver gets to go, that nobody runs a red light or brakes wildly, and that vehicles never drive through each other. These are tried with generated speeds, mixes, drivers and signal times, with and without arrows, down to a green, yellow or red all round of one step. No limit on a driver's wait is proved. The tests allow six minutes at the stop line, with greens and arrows of up to 24 s.
 - That the look ahead finds the traffic, the lights and the arrows that really come, and every vehicle that the learner would touch. That the learner walks at their own pace, from the chosen curb to the far one.
+- That the look ahead still finds them once the trainer has asked to end a green, and that nobody is stranded or collides if the trainer keeps asking. That later greens are timed as usual.
 - That a vehicle that could be heard is called audible, that bad timing is faulted, and which vehicle masked which.
 - That a surge is listened for from the start of its green, that its vehicle had queued, and that through traffic counts only while it's at the intersection and the other street hasn't had green since.
 - A whole surge's margin, and why an unheard one was unheard. The whole account is checked against a slow model, over generated lessons.
 - That going on the arrow is always faulted when its traffic was audible, that a vehicle left from an earlier green or arrow doesn't count, and the false surge's margin. These are checked against slow models too.
 - That a mixed lane is refused on a street with arrows.
 - That a left turn which cuts the corner is in the middle of its lane at both crosswalks, is heard where it drives, and stays a car's width from everyone who doesn't take turns with it. That arrows change no other route.
-- That a setup without arrows gives the lights, sounds and reviews that it did before there were arrows. Three ten-minute lessons are pinned, and so is the second sample.
+- That a setup without arrows gives the lights, sounds and reviews that it did before there were arrows. Three ten-minute lessons are pinned, and so is the second sample. They also show that a lesson which never calls `end_green()` is as it was.
 - Green and arrow extension, queues, turning through gaps and on arrows, bearings and loudness.
 - The C++ wrapper.
 

@@ -9,7 +9,8 @@ import ./src/outlook { look_ahead }
 import ./src/review { Review, review_of }
 import ./src/scene { Scene }
 import ./src/signal {
-  Light, Signal, Timing, WalkSignal, keeps_lights, keeps_walk, shows_the_same, step_ms,
+  Light, Signal, Timing, WalkSignal, ends_green_promptly, keeps_lights, keeps_walk, shows_the_same,
+  step_ms,
 }
 import ./src/sound { Power, Sound, decibels, power_of, voice_of }
 import ./src/traffic { DetectorLength, Drivers, Traffic }
@@ -58,6 +59,10 @@ pub type Intersection { scene: Scene, crosswalk: Crosswalk, memory: Memory }
   }
   // Only time changes what the learner has heard.
   claim every pub method except [step] { identical(@memory, old @memory) }
+  // Only the trainer asks for a green to end, and only time answers.
+  claim every pub method except [step, end_green] {
+    @scene.signal.owes_yellow() == (old self).scene.signal.owes_yellow()
+  }
   // A press of the push button is remembered until its walk signal begins, and is never set back.
   claim every pub method {
     if (old self).owes_walk() {
@@ -105,6 +110,8 @@ export fn Intersection.new(setup: Setup) -> Intersection fails BadSetup {
       and identical(result.crosswalk.learner, setup.learner)
   }
 
+  claim if succeeds { not result.scene.signal.owes_yellow() }
+
   // A lesson remembers nothing from before its first sounds.
   claim if succeeds {
     result.memory.recent.size == 1
@@ -149,6 +156,7 @@ fn lights_around(crosswalk: Crosswalk, signal: Signal) -> Lights {
 export fn Intersection.step(edit self) {
   claim keeps_lights((old self).scene.signal, @scene.signal)
   claim every street: Street { keeps_walk((old self).scene.signal, @scene.signal, street) }
+  claim ends_green_promptly((old self).scene.signal, @scene.signal)
   claim if @owes_walk() { @countdown_ms() <= (old self).countdown_ms() - step_ms }
 
   claim @memory.follows(old @memory)
@@ -198,7 +206,17 @@ export fn Intersection.request_walk(edit self) {
 // Ends the green that's showing, on either street, whoever is detected or waiting. It turns yellow
 // at the next step, or once it has had its minimum and any pedestrian phase is over. This does
 // nothing during a yellow, a red all round or an arrow.
-export fn Intersection.end_green(edit self) { @scene.signal.end_green() }
+export fn Intersection.end_green(edit self) {
+  claim @scene.signal.owes_yellow() == (@light(:north) is :green or @light(:east) is :green)
+
+  // It moves no vehicle, and neither presses the push button nor drops a press.
+  claim identical(@scene.traffic, old @scene.traffic)
+  claim every street: Street {
+    @scene.signal.owes_walk_beside(street) == (old self).scene.signal.owes_walk_beside(street)
+  }
+
+  @scene.signal.end_green()
+}
 
 // Returns the sound of every vehicle on the road, to be played until the next step.
 export fn Intersection.sounds(self) -> List<Sound> {

@@ -86,6 +86,7 @@ pub type Signal {
 }
   claim @served_walk is :dont_walk or (@served_light is :green and not @is_serving_arrow)
   claim if @is_serving_arrow { @timings[Int(@served)].arrows is not none }
+  claim if @is_end_requested { @served_light is :green and not @is_serving_arrow }
   claim @light_age_ms >= 0 and @walk_age_ms >= 0 and @waited_ms >= 0
   // Only time changes what the signal shows.
   claim every pub method except [step] { shows_the_same(old self, self) }
@@ -149,6 +150,9 @@ pub fn Signal.request_walk_beside(edit self, street: Street) {
   @is_walk_requested[Int(street)] = true
 }
 
+// Whether the trainer has asked for the green that's showing to end.
+pub spec fn Signal.owes_yellow(self) -> Bool { @is_end_requested }
+
 // Asks for the ordinary green that's showing, if there is one, to turn yellow as soon as it can.
 pub fn Signal.end_green(edit self) {
   claim @is_walk_requested == old @is_walk_requested
@@ -204,6 +208,20 @@ pub spec fn keeps_lights(before: Signal, after: Signal) -> Bool {
     :green => age >= timing.min_green_ms and is_same_phase and after.served_light is :yellow
     :yellow => age >= timing.yellow_ms and is_same_phase and after.served_light is :red
     :red => age >= timing.all_red_ms and not is_same_street and after.served_light is :green
+  }
+}
+
+// **Ended as soon as it can be.** A green that the trainer has ended waits for its minimum and its
+// pedestrian phase, and for nothing else. The request lasts just that long, and no step makes one.
+pub spec fn ends_green_promptly(before: Signal, after: Signal) -> Bool {
+  if not before.owes_yellow() { return not after.owes_yellow() }
+
+  street = before.served
+  has_had_minimum = before.light_age_ms + step_ms >= before.timing(street).min_green_ms
+  if has_had_minimum and after.walk_beside(street) is :dont_walk {
+    after.light(street) is :yellow and not after.owes_yellow()
+  } else {
+    after.light(street) is :green and after.owes_yellow()
   }
 }
 
@@ -280,6 +298,7 @@ pub proof fn countdown_is_bounded(signal: Signal, street: Street) {
 pub fn Signal.step(edit self, detected: Detected) {
   claim every street: Street { keeps_walk(old self, self, street) }
   claim keeps_lights(old self, self)
+  claim ends_green_promptly(old self, self)
   claim @timings == old @timings
 
   // A press of the push button is remembered until its walk signal begins.
