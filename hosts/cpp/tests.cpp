@@ -5,6 +5,7 @@
 #include <cstdlib>
 #include <map>
 #include <set>
+#include <thread>
 
 #include "arrow_street.hpp"
 #include "intersection.hpp"
@@ -439,9 +440,10 @@ void ending_a_green_never_cuts_its_pedestrian_phase_short() {
 }
 
 // The widest roads, jammed with the shortest and loudest vehicles, and the slowest learner.
-void the_largest_setup_runs() {
+crossing::Intersection largest_lesson(crossing_Lane center_lane, bool has_arrows = false) {
   std::vector<crossing_Lane> lanes(10, {0, 3600, 0});
-  lanes.front().left_per_hour = lanes.back().right_per_hour = 3600;
+  lanes.front() = center_lane;
+  lanes.back().right_per_hour = 3600;
   crossing_VehicleKind kind{.tag = 0, .share = 1, .length_m = 1, .acceleration = 6,
                             .idle_db = 120, .pulling_db = 120, .rolling_db = 120};
 
@@ -450,28 +452,35 @@ void the_largest_setup_runs() {
       .lanes = {lanes.data(), lanes.size(), 0}, .exit_lanes = 10, .speed_kmh = 110, .mix = {&kind, 1, 0}};
   setup.lane_width_m = 6;
   setup.learner.walking_speed = 0.2;
+  if (has_arrows) {
+    setup.north_south.arrows = setup.east_west.arrows = arrow_street(5).north_south.arrows;
+  }
+  return crossing::Intersection(setup);
+}
 
-  crossing::Intersection intersection(setup);
+void the_largest_setup_runs() {
+  crossing::Intersection intersection = largest_lesson({3600, 3600, 0});
   for (int step = 0; step < 240 * kStepsPerSecond; step++) intersection.step();
   crossing::Review review = intersection.review();
   EXPECT(review.crossing_ms == 602'500 && review.vehicles.size() > 2000);
+}
 
-  // That review has no surge. This one, with no left turns, is at the end of a green that had one.
-  lanes.front().left_per_hour = 0;
-  crossing::Intersection surging(setup);
+// That review has no surge. This one, with no left turns, is at the end of a green that had one.
+void the_largest_setup_runs_with_a_surge() {
+  crossing::Intersection surging = largest_lesson({0, 3600, 0});
   for (int step = 0; step < 240 * kStepsPerSecond; step++) surging.step();
   while (surging.light(crossing_Leg_north) != crossing_Light_yellow) surging.step();
-  review = surging.review();
+  crossing::Review review = surging.review();
   EXPECT(review.vehicles.size() > 2000 && review.surge);
   EXPECT(review.surge->whole.hearing.kind == crossing_Hearing_audible);
+}
 
-  // With arrows on both streets, this one is at the end of an arrow that had a false surge.
-  lanes.front() = {3600, 0, 0};
-  setup.north_south.arrows = setup.east_west.arrows = arrow_street(5).north_south.arrows;
-  crossing::Intersection turning(setup);
+// With arrows on both streets, this one is at the end of an arrow that had a false surge.
+void the_largest_setup_runs_with_arrows() {
+  crossing::Intersection turning = largest_lesson({3600, 0, 0}, true);
   while (turning.arrow(crossing_Leg_north) != crossing_Light_red) turning.step();
   while (turning.arrow(crossing_Leg_north) != crossing_Light_yellow) turning.step();
-  review = turning.review();
+  crossing::Review review = turning.review();
   EXPECT(review.vehicles.size() > 2000 && review.false_surge && !review.surge);
   EXPECT(review.arrow && review.arrow->after_ms == 0 && review.verdict != crossing_Verdict_clear);
 }
@@ -479,6 +488,11 @@ void the_largest_setup_runs() {
 }  // namespace
 
 int main() {
+  // These take most of the time, so they run beside the rest.
+  std::thread largest[] = {std::thread(the_largest_setup_runs),
+                           std::thread(the_largest_setup_runs_with_a_surge),
+                           std::thread(the_largest_setup_runs_with_arrows)};
+
   bad_settings_are_refused_with_a_reason();
   bad_arrows_are_refused_with_a_reason();
   a_kind_with_no_share_of_the_mix_is_refused();
@@ -499,6 +513,6 @@ int main() {
   a_review_takes_account_of_the_call_at_once();
   the_other_street_gets_its_arrow_after_an_ended_green();
   ending_a_green_never_cuts_its_pedestrian_phase_short();
-  the_largest_setup_runs();
+  for (std::thread &test : largest) test.join();
   std::puts("The C++ tests passed.");
 }
