@@ -485,6 +485,17 @@ void the_largest_setup_runs_with_arrows() {
   EXPECT(review.arrow && review.arrow->after_ms == 0 && review.verdict != crossing_Verdict_clear);
 }
 
+void a_green_that_the_largest_jam_would_hold_ends_at_its_minimum() {
+  crossing::Intersection jammed = largest_lesson({3600, 3600, 0});
+  while (jammed.light(kMain) != crossing_Light_red) jammed.step();
+  while (jammed.light(kMain) != crossing_Light_green) jammed.step();
+
+  jammed.end_green();
+  int green_ms = 0;
+  for (; jammed.light(kMain) == crossing_Light_green; jammed.step()) green_ms += crossing_step_ms;
+  EXPECT(green_ms == 15'000 && jammed.sounds().size() > 2000);
+}
+
 }  // namespace
 
 int main() {
@@ -513,6 +524,7 @@ int main() {
   a_review_takes_account_of_the_call_at_once();
   the_other_street_gets_its_arrow_after_an_ended_green();
   ending_a_green_never_cuts_its_pedestrian_phase_short();
+  a_green_that_the_largest_jam_would_hold_ends_at_its_minimum();
   for (std::thread &test : largest) test.join();
   std::puts("The C++ tests passed.");
 }
