@@ -83,38 +83,50 @@ For the sample, a step takes a few microseconds and a review under a millisecond
 These are proved of the calls that C++ makes, unless a line says otherwise. A proof covers the calls that return, and doesn't rule out a panic, which intersection.hpp throws as an error.
 
 **The setup**
-- A lesson begins with the setup's road on each leg, and with its lane width, signal settings, arrows, detector length, drivers' habits, learner and background. No later call changes them. That the routes, the traffic and the crosswalk then follow those settings is only tested.
+- A lesson begins with the setup's roads, lane width, signal settings, arrows, detector length, drivers' habits, learner and background. No later call changes them. That the traffic and the crosswalk then follow those settings is only tested.
 
 **Signals**
-- While one street has green or yellow, the other has red. A street's green or arrow only follows the other street's whole yellow and red clearance.
+
+These rules are about the lights, and don't promise an empty crosswalk. Drivers still turn across it, and may run the red after a short yellow. The rules hold however often `end_green()` is called.
+- While one street has green or yellow, the other has red.
+- A green runs for at least its minimum. Its whole yellow and red all round then pass before the other street gets its arrow or its green.
+- An arrow also runs for at least its minimum, and then its whole yellow and red all round. Its own street's green comes next.
 - An arrow is never green or yellow together with an ordinary green or yellow, the other street's arrow, or a pedestrian phase. Both legs' arrows show together, and only on a street that was given them.
-- An arrow runs for at least its minimum, then its whole yellow and red all round, and only its own street's green can follow. The signal controller begins a street's turn with its arrow exactly when it has one and is told that a left turner is there.
-- Once a walk signal begins, it and the flashing signal each run for the whole time in the setup, and the street being crossed has red throughout. That's about the lights, and not an empty crosswalk: drivers still turn across it, and may run the red after a short yellow.
-- A press of the push button always registers, and no later call drops it before its walk signal begins. That takes at most one cycle, whatever the traffic does. A cycle is each street's maximum green or pedestrian phase, whichever is longer, with its yellow and red all round, plus 0.4 s for rounding. A street with arrows adds their maximum, yellow and red all round, and 0.15 s.
-- `end_green()` registers exactly when an ordinary green is showing, and itself changes no light, sound, vehicle or press of the push button. That green then turns yellow at the first step at which it has had its minimum and has no pedestrian phase, whatever the traffic does. The request ends there, and nothing else makes one. The rules above hold however often it's called.
-- The signal controller gives a street its green within a cycle too, if it's told throughout that a vehicle is there. The same goes for the arrow of a driver who may turn only on it. That the detectors tell it, and that the driver then gets to go, are only tested.
+- Once a walk signal begins, it and the flashing signal each run for the whole time in the setup, and the street being crossed has red throughout.
+- A press of the push button is never lost, and brings a walk signal within one cycle, whatever the traffic does. To work out a cycle, add up each street's maximum green or pedestrian phase, whichever is longer, its yellow and its red all round, and 0.2 s for rounding. A street with arrows adds their maximum, yellow and red all round, and 0.15 s.
+- A vehicle that stays detected gets its street's green within one cycle too, or its arrow if it may turn only on that. A street with arrows begins its turn with one exactly when a left turner is detected. This is proved of the signal controller alone. That a waiting vehicle is detected, and then gets to go, is only tested.
+- After `end_green()`, an ordinary green turns yellow at the first step at which it has had its minimum and has no pedestrian phase, whatever the traffic does. The call is forgotten once it has, and ignored if no such green is showing. The call itself changes no light, sound, vehicle or press of the push button.
 
 **Traffic**
-- Two vehicles whose routes conflict never both have the way through the middle of the intersection. Which routes conflict, and that a driver without the way stays out, are only tested.
+
+These rules are about which drivers are let into the middle of the intersection. Which routes conflict, and that drivers stop and go as they've decided, are only tested.
+- Two drivers whose routes conflict are never let through at the same time.
 - On a street with arrows, oncoming left turns never conflict. That their paths leave room is checked each time that a lesson begins. That such paths always exist, and are 2.5 m apart, is only tested.
-- When a left turner at a green arrow decides whether to go, they stay only for someone whose route conflicts with theirs, and who has been let in or has waited too long. That's never an oncoming left turner. That they then move off as if alone is only tested.
+- A left turner at a green arrow never decides to wait for an oncoming left turner. They wait only for a driver on a conflicting route who has been let in or has waited too long. This is proved of the decision alone.
 
 **Sounds**
-- There's one sound for each vehicle on the road. A review judges the sounds that `sounds()` had to give at each step of the lesson, by the powers that their decibels were worked out from, over the setup's background. The conversion between decibels and power is only tested.
-- A review calls a vehicle audible only if, for half a second in all, its power was greater than that of the background and all other vehicles together. Except for a surge's first vehicle, that was in the last five seconds. Being part of an audible surge isn't enough.
-- A review has a surge exactly when one began in the sounds that it kept from the start of the green. It calls the whole surge audible exactly when, for half a second in all from that beginning, its vehicles' summed power was greater than that of the background and all other vehicles together. The time that it gives is the step that completed the half second. Keeping the right ten seconds, and marking which vehicles had stopped, have the way or have gone, are only tested.
-- The same holds of the false surge, with left turns, in the sounds that were kept from the start of the arrow. Both are forgotten when the crossed street gets its arrow or its green.
+
+A sound is *above the noise* when it's louder than the background and all other vehicles together. The proofs compare sound powers, and converting those to and from decibels is only tested.
+- There's one sound for each vehicle on the road. A review judges the same sounds that `sounds()` gave at each step, over the setup's background.
+- A review calls a vehicle audible only if it was above the noise, by itself, for half a second in all. Except for a surge's first vehicle, that was in the last five seconds.
+- A review reports a surge exactly when one began in the sounds that were kept for it. It calls the whole surge audible exactly when, from then on, its vehicles together were above the noise for half a second in all. The time that it gives is the end of that half second.
+- The same goes for a false surge. Both are forgotten when the crossed street gets its arrow or its green.
+
+For both kinds of surge, it's only tested that the right seconds are kept, and that the right vehicles are counted as having stopped, been let through or gone.
 
 **Reviews**
-- A review is clear exactly when its look ahead finds no close call, no arrow and no green for the cross traffic, and it lists just the close calls that were found. It gives a street's arrow at 0 exactly when that is green or yellow now. The rest of the finding is only tested.
-- The learner is at fault exactly when the review names a fault, and each fault's vehicle is tied to the mistake:
 
-| Mistake | The vehicle |
+A review looks ahead, by running a copy of the lesson for as long as the crossing takes. How long that is, and that the look ahead finds what would really come, are only tested.
+- A moment is clear exactly when the look ahead finds no close call, no arrow and no green or yellow for the cross traffic. The review lists just the close calls that were found, and says that an arrow is showing now exactly when it's green or yellow.
+- A close call that the review calls audible, and that would come within five seconds, is always a fault.
+- The learner is at fault exactly when the review names a fault, and each fault names a vehicle that was audible by itself:
+
+| Mistake | What's proved of it |
 |-|-|
-| stepped in front | It's one of the close calls, would come within five seconds, and has been audible since it last stood still. A close call within five seconds that the review calls audible is always faulted. |
-| against traffic | It was audible in the last five seconds while moving, and going straight, on the crossed street. That street has green or yellow now. |
-| late after surge | It's the surge's first vehicle, and had been audible by itself, going straight on the parallel street over four seconds ago, since the crossed street last had its arrow or green. The walk signal isn't on, and the look ahead found the cross traffic's green or an arrow to come. |
-| went on arrow | A street's arrow is green or yellow now. In the last five seconds, and since that arrow began, the vehicle was audible by itself while moving, and turning left, from that street. |
+| stepped in front | The vehicle is one of the close calls, would come within five seconds, and has been audible since it last stood still. |
+| against traffic | The crossed street has green or yellow now. In the last five seconds, the vehicle was audible while going straight on that street. That it did so on this same green isn't proved. |
+| late after surge | The vehicle was audible going straight on the parallel street over four seconds ago, and since the crossed street last had its arrow or green. The walk signal isn't on, and the look ahead found the cross traffic's green or an arrow to come. The review gives this vehicle as the surge's first, but that it was the first is only tested. |
+| went on arrow | A street's arrow is green or yellow now. In the last five seconds, and since that arrow began, the vehicle was audible while moving to turn left from that street. |
 
 ## What's only tested
 - That every driver gets to go, that nobody runs a red light or brakes wildly, and that vehicles never drive through each other. These are tried with generated speeds, mixes, drivers and signal times, with and without arrows, down to a green, yellow or red all round of one step. No limit on a driver's wait is proved. The tests allow six minutes at the stop line, with greens and arrows of up to 24 s.
