@@ -25,3 +25,26 @@ Each of these follows README.md or NOTES.md, but could mislead a learner or be u
 4. **A learner with the walk signal is faulted for a driver who runs the red.** Take seed 6, a side street of 110 km/h with a 3 s yellow and 1 s of red all round, and an automatic walk beside the main street. At 281 s the walk signal is on, and the learner "stepped in front" of vehicle 173, which is running the red. The review doesn't say that it ran it.
 5. **Walking into a bus that can be heard idling is no fault.** With seed 14 and a press at 0 s, at 87 s bus 78 is standing across the crosswalk. The review's `vehicles` calls it audible, but its close call says `not_yet`, or nothing to hear, and the verdict is only risky.
 6. **Setups that spoil a lesson are accepted without a word.** With ten lanes each way at 5 km/h, a driver stood for almost ten minutes. With a 20 dB background and light traffic, one vehicle in 37 was above the noise at the moment that it appeared.
+
+## 2027-01-09, second review, at 4a365bf
+One small bug, on fast streets. The code hasn't changed since the review above, so its bug and its six points still stand.
+
+### What was tried
+All of it was through the C++ wrapper, in places that the review above didn't look.
+- **The lights, against a second controller** that was fed from the sounds alone, over 440 half-hour lessons with presses and `end_green()`. All 21,000 greens and 4,000 arrows agreed to the step. It needed one rule that NOTES.md doesn't give: a green's maximum starts again if nobody is left waiting, as after a right turn on red.
+- **Drivers at the stop line,** 310,000 times in those lessons. With ordinary settings, nobody crossed on red except to turn right after stopping. With extreme ones, 21 through drivers did. Loudness always followed the vehicle's kind, speed and distance.
+- **Changing one setting,** over 80 setups and 48,000 moments. The curb and the background never changed the traffic, nor did the learner's pace. Adding 20 dB to every level changed no verdict or fault, and a louder background never put a learner at fault. The slowest review took 40 ms.
+- **Who is blamed, and who masks,** in some 400,000 reviews. Every close call's masker was the one that crossing.h describes.
+- **Life inside a real C++ program:** two source files, a plug-in loaded and unloaded, use before `main`, a fork, a fiber, a 32 KB stack, a change of thread, moved objects, 3,000 lessons at once, and an audio engine's floating-point modes. Each gave the same lesson, and so did the `stet release` build. Refused setups leaked nothing, and the extreme seeds ran.
+
+### Bugs
+**1. The learner is faulted for a vehicle "driving through" that's still far short of the intersection.**
+- Input: the first sample with seed 2, a learner who crosses the north leg, and a 45 dB background. Give the north and south roads two lanes of `{0, 40, 0}` and 80 km/h, and `north_south` a yellow of 5,000 ms. Review at 295.75 s.
+- Right answer: risky, with no fault, as it is at 295.5 s. The only vehicle on the main street is car 64, which is 68 m short of its stop line, and there's no close call. NOTES.md makes this a fault only if through traffic "was audible, driving through", and README.md says that "through traffic counts only while it's at the intersection".
+- What it did: at fault, `against_traffic`, naming car 64.
+- With seed 14, at 71.25 s, it names bus 21, which is 81 m short. At 50 km/h the furthest that I saw was 34 m. If a car that's heard coming on without braking is meant to be a fair warning, then it's those two sentences that are wrong.
+
+### For the owner to decide
+1. **"Too long after the surge" is said when no moment was soon enough.** Take the first sample with seed 2, and a learner who crosses the north leg, which takes 13.2 s. At the first step of the parallel green, 7.35 s, only 10.5 s are left. At 13 s the fault is `late_after_surge`, which teaches that going sooner would have worked, when the cure was the push button. Of that learner's greens with such a fault, 26 in 183 had no time to cross once the surge had begun.
+2. **A car can be "masked by" one that's quieter than itself, or than the background.** In the first sample with seed 2, at 227 s, electric car 144 is at 52.7 dB and 6.5 m away. It's masked by car 140, at 47.1 dB and 40 m, over a background of 48 dB. That's the loudest other vehicle, as crossing.h says, but SPEC.md speaks of "quiet cars masked by louder ones". In that sample, the masker is the quieter in one masked close call in seven, and is under the background in about one in 130.
+3. **A value that's out of range is refused without naming its setting.** An `all_red_ms` of 0 and a `flashing_ms` of 0 give the same words: "Where at src/signal.stet:11: the host's value isn't a valid Interval (where 1 <= it <= 600_000)". A setup has up to 24 of those. A T's missing leg written as `{}` is refused too, for its speed limit, with no leg named.
