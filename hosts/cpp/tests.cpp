@@ -1,5 +1,6 @@
 // Tests the built library from C++.
 #include <algorithm>
+#include <cinttypes>
 #include <cmath>
 #include <cstdio>
 #include <cstdlib>
@@ -238,12 +239,21 @@ struct Calls {
 
 const Calls kPresses{.request_walk_ms = {0, 100'000, 200'000, 300'000, 400'000, 500'000}};
 
-// Boils ten minutes of a lesson's lights, sounds and reviews down to one number.
-uint64_t digest_of(const crossing_Setup &setup, const Calls &calls = kPresses) {
-  uint64_t digest = 0;
-  auto add = [&](auto... numbers) {
+struct Digest {
+  uint64_t lights_and_sounds = 0, reviews = 0;
+  bool operator==(const Digest &) const = default;
+};
+
+auto adder_to(uint64_t &digest) {
+  return [&digest](auto... numbers) {
     ((digest = digest * 1'000'003 + std::llround(100.0 * numbers)), ...);
   };
+}
+
+// Boils ten minutes of a lesson down to two numbers.
+Digest digest_of(const crossing_Setup &setup, const Calls &calls = kPresses) {
+  Digest digest;
+  auto play = adder_to(digest.lights_and_sounds), add = adder_to(digest.reviews);
   auto add_account = [&](const crossing_Account &account) {
     add(account.vehicle.id, account.hearing.kind);
     if (account.hearing.kind == crossing_Hearing_masked_by) add(account.hearing.masked_by.id);
@@ -255,13 +265,13 @@ uint64_t digest_of(const crossing_Setup &setup, const Calls &calls = kPresses) {
     if (calls.request_walk_ms.contains(step * crossing_step_ms)) intersection.request_walk();
     if (calls.end_green_ms.contains(step * crossing_step_ms)) intersection.end_green();
     intersection.step();
-    add(intersection.light(crossing_Leg_north), intersection.light(crossing_Leg_east),
-        intersection.walk_signal());
+    play(intersection.light(crossing_Leg_north), intersection.light(crossing_Leg_east),
+         intersection.walk_signal());
     for (crossing_Leg leg : {crossing_Leg_north, crossing_Leg_east}) {
-      if (intersection.arrow(leg) != crossing_Light_red) add(leg, intersection.arrow(leg));
+      if (intersection.arrow(leg) != crossing_Light_red) play(leg, intersection.arrow(leg));
     }
     for (const crossing_Sound &sound : intersection.sounds()) {
-      add(sound.vehicle.id, sound.bearing, sound.loudness_db, sound.speed_kmh, sound.throttle);
+      play(sound.vehicle.id, sound.bearing, sound.loudness_db, sound.speed_kmh, sound.throttle);
     }
     if (step % kStepsPerSecond != 0) continue;
 
@@ -288,27 +298,35 @@ uint64_t digest_of(const crossing_Setup &setup, const Calls &calls = kPresses) {
   return digest;
 }
 
-// These numbers came from the library as it was before it had arrows.
+bool is_pinned(const crossing_Setup &setup, Digest pinned) {
+  Digest digest = digest_of(setup);
+  if (digest == pinned) return true;
+  std::printf("digest: {%" PRIu64 "u, %" PRIu64 "u}\n", digest.lights_and_sounds, digest.reviews);
+  return false;
+}
+
+// These lights and sounds are as they were before the library had arrows. The reviews' numbers
+// change only when a rule for reviews does.
 void lessons_without_arrows_stay_as_they_were() {
   crossing_Setup setup = main_street(1);
-  EXPECT(digest_of(setup) == 12623654725395040569u);
+  EXPECT(is_pinned(setup, {9490383592054811329u, 2869339361371090698u}));
 
   // The learner crosses the main street, which has a busy lane for left turns only.
   crossing_Lane lanes[] = {{300, 0, 0}, {0, 400, 150}};
   setup.north.lanes = setup.south.lanes = {lanes, std::size(lanes), 0};
   setup.learner.crosses = crossing_Leg_south;
-  EXPECT(digest_of(setup) == 395359690554344847u);
+  EXPECT(is_pinned(setup, {8638381464956011960u, 9830823927665589039u}));
 
   // The lights change so fast that vehicles are left over from earlier greens.
   for (crossing_Timing *timing : {&setup.north_south, &setup.east_west}) {
     timing->min_green_ms = timing->max_green_ms = 1'500;
     timing->yellow_ms = timing->all_red_ms = 100;
   }
-  EXPECT(digest_of(setup) == 5715327440283507756u);
+  EXPECT(is_pinned(setup, {8453319103869892369u, 16995717967153655111u}));
 }
 
 void the_second_sample_lesson_stays_as_it_was() {
-  EXPECT(digest_of(arrow_street(1)) == 12003880003561335538u);
+  EXPECT(is_pinned(arrow_street(1), {7151216709528865382u, 6538123059281728894u}));
 }
 
 // A lesson with a clock.
@@ -361,7 +379,7 @@ void an_ended_green_has_its_minimum_and_a_second_call_adds_nothing() {
   EXPECT(lesson.time_of(kMain, crossing_Light_yellow) == 19'200);
   EXPECT(lesson.time_of(kSide, crossing_Light_green) == 25'200);
 
-  uint64_t once = digest_of(main_street(1), {.end_green_ms = {10'000}});
+  Digest once = digest_of(main_street(1), {.end_green_ms = {10'000}});
   EXPECT(once != digest_of(main_street(1), {}));
   EXPECT(once == digest_of(main_street(1), {.end_green_ms = {10'000, 12'000}}));
 }
