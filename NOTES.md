@@ -1,7 +1,7 @@
 # Notes
 
 ## Open questions
-- Is it right that a pedestrian phase delays the trainer's `end_green`? The ticket waits only for the green's minimum, but SPEC.md says that a pedestrian phase is never cut short. So the call is kept, and the yellow comes when the flashing ends. In the second sample, that's up to 6 s after the minimum.
+None.
 
 ## Rules that must always hold
 1. Through traffic on the two streets never has green together.
@@ -40,8 +40,8 @@
 
 ### Signals
 - Time moves in steps of 50 ms, and each signal time is rounded up to a whole step.
-- A green rests until someone else is waiting, and its maximum counts from then. A pedestrian phase holds it past the maximum.
-- The trainer can end the green that's showing, on either street, whoever is detected or waiting. It turns yellow at the first step at which it has had its minimum and any pedestrian phase beside it is over, even one on a crosswalk that isn't the learner's.
+- A green rests until someone else is waiting, and its maximum counts from then. That starts again if nobody is left waiting, as after a right turn on red. A pedestrian phase holds it past the maximum.
+- The trainer can end the green that's showing, on either street, whoever is detected or waiting. It turns yellow at the first step at which it has had its minimum and any pedestrian phase beside it is over, even one on a crosswalk that isn't the learner's. The call is kept until the flashing ends.
 - That call is for the one green, and a second adds nothing. During a yellow, a red all round or an arrow, it does nothing and isn't remembered. Nothing that's shown or heard changes until the next step.
 - The other street then has its turn as usual, even if nobody is there. Its green may then rest, like any other.
 - The trainer's times stand, even if they're too short for the traffic. Drivers then give way to one who has waited too long, so a street can now and then have a green with no surge.
