@@ -343,6 +343,11 @@ struct Lesson : crossing::Intersection {
     while (now_ms < ms) tick();
   }
 
+  crossing::Review review_at(int ms) {
+    run_to(ms);
+    return review();
+  }
+
   void end_green_at(int ms) {
     run_to(ms);
     end_green();
@@ -457,6 +462,33 @@ void ending_a_green_never_cuts_its_pedestrian_phase_short() {
   EXPECT(shown_ms[crossing_WalkSignal_dont_walk] == 0);
 }
 
+bool is_faulted(const crossing::Review &review, crossing_Mistake mistake, int64_t vehicle) {
+  return review.verdict == crossing_Verdict_at_fault && review.faults.size() == 1 &&
+         review.faults[0].mistake == mistake && review.faults[0].vehicle.id == vehicle;
+}
+
+bool is_only_risky(const crossing::Review &review) {
+  return review.verdict == crossing_Verdict_risky && review.faults.empty();
+}
+
+void stepping_off_behind_a_car_that_has_gone_by_is_clear() {
+  // Its tail is 0.2 m short of the middle of the crosswalk, and then 0.1 m and 0.9 m past.
+  Lesson lesson(main_street(1));
+  EXPECT(is_faulted(lesson.review_at(41'100), crossing_Mistake_stepped_in_front, 56));
+  for (int ms : {41'150, 41'250}) {
+    crossing::Review review = lesson.review_at(ms);
+    EXPECT(review.verdict == crossing_Verdict_clear && review.close_calls.empty());
+  }
+}
+
+void a_bus_that_stands_across_the_crosswalk_is_a_close_call() {
+  Lesson lesson(main_street(14));
+  lesson.request_walk();
+  crossing::Review review = lesson.review_at(87'000);
+  EXPECT(is_only_risky(review) && review.close_calls.size() == 1);
+  EXPECT(review.close_calls[0].account.vehicle.id == 78 && review.close_calls[0].after_ms == 2'350);
+}
+
 // The widest roads, jammed with the shortest and loudest vehicles, and the slowest learner.
 crossing::Intersection largest_lesson(crossing_Lane center_lane, bool has_arrows = false) {
   std::vector<crossing_Lane> lanes(10, {0, 3600, 0});
@@ -542,6 +574,8 @@ int main() {
   a_review_takes_account_of_the_call_at_once();
   the_other_street_gets_its_arrow_after_an_ended_green();
   ending_a_green_never_cuts_its_pedestrian_phase_short();
+  a_bus_that_stands_across_the_crosswalk_is_a_close_call();
+  stepping_off_behind_a_car_that_has_gone_by_is_clear();
   a_green_that_the_largest_jam_would_hold_ends_at_its_minimum();
   for (std::thread &test : largest) test.join();
   std::puts("The C++ tests passed.");
