@@ -163,3 +163,46 @@ test "the outlook names every vehicle that the learner would touch, with arrows"
   set_time_limit(120s)
   check_encounters(any_scene.scene(), learner)
 }
+
+// A slow model of a close call, from the words in NOTES.md. It goes by where the vehicle's body is,
+// and not by its route. Each distance is stretched by `slack`, so that a tie can go either way.
+fn Scene.is_close_call(self, car: Car, crosswalk: Crosswalk, ms: Int, slack: F64) -> Bool {
+  (leg, learner) = (crosswalk.learner.crosses, crosswalk.point_after(ms))
+  front = @layout.routes[car.route].point_at(car.position)
+  if front.distance_to(learner) > car.kind.length_m + 2.0 * @layout.lane_width { return false }
+
+  // These are from the learner, with the front first and the tail last.
+  body = spine(car, @layout).map(point => point.minus(learner))
+  onward = leg.point(if car.vehicle.from == leg { -1.0 } else { 1.0 }, 0.0)
+  has_gone_by = body[body.size - 1].dot(onward) > slack
+  lanes = if car.speed > 0.0 and not has_gone_by { 1.0 } else { 0.5 }
+  body.any(point => {
+    point.dot(onward).abs() <= 1.5 + slack
+      and point.dot(leg.point(0.0, 1.0)).abs() <= lanes * @layout.lane_width + slack
+  })
+}
+
+test "a close call is a vehicle that's still coming by, or is in the lane that the learner enters" (
+  any_scene: AnyScene,
+  learner: Learner,
+) {
+  set_time_limit(120s)
+  var scene = any_scene.scene()
+  crosswalk = Crosswalk.new(scene.layout, learner)
+  for _ in 0..120_000 by crosswalk.crossing_ms() {
+    encounters = look_ahead(scene, crosswalk).encounters
+    for ms in 0..crosswalk.crossing_ms() by step_ms {
+      for car in scene.traffic.cars() {
+        call = encounters.first_where(each => each.vehicle == car.vehicle)
+        if call is some(earlier) and earlier.after_ms < ms { continue }
+        if call?.after_ms == ms {
+          expect scene.is_close_call(car, crosswalk, ms, 0.000_001)
+        } else {
+          expect not scene.is_close_call(car, crosswalk, ms, -0.000_001)
+        }
+      }
+
+      scene.step()
+    }
+  }
+}
