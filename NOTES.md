@@ -14,9 +14,10 @@ None.
 8. A surge, or a false surge, is called audible exactly when its vehicles together were above everything else for half a second, in the sounds that the learner was given. That never makes one of them audible by itself.
 9. The lesson is the one that the trainer set up.
 10. An arrow is never green or yellow together with an ordinary green or yellow, the other street's arrow, or a pedestrian phase.
-11. A setup without arrows gives the same lights, sounds and reviews as it did before there were arrows.
+11. A setup without arrows gives the same lights and sounds as it did before there were arrows.
 12. On a green arrow, a left turner never waits for an oncoming left turner.
-13. A lesson that never calls `end_green` gives the same lights, sounds and reviews as it did before there was such a call.
+13. A lesson that never calls `end_green` gives the same lights and sounds as it did before there was such a call.
+14. A review finds every vehicle that the learner would touch.
 
 ## Other rules
 ### Roads and drivers
@@ -58,7 +59,7 @@ None.
 - The crossing runs from the chosen curb to the far one, over all of the lanes in and out. The learner starts half a meter back, and walks at their own pace.
 - The noise around a vehicle is the background plus every other vehicle, from any direction, even one in the same surge.
 - A vehicle is audible if it was above the noise for half a second in all, out of the last five seconds.
-- A close call is a moving vehicle on the crosswalk, within a lane's width of where the learner would be by then. One that's standing on the crosswalk is a close call if the learner would step into its lane.
+- A close call is a moving vehicle on the crosswalk, within a lane's width of where the learner would be by then. One that's standing, or whose tail is past the middle of the crosswalk, is a close call only if the learner would step into its lane while it's still on the crosswalk.
 - A bad moment with nothing to hear is risky, and no fault.
 - A close call is a fault only if it would come within five seconds, and the vehicle has been audible since it last stood still. So stepping off while a vehicle is heard pulling up across the crosswalk is a fault, and it's only risky once the vehicle is standing.
 - Crossing while the crossed street has green or yellow is a fault only if its through traffic was audible, driving through.

@@ -131,14 +131,15 @@ A review looks ahead, by running a copy of the lesson for as long as the crossin
 ## What's only tested
 - That every driver gets to go, that nobody runs a red light or brakes wildly, and that vehicles never drive through each other. These are tried with generated speeds, mixes, drivers and signal times, with and without arrows, down to a green, yellow or red all round of one step. No limit on a driver's wait is proved. The tests allow six minutes at the stop line, with greens and arrows of up to 24 s.
 - That the look ahead finds the traffic, the lights and the arrows that really come, and every vehicle that the learner would touch. That the learner walks at their own pace, from the chosen curb to the far one.
-- That the look ahead still finds them once the trainer has asked to end a green, and that nobody is stranded or collides if the trainer keeps asking. That later greens are timed as usual.
+- Which vehicles are close calls, so that one which has gone by counts only in the lane that the learner steps into. This is checked against a slow model, over generated lessons.
+- That the look ahead still finds what comes once the trainer has asked to end a green, and that nobody is stranded or collides if the trainer keeps asking. That later greens are timed as usual.
 - That a vehicle that could be heard is called audible, that bad timing is faulted, and which vehicle masked which.
 - That a surge is listened for from the start of its green, that its vehicle had queued, and that through traffic counts only while it's at the intersection and the other street hasn't had green since.
 - A whole surge's margin, and why an unheard one was unheard. The whole account is checked against a slow model, over generated lessons.
 - That going on the arrow is always faulted when its traffic was audible, that a vehicle left from an earlier green or arrow doesn't count, and the false surge's margin. These are checked against slow models too.
 - That a mixed lane is refused on a street with arrows.
 - That a left turn which cuts the corner is in the middle of its lane at both crosswalks, is heard where it drives, and stays a car's width from everyone who doesn't take turns with it. That arrows change no other route.
-- That a setup without arrows gives the lights, sounds and reviews that it did before there were arrows. Three ten-minute lessons are pinned, and so is the second sample. They also show that a lesson which never calls `end_green()` is as it was.
+- That a setup without arrows gives the lights and sounds that it did before there were arrows, and a lesson which never calls `end_green()` those from before that call. Three ten-minute lessons are pinned, and so is the second sample. Their reviews are pinned too, as today's rules give them.
 - Green and arrow extension, queues, turning through gaps and on arrows, bearings and loudness.
 - The C++ wrapper.
 

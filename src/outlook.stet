@@ -9,8 +9,8 @@ import ./scene { Scene }
 import ./signal { step_ms }
 import ./vehicle { Vehicle }
 
-// A vehicle that would drive over the crosswalk within a lane's width of the learner, or stand
-// across it in their way.
+// A vehicle that would drive over the crosswalk within a lane's width of the learner. One that's
+// standing, or whose tail is past the middle, has to be in the lane that they step into.
 pub data Encounter { vehicle: Vehicle, after_ms: Int }
 
 // A street's left-turn arrow, and how long after the chosen moment it would first be showing.
@@ -85,8 +85,9 @@ fn is_close(car: Car, layout: Layout, crosswalk: Crosswalk, after_ms: Int) -> Bo
 
   if car.position < near_edge or car.rear() > near_edge + crosswalk_width { return false }
 
-  // A vehicle that's standing only matters once the learner steps into its lane.
-  reach = if car.speed == 0.0 { layout.lane_width / 2.0 } else { layout.lane_width }
-  middle_of_lane = route.point_at(near_edge + crosswalk_width / 2.0)
-  middle_of_lane.distance_to(crosswalk.point_after(after_ms)) <= reach
+  // A vehicle that's standing, or has gone by, only matters once the learner steps into its lane.
+  middle = near_edge + crosswalk_width / 2.0
+  is_coming_by = car.speed > 0.0 and car.rear() <= middle
+  reach = if is_coming_by { layout.lane_width } else { layout.lane_width / 2.0 }
+  route.point_at(middle).distance_to(crosswalk.point_after(after_ms)) <= reach
 }

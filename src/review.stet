@@ -38,8 +38,8 @@ pub type Mistake =
 
 pub data Fault { mistake: Mistake, vehicle: Vehicle }
 
-// A vehicle that would have driven over the crosswalk within a lane's width of the learner, or
-// stood across it in their way.
+// A vehicle that would have driven over the crosswalk within a lane's width of the learner. One
+// that's standing, or whose tail is past the middle, has to be in the lane that they'd step into.
 pub data CloseCall {
   after_ms: Int,
   // This covers only the time since it last stood still, since an idling engine is no warning.

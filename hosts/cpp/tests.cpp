@@ -309,24 +309,24 @@ bool is_pinned(const crossing_Setup &setup, Digest pinned) {
 // change only when a rule for reviews does.
 void lessons_without_arrows_stay_as_they_were() {
   crossing_Setup setup = main_street(1);
-  EXPECT(is_pinned(setup, {9490383592054811329u, 2869339361371090698u}));
+  EXPECT(is_pinned(setup, {9490383592054811329u, 17920652746891274796u}));
 
   // The learner crosses the main street, which has a busy lane for left turns only.
   crossing_Lane lanes[] = {{300, 0, 0}, {0, 400, 150}};
   setup.north.lanes = setup.south.lanes = {lanes, std::size(lanes), 0};
   setup.learner.crosses = crossing_Leg_south;
-  EXPECT(is_pinned(setup, {8638381464956011960u, 9830823927665589039u}));
+  EXPECT(is_pinned(setup, {8638381464956011960u, 9470953239766171616u}));
 
   // The lights change so fast that vehicles are left over from earlier greens.
   for (crossing_Timing *timing : {&setup.north_south, &setup.east_west}) {
     timing->min_green_ms = timing->max_green_ms = 1'500;
     timing->yellow_ms = timing->all_red_ms = 100;
   }
-  EXPECT(is_pinned(setup, {8453319103869892369u, 16995717967153655111u}));
+  EXPECT(is_pinned(setup, {8453319103869892369u, 8864180890183881409u}));
 }
 
 void the_second_sample_lesson_stays_as_it_was() {
-  EXPECT(is_pinned(arrow_street(1), {7151216709528865382u, 6538123059281728894u}));
+  EXPECT(is_pinned(arrow_street(1), {7151216709528865382u, 2878838002199761007u}));
 }
 
 // A lesson with a clock.
