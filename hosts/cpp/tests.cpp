@@ -489,6 +489,31 @@ void a_bus_that_stands_across_the_crosswalk_is_a_close_call() {
   EXPECT(review.close_calls[0].account.vehicle.id == 78 && review.close_calls[0].after_ms == 2'350);
 }
 
+crossing_Setup crossing_the_main_street(int64_t seed) {
+  crossing_Setup setup = main_street(seed);
+  setup.learner.crosses = kMain;
+  return setup;
+}
+
+void a_learner_is_late_only_if_there_was_time_to_cross_with_the_surge() {
+  // From when car 37 became audible, there were 9,050 ms until the cross traffic's green.
+  struct Pace {
+    double walking_speed;
+    int crossing_ms;
+    bool is_late;
+  };
+  for (Pace pace : {Pace{1.1, 13'182, false}, {1.6, 9'063, false}, {1.6023, 9'050, true}}) {
+    crossing_Setup setup = crossing_the_main_street(2);
+    setup.learner.walking_speed = pace.walking_speed;
+    crossing::Review review = Lesson(setup).review_at(13'000);
+    EXPECT(review.crossing_ms == pace.crossing_ms && review.cross_traffic_after_ms == 4'850);
+    EXPECT(review.surge && review.surge->account.vehicle.id == 37);
+    EXPECT(review.surge->heard_ms_ago.is_some && review.surge->heard_ms_ago.value == 4'200);
+    EXPECT(pace.is_late ? is_faulted(review, crossing_Mistake_late_after_surge, 37)
+                        : is_only_risky(review));
+  }
+}
+
 // The widest roads, jammed with the shortest and loudest vehicles, and the slowest learner.
 crossing::Intersection largest_lesson(crossing_Lane center_lane, bool has_arrows = false) {
   std::vector<crossing_Lane> lanes(10, {0, 3600, 0});
@@ -576,6 +601,7 @@ int main() {
   ending_a_green_never_cuts_its_pedestrian_phase_short();
   a_bus_that_stands_across_the_crosswalk_is_a_close_call();
   stepping_off_behind_a_car_that_has_gone_by_is_clear();
+  a_learner_is_late_only_if_there_was_time_to_cross_with_the_surge();
   a_green_that_the_largest_jam_would_hold_ends_at_its_minimum();
   for (std::thread &test : largest) test.join();
   std::puts("The C++ tests passed.");
