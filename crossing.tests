@@ -383,6 +383,32 @@ test "a learner is late for the crossed street's arrow, though its green is afte
   expect showing.cross_traffic_after_ms == 8_000
 }
 
+test "a learner is late just when going with the surge would have got them across, in any scene" (
+  any_scene: AnyArrowScene,
+  crosses: Leg,
+) {
+  set_time_limit(120s)
+  var intersection = lesson_in(any_scene.scene(), crosses, 45.0, 1.5)
+  var reviews = List<(Int, Review)>(), is_time_up = List<Bool>()
+  for step in 0..90_000 / step_ms {
+    has_arrow = Leg.all.any(leg => intersection.arrow(leg) is not :red)
+    is_time_up.push(has_arrow or intersection.light(crosses) is not :red)
+    if step % 40 == 0 and not is_time_up[step] { reviews.push((step, intersection.review())) }
+    intersection.step()
+  }
+
+  for (now, review) in reviews {
+    steps = review.crossing_ms.ceil_div(step_ms)
+    if now + steps > is_time_up.size { break }
+
+    ms_ago = review.surge?.heard_ms_ago else 0
+    had_time = not is_time_up[now - ms_ago / step_ms..][..steps].has(true)
+    runs_out = is_time_up[now..][..steps].has(true)
+    expect review.faults.any(fault => fault.mistake is :late_after_surge)
+      == (had_time and runs_out and ms_ago > 4_000 and review.walk_signal is not :walk)
+  }
+}
+
 // The second sample lesson, with the first one's side streets and their signal settings.
 fn arrows_at_two_lane_street() -> Setup {
   mix: List<VehicleKind> = [gasoline_car(0, 70), electric_car(1, 25), diesel_bus(2, 5)]

@@ -121,6 +121,14 @@ pub spec fn Review.hears_surge_whole(self, memory: Memory, crossed: Street) -> B
     and is_true_of_surge(@false_surge, memory.arrow_onset, parallel, :left, now_ms)
 }
 
+// Whether a learner who had stepped off that long ago would be across before the cross traffic's
+// green, and before the arrow.
+spec fn Review.would_be_across_in_time(self, ms_ago: Int) -> Bool {
+  left_ms = @crossing_ms - ms_ago
+  (if @cross_traffic_after_ms is some(green_ms) { left_ms <= green_ms } else { true })
+    and (if @arrow is some(arrow) { left_ms <= arrow.after_ms } else { true })
+}
+
 // Whether the fault's vehicle is the one that made this a mistake, and was heard doing so. The
 // times are written out, so that a slip in a constant above can't change the rule too.
 spec fn Review.supports(self, fault: Fault, memory: Memory, crossed: Street) -> Bool {
@@ -138,9 +146,11 @@ spec fn Review.supports(self, fault: Fault, memory: Memory, crossed: Street) -> 
     }
     :late_after_surge => {
       surge = @surge else return false
+      ms_ago = surge.heard_ms_ago else return false
       surge.account.vehicle == fault.vehicle
         and surge.is_fair_to(memory, crossed.other())
-        and (surge.heard_ms_ago else 0) > 4_000
+        and ms_ago > 4_000
+        and @would_be_across_in_time(ms_ago)
         and ((@cross_traffic_after_ms else 0) != 0 or (@arrow?.after_ms else 0) != 0)
         and @walk_signal is not :walk
     }
