@@ -18,6 +18,7 @@ None.
 12. On a green arrow, a left turner never waits for an oncoming left turner.
 13. A lesson that never calls `end_green` gives the same lights and sounds as it did before there was such a call.
 14. A review finds every vehicle that the learner would touch.
+15. The learner is never faulted for lateness when going at once would also have run out of time.
 
 ## Other rules
 ### Roads and drivers
@@ -69,7 +70,8 @@ None.
 - A vehicle counts as turning on an arrow while it's moving, from when it has the way until it's 50 m past. One that an earlier green or arrow let in doesn't count.
 - The learner runs out of time if the cross traffic's green, or an arrow, would begin before they're across.
 - Running out of time is a fault only if the walk signal isn't on, and the surge's first vehicle became audible by itself over four seconds ago. The surge's whole sound is never grounds for a fault.
-- A review made after the trainer has asked to end a green goes by the shorter green. So the call can make a learner late, and at fault, though they couldn't hear it.
+- There must also have been time to cross then: from when that vehicle became audible until the cross traffic's green or an arrow, whichever comes first, is at least the crossing's time. If not, the moment is still never clear.
+- A review made after the trainer has asked to end a green goes by the shorter green. So the call can make a learner late, and at fault, though they couldn't hear it. If it leaves too little time even from the surge, they aren't late.
 - A moment can be clear with no walk signal and no surge. The review reports both, so that the trainer can tell judgment from luck.
 
 ### Surges

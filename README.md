@@ -67,7 +67,7 @@ A review assumes that you played the first sounds and every step's at their leve
 |-|-|
 | clear | The learner would be across before the cross traffic's green or any arrow, with no vehicle passing close or standing in their way. |
 | risky | They wouldn't, but no audible vehicle gave a fair warning. |
-| at fault | They wouldn't, and one did. They stepped in front of it, went against its green, went on its arrow, or went too long after its surge. |
+| at fault | They wouldn't, and one did. They stepped in front of it, went against its green, went on its arrow, or went too long after a surge that had left time to cross. |
 
 A review also gives the surge, each close call, and whether each vehicle was audible, too quiet, or masked and by what. People hear a surge as one swell, so `surge->whole` judges its vehicles together, as one sound. `surge->account` judges its first vehicle alone, and only that can make the learner late. NOTES.md has the exact rules.
 
@@ -125,7 +125,7 @@ A review looks ahead, by running a copy of the lesson for as long as the crossin
 |-|-|
 | stepped in front | The vehicle is one of the close calls, would come within five seconds, and has been audible since it last stood still. |
 | against traffic | The crossed street has green or yellow now. In the last five seconds, the vehicle was audible while going straight on that street. That it did so on this same green isn't proved. |
-| late after surge | The vehicle was audible going straight on the parallel street over four seconds ago, and since the crossed street last had its arrow or green. The walk signal isn't on, and the look ahead found the cross traffic's green or an arrow to come. The review gives this vehicle as the surge's first, but that it was the first is only tested. |
+| late after surge | The vehicle was audible going straight on the parallel street over four seconds ago, and since the crossed street last had its arrow or green. The walk signal isn't on, and the look ahead found the cross traffic's green or an arrow to come. From when the vehicle became audible, there was the crossing's whole time before both. The review gives this vehicle as the surge's first, but that it was the first is only tested. |
 | went on arrow | A street's arrow is green or yellow now. In the last five seconds, and since that arrow began, the vehicle was audible while moving to turn left from that street. |
 
 ## What's only tested

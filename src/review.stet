@@ -30,8 +30,8 @@ pub type Mistake =
   | stepped_in_front
   // The crossed street had green or yellow, and the vehicle was heard driving through on it.
   | against_traffic
-  // The vehicle was heard surging, by itself, over four seconds ago, and now there's no walk signal
-  // and too little time.
+  // The vehicle was heard surging, by itself, over four seconds ago. There was time to cross then,
+  // and now there's no walk signal and too little time.
   | late_after_surge
   // An arrow was green or yellow, and the vehicle was heard turning left on it.
   | went_on_arrow
@@ -209,7 +209,7 @@ pub fn review_of(
     faults.push(fault)
   }
 
-  is_clear = close_calls.is_empty() and has_time(outlook)
+  is_clear = close_calls.is_empty() and time_left_ms(outlook) is none
   Review {
     verdict: if not faults.is_empty() { :at_fault } else if is_clear { :clear } else { :risky },
     faults,
@@ -229,8 +229,12 @@ pub fn review_of(
   }
 }
 
-fn has_time(outlook: Outlook) -> Bool {
-  outlook.cross_traffic_after_ms is none and outlook.arrow is none
+// Returns how long it is until the cross traffic's green or an arrow, whichever comes first. This
+// is none if the learner would be across by then.
+fn time_left_ms(outlook: Outlook) -> Int? {
+  arrow = outlook.arrow else return outlook.cross_traffic_after_ms
+  green_ms = outlook.cross_traffic_after_ms else return arrow.after_ms
+  min(green_ms, arrow.after_ms)
 }
 
 fn close_call_of(recent: [Frame], encounter: Encounter) -> CloseCall {
@@ -276,7 +280,7 @@ fn timing_fault(
   walk_signal: WalkSignal,
   surge: Surge?,
 ) -> Fault? {
-  if has_time(outlook) { return none }
+  left_ms = try time_left_ms(outlook)
   if outlook.arrow is some(arrow) and arrow.after_ms == 0 {
     (frames, cue) = (memory.under_arrow(), Cue.left_turns(arrow.street))
     vehicle =
@@ -293,6 +297,8 @@ fn timing_fault(
   }
 
   Surge { account, heard_ms_ago, .. } = try surge
-  if walk_signal is :walk or (try heard_ms_ago) <= prompt_ms { return none }
+  late_ms = try heard_ms_ago
+  had_time = late_ms + left_ms >= outlook.crossing_ms
+  if walk_signal is :walk or late_ms <= prompt_ms or not had_time { return none }
   Fault { mistake: :late_after_surge, vehicle: account.vehicle }
 }

@@ -170,10 +170,10 @@ test "a bus adds to a quiet car's surge only by going straight, and can't begin 
 test "lateness counts from the first vehicle, though the whole surge was audible sooner" {
   var memory = in_town(3_000, three_cars())
   memory.hear(4_500, three_cars() + [voice(parallel, power_of(70.0), 10.0)])
-  expect memory.whole_surge().heard_ms_ago == 7_000 and memory.with_time(3_000).verdict == :risky
+  expect memory.whole_surge().heard_ms_ago == 7_000 and memory.with_time(6_000).verdict == :risky
 
   memory.hear(step_ms, [])
-  expect memory.with_time(3_000).is_faulted_for(:late_after_surge, parallel)
+  expect memory.with_time(6_000).is_faulted_for(:late_after_surge, parallel)
 }
 
 test "what sounded before a surge began is no part of it" {
@@ -220,9 +220,24 @@ test "an arrow that would cut the crossing short is too little time, and then en
   expect memory.with_arrow(:east_west, 0).surge is none
 }
 
+test "a late learner must have had time until the green or the arrow, whichever comes first" {
+  // The surge was heard five seconds ago, and the crossing takes nine.
+  memory = after(5_500, [voice(parallel, 900, 10.0)])
+  (first_ms, verdict) = each((4_000, Verdict.at_fault), (3_950, Verdict.risky))
+  (green_ms, arrow_ms) =
+    each<(Int?, Int?)>((first_ms, none), (none, first_ms), (first_ms, 8_000), (8_000, first_ms))
+  outlook = Outlook {
+    crossing_ms: 9_000,
+    cross_traffic_after_ms: green_ms,
+    arrow: arrow_ms.map(after_ms => ShowingArrow { street: :east_west, after_ms }),
+  }
+
+  expect review_of(memory, outlook, :east_west, :dont_walk).verdict == verdict
+}
+
 test "a moment with an arrow to come is risky, if the surge is fresh or there was none" {
   memory = each(after(4_500, [voice(parallel, 900, 10.0)]), after(9_000, []))
-  expect memory.with_arrow(:east_west, 10_000).verdict == :risky
+  expect memory.with_arrow(:east_west, 11_000).verdict == :risky
 }
 
 test "going on either street's arrow is a fault if a vehicle was heard turning on it" {
