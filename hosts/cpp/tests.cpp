@@ -514,6 +514,33 @@ void a_learner_is_late_only_if_there_was_time_to_cross_with_the_surge() {
   }
 }
 
+bool is_masked_by(const crossing_Hearing &hearing, int64_t vehicle) {
+  return hearing.kind == crossing_Hearing_masked_by && hearing.masked_by.id == vehicle;
+}
+
+void a_close_call_is_masked_only_by_a_louder_vehicle() {
+  // Electric car 144 is at 52.7 dB, and the loudest of the others at 47.1 dB.
+  crossing::Review review = Lesson(main_street(2)).review_at(227'000);
+  EXPECT(is_only_risky(review) && review.close_calls.size() == 1);
+  crossing_Account account = review.close_calls[0].account;
+  EXPECT(account.vehicle.id == 144 && std::abs(account.margin_db.value + 0.3) < 0.05);
+  EXPECT(account.hearing.kind != crossing_Hearing_masked_by);
+
+  account = Lesson(main_street(1)).review_at(38'000).close_calls.at(0).account;
+  EXPECT(account.vehicle.id == 56 && is_masked_by(account.hearing, 53));
+}
+
+void a_surge_is_masked_only_by_a_louder_vehicle() {
+  // Vehicle 40 is the whole surge, at 57.9 dB, and the loudest of the others is at 55.2 dB.
+  crossing_Surge surge = Lesson(main_street(7)).review_at(9'000).surge.value();
+  EXPECT(surge.account.vehicle.id == 40);
+  EXPECT(surge.account.hearing.kind != crossing_Hearing_masked_by);
+  EXPECT(surge.whole.hearing.kind != crossing_Hearing_masked_by);
+
+  surge = Lesson(main_street(2)).review_at(230'000).surge.value();
+  EXPECT(is_masked_by(surge.whole.hearing, 144));
+}
+
 // The widest roads, jammed with the shortest and loudest vehicles, and the slowest learner.
 crossing::Intersection largest_lesson(crossing_Lane center_lane, bool has_arrows = false) {
   std::vector<crossing_Lane> lanes(10, {0, 3600, 0});
@@ -602,6 +629,8 @@ int main() {
   a_bus_that_stands_across_the_crosswalk_is_a_close_call();
   stepping_off_behind_a_car_that_has_gone_by_is_clear();
   a_learner_is_late_only_if_there_was_time_to_cross_with_the_surge();
+  a_close_call_is_masked_only_by_a_louder_vehicle();
+  a_surge_is_masked_only_by_a_louder_vehicle();
   a_green_that_the_largest_jam_would_hold_ends_at_its_minimum();
   for (std::thread &test : largest) test.join();
   std::puts("The C++ tests passed.");
