@@ -235,6 +235,7 @@ export fn Intersection.sounds(self) -> List<Sound> {
 export fn Intersection.review(self) -> Review {
   claim result.calls_audible_fairly(@memory, @crosswalk.learner.crosses.street())
   claim result.hears_surge_whole(@memory, @crosswalk.learner.crosses.street())
+  claim result.names_only_louder_maskers(@memory, @crosswalk.learner.crosses.street())
   claim result.blames_fairly(@memory, @crosswalk.learner.crosses.street())
   claim result.reports(look_ahead(@scene, @crosswalk))
   claim result.walk_signal == @walk_signal()

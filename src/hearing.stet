@@ -150,8 +150,26 @@ pub spec fn Account.is_fair_to(self, frames: [Frame], cue: Cue) -> Bool {
   @hearing is not :audible or was_heard(frames, @vehicle, cue)
 }
 
+// Whether a sound of that power was above the background, and the masker was louder still.
+spec fn Frame.masks(self, power: Int, masker: Vehicle) -> Bool {
+  power > @background
+    and any voice in @voices { voice.sound.vehicle == masker and voice.power > power }
+}
+
+spec fn Frame.masks_vehicle(self, vehicle: Vehicle, masker: Vehicle) -> Bool {
+  any voice in @voices {
+    voice.sound.vehicle == vehicle and @masks(voice.power, masker)
+  }
+}
+
+pub spec fn Account.has_no_quiet_masker(self, frames: [Frame]) -> Bool {
+  :masked_by(masker) = @hearing else return true
+  any frame in frames { frame.masks_vehicle(@vehicle, masker) }
+}
+
 pub fn account_of(frames: [Frame], vehicle: Vehicle, cue: Cue = :any_sound) -> Account {
   claim result.vehicle == vehicle and result.is_fair_to(frames, cue)
+  claim result.has_no_quiet_masker(frames)
   claim (result.hearing is :audible) == (noticed_at(frames, vehicle, cue) is not none)
 
   samples = frames.filter_map(frame => frame.sample(vehicle, cue))
@@ -211,9 +229,13 @@ spec fn Frame.begins_surge(self, street: Street, turn: Turn) -> Bool {
   any voice in @voices { voice.is_under_way(street, turn) and voice.has_queued }
 }
 
+spec fn Frame.power_in_surge(self, street: Street, turn: Turn) -> Int {
+  @voices.sum(voice => if voice.is_in_surge_on(street, turn) { voice.power } else { 0 })
+}
+
 // Whether the surge's vehicles together were above everything else during this step.
 spec fn Frame.carries_surge(self, street: Street, turn: Turn) -> Bool {
-  own = @voices.sum(voice => if voice.is_in_surge_on(street, turn) { voice.power } else { 0 })
+  own = @power_in_surge(street, turn)
   others = @voices.sum(voice => voice.power) - own
   own > @background + others
 }
@@ -257,9 +279,21 @@ pub spec fn is_true_of_surge(
   whole.hearing is :audible and was_surge_first_heard_at(frames, street, turn, now_ms - ms_ago)
 }
 
+// A surge's masker has to be louder than all of its vehicles together.
+pub spec fn WholeSound.has_no_quiet_masker(
+  self,
+  onset: [Frame],
+  street: Street,
+  turn: Turn,
+) -> Bool {
+  :masked_by(masker) = @hearing else return true
+  any frame in onset { frame.masks(frame.power_in_surge(street, turn), masker) }
+}
+
 // Returns none if no surge began in these frames. What sounded before it began doesn't count.
 pub fn whole_sound_of(onset: [Frame], street: Street, turn: Turn, now_ms: Int) -> WholeSound? {
   claim is_true_of_surge(result, onset, street, turn, now_ms)
+  claim if result is some(whole) { whole.has_no_quiet_masker(onset, street, turn) }
 
   start = try onset.find_where(frame => {
     frame.voices.any(voice => voice.has_queued and voice.is_crossing_from(street, turn))

@@ -121,6 +121,26 @@ pub spec fn Review.hears_surge_whole(self, memory: Memory, crossed: Street) -> B
     and is_true_of_surge(@false_surge, memory.arrow_onset, parallel, :left, now_ms)
 }
 
+// **A masker is louder.** This covers every place where a review names one.
+pub spec fn Review.names_only_louder_maskers(self, memory: Memory, crossed: Street) -> Bool {
+  (every account in @vehicles { account.has_no_quiet_masker(memory.recent) })
+    and (every call in @close_calls { call.account.has_no_quiet_masker(memory.recent) })
+    and (if @surge is some(surge) {
+      surge.has_no_quiet_masker(memory.onset, crossed.other())
+    } else {
+      true
+    })
+    and if @false_surge is some(whole) {
+      whole.has_no_quiet_masker(memory.arrow_onset, crossed.other(), :left)
+    } else {
+      true
+    }
+}
+
+spec fn Surge.has_no_quiet_masker(self, onset: [Frame], parallel: Street) -> Bool {
+  @account.has_no_quiet_masker(onset) and @whole.has_no_quiet_masker(onset, parallel, :through)
+}
+
 // Whether a learner who had stepped off that long ago would be across before the cross traffic's
 // green, and before the arrow.
 spec fn Review.would_be_across_in_time(self, ms_ago: Int) -> Bool {
@@ -199,6 +219,7 @@ pub fn review_of(
 ) -> Review {
   claim result.calls_audible_fairly(memory, crossed)
   claim result.hears_surge_whole(memory, crossed)
+  claim result.names_only_louder_maskers(memory, crossed)
   claim result.blames_fairly(memory, crossed)
   claim result.reports(outlook) and result.walk_signal == walk_signal
 
@@ -238,7 +259,7 @@ fn time_left_ms(outlook: Outlook) -> Int? {
 }
 
 fn close_call_of(recent: [Frame], encounter: Encounter) -> CloseCall {
-  claim result.is_fair_to(recent)
+  claim result.is_fair_to(recent) and result.account.has_no_quiet_masker(recent)
   claim result.account.vehicle == encounter.vehicle and result.after_ms == encounter.after_ms
 
   vehicle = encounter.vehicle
@@ -257,6 +278,7 @@ fn fault_for(call: CloseCall) -> Fault? {
 
 fn surge_of(memory: Memory, parallel: Street) -> Surge? {
   claim if result is some(surge) { surge.is_fair_to(memory, parallel) }
+  claim if result is some(surge) { surge.has_no_quiet_masker(memory.onset, parallel) }
   claim is_true_of_surge(result?.whole, memory.onset, parallel, :through, memory.present().time_ms)
 
   onset = memory.onset
