@@ -19,6 +19,7 @@ None.
 13. A lesson that never calls `end_green` gives the same lights and sounds as it did before there was such a call.
 14. A review finds every vehicle that the learner would touch.
 15. The learner is never faulted for lateness when going at once would also have run out of time.
+16. A vehicle that's named as a masker was louder than what it masked.
 
 ## Other rules
 ### Roads and drivers
@@ -60,6 +61,7 @@ None.
 - The crossing runs from the chosen curb to the far one, over all of the lanes in and out. The learner starts half a meter back, and walks at their own pace.
 - The noise around a vehicle is the background plus every other vehicle, from any direction, even one in the same surge.
 - A vehicle is audible if it was above the noise for half a second in all, out of the last five seconds.
+- One that rose above the background, but never above the noise, is masked. That goes by the step when it had its best margin while above the background. The review names the loudest other vehicle then, if that was louder. If not, even on a tie, it names none, and says that the background and the other traffic masked it together.
 - A close call is a moving vehicle on the crosswalk, within a lane's width of where the learner would be by then. One that's standing, or whose tail is past the middle of the crosswalk, is a close call only if the learner would step into its lane while it's still on the crosswalk.
 - A bad moment with nothing to hear is risky, and no fault.
 - A close call is a fault only if it would come within five seconds, and the vehicle has been audible since it last stood still. So stepping off while a vehicle is heard pulling up across the crosswalk is a fault, and it's only risky once the vehicle is standing.
@@ -78,7 +80,7 @@ None.
 - A surge begins when a parallel vehicle that had stopped goes straight on, in the first ten seconds of its green. It's judged on those seconds, however long ago they were, and is forgotten when the crossed street gets its arrow or its green.
 - From its beginning to the end of those seconds, its whole sound is the summed power of the parallel vehicles that are moving and going straight, and that either had stopped, however far back in the queue, or count as through traffic.
 - The rest is noise: the background, and vehicles that are turning, standing, on the crossed street, over 50 m past, left from an earlier green, or still approaching without having stopped.
-- The whole sound is audible, too brief, masked or under the background by the same tests as one vehicle. If it's masked, the review names the loudest vehicle outside it, at the step when it had its best margin while above the background.
+- The whole sound is audible, too brief, masked or under the background by the same tests as one vehicle. A vehicle is named for masking it only if that was louder than the whole sound.
 - The review gives the whole sound's best margin and, if it's audible, how long ago it became so.
 - The review also gives the surge's first vehicle, judged by itself. That's the first that could be heard going straight on after it had stopped, or if none could, the first that did so.
 - A false surge is the parallel street's left turners pulling away on their arrow. It begins, and is summed, judged and forgotten, as a surge's whole sound is, with left turns in place of through traffic.

@@ -69,7 +69,7 @@ A review assumes that you played the first sounds and every step's at their leve
 | risky | They wouldn't, but no audible vehicle gave a fair warning. |
 | at fault | They wouldn't, and one did. They stepped in front of it, went against its green, went on its arrow, or went too long after a surge that had left time to cross. |
 
-A review also gives the surge, each close call, and whether each vehicle was audible, too quiet, or masked and by what. People hear a surge as one swell, so `surge->whole` judges its vehicles together, as one sound. `surge->account` judges its first vehicle alone, and only that can make the learner late. NOTES.md has the exact rules.
+A review also gives the surge, each close call, and whether each vehicle was audible, too quiet, or masked. `masked_by` names a vehicle that was louder, and `masked_together` means that none was, so the background and the other traffic covered it between them. People hear a surge as one swell, so `surge->whole` judges its vehicles together, as one sound. `surge->account` judges its first vehicle alone, and only that can make the learner late. NOTES.md has the exact rules.
 
 To move the lights on, as when you've talked a crossing over, call `intersection.end_green()`. It ends the green that's showing, on either street, however many vehicles are detected and even if nobody is waiting. That turns yellow at the next step, or once it has had its minimum and any pedestrian phase is over, and the lights then go on as usual. The call is for that one green, and does nothing during a yellow, a red all round or an arrow. Nothing that's shown or heard changes until the next step, but a review takes account of the call at once, so a moment that was clear can become late.
 
@@ -109,6 +109,7 @@ These rules are about which drivers are let into the middle of the intersection.
 A sound is *above the noise* when it's louder than the background and all other vehicles together. The proofs compare sound powers, and converting those to and from decibels is only tested.
 - There's one sound for each vehicle on the road. A review judges the same sounds that `sounds()` gave at each step, over the setup's background.
 - A review calls a vehicle audible only if it was above the noise, by itself, for half a second in all. Except for a surge's first vehicle, that was in the last five seconds.
+- A review names a masker only if, at some step that was kept for it, that vehicle was louder than the sound that it masked, and that sound was above the background. For a surge or a false surge, that's the whole sound.
 - A review reports a surge exactly when one began in the sounds that were kept for it. It calls the whole surge audible exactly when, from then on, its vehicles together were above the noise for half a second in all. The time that it gives is the end of that half second.
 - The same goes for a false surge. Both are forgotten when the crossed street gets its arrow or its green.
 
@@ -133,7 +134,8 @@ A review looks ahead, by running a copy of the lesson for as long as the crossin
 - That the look ahead finds the traffic, the lights and the arrows that really come, and every vehicle that the learner would touch. That the learner walks at their own pace, from the chosen curb to the far one.
 - Which vehicles are close calls, so that one which has gone by counts only in the lane that the learner steps into. This is checked against a slow model, over generated lessons.
 - That the look ahead still finds what comes once the trainer has asked to end a green, and that nobody is stranded or collides if the trainer keeps asking. That later greens are timed as usual.
-- That a vehicle that could be heard is called audible, that bad timing is faulted, and which vehicle masked which.
+- That a vehicle that could be heard is called audible, and that bad timing is faulted.
+- That a masker is the loudest vehicle, and louder than the sound, at the step when the sound had its best margin while above the background. That a sound is `masked_together` only if no vehicle was louder then.
 - That a surge is listened for from the start of its green, that its vehicle had queued, and that through traffic counts only while it's at the intersection and the other street hasn't had green since.
 - A whole surge's margin, and why an unheard one was unheard. The whole account is checked against a slow model, over generated lessons.
 - That going on the arrow is always faulted when its traffic was audible, that a vehicle left from an earlier green or arrow doesn't count, and the false surge's margin. These are checked against slow models too.

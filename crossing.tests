@@ -110,7 +110,7 @@ type Listener {
   heard: List<Heard> = [],
 }
 
-data Heard { time_ms: Int, own: F64, noise: F64, loudest_other: Vehicle? }
+data Heard { time_ms: Int, own: F64, noise: F64, loudest_other: Sound? }
 
 fn power_in(sounds: [Sound]) -> F64 {
   var power = 0.0
@@ -169,7 +169,7 @@ fn Listener.hear_step(edit self, intersection: Intersection) {
       time_ms: @now_ms,
       own: power_in(own),
       noise: @background + power_in(others),
-      loudest_other: others.max_by(sound => sound.loudness_db)?.vehicle,
+      loudest_other: others.max_by(sound => sound.loudness_db),
     })
   }
 }
@@ -182,8 +182,8 @@ fn Listener.whole_sound(self) -> WholeSound? {
     :audible
   } else if loud.size > 0 {
     :too_brief
-  } else if covered?.loudest_other is some(other) {
-    :masked_by(other)
+  } else if covered is some(step) and step.loudest_other is some(other) {
+    if power_in([other]) > step.own { :masked_by(other.vehicle) } else { :masked_together }
   } else {
     :under_background
   }
@@ -243,6 +243,7 @@ test "a busy street's whole surges agree with the sounds that were played" {
     + check_surges(scene_of([electric, buses, electric, buses]), :west, 40.0, 300)
   expect surges.any(whole => whole.hearing is :audible)
   expect surges.any(whole => whole.hearing is :masked_by(_))
+  expect surges.any(whole => whole.hearing is :masked_together)
   expect surges.any(whole => whole.hearing is :under_background)
 }
 

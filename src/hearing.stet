@@ -131,12 +131,16 @@ pub type Hearing =
   | audible
   // It rose above the noise, but for less time than that.
   | too_brief
-  // It was louder than the background, but other vehicles covered it. This was the loudest of them.
+  // It was louder than the background, but a vehicle that was louder still covered it. This was the
+  // loudest one.
   | masked_by(Vehicle)
   // It would have been too quiet even with no other vehicle there.
   | under_background
   // There was nothing of it to hear yet.
   | not_yet
+  // It was louder than the background, and no other vehicle was louder than it. The background and
+  // the other traffic covered it together.
+  | masked_together
 
 // How well one vehicle could be heard.
 pub data Account {
@@ -182,35 +186,46 @@ pub fn account_of(frames: [Frame], vehicle: Vehicle, cue: Cue = :any_sound) -> A
 }
 
 // How one vehicle, or one surge, fared in one frame.
-data Sample { margin_db: F64, is_above_noise: Bool, is_above_background: Bool, rival: Vehicle? }
+data Sample { margin_db: F64, is_above_noise: Bool, is_above_background: Bool, masker: Vehicle? }
 
-fn Frame.sample(self, vehicle: Vehicle, cue: Cue) -> Sample? {
-  voice = try @voice_of(vehicle, cue)
-  rival = @voices.max_by(each => if each.sound.vehicle == vehicle { 0 } else { each.power })
-  @sample_of(voice.power, if @voices.size > 1 { rival?.sound.vehicle } else { none })
+spec fn Sample.is_masked_by(self, masker: Vehicle) -> Bool {
+  @is_above_background and @masker == masker
 }
 
-fn Frame.sample_of(self, power: Int, rival: Vehicle?) -> Sample {
+fn Frame.sample(self, vehicle: Vehicle, cue: Cue) -> Sample? {
+  claim every masker: Vehicle {
+    if result is some(sample) and sample.is_masked_by(masker) { @masks_vehicle(vehicle, masker) }
+  }
+
+  voice = try @voice_of(vehicle, cue)
+  @sample_of(voice.power)
+}
+
+// A vehicle that's louder than the whole of a sound can't be part of it, so any of them may mask
+// it.
+fn Frame.sample_of(self, power: Int) -> Sample {
   noise = @noise_around(power)
+  loudest = @voices.max_by(voice => voice.power)
   Sample {
     margin_db: decibels(power) - decibels(noise),
     is_above_noise: power > noise,
     is_above_background: power > @background,
-    rival,
+    masker: if loudest is some(voice) and voice.power > power { voice.sound.vehicle } else { none },
   }
 }
 
 fn why_unheard(samples: [Sample]) -> Hearing {
   claim result is not :audible
+  claim if result is :masked_by(masker) {
+    any sample in samples { sample.is_masked_by(masker) }
+  }
 
   if samples.is_empty() { return :not_yet }
   if samples.any(sample => sample.is_above_noise) { return :too_brief }
 
   loud_enough = samples.filter(sample => sample.is_above_background)
   best = loud_enough.max_by(sample => sample.margin_db) else return :under_background
-  :masked_by(
-    best.rival else panic("only another vehicle can cover one that's above the background")
-  )
+  if best.masker is some(masker) { :masked_by(masker) } else { :masked_together }
 }
 
 // How well a surge's vehicles could be heard together, as one sound. Everything else is its noise.
@@ -330,11 +345,15 @@ fn Frame.surge_power(self, street: Street, turn: Turn) -> Int {
 }
 
 fn Frame.surge_sample(self, street: Street, turn: Turn) -> Sample? {
+  claim every masker: Vehicle {
+    if result is some(sample) and sample.is_masked_by(masker) {
+      @masks(@power_in_surge(street, turn), masker)
+    }
+  }
+
   power = @surge_power(street, turn)
   if power == 0 { return none }
-
-  outsiders = @voices.filter(voice => not voice.joins_surge_on(street, turn))
-  @sample_of(power, outsiders.max_by(voice => voice.power)?.sound.vehicle)
+  @sample_of(power)
 }
 
 // Returns each vehicle that gave the cue, in the order that they first did.

@@ -139,11 +139,9 @@ test "three cars that mask each other are audible as one surge" {
   expect whole.margin_db.is_near(16.8, 0.05)
 
   review = memory.with_time(none)
-  expect review.surge?.account.hearing is some(:masked_by(_)) and review.surge?.heard_ms_ago is none
+  expect review.surge?.account.hearing == :masked_together and review.surge?.heard_ms_ago is none
   expect review.vehicles.size == 3
-  for account in review.vehicles {
-    expect account.hearing is :masked_by(other) and other != account.vehicle
-  }
+  expect review.vehicles.all(account => account.hearing is :masked_together)
 }
 
 test "a bus that idles on the crossed street masks the whole surge" {
@@ -298,7 +296,7 @@ test "three left turners that mask each other are an audible false surge, and no
   expect whole.hearing == :audible and whole.heard_ms_ago == 1_500
   expect whole.margin_db.is_near(16.8, 0.05) and review.surge is none
   expect review.arrow == ShowingArrow { street: :north_south, after_ms: 0 }
-  expect review.vehicles.size == 3 and review.vehicles.all(each => each.hearing is :masked_by(_))
+  expect review.vehicles.size == 3 and review.vehicles.all(each => each.hearing is :masked_together)
   expect review.verdict == :risky and review.faults == []
 }
 
@@ -312,6 +310,12 @@ test "one left turner is a false surge and a warning, unless a bus masks it" {
   expect masked.whole_false_surge().hearing == :masked_by(bus)
   expect masked.whole_false_surge().margin_db.is_near(-10.0, 0.05)
   expect masked.verdict == :risky and masked.faults == []
+}
+
+test "a bus that's quieter than a whole false surge isn't named for masking it" {
+  idling = [voice(bus, power_of(62.0)), voice(crossing, power_of(61.0))]
+  review = in_town(2_000, left_turners(2) + idling, parallel_arrow).with_arrow(:north_south, 0)
+  expect review.whole_false_surge().hearing == :masked_together
 }
 
 test "lateness counts from the surge, and not from the false surge before it" {

@@ -36,6 +36,9 @@ dist/trainer 1 41 | grep 'Fault: stepped in front of electric car 56'
 dist/trainer 1 38 | grep '^Surge: audible 32.2 s ago. Its first vehicle alone: bus 30 .*, audible 31.9 s ago$'
 dist/trainer 2 38 | grep '^Surge: audible 18.8 s ago. Its first vehicle alone: car 48 .*, masked by car 58 '
 
+# No vehicle is named for masking one that was louder.
+dist/trainer 7 9 | grep '^Surge: masked by the background and the other traffic together\. '
+
 # A review judges the sounds from before the first step too, so the trainer has to play them.
 dist/trainer 1 0 | grep '^   0 s '
 

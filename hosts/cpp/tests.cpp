@@ -197,8 +197,10 @@ void a_review_names_masked_cars_and_changes_nothing() {
     EXPECT((review.verdict == crossing_Verdict_at_fault) == !review.faults.empty());
     faults += review.faults.size();
     for (const crossing_CloseCall &call : review.close_calls) {
-      if (call.account.hearing.kind != crossing_Hearing_masked_by) continue;
-      masked_electric_cars += call.account.vehicle.tag == kElectricCar;
+      auto kind = call.account.hearing.kind;
+      if (kind != crossing_Hearing_masked_by && kind != crossing_Hearing_masked_together) continue;
+      masked_electric_cars +=
+          kind == crossing_Hearing_masked_by && call.account.vehicle.tag == kElectricCar;
       for (const crossing_Fault &fault : review.faults) {
         EXPECT(fault.mistake != crossing_Mistake_stepped_in_front ||
                fault.vehicle.id != call.account.vehicle.id);
@@ -309,24 +311,24 @@ bool is_pinned(const crossing_Setup &setup, Digest pinned) {
 // change only when a rule for reviews does.
 void lessons_without_arrows_stay_as_they_were() {
   crossing_Setup setup = main_street(1);
-  EXPECT(is_pinned(setup, {9490383592054811329u, 17920652746891274796u}));
+  EXPECT(is_pinned(setup, {9490383592054811329u, 109392084587478512u}));
 
   // The learner crosses the main street, which has a busy lane for left turns only.
   crossing_Lane lanes[] = {{300, 0, 0}, {0, 400, 150}};
   setup.north.lanes = setup.south.lanes = {lanes, std::size(lanes), 0};
   setup.learner.crosses = crossing_Leg_south;
-  EXPECT(is_pinned(setup, {8638381464956011960u, 9470953239766171616u}));
+  EXPECT(is_pinned(setup, {8638381464956011960u, 8163870683060165998u}));
 
   // The lights change so fast that vehicles are left over from earlier greens.
   for (crossing_Timing *timing : {&setup.north_south, &setup.east_west}) {
     timing->min_green_ms = timing->max_green_ms = 1'500;
     timing->yellow_ms = timing->all_red_ms = 100;
   }
-  EXPECT(is_pinned(setup, {8453319103869892369u, 12376960530211689737u}));
+  EXPECT(is_pinned(setup, {8453319103869892369u, 11265169629551067165u}));
 }
 
 void the_second_sample_lesson_stays_as_it_was() {
-  EXPECT(is_pinned(arrow_street(1), {7151216709528865382u, 2878838002199761007u}));
+  EXPECT(is_pinned(arrow_street(1), {7151216709528865382u, 11556029623161291213u}));
 }
 
 // A lesson with a clock.
@@ -514,6 +516,11 @@ void a_learner_is_late_only_if_there_was_time_to_cross_with_the_surge() {
   }
 }
 
+// A caller may have stored these numbers.
+static_assert(crossing_Hearing_audible == 0 && crossing_Hearing_too_brief == 1 &&
+              crossing_Hearing_masked_by == 2 && crossing_Hearing_under_background == 3 &&
+              crossing_Hearing_not_yet == 4 && crossing_Hearing_masked_together == 5);
+
 bool is_masked_by(const crossing_Hearing &hearing, int64_t vehicle) {
   return hearing.kind == crossing_Hearing_masked_by && hearing.masked_by.id == vehicle;
 }
@@ -524,7 +531,7 @@ void a_close_call_is_masked_only_by_a_louder_vehicle() {
   EXPECT(is_only_risky(review) && review.close_calls.size() == 1);
   crossing_Account account = review.close_calls[0].account;
   EXPECT(account.vehicle.id == 144 && std::abs(account.margin_db.value + 0.3) < 0.05);
-  EXPECT(account.hearing.kind != crossing_Hearing_masked_by);
+  EXPECT(account.hearing.kind == crossing_Hearing_masked_together);
 
   account = Lesson(main_street(1)).review_at(38'000).close_calls.at(0).account;
   EXPECT(account.vehicle.id == 56 && is_masked_by(account.hearing, 53));
@@ -534,8 +541,8 @@ void a_surge_is_masked_only_by_a_louder_vehicle() {
   // Vehicle 40 is the whole surge, at 57.9 dB, and the loudest of the others is at 55.2 dB.
   crossing_Surge surge = Lesson(main_street(7)).review_at(9'000).surge.value();
   EXPECT(surge.account.vehicle.id == 40);
-  EXPECT(surge.account.hearing.kind != crossing_Hearing_masked_by);
-  EXPECT(surge.whole.hearing.kind != crossing_Hearing_masked_by);
+  EXPECT(surge.account.hearing.kind == crossing_Hearing_masked_together);
+  EXPECT(surge.whole.hearing.kind == crossing_Hearing_masked_together);
 
   surge = Lesson(main_street(2)).review_at(230'000).surge.value();
   EXPECT(is_masked_by(surge.whole.hearing, 144));

@@ -25,6 +25,7 @@ std::string describe(const crossing_Hearing &hearing) {
     case crossing_Hearing_audible: return "audible";
     case crossing_Hearing_too_brief: return "above the noise too briefly to notice";
     case crossing_Hearing_masked_by: return "masked by " + name(hearing.masked_by);
+    case crossing_Hearing_masked_together: return "masked by the background and the other traffic together";
     case crossing_Hearing_under_background: return "quieter than the background";
     default: return "not yet moving";
   }
