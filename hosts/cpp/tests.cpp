@@ -548,6 +548,28 @@ void a_surge_is_masked_only_by_a_louder_vehicle() {
   EXPECT(is_masked_by(surge.whole.hearing, 144));
 }
 
+// The learner crosses a quiet main street, whose few drivers come at 80 km/h.
+crossing_Setup fast_street(int64_t seed) {
+  static crossing_Lane lanes[] = {{0, 40, 0}, {0, 40, 0}};
+  crossing_Setup setup = crossing_the_main_street(seed);
+  setup.north.lanes = setup.south.lanes = {lanes, std::size(lanes), 0};
+  setup.north.speed_kmh = setup.south.speed_kmh = 80;
+  setup.north_south.yellow_ms = 5'000;
+  setup.background_db = 45;
+  return setup;
+}
+
+void a_vehicle_far_up_the_road_is_not_yet_through_traffic() {
+  // Car 64 is 68 m short of its stop line at first, and within 50 m from 296.6 s.
+  Lesson lesson(fast_street(2));
+  EXPECT(is_only_risky(lesson.review_at(295'750)));
+  EXPECT(is_only_risky(lesson.review_at(297'000)));
+  EXPECT(is_faulted(lesson.review_at(297'050), crossing_Mistake_against_traffic, 64));
+
+  // Bus 21 is 81 m short.
+  EXPECT(is_only_risky(Lesson(fast_street(14)).review_at(71'250)));
+}
+
 // The widest roads, jammed with the shortest and loudest vehicles, and the slowest learner.
 crossing::Intersection largest_lesson(crossing_Lane center_lane, bool has_arrows = false) {
   std::vector<crossing_Lane> lanes(10, {0, 3600, 0});
@@ -638,6 +660,7 @@ int main() {
   a_learner_is_late_only_if_there_was_time_to_cross_with_the_surge();
   a_close_call_is_masked_only_by_a_louder_vehicle();
   a_surge_is_masked_only_by_a_louder_vehicle();
+  a_vehicle_far_up_the_road_is_not_yet_through_traffic();
   a_green_that_the_largest_jam_would_hold_ends_at_its_minimum();
   for (std::thread &test : largest) test.join();
   std::puts("The C++ tests passed.");
