@@ -44,6 +44,7 @@ pub type Intersection { scene: Scene, crosswalk: Crosswalk, memory: Memory }
     @scene.signal.timing(street).arrows is none or @scene.layout.lets_left_turns_pass(street)
   }
   claim is_heard_whole(@scene, @memory.present())
+  claim has_through_traffic_near(@scene, @memory.present())
   // Only time changes the signals, and nothing changes their settings or moves the learner.
   claim every pub method except [step] { shows_the_same((old self).scene.signal, @scene.signal) }
   claim every pub method {
@@ -79,6 +80,15 @@ spec fn is_heard_whole(scene: Scene, frame: Frame) -> Bool {
   cars = scene.traffic.coming + scene.traffic.leaving
   frame.voices.size == cars.size
     and every i, car in cars { frame.voices[i].sound.vehicle == car.vehicle }
+}
+
+// Whether each vehicle that the frame counts as through traffic has the way, and is at most 50
+// meters short of its stop line.
+spec fn has_through_traffic_near(scene: Scene, frame: Frame) -> Bool {
+  cars = scene.traffic.coming + scene.traffic.leaving
+  frame.voices.size == cars.size and every i, car in cars {
+    if frame.voices[i].is_driving_through { car.progress is :going and car.position >= -50.0 }
+  }
 }
 
 // Whether a press of the push button is waiting, and the longest that it still can.

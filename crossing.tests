@@ -153,15 +153,16 @@ fn Listener.hear_step(edit self, intersection: Intersection) {
       @left_over.add(vehicle)
     }
 
-    (has_stopped, has_way) = (@stopped.has(vehicle), car.progress is :going)
+    has_stopped = @stopped.has(vehicle)
+    is_at_intersection = car.progress is :going and car.position >= -50.0
     is_noise = vehicle.turn != @turn
       or sound.speed_kmh == 0.0
       or vehicle.from.street() == crossed.street()
       or car.position - intersection.scene.layout.routes[car.route].box_end > 50.0
       or @left_over.has(vehicle)
-      or not (has_way or has_stopped)
+      or not (is_at_intersection or has_stopped)
     if is_noise { others.push(sound) } else { own.push(sound) }
-    if not is_noise and has_way and has_stopped { has_begun = true }
+    if not is_noise and is_at_intersection and has_stopped { has_begun = true }
   }
 
   if has_begun and @green_began_ms is some(began_ms) and @now_ms - began_ms < 10_000 {

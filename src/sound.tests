@@ -73,6 +73,8 @@ test "only a vehicle that's moving straight through, and is still near, tells wh
     (car, true),
     (Car { ..car, position: box_end + 49.0 }, true),
     (Car { ..car, position: box_end + 51.0 }, false),
+    (Car { ..car, position: -50.0 }, true),
+    (Car { ..car, position: -50.1 }, false),
     (Car { ..car, position: -20.0, progress: :approaching }, false),
     (Car { ..car, speed: 0.0 }, false),
     (Car { ..car_at(layout, :south, :right, 5.0, 4.0), progress: :going, has_queued }, false),
@@ -94,6 +96,9 @@ test "a surge's sound takes in its whole moving queue and the through traffic, a
     (queued, true),
     (going, true),
     (Car { ..going, has_queued: false }, true),
+    (Car { ..going, position: -50.0, has_queued: false }, true),
+    (Car { ..going, position: -50.1, has_queued: false }, false),
+    (Car { ..going, position: -80.0 }, true),
     (Car { ..going, position: box_end + 49.0 }, true),
     (Car { ..going, position: box_end + 51.0 }, false),
     (Car { ..going, is_straggler: true }, false),
@@ -133,7 +138,7 @@ test "a false surge's sound takes in its whole moving queue and the left turns, 
 }
 
 // A review can only name a surge, or fault the learner's timing, by a voice with this mark.
-test "through traffic tells who has the green just until the other street gets one" (
+test "through traffic tells who has the green just while it's near, until the other street gets one" (
   any_scene: AnyScene,
 ) {
   set_time_limit(120s)
@@ -143,12 +148,15 @@ test "through traffic tells who has the green just until the other street gets o
     scene.step()
     for car in scene.traffic.cars() {
       Vehicle { id, from, turn, .. } = car.vehicle
-      is_in_middle = 0.0 < car.position < scene.layout.routes[car.route].box_end + 50.0
-      if turn is not :through or not is_in_middle { continue }
-      if scene.signal.light(from.street().other()) is :green { outdated.add(id) }
+      if turn is not :through { continue }
+      if car.position > 0.0 and scene.signal.light(from.street().other()) is :green {
+        outdated.add(id)
+      }
 
+      is_near = -50.0 <= car.position < scene.layout.routes[car.route].box_end + 50.0
+      has_way = car.position > 0.0 or car.progress is :going
       is_telling = voice_of(car, scene.layout, crosswalk).is_driving_through
-      expect is_telling == (car.speed > 0.0 and not outdated.has(id))
+      expect is_telling == (car.speed > 0.0 and is_near and has_way and not outdated.has(id))
     }
   }
 }
