@@ -66,7 +66,7 @@ None.
 - A bad moment with nothing to hear is risky, and no fault.
 - A close call is a fault only if it would come within five seconds, and the vehicle has been audible since it last stood still. So stepping off while a vehicle is heard pulling up across the crosswalk is a fault, and it's only risky once the vehicle is standing.
 - Crossing while the crossed street has green or yellow is a fault only if its through traffic was audible, driving through.
-- A vehicle counts as a surge or as through traffic until it's 50 m past the intersection, or until the other street has green, so one that's left over from an earlier green doesn't.
+- A vehicle counts as a surge or as through traffic only once it has the way, and its front is at most 50 m short of its stop line. It counts until it's 50 m past the intersection, or until the other street has green, so one that's left over from an earlier green doesn't.
 - The review says when either street's arrow would first show before the learner is across, and whose. That's 0 if one is green or yellow now, and its red all round doesn't count. Such a moment is never clear.
 - Going on the arrow is a fault exactly when an arrow is green or yellow now, and in the last five seconds a vehicle was audible by itself while turning on that same arrow. The fault names one such vehicle.
 - A vehicle counts as turning on an arrow while it's moving, from when it has the way until it's 50 m past. One that an earlier green or arrow let in doesn't count.

@@ -108,6 +108,7 @@ These rules are about which drivers are let into the middle of the intersection.
 
 A sound is *above the noise* when it's louder than the background and all other vehicles together. The proofs compare sound powers, and converting those to and from decibels is only tested.
 - There's one sound for each vehicle on the road. A review judges the same sounds that `sounds()` gave at each step, over the setup's background.
+- A vehicle counts as through traffic, for a fault or in a surge, only while it has the way and its front is at most 50 m short of its stop line.
 - A review calls a vehicle audible only if it was above the noise, by itself, for half a second in all. Except for a surge's first vehicle, that was in the last five seconds.
 - A review names a masker only if, at some step that was kept for it, that vehicle was louder than the sound that it masked, and that sound was above the background. For a surge or a false surge, that's the whole sound.
 - A review reports a surge exactly when one began in the sounds that were kept for it. It calls the whole surge audible exactly when, from then on, its vehicles together were above the noise for half a second in all. The time that it gives is the end of that half second.
@@ -136,7 +137,7 @@ A review looks ahead, by running a copy of the lesson for as long as the crossin
 - That the look ahead still finds what comes once the trainer has asked to end a green, and that nobody is stranded or collides if the trainer keeps asking. That later greens are timed as usual.
 - That a vehicle that could be heard is called audible, and that bad timing is faulted.
 - That a masker is the loudest vehicle, and louder than the sound, at the step when the sound had its best margin while above the background. That a sound is `masked_together` only if no vehicle was louder then.
-- That a surge is listened for from the start of its green, that its vehicle had queued, and that through traffic counts only while it's at the intersection and the other street hasn't had green since.
+- That a surge is listened for from the start of its green, that its vehicle had queued, and that through traffic stops counting once it's 50 m past, or the other street has had green.
 - A whole surge's margin, and why an unheard one was unheard. The whole account is checked against a slow model, over generated lessons.
 - That going on the arrow is always faulted when its traffic was audible, that a vehicle left from an earlier green or arrow doesn't count, and the false surge's margin. These are checked against slow models too.
 - That a mixed lane is refused on a street with arrows.

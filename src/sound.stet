@@ -49,8 +49,8 @@ fn power_at(car: Car, distance_m: F64) -> Power {
   rounded((engine + tires) * loss)
 }
 
-// A vehicle is crossing from when it has the way through the box until it's well beyond, or the
-// other street gets its green.
+// A vehicle is crossing from when it's near its stop line and has the way through the box, until
+// it's well beyond, or the other street gets its green.
 pub type Stage = approaching | crossing | gone
 
 // A sound, with what the review needs to know about it.
@@ -120,7 +120,8 @@ pub fn Voice.joins_surge_on(self, street: Street, turn: Turn) -> Bool {
   @is_crossing_from(street, turn) or is_moving_up
 }
 
-// A vehicle that's further than this past the box no longer says anything about the lights.
+// A vehicle that's further than this short of its stop line, or past the box, says nothing about
+// the lights.
 const telling_distance_m = 50.0
 
 pub fn voice_of(car: Car, layout: Layout, crosswalk: Crosswalk) -> Voice {
@@ -140,7 +141,7 @@ pub fn voice_of(car: Car, layout: Layout, crosswalk: Crosswalk) -> Voice {
   is_gone = car.position >= route.box_end + telling_distance_m or car.is_straggler
   stage: Stage = if is_gone {
     :gone
-  } else if car.progress is :going {
+  } else if car.progress is :going and car.position >= -telling_distance_m {
     :crossing
   } else {
     :approaching
