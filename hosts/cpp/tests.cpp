@@ -570,6 +570,36 @@ void a_vehicle_far_up_the_road_is_not_yet_through_traffic() {
   EXPECT(is_only_risky(Lesson(fast_street(14)).review_at(71'250)));
 }
 
+void a_vehicle_heard_before_a_short_green_is_no_warning_of_the_next() {
+  // Car 124 was last above the noise before the main street's green.
+  crossing_Setup setup = main_street(18);
+  setup.north_south.min_green_ms = setup.north_south.max_green_ms = 2'000;
+  setup.north_south.yellow_ms = 1'000;
+  setup.north_south.all_red_ms = 500;
+
+  Lesson lesson(setup);
+  lesson.run_to(146'000);
+  EXPECT(lesson.time_of(kMain, crossing_Light_green) == 146'100);
+  EXPECT(lesson.time_of(kSide, crossing_Light_green) == 149'600);
+  EXPECT(is_only_risky(lesson.review_at(150'000)));
+}
+
+void a_vehicle_heard_before_an_ended_green_is_no_warning_of_the_next() {
+  // Vehicle 103 is 94 m away when the main street's green begins again.
+  crossing_Setup setup = crossing_the_main_street(13);
+  setup.east_west.min_green_ms = 100;
+  setup.east_west.yellow_ms = 3'000;
+  setup.east_west.all_red_ms = 1'000;
+
+  Lesson lesson(setup);
+  while (lesson.now_ms < 91'950) {
+    lesson.tick();
+    if (lesson.light(kSide) == crossing_Light_green) lesson.end_green();
+  }
+  EXPECT(lesson.time_of(kMain, crossing_Light_green) == 92'000);
+  EXPECT(is_only_risky(lesson.review()));
+}
+
 // The widest roads, jammed with the shortest and loudest vehicles, and the slowest learner.
 crossing::Intersection largest_lesson(crossing_Lane center_lane, bool has_arrows = false) {
   std::vector<crossing_Lane> lanes(10, {0, 3600, 0});
@@ -661,6 +691,8 @@ int main() {
   a_close_call_is_masked_only_by_a_louder_vehicle();
   a_surge_is_masked_only_by_a_louder_vehicle();
   a_vehicle_far_up_the_road_is_not_yet_through_traffic();
+  a_vehicle_heard_before_a_short_green_is_no_warning_of_the_next();
+  a_vehicle_heard_before_an_ended_green_is_no_warning_of_the_next();
   a_green_that_the_largest_jam_would_hold_ends_at_its_minimum();
   for (std::thread &test : largest) test.join();
   std::puts("The C++ tests passed.");
