@@ -128,6 +128,7 @@ export fn Intersection.new(setup: Setup) -> Intersection fails BadSetup {
       and result.memory.onset.is_empty()
       and result.memory.arrow_onset.is_empty()
       and result.memory.arrow_steps <= 1
+      and result.memory.crossed_steps <= 1
       and result.memory.present().background == power_of(setup.background_db)
   }
 
@@ -187,6 +188,10 @@ export fn Intersection.step(edit self) {
     } else {
       (old @memory).arrow_steps + 1
     }
+
+  // The same goes for the crossed street's green.
+  claim @memory.crossed_steps
+    == if @light(crosses) is :red { 0 } else { (old @memory).crossed_steps + 1 }
 
   @scene.step()
 

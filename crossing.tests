@@ -264,6 +264,63 @@ test "a whole surge agrees with the sounds that were played, with arrows" (
   _ = check_surges(any_scene.scene(), crosses, 45.0, 90)
 }
 
+// A slow model of the warning that the crossed street's traffic gives, from the words in NOTES.md.
+type TrafficListener {
+  background: F64,
+  left_over: Set<Vehicle> = Set(),
+  // For each step of the green and yellow that's showing, who was above the noise driving through.
+  heard: List<Vehicle?> = [],
+}
+
+fn TrafficListener.hear_step(edit self, intersection: Intersection) {
+  crosses = intersection.crosswalk.learner.crosses
+  (cars, sounds) = (intersection.scene.traffic.cars(), intersection.sounds())
+  total = @background + power_in(sounds)
+  var heard: Vehicle? = none
+  for index, sound in sounds {
+    (car, vehicle) = (cars[index], sound.vehicle)
+    if car.position > 0.0 and intersection.light(crosses.after(:left)) is :green {
+      @left_over.add(vehicle)
+    }
+
+    is_driving_through = vehicle.turn is :through
+      and vehicle.from.street() == crosses.street()
+      and sound.speed_kmh > 0.0
+      and car.progress is :going
+      and -50.0 <= car.position < intersection.scene.layout.routes[car.route].box_end + 50.0
+      and not @left_over.has(vehicle)
+    if is_driving_through and 2.0 * power_in([sound]) > total { heard = vehicle }
+  }
+
+  @heard.push(heard)
+  if intersection.light(crosses) is :red { @heard.clear() }
+}
+
+// Returns those who were above the noise for half a second, out of the last five.
+fn warnings_in(heard: [Vehicle?]) -> List<Vehicle> {
+  recent = heard.last_items(100).filter_map(vehicle => vehicle)
+  recent.filter(vehicle => recent.count(each => each == vehicle) >= 10)
+}
+
+test "a learner goes against traffic just when it was heard on this green, in any scene" (
+  any_scene: AnyScene,
+  crosses: Leg,
+) {
+  set_time_limit(120s)
+  var intersection = lesson_in(any_scene.scene(), crosses, 45.0)
+  var listener = TrafficListener { background: 10.0.pow(4.5).ceil() }
+  for step in 0..90_000 / step_ms {
+    intersection.step()
+    listener.hear_step(intersection)
+    if step % 25 != 0 or intersection.light(crosses) is :red { continue }
+
+    warnings = warnings_in(listener.heard)
+    faults = intersection.review().faults.filter(fault => fault.mistake is :against_traffic)
+    expect faults.size == min(warnings.size, 1)
+    expect faults.all(fault => warnings.has(fault.vehicle))
+  }
+}
+
 // A slow model of the warning that an arrow's traffic gives, from the words in NOTES.md.
 type ArrowListener {
   background: F64,
@@ -292,11 +349,6 @@ fn ArrowListener.hear_step(edit self, intersection: Intersection) {
   if Leg.all.all(leg => intersection.arrow(leg) is :red) { @heard.clear() }
 }
 
-fn ArrowListener.warnings(self) -> List<Vehicle> {
-  recent = @heard.last_items(100).filter_map(vehicle => vehicle)
-  recent.filter(vehicle => recent.count(each => each == vehicle) >= 10)
-}
-
 // Runs a scene from its empty roads, checks what its reviews say of arrows, and returns them.
 fn check_arrows(take scene: Scene, crosses: Leg, level: Level, seconds: Int) -> List<Review> {
   background = 10.0.pow(level / 10.0).ceil()
@@ -320,8 +372,8 @@ fn check_arrows(take scene: Scene, crosses: Leg, level: Level, seconds: Int) -> 
     expect (review.false_surge?.margin_db else 0.0).is_near(modeled?.margin_db else 0.0, 0.000_001)
 
     faults = review.faults.filter(fault => fault.mistake is :went_on_arrow)
-    expect faults.size == min(warning.warnings().size, 1)
-    expect faults.all(fault => warning.warnings().has(fault.vehicle))
+    expect faults.size == min(warnings_in(warning.heard).size, 1)
+    expect faults.all(fault => warnings_in(warning.heard).has(fault.vehicle))
     reviews.push(review)
   }
 

@@ -29,6 +29,8 @@ pub type Memory {
   pub readonly arrow_onset: List<Frame> = [],
   // For how many steps, up to the present, an arrow has been green or yellow.
   pub readonly arrow_steps: Size,
+  // The same for the crossed street's ordinary light.
+  pub readonly crossed_steps: Size,
   lights: Lights,
 } where not recent.is_empty()
   claim @recent.size * step_ms <= 5_000 and @onset.size * step_ms <= 10_000
@@ -38,9 +40,14 @@ pub type Memory {
 // it.
 pub fn Memory.new(take first: Frame, lights: Lights) -> Memory {
   claim identical(result.recent, [old first]) and result.onset.is_empty()
-  claim result.arrow_onset.is_empty() and result.arrow_steps <= 1
+  claim result.arrow_onset.is_empty() and result.arrow_steps <= 1 and result.crossed_steps <= 1
 
-  Memory { recent: [first], arrow_steps: if lights.has_arrow() { 1 } else { 0 }, lights }
+  Memory {
+    recent: [first],
+    arrow_steps: if lights.has_arrow() { 1 } else { 0 },
+    crossed_steps: if lights.crossed is :red { 0 } else { 1 },
+    lights,
+  }
 }
 
 pub fn Memory.present(self) -> read Frame { @recent[@recent.size - 1] }
@@ -71,6 +78,7 @@ pub fn Memory.record(edit self, take frame: Frame, lights: Lights) {
   is_new_arrow = lights.parallel_arrow is :green and @lights.parallel_arrow is not :green
   @lights = lights
   @arrow_steps = if lights.has_arrow() { @arrow_steps + 1 } else { 0 }
+  @crossed_steps = if lights.crossed is :red { 0 } else { @crossed_steps + 1 }
   if lights.crossed is :green or lights.crossed_arrow is :green {
     @onset.clear()
     @arrow_onset.clear()

@@ -161,8 +161,8 @@ spec fn Review.supports(self, fault: Fault, memory: Memory, crossed: Street) -> 
       }
     }
     :against_traffic => {
-      @cross_traffic_after_ms == 0
-        and was_heard(memory.recent, fault.vehicle, :through_traffic(crossed))
+      frames = memory.recent[max(memory.recent.size - memory.crossed_steps, 0)..]
+      @cross_traffic_after_ms == 0 and was_heard(frames, fault.vehicle, :through_traffic(crossed))
     }
     :late_after_surge => {
       surge = @surge else return false
