@@ -18,7 +18,7 @@ None.
 12. On a green arrow, a left turner never waits for an oncoming left turner.
 13. A lesson that never calls `end_green` gives the same lights and sounds as it did before there was such a call.
 14. A review finds every vehicle that the learner would touch.
-15. The learner is never faulted for lateness when going at once would also have run out of time.
+15. The learner is never faulted for lateness when going at once would also have run out of time, or for going against a green on which they heard nothing drive through.
 16. A vehicle that's named as a masker was louder than what it masked.
 
 ## Other rules
@@ -65,7 +65,7 @@ None.
 - A close call is a moving vehicle on the crosswalk, within a lane's width of where the learner would be by then. One that's standing, or whose tail is past the middle of the crosswalk, is a close call only if the learner would step into its lane while it's still on the crosswalk.
 - A bad moment with nothing to hear is risky, and no fault.
 - A close call is a fault only if it would come within five seconds, and the vehicle has been audible since it last stood still. So stepping off while a vehicle is heard pulling up across the crosswalk is a fault, and it's only risky once the vehicle is standing.
-- Crossing while the crossed street has green or yellow is a fault only if its through traffic was audible, driving through.
+- Crossing while the crossed street has green or yellow is a fault only if its through traffic was audible, driving through. Only what was heard since that green began counts.
 - A vehicle counts as a surge or as through traffic only once it has the way, and its front is at most 50 m short of its stop line. It counts until it's 50 m past the intersection, or until the other street has green, so one that's left over from an earlier green doesn't.
 - The review says when either street's arrow would first show before the learner is across, and whose. That's 0 if one is green or yellow now, and its red all round doesn't count. Such a moment is never clear.
 - Going on the arrow is a fault exactly when an arrow is green or yellow now, and in the last five seconds a vehicle was audible by itself while turning on that same arrow. The fault names one such vehicle.

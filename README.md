@@ -108,7 +108,7 @@ These rules are about which drivers are let into the middle of the intersection.
 
 A sound is *above the noise* when it's louder than the background and all other vehicles together. The proofs compare sound powers, and converting those to and from decibels is only tested.
 - There's one sound for each vehicle on the road. A review judges the same sounds that `sounds()` gave at each step, over the setup's background.
-- A vehicle counts as through traffic, for a fault or in a surge, only while it has the way and its front is at most 50 m short of its stop line.
+- A vehicle counts as through traffic, for a fault or in a surge, only while it has the way and its front is at most 50 m short of its stop line. One that had stopped, and is moving up, joins a surge's whole sound from any distance.
 - A review calls a vehicle audible only if it was above the noise, by itself, for half a second in all. Except for a surge's first vehicle, that was in the last five seconds.
 - A review names a masker only if, at some step that was kept for it, that vehicle was louder than the sound that it masked, and that sound was above the background. For a surge or a false surge, that's the whole sound.
 - A review reports a surge exactly when one began in the sounds that were kept for it. It calls the whole surge audible exactly when, from then on, its vehicles together were above the noise for half a second in all. The time that it gives is the end of that half second.
@@ -126,7 +126,7 @@ A review looks ahead, by running a copy of the lesson for as long as the crossin
 | Mistake | What's proved of it |
 |-|-|
 | stepped in front | The vehicle is one of the close calls, would come within five seconds, and has been audible since it last stood still. |
-| against traffic | The crossed street has green or yellow now. In the last five seconds, the vehicle was audible while going straight on that street. That it did so on this same green isn't proved. |
+| against traffic | The crossed street has green or yellow now. In the last five seconds, and since that green began, the vehicle was audible as through traffic on that street. |
 | late after surge | The vehicle was audible going straight on the parallel street over four seconds ago, and since the crossed street last had its arrow or green. The walk signal isn't on, and the look ahead found the cross traffic's green or an arrow to come. From when the vehicle became audible, there was the crossing's whole time before both. The review gives this vehicle as the surge's first, but that it was the first is only tested. |
 | went on arrow | A street's arrow is green or yellow now. In the last five seconds, and since that arrow began, the vehicle was audible while moving to turn left from that street. |
 
@@ -139,7 +139,7 @@ A review looks ahead, by running a copy of the lesson for as long as the crossin
 - That a masker is the loudest vehicle, and louder than the sound, at the step when the sound had its best margin while above the background. That a sound is `masked_together` only if no vehicle was louder then.
 - That a surge is listened for from the start of its green, that its vehicle had queued, and that through traffic stops counting once it's 50 m past, or the other street has had green.
 - A whole surge's margin, and why an unheard one was unheard. The whole account is checked against a slow model, over generated lessons.
-- That going on the arrow is always faulted when its traffic was audible, that a vehicle left from an earlier green or arrow doesn't count, and the false surge's margin. These are checked against slow models too.
+- That going against traffic, or on the arrow, is always faulted when its traffic was audible, that a vehicle left from an earlier green or arrow doesn't count, and the false surge's margin. These are checked against slow models too.
 - That a mixed lane is refused on a street with arrows.
 - That a left turn which cuts the corner is in the middle of its lane at both crosswalks, is heard where it drives, and stays a car's width from everyone who doesn't take turns with it. That arrows change no other route.
 - That a setup without arrows gives the lights and sounds that it did before there were arrows, and a lesson which never calls `end_green()` those from before that call. Three ten-minute lessons are pinned, and so is the second sample. Their reviews are pinned too, as today's rules give them.

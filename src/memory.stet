@@ -55,6 +55,9 @@ pub fn Memory.present(self) -> read Frame { @recent[@recent.size - 1] }
 // Returns the recent frames that are from the arrow that's showing now.
 pub fn Memory.under_arrow(self) -> [Frame] { @recent.last_items(@arrow_steps) }
 
+// Returns the recent frames that are from the crossed street's present green, and its yellow.
+pub fn Memory.under_crossed_green(self) -> [Frame] { @recent.last_items(@crossed_steps) }
+
 // Nothing gets into the memory except by being the present, and the last five seconds are whole.
 pub spec fn Memory.follows(self, before: Memory) -> Bool {
   kept = before.recent[if before.recent.size * step_ms < 5_000 { 0 } else { 1 }..]

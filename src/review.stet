@@ -28,7 +28,8 @@ pub type Verdict =
 pub type Mistake =
   // The vehicle was heard moving, and would have been a close call within five seconds.
   | stepped_in_front
-  // The crossed street had green or yellow, and the vehicle was heard driving through on it.
+  // The crossed street had green or yellow, and the vehicle was heard driving through on that same
+  // green.
   | against_traffic
   // The vehicle was heard surging, by itself, over four seconds ago. There was time to cross then,
   // and now there's no walk signal and too little time.
@@ -311,10 +312,9 @@ fn timing_fault(
   }
 
   if outlook.cross_traffic_after_ms == 0 {
-    vehicle = try vehicles_in(memory.recent).first_where(each => {
-      noticed_at(memory.recent, each, :through_traffic(crossed)) is not none
-    })
-
+    (frames, cue) = (memory.under_crossed_green(), Cue.through_traffic(crossed))
+    vehicle =
+      try vehicles_in(memory.recent).first_where(each => noticed_at(frames, each, cue) is not none)
     return Fault { mistake: :against_traffic, vehicle }
   }
 

@@ -94,6 +94,25 @@ test "crossing against the light is a fault only if its traffic was heard going 
   expect after(1_000, [], crossed_green).with_time(0).verdict == :risky
 }
 
+test "only what was heard on this green, and its yellow, is a warning of it" {
+  driving = voice(crossing, 900, 40.0)
+  var memory = after(1_000, [driving], crossed_green)
+  memory.hear(500, [], parallel_green)
+  memory.hear(step_ms, [driving], Lights {})
+  memory.hear(450, [driving], crossed_green)
+  expect memory.with_time(0).verdict == :risky
+
+  memory.hear(step_ms, [driving], Lights { crossed: :yellow })
+  expect memory.with_time(0).is_faulted_for(:against_traffic, crossing)
+}
+
+test "a green that was showing when the lesson began counts from its first sounds" {
+  driving = voice(crossing, 900, 40.0)
+  var memory = Memory.new(Frame.new(0, 100, [driving]), crossed_green)
+  memory.hear(450, [driving], crossed_green)
+  expect memory.with_time(0).is_faulted_for(:against_traffic, crossing)
+}
+
 test "starting late is a fault only when time runs out and the walk signal is over" {
   memory = after(4_550, [voice(parallel, 900, 10.0)])
   expect memory.with_time(6_000, each(:flashing, :dont_walk))

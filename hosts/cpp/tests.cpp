@@ -324,7 +324,7 @@ void lessons_without_arrows_stay_as_they_were() {
     timing->min_green_ms = timing->max_green_ms = 1'500;
     timing->yellow_ms = timing->all_red_ms = 100;
   }
-  EXPECT(is_pinned(setup, {8453319103869892369u, 11265169629551067165u}));
+  EXPECT(is_pinned(setup, {8453319103869892369u, 7018760413568792589u}));
 }
 
 void the_second_sample_lesson_stays_as_it_was() {
