@@ -77,7 +77,7 @@ To give a street left-turn arrows, set its timing's `arrows`, as hosts/cpp/arrow
 
 Any setup that fits together is accepted, so watch for two things. Very slow, wide roads can keep a driver waiting many minutes. And a very quiet background lets the learner hear vehicles appear and vanish 250 m out, where the sample's reach 27 dB.
 
-For the sample, a step takes a few microseconds and a review under a millisecond. With 3,000 vehicles on the widest roads and the slowest learner, a step takes about 0.5 ms and a review 5 to 8 s. Calls allocate memory, so keep them off a real-time audio thread.
+For the sample, a step takes a few microseconds and a review under a millisecond. With 3,000 vehicles on the widest roads and the slowest learner, a step takes about 0.5 ms and a review 5 to 20 s. Calls allocate memory, so keep them off a real-time audio thread.
 
 ## What's proved
 These are proved of the calls that C++ makes, unless a line says otherwise. A proof covers the calls that return, and doesn't rule out a panic, which intersection.hpp throws as an error.
@@ -108,7 +108,7 @@ These rules are about which drivers are let into the middle of the intersection.
 
 A sound is *above the noise* when it's louder than the background and all other vehicles together. The proofs compare sound powers, and converting those to and from decibels is only tested.
 - There's one sound for each vehicle on the road. A review judges the same sounds that `sounds()` gave at each step, over the setup's background.
-- A vehicle counts as through traffic, for a fault or in a surge, only while it has the way and its front is at most 50 m short of its stop line. One that had stopped, and is moving up, joins a surge's whole sound from any distance.
+- A vehicle counts as through traffic, for a fault or in a surge, only while it has the way and its front is at most 50 m short of its stop line. That leaves out a queue that's moving up, which is part of a surge's whole sound by another rule.
 - A review calls a vehicle audible only if it was above the noise, by itself, for half a second in all. Except for a surge's first vehicle, that was in the last five seconds.
 - A review names a masker only if, at some step that was kept for it, that vehicle was louder than the sound that it masked, and that sound was above the background. For a surge or a false surge, that's the whole sound.
 - A review reports a surge exactly when one began in the sounds that were kept for it. It calls the whole surge audible exactly when, from then on, its vehicles together were above the noise for half a second in all. The time that it gives is the end of that half second.
@@ -138,7 +138,7 @@ A review looks ahead, by running a copy of the lesson for as long as the crossin
 - That a vehicle that could be heard is called audible, and that bad timing is faulted.
 - That a masker is the loudest vehicle, and louder than the sound, at the step when the sound had its best margin while above the background. That a sound is `masked_together` only if no vehicle was louder then.
 - That a surge is listened for from the start of its green, that its vehicle had queued, and that through traffic stops counting once it's 50 m past, or the other street has had green.
-- A whole surge's margin, and why an unheard one was unheard. The whole account is checked against a slow model, over generated lessons.
+- That a queue that's moving up is part of a whole surge, however far back. A whole surge's margin, and why an unheard one was unheard. The whole account is checked against a slow model, over generated lessons.
 - That going against traffic, or on the arrow, is always faulted when its traffic was audible, that a vehicle left from an earlier green or arrow doesn't count, and the false surge's margin. These are checked against slow models too.
 - That a mixed lane is refused on a street with arrows.
 - That a left turn which cuts the corner is in the middle of its lane at both crosswalks, is heard where it drives, and stays a car's width from everyone who doesn't take turns with it. That arrows change no other route.

@@ -201,8 +201,7 @@ fn Frame.sample(self, vehicle: Vehicle, cue: Cue) -> Sample? {
   @sample_of(voice.power)
 }
 
-// A vehicle that's louder than the whole of a sound can't be part of it, so any of them may mask
-// it.
+// A sound's own vehicles needn't be left out here, since none is louder than the whole of it.
 fn Frame.sample_of(self, power: Int) -> Sample {
   noise = @noise_around(power)
   loudest = @voices.max_by(voice => voice.power)
