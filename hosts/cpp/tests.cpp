@@ -22,7 +22,63 @@
 
 namespace {
 
-constexpr int kStepsPerSecond = 1000 / crossing_step_ms;
+constexpr int kHourMs = 3'600'000;
+
+// A leg of each street in the sample lessons, whose learner crosses the side street.
+constexpr crossing_Leg kMain = crossing_Leg_north, kSide = crossing_Leg_east;
+
+// A lesson with a clock.
+struct Lesson : crossing::Intersection {
+  using Intersection::Intersection;
+  int now_ms = 0;
+
+  void tick() {
+    step();
+    now_ms += crossing_step_ms;
+  }
+
+  // Whether the last step was the first of its second.
+  bool has_begun_a_second() const { return now_ms % 1000 == crossing_step_ms; }
+
+  void run_to(int ms) {
+    while (now_ms < ms) tick();
+  }
+
+  crossing::Review review_at(int ms) {
+    run_to(ms);
+    return review();
+  }
+
+  void end_green_at(int ms) {
+    run_to(ms);
+    end_green();
+  }
+
+  // Runs until the leg has that light, and returns the time. Gives up at 200 s.
+  int time_of(crossing_Leg leg, crossing_Light wanted) {
+    while (light(leg) != wanted && now_ms < 200'000) tick();
+    return now_ms;
+  }
+};
+
+crossing_Setup crossing_the_main_street(int64_t seed) {
+  crossing_Setup setup = main_street(seed);
+  setup.learner.crosses = kMain;
+  return setup;
+}
+
+bool is_faulted(const crossing::Review &review, crossing_Mistake mistake, int64_t vehicle) {
+  return review.verdict == crossing_Verdict_at_fault && review.faults.size() == 1 &&
+         review.faults[0].mistake == mistake && review.faults[0].vehicle.id == vehicle;
+}
+
+bool is_only_risky(const crossing::Review &review) {
+  return review.verdict == crossing_Verdict_risky && review.faults.empty();
+}
+
+bool is_masked_by(const crossing_Hearing &hearing, int64_t vehicle) {
+  return hearing.kind == crossing_Hearing_masked_by && hearing.masked_by.id == vehicle;
+}
 
 bool is_refused(const crossing_Setup &setup, const char *words) {
   try {
@@ -86,13 +142,13 @@ void a_kind_with_no_share_of_the_mix_is_refused() {
 }
 
 void the_streets_take_turns_for_an_hour() {
-  crossing::Intersection intersection(main_street(1));
+  Lesson lesson(main_street(1));
   int side_greens = 0;
   bool was_side_green = false;
-  for (int step = 0; step < 3600 * kStepsPerSecond; step++) {
-    intersection.step();
-    bool is_side_green = intersection.light(crossing_Leg_east) == crossing_Light_green;
-    if (is_side_green) EXPECT(intersection.light(crossing_Leg_north) == crossing_Light_red);
+  while (lesson.now_ms < kHourMs) {
+    lesson.tick();
+    bool is_side_green = lesson.light(kSide) == crossing_Light_green;
+    if (is_side_green) EXPECT(lesson.light(kMain) == crossing_Light_red);
     side_greens += is_side_green && !was_side_green;
     was_side_green = is_side_green;
   }
@@ -100,34 +156,34 @@ void the_streets_take_turns_for_an_hour() {
 }
 
 void an_arrow_shows_alone_for_an_hour() {
-  crossing::Intersection intersection(arrow_street(1));
+  Lesson lesson(arrow_street(1));
   std::map<crossing_Light, int> main_steps, side_steps;
-  for (int step = 0; step < 3600 * kStepsPerSecond; step++) {
-    if (step % (100 * kStepsPerSecond) == 0) intersection.request_walk();
-    intersection.step();
-    crossing_Light main = intersection.arrow(crossing_Leg_north);
-    crossing_Light side = intersection.arrow(crossing_Leg_east);
-    EXPECT(intersection.arrow(crossing_Leg_south) == main);
-    EXPECT(intersection.arrow(crossing_Leg_west) == side);
+  while (lesson.now_ms < kHourMs) {
+    if (lesson.now_ms % 100'000 == 0) lesson.request_walk();
+    lesson.tick();
+    crossing_Light main = lesson.arrow(kMain);
+    crossing_Light side = lesson.arrow(kSide);
+    EXPECT(lesson.arrow(crossing_Leg_south) == main);
+    EXPECT(lesson.arrow(crossing_Leg_west) == side);
     main_steps[main]++;
     side_steps[side]++;
     if (main == crossing_Light_red && side == crossing_Light_red) continue;
 
     EXPECT(main == crossing_Light_red || side == crossing_Light_red);
-    EXPECT(intersection.light(crossing_Leg_north) == crossing_Light_red);
-    EXPECT(intersection.light(crossing_Leg_east) == crossing_Light_red);
-    EXPECT(intersection.walk_signal() == crossing_WalkSignal_dont_walk);
+    EXPECT(lesson.light(kMain) == crossing_Light_red);
+    EXPECT(lesson.light(kSide) == crossing_Light_red);
+    EXPECT(lesson.walk_signal() == crossing_WalkSignal_dont_walk);
   }
   EXPECT(main_steps.size() == 3 && side_steps.size() == 3);
 }
 
 void the_push_button_brings_a_whole_pedestrian_phase() {
-  crossing::Intersection intersection(main_street(2));
+  Lesson lesson(main_street(2));
   std::map<crossing_WalkSignal, int> shown_ms;
-  intersection.request_walk();
-  for (int step = 0; step < 300 * kStepsPerSecond; step++) {
-    intersection.step();
-    shown_ms[intersection.walk_signal()] += crossing_step_ms;
+  lesson.request_walk();
+  while (lesson.now_ms < 300'000) {
+    lesson.tick();
+    shown_ms[lesson.walk_signal()] += crossing_step_ms;
   }
   EXPECT(shown_ms[crossing_WalkSignal_walk] == 7000);
   EXPECT(shown_ms[crossing_WalkSignal_flashing] == 7000);
@@ -135,12 +191,12 @@ void the_push_button_brings_a_whole_pedestrian_phase() {
 
 // Returns the longest that any vehicle is heard standing still, in an hour.
 int longest_stand_s(const crossing_Setup &setup) {
-  crossing::Intersection intersection(setup);
+  Lesson lesson(setup);
   std::map<int64_t, int> stood_s;
   int longest = 0;
-  for (int second = 0; second < 3600; second++) {
-    for (int step = 0; step < kStepsPerSecond; step++) intersection.step();
-    for (const crossing_Sound &sound : intersection.sounds()) {
+  while (lesson.now_ms < kHourMs) {
+    lesson.run_to(lesson.now_ms + 1000);
+    for (const crossing_Sound &sound : lesson.sounds()) {
       int &stood = stood_s[sound.vehicle.id];
       stood = sound.speed_kmh == 0 ? stood + 1 : 0;
       longest = std::max(longest, stood);
@@ -165,14 +221,14 @@ void slow_left_turns_strand_nobody_on_the_side_street() {
 }
 
 void sounds_move_smoothly_and_begin_faintly() {
-  crossing::Intersection intersection(main_street(3));
+  Lesson lesson(main_street(3));
   std::map<int64_t, crossing_Sound> last;
-  for (const crossing_Sound &sound : intersection.sounds()) last[sound.vehicle.id] = sound;
+  for (const crossing_Sound &sound : lesson.sounds()) last[sound.vehicle.id] = sound;
   EXPECT(last.size() > 5);
 
-  for (int step = 0; step < 600 * kStepsPerSecond; step++) {
-    intersection.step();
-    for (const crossing_Sound &sound : intersection.sounds()) {
+  while (lesson.now_ms < 600'000) {
+    lesson.tick();
+    for (const crossing_Sound &sound : lesson.sounds()) {
       auto before = last.find(sound.vehicle.id);
       if (before == last.end()) {
         EXPECT(sound.loudness_db < 35);
@@ -186,12 +242,12 @@ void sounds_move_smoothly_and_begin_faintly() {
 }
 
 void a_review_names_masked_cars_and_changes_nothing() {
-  crossing::Intersection reviewed(main_street(4)), untouched(main_street(4));
+  Lesson reviewed(main_street(4)), untouched(main_street(4));
   int masked_electric_cars = 0, faults = 0;
-  for (int step = 0; step < 900 * kStepsPerSecond; step++) {
-    reviewed.step();
-    untouched.step();
-    if (step % kStepsPerSecond != 0) continue;
+  while (reviewed.now_ms < 900'000) {
+    reviewed.tick();
+    untouched.tick();
+    if (!reviewed.has_begun_a_second()) continue;
 
     crossing::Review review = reviewed.review();
     EXPECT((review.verdict == crossing_Verdict_at_fault) == !review.faults.empty());
@@ -218,14 +274,14 @@ void an_arterials_surges_are_heard_whole_though_their_cars_mask_each_other() {
   setup.north.exit_lanes = setup.south.exit_lanes = 3;
 
   // Each surge is counted once, at the yellow that ends its green.
-  crossing::Intersection intersection(setup);
+  Lesson lesson(setup);
   int surges = 0, heard_alone = 0, heard_whole = 0;
-  for (int step = 0; step < 3600 * kStepsPerSecond; step++) {
-    bool was_green = intersection.light(crossing_Leg_north) == crossing_Light_green;
-    intersection.step();
-    if (!was_green || intersection.light(crossing_Leg_north) == crossing_Light_green) continue;
+  while (lesson.now_ms < kHourMs) {
+    bool was_green = lesson.light(kMain) == crossing_Light_green;
+    lesson.tick();
+    if (!was_green || lesson.light(kMain) == crossing_Light_green) continue;
 
-    std::optional<crossing_Surge> surge = intersection.review().surge;
+    std::optional<crossing_Surge> surge = lesson.review().surge;
     if (!surge) continue;
     surges++;
     heard_alone += surge->account.hearing.kind == crossing_Hearing_audible;
@@ -241,61 +297,65 @@ struct Calls {
 
 const Calls kPresses{.request_walk_ms = {0, 100'000, 200'000, 300'000, 400'000, 500'000}};
 
+// The lights and sounds are kept apart from the reviews, so that a failure shows which changed.
 struct Digest {
   uint64_t lights_and_sounds = 0, reviews = 0;
   bool operator==(const Digest &) const = default;
 };
 
-auto adder_to(uint64_t &digest) {
-  return [&digest](auto... numbers) {
-    ((digest = digest * 1'000'003 + std::llround(100.0 * numbers)), ...);
-  };
+template <class... Numbers>
+void add(uint64_t &checksum, Numbers... numbers) {
+  ((checksum = checksum * 1'000'003 + std::llround(100.0 * numbers)), ...);
+}
+
+void add_lights_and_sounds(uint64_t &checksum, const Lesson &lesson) {
+  add(checksum, lesson.light(kMain), lesson.light(kSide), lesson.walk_signal());
+  for (crossing_Leg leg : {kMain, kSide}) {
+    if (lesson.arrow(leg) != crossing_Light_red) add(checksum, leg, lesson.arrow(leg));
+  }
+  for (const crossing_Sound &sound : lesson.sounds()) {
+    add(checksum, sound.vehicle.id, sound.bearing, sound.loudness_db, sound.speed_kmh,
+        sound.throttle);
+  }
+}
+
+void add_account(uint64_t &checksum, const crossing_Account &account) {
+  add(checksum, account.vehicle.id, account.hearing.kind);
+  if (account.hearing.kind == crossing_Hearing_masked_by) add(checksum, account.hearing.masked_by.id);
+  if (account.margin_db.is_some) add(checksum, account.margin_db.value);
+}
+
+void add_review(uint64_t &checksum, const crossing::Review &review) {
+  add(checksum, review.verdict, review.cross_traffic_after_ms.value_or(-1));
+  for (const crossing_Fault &fault : review.faults) add(checksum, fault.mistake, fault.vehicle.id);
+  for (const crossing_Account &account : review.vehicles) add_account(checksum, account);
+  for (const crossing_CloseCall &call : review.close_calls) {
+    add(checksum, call.after_ms);
+    add_account(checksum, call.account);
+  }
+  if (auto surge = review.surge) {
+    add_account(checksum, surge->account);
+    add(checksum, surge->whole.hearing.kind, surge->whole.margin_db);
+    if (surge->heard_ms_ago.is_some) add(checksum, surge->heard_ms_ago.value);
+    if (surge->whole.heard_ms_ago.is_some) add(checksum, surge->whole.heard_ms_ago.value);
+  }
+  if (auto arrow = review.arrow) add(checksum, arrow->street, arrow->after_ms);
+  if (auto false_surge = review.false_surge) {
+    add(checksum, false_surge->hearing.kind, false_surge->margin_db);
+    if (false_surge->heard_ms_ago.is_some) add(checksum, false_surge->heard_ms_ago.value);
+  }
 }
 
 // Boils ten minutes of a lesson down to two numbers.
 Digest digest_of(const crossing_Setup &setup, const Calls &calls = kPresses) {
   Digest digest;
-  auto play = adder_to(digest.lights_and_sounds), add = adder_to(digest.reviews);
-  auto add_account = [&](const crossing_Account &account) {
-    add(account.vehicle.id, account.hearing.kind);
-    if (account.hearing.kind == crossing_Hearing_masked_by) add(account.hearing.masked_by.id);
-    if (account.margin_db.is_some) add(account.margin_db.value);
-  };
-
-  crossing::Intersection intersection(setup);
-  for (int step = 0; step < 600 * kStepsPerSecond; step++) {
-    if (calls.request_walk_ms.contains(step * crossing_step_ms)) intersection.request_walk();
-    if (calls.end_green_ms.contains(step * crossing_step_ms)) intersection.end_green();
-    intersection.step();
-    play(intersection.light(crossing_Leg_north), intersection.light(crossing_Leg_east),
-         intersection.walk_signal());
-    for (crossing_Leg leg : {crossing_Leg_north, crossing_Leg_east}) {
-      if (intersection.arrow(leg) != crossing_Light_red) play(leg, intersection.arrow(leg));
-    }
-    for (const crossing_Sound &sound : intersection.sounds()) {
-      play(sound.vehicle.id, sound.bearing, sound.loudness_db, sound.speed_kmh, sound.throttle);
-    }
-    if (step % kStepsPerSecond != 0) continue;
-
-    crossing::Review review = intersection.review();
-    add(review.verdict, review.cross_traffic_after_ms.value_or(-1));
-    for (const crossing_Fault &fault : review.faults) add(fault.mistake, fault.vehicle.id);
-    for (const crossing_Account &account : review.vehicles) add_account(account);
-    for (const crossing_CloseCall &call : review.close_calls) {
-      add(call.after_ms);
-      add_account(call.account);
-    }
-    if (auto surge = review.surge) {
-      add_account(surge->account);
-      add(surge->whole.hearing.kind, surge->whole.margin_db);
-      if (surge->heard_ms_ago.is_some) add(surge->heard_ms_ago.value);
-      if (surge->whole.heard_ms_ago.is_some) add(surge->whole.heard_ms_ago.value);
-    }
-    if (auto arrow = review.arrow) add(arrow->street, arrow->after_ms);
-    if (auto false_surge = review.false_surge) {
-      add(false_surge->hearing.kind, false_surge->margin_db);
-      if (false_surge->heard_ms_ago.is_some) add(false_surge->heard_ms_ago.value);
-    }
+  Lesson lesson(setup);
+  while (lesson.now_ms < 600'000) {
+    if (calls.request_walk_ms.contains(lesson.now_ms)) lesson.request_walk();
+    if (calls.end_green_ms.contains(lesson.now_ms)) lesson.end_green();
+    lesson.tick();
+    add_lights_and_sounds(digest.lights_and_sounds, lesson);
+    if (lesson.has_begun_a_second()) add_review(digest.reviews, lesson.review());
   }
   return digest;
 }
@@ -330,39 +390,6 @@ void lessons_without_arrows_stay_as_they_were() {
 void the_second_sample_lesson_stays_as_it_was() {
   EXPECT(is_pinned(arrow_street(1), {7151216709528865382u, 11556029623161291213u}));
 }
-
-// A lesson with a clock.
-struct Lesson : crossing::Intersection {
-  using Intersection::Intersection;
-  int now_ms = 0;
-
-  void tick() {
-    step();
-    now_ms += crossing_step_ms;
-  }
-
-  void run_to(int ms) {
-    while (now_ms < ms) tick();
-  }
-
-  crossing::Review review_at(int ms) {
-    run_to(ms);
-    return review();
-  }
-
-  void end_green_at(int ms) {
-    run_to(ms);
-    end_green();
-  }
-
-  // Runs until the leg has that light, and returns the time. Gives up at 200 s.
-  int time_of(crossing_Leg leg, crossing_Light wanted) {
-    while (light(leg) != wanted && now_ms < 200'000) tick();
-    return now_ms;
-  }
-};
-
-constexpr crossing_Leg kMain = crossing_Leg_north, kSide = crossing_Leg_east;
 
 void an_ended_green_turns_yellow_at_the_next_step() {
   Lesson untouched(main_street(1));
@@ -433,9 +460,9 @@ void a_review_takes_account_of_the_call_at_once() {
 
   lesson.end_green();
   crossing::Review review = lesson.review();
-  EXPECT(review.cross_traffic_after_ms == 6'050 && review.verdict == crossing_Verdict_at_fault);
-  EXPECT(review.faults.size() == 1 && review.faults[0].mistake == crossing_Mistake_late_after_surge);
-  EXPECT(review.faults[0].vehicle.tag == kBus && review.faults[0].vehicle.id == 30);
+  EXPECT(review.cross_traffic_after_ms == 6'050);
+  EXPECT(is_faulted(review, crossing_Mistake_late_after_surge, 30));
+  EXPECT(review.faults[0].vehicle.tag == kBus);
 }
 
 void the_other_street_gets_its_arrow_after_an_ended_green() {
@@ -464,15 +491,6 @@ void ending_a_green_never_cuts_its_pedestrian_phase_short() {
   EXPECT(shown_ms[crossing_WalkSignal_dont_walk] == 0);
 }
 
-bool is_faulted(const crossing::Review &review, crossing_Mistake mistake, int64_t vehicle) {
-  return review.verdict == crossing_Verdict_at_fault && review.faults.size() == 1 &&
-         review.faults[0].mistake == mistake && review.faults[0].vehicle.id == vehicle;
-}
-
-bool is_only_risky(const crossing::Review &review) {
-  return review.verdict == crossing_Verdict_risky && review.faults.empty();
-}
-
 void stepping_off_behind_a_car_that_has_gone_by_is_clear() {
   // Its tail is 0.2 m short of the middle of the crosswalk, and then 0.1 m and 0.9 m past.
   Lesson lesson(main_street(1));
@@ -489,12 +507,6 @@ void a_bus_that_stands_across_the_crosswalk_is_a_close_call() {
   crossing::Review review = lesson.review_at(87'000);
   EXPECT(is_only_risky(review) && review.close_calls.size() == 1);
   EXPECT(review.close_calls[0].account.vehicle.id == 78 && review.close_calls[0].after_ms == 2'350);
-}
-
-crossing_Setup crossing_the_main_street(int64_t seed) {
-  crossing_Setup setup = main_street(seed);
-  setup.learner.crosses = kMain;
-  return setup;
 }
 
 void a_learner_is_late_only_if_there_was_time_to_cross_with_the_surge() {
@@ -520,10 +532,6 @@ void a_learner_is_late_only_if_there_was_time_to_cross_with_the_surge() {
 static_assert(crossing_Hearing_audible == 0 && crossing_Hearing_too_brief == 1 &&
               crossing_Hearing_masked_by == 2 && crossing_Hearing_under_background == 3 &&
               crossing_Hearing_not_yet == 4 && crossing_Hearing_masked_together == 5);
-
-bool is_masked_by(const crossing_Hearing &hearing, int64_t vehicle) {
-  return hearing.kind == crossing_Hearing_masked_by && hearing.masked_by.id == vehicle;
-}
 
 void a_close_call_is_masked_only_by_a_louder_vehicle() {
   // Electric car 144 is at 52.7 dB, and the loudest of the others at 47.1 dB.
@@ -601,7 +609,7 @@ void a_vehicle_heard_before_an_ended_green_is_no_warning_of_the_next() {
 }
 
 // The widest roads, jammed with the shortest and loudest vehicles, and the slowest learner.
-crossing::Intersection largest_lesson(crossing_Lane center_lane, bool has_arrows = false) {
+Lesson largest_lesson(crossing_Lane center_lane, bool has_arrows = false) {
   std::vector<crossing_Lane> lanes(10, {0, 3600, 0});
   lanes.front() = center_lane;
   lanes.back().right_per_hour = 3600;
@@ -616,21 +624,20 @@ crossing::Intersection largest_lesson(crossing_Lane center_lane, bool has_arrows
   if (has_arrows) {
     setup.north_south.arrows = setup.east_west.arrows = arrow_street(5).north_south.arrows;
   }
-  return crossing::Intersection(setup);
+  return Lesson(setup);
 }
 
 void the_largest_setup_runs() {
-  crossing::Intersection intersection = largest_lesson({3600, 3600, 0});
-  for (int step = 0; step < 240 * kStepsPerSecond; step++) intersection.step();
-  crossing::Review review = intersection.review();
+  Lesson lesson = largest_lesson({3600, 3600, 0});
+  crossing::Review review = lesson.review_at(240'000);
   EXPECT(review.crossing_ms == 602'500 && review.vehicles.size() > 2000);
 }
 
 // That review has no surge. This one, with no left turns, is at the end of a green that had one.
 void the_largest_setup_runs_with_a_surge() {
-  crossing::Intersection surging = largest_lesson({0, 3600, 0});
-  for (int step = 0; step < 240 * kStepsPerSecond; step++) surging.step();
-  while (surging.light(crossing_Leg_north) != crossing_Light_yellow) surging.step();
+  Lesson surging = largest_lesson({0, 3600, 0});
+  surging.run_to(240'000);
+  while (surging.light(kMain) != crossing_Light_yellow) surging.tick();
   crossing::Review review = surging.review();
   EXPECT(review.vehicles.size() > 2000 && review.surge);
   EXPECT(review.surge->whole.hearing.kind == crossing_Hearing_audible);
@@ -638,23 +645,23 @@ void the_largest_setup_runs_with_a_surge() {
 
 // With arrows on both streets, this one is at the end of an arrow that had a false surge.
 void the_largest_setup_runs_with_arrows() {
-  crossing::Intersection turning = largest_lesson({3600, 0, 0}, true);
-  while (turning.arrow(crossing_Leg_north) != crossing_Light_red) turning.step();
-  while (turning.arrow(crossing_Leg_north) != crossing_Light_yellow) turning.step();
+  Lesson turning = largest_lesson({3600, 0, 0}, true);
+  while (turning.arrow(kMain) != crossing_Light_red) turning.tick();
+  while (turning.arrow(kMain) != crossing_Light_yellow) turning.tick();
   crossing::Review review = turning.review();
   EXPECT(review.vehicles.size() > 2000 && review.false_surge && !review.surge);
   EXPECT(review.arrow && review.arrow->after_ms == 0 && review.verdict != crossing_Verdict_clear);
 }
 
 void a_green_that_the_largest_jam_would_hold_ends_at_its_minimum() {
-  crossing::Intersection jammed = largest_lesson({3600, 3600, 0});
-  while (jammed.light(kMain) != crossing_Light_red) jammed.step();
-  while (jammed.light(kMain) != crossing_Light_green) jammed.step();
+  Lesson jammed = largest_lesson({3600, 3600, 0});
+  while (jammed.light(kMain) != crossing_Light_red) jammed.tick();
+  while (jammed.light(kMain) != crossing_Light_green) jammed.tick();
 
   jammed.end_green();
-  int green_ms = 0;
-  for (; jammed.light(kMain) == crossing_Light_green; jammed.step()) green_ms += crossing_step_ms;
-  EXPECT(green_ms == 15'000 && jammed.sounds().size() > 2000);
+  int began_ms = jammed.now_ms;
+  while (jammed.light(kMain) == crossing_Light_green) jammed.tick();
+  EXPECT(jammed.now_ms - began_ms == 15'000 && jammed.sounds().size() > 2000);
 }
 
 }  // namespace
