@@ -1,4 +1,4 @@
-// Tests the built library from C++.
+// Tests the built library from C++. The tests are grouped by subject, and main lists them in order.
 #include <algorithm>
 #include <cinttypes>
 #include <cmath>
@@ -80,6 +80,8 @@ bool is_masked_by(const crossing_Hearing &hearing, int64_t vehicle) {
   return hearing.kind == crossing_Hearing_masked_by && hearing.masked_by.id == vehicle;
 }
 
+// ---- The setup ----
+
 bool is_refused(const crossing_Setup &setup, const char *words) {
   try {
     crossing::Intersection intersection(setup);
@@ -141,6 +143,8 @@ void a_kind_with_no_share_of_the_mix_is_refused() {
   }
 }
 
+// ---- Signals ----
+
 void the_streets_take_turns_for_an_hour() {
   Lesson lesson(main_street(1));
   int side_greens = 0;
@@ -188,6 +192,8 @@ void the_push_button_brings_a_whole_pedestrian_phase() {
   EXPECT(shown_ms[crossing_WalkSignal_walk] == 7000);
   EXPECT(shown_ms[crossing_WalkSignal_flashing] == 7000);
 }
+
+// ---- Traffic and its sounds ----
 
 // Returns the longest that any vehicle is heard standing still, in an hour.
 int longest_stand_s(const crossing_Setup &setup) {
@@ -241,6 +247,33 @@ void sounds_move_smoothly_and_begin_faintly() {
   }
 }
 
+// ---- Close calls ----
+
+void a_bus_that_stands_across_the_crosswalk_is_a_close_call() {
+  Lesson lesson(main_street(14));
+  lesson.request_walk();
+  crossing::Review review = lesson.review_at(87'000);
+  EXPECT(is_only_risky(review) && review.close_calls.size() == 1);
+  EXPECT(review.close_calls[0].account.vehicle.id == 78 && review.close_calls[0].after_ms == 2'350);
+}
+
+void stepping_off_behind_a_car_that_has_gone_by_is_clear() {
+  // Its tail is 0.2 m short of the middle of the crosswalk, and then 0.1 m and 0.9 m past.
+  Lesson lesson(main_street(1));
+  EXPECT(is_faulted(lesson.review_at(41'100), crossing_Mistake_stepped_in_front, 56));
+  for (int ms : {41'150, 41'250}) {
+    crossing::Review review = lesson.review_at(ms);
+    EXPECT(review.verdict == crossing_Verdict_clear && review.close_calls.empty());
+  }
+}
+
+// ---- Masking ----
+
+// A caller may have stored these numbers.
+static_assert(crossing_Hearing_audible == 0 && crossing_Hearing_too_brief == 1 &&
+              crossing_Hearing_masked_by == 2 && crossing_Hearing_under_background == 3 &&
+              crossing_Hearing_not_yet == 4 && crossing_Hearing_masked_together == 5);
+
 void a_review_names_masked_cars_and_changes_nothing() {
   Lesson reviewed(main_street(4)), untouched(main_street(4));
   int masked_electric_cars = 0, faults = 0;
@@ -267,6 +300,31 @@ void a_review_names_masked_cars_and_changes_nothing() {
   EXPECT(reviewed.sounds().at(0).bearing == untouched.sounds().at(0).bearing);
 }
 
+void a_close_call_is_masked_only_by_a_louder_vehicle() {
+  // Electric car 144 is at 52.7 dB, and the loudest of the others at 47.1 dB.
+  crossing::Review review = Lesson(main_street(2)).review_at(227'000);
+  EXPECT(is_only_risky(review) && review.close_calls.size() == 1);
+  crossing_Account account = review.close_calls[0].account;
+  EXPECT(account.vehicle.id == 144 && std::abs(account.margin_db.value + 0.3) < 0.05);
+  EXPECT(account.hearing.kind == crossing_Hearing_masked_together);
+
+  account = Lesson(main_street(1)).review_at(38'000).close_calls.at(0).account;
+  EXPECT(account.vehicle.id == 56 && is_masked_by(account.hearing, 53));
+}
+
+void a_surge_is_masked_only_by_a_louder_vehicle() {
+  // Vehicle 40 is the whole surge, at 57.9 dB, and the loudest of the others is at 55.2 dB.
+  crossing_Surge surge = Lesson(main_street(7)).review_at(9'000).surge.value();
+  EXPECT(surge.account.vehicle.id == 40);
+  EXPECT(surge.account.hearing.kind == crossing_Hearing_masked_together);
+  EXPECT(surge.whole.hearing.kind == crossing_Hearing_masked_together);
+
+  surge = Lesson(main_street(2)).review_at(230'000).surge.value();
+  EXPECT(is_masked_by(surge.whole.hearing, 144));
+}
+
+// ---- Surges and lateness ----
+
 void an_arterials_surges_are_heard_whole_though_their_cars_mask_each_other() {
   crossing_Lane lanes[] = {{40, 450, 0}, {0, 500, 0}, {0, 450, 80}};
   crossing_Setup setup = main_street(1);
@@ -289,6 +347,81 @@ void an_arterials_surges_are_heard_whole_though_their_cars_mask_each_other() {
   }
   EXPECT(surges > 40 && heard_alone < 0.8 * surges && heard_whole > 0.95 * surges);
 }
+
+void a_learner_is_late_only_if_there_was_time_to_cross_with_the_surge() {
+  // From when car 37 became audible, there were 9,050 ms until the cross traffic's green.
+  struct Pace {
+    double walking_speed;
+    int crossing_ms;
+    bool is_late;
+  };
+  for (Pace pace : {Pace{1.1, 13'182, false}, {1.6, 9'063, false}, {1.6023, 9'050, true}}) {
+    crossing_Setup setup = crossing_the_main_street(2);
+    setup.learner.walking_speed = pace.walking_speed;
+    crossing::Review review = Lesson(setup).review_at(13'000);
+    EXPECT(review.crossing_ms == pace.crossing_ms && review.cross_traffic_after_ms == 4'850);
+    EXPECT(review.surge && review.surge->account.vehicle.id == 37);
+    EXPECT(review.surge->heard_ms_ago.is_some && review.surge->heard_ms_ago.value == 4'200);
+    EXPECT(pace.is_late ? is_faulted(review, crossing_Mistake_late_after_surge, 37)
+                        : is_only_risky(review));
+  }
+}
+
+// ---- Going against traffic, or on an arrow ----
+
+// The learner crosses a quiet main street, whose few drivers come at 80 km/h.
+crossing_Setup fast_street(int64_t seed) {
+  static crossing_Lane lanes[] = {{0, 40, 0}, {0, 40, 0}};
+  crossing_Setup setup = crossing_the_main_street(seed);
+  setup.north.lanes = setup.south.lanes = {lanes, std::size(lanes), 0};
+  setup.north.speed_kmh = setup.south.speed_kmh = 80;
+  setup.north_south.yellow_ms = 5'000;
+  setup.background_db = 45;
+  return setup;
+}
+
+void a_vehicle_far_up_the_road_is_not_yet_through_traffic() {
+  // Car 64 is 68 m short of its stop line at first, and within 50 m from 296.6 s.
+  Lesson lesson(fast_street(2));
+  EXPECT(is_only_risky(lesson.review_at(295'750)));
+  EXPECT(is_only_risky(lesson.review_at(297'000)));
+  EXPECT(is_faulted(lesson.review_at(297'050), crossing_Mistake_against_traffic, 64));
+
+  // Bus 21 is 81 m short.
+  EXPECT(is_only_risky(Lesson(fast_street(14)).review_at(71'250)));
+}
+
+void a_vehicle_heard_before_a_short_green_is_no_warning_of_the_next() {
+  // Car 124 was last above the noise before the main street's green.
+  crossing_Setup setup = main_street(18);
+  setup.north_south.min_green_ms = setup.north_south.max_green_ms = 2'000;
+  setup.north_south.yellow_ms = 1'000;
+  setup.north_south.all_red_ms = 500;
+
+  Lesson lesson(setup);
+  lesson.run_to(146'000);
+  EXPECT(lesson.time_of(kMain, crossing_Light_green) == 146'100);
+  EXPECT(lesson.time_of(kSide, crossing_Light_green) == 149'600);
+  EXPECT(is_only_risky(lesson.review_at(150'000)));
+}
+
+void a_vehicle_heard_before_an_ended_green_is_no_warning_of_the_next() {
+  // Vehicle 103 is 94 m away when the main street's green begins again.
+  crossing_Setup setup = crossing_the_main_street(13);
+  setup.east_west.min_green_ms = 100;
+  setup.east_west.yellow_ms = 3'000;
+  setup.east_west.all_red_ms = 1'000;
+
+  Lesson lesson(setup);
+  while (lesson.now_ms < 91'950) {
+    lesson.tick();
+    if (lesson.light(kSide) == crossing_Light_green) lesson.end_green();
+  }
+  EXPECT(lesson.time_of(kMain, crossing_Light_green) == 92'000);
+  EXPECT(is_only_risky(lesson.review()));
+}
+
+// ---- Pinned lessons ----
 
 // When the push button is pressed, and when the trainer ends a green.
 struct Calls {
@@ -391,6 +524,8 @@ void the_second_sample_lesson_stays_as_it_was() {
   EXPECT(is_pinned(arrow_street(1), {7151216709528865382u, 11556029623161291213u}));
 }
 
+// ---- Ending a green ----
+
 void an_ended_green_turns_yellow_at_the_next_step() {
   Lesson untouched(main_street(1));
   EXPECT(untouched.time_of(kMain, crossing_Light_green) == 4'200);
@@ -418,6 +553,22 @@ void an_ended_green_has_its_minimum_and_a_second_call_adds_nothing() {
   EXPECT(once == digest_of(main_street(1), {.end_green_ms = {10'000, 12'000}}));
 }
 
+// This sample's pedestrian phase takes 21 s, and its minimum green only 15 s.
+void ending_a_green_never_cuts_its_pedestrian_phase_short() {
+  Lesson lesson(arrow_street(1));
+  lesson.request_walk();
+  while (lesson.walk_signal() != crossing_WalkSignal_walk) lesson.tick();
+
+  lesson.end_green();
+  std::map<crossing_WalkSignal, int> shown_ms;
+  for (; lesson.light(kMain) == crossing_Light_green; lesson.tick()) {
+    shown_ms[lesson.walk_signal()] += crossing_step_ms;
+  }
+  EXPECT(shown_ms[crossing_WalkSignal_walk] == 7'000);
+  EXPECT(shown_ms[crossing_WalkSignal_flashing] == 14'000);
+  EXPECT(shown_ms[crossing_WalkSignal_dont_walk] == 0);
+}
+
 void the_side_streets_green_can_be_ended_and_a_press_is_still_served() {
   for (bool is_pressed : {false, true}) {
     Lesson lesson(main_street(1));
@@ -431,10 +582,14 @@ void the_side_streets_green_can_be_ended_and_a_press_is_still_served() {
   }
 }
 
-void a_call_during_a_yellow_a_red_all_round_or_an_arrow_does_nothing() {
-  EXPECT(digest_of(main_street(1), {.end_green_ms = {1'000, 3'000}}) ==
-         digest_of(main_street(1), {}));
-  EXPECT(digest_of(arrow_street(1), {.end_green_ms = {55'000}}) == digest_of(arrow_street(1), {}));
+void the_other_street_gets_its_arrow_after_an_ended_green() {
+  Lesson lesson(arrow_street(1));
+  lesson.end_green_at(44'000);
+  EXPECT(lesson.time_of(kSide, crossing_Light_yellow) == 44'050);
+  lesson.run_to(49'500);
+  EXPECT(lesson.arrow(kMain) == crossing_Light_red);
+  lesson.tick();
+  EXPECT(lesson.arrow(kMain) == crossing_Light_green);
 }
 
 void a_resting_green_can_be_ended_and_the_next_one_rests_again() {
@@ -453,6 +608,12 @@ void a_resting_green_can_be_ended_and_the_next_one_rests_again() {
   EXPECT(lesson.light(kMain) == crossing_Light_green);
 }
 
+void a_call_during_a_yellow_a_red_all_round_or_an_arrow_does_nothing() {
+  EXPECT(digest_of(main_street(1), {.end_green_ms = {1'000, 3'000}}) ==
+         digest_of(main_street(1), {}));
+  EXPECT(digest_of(arrow_street(1), {.end_green_ms = {55'000}}) == digest_of(arrow_street(1), {}));
+}
+
 void a_review_takes_account_of_the_call_at_once() {
   Lesson lesson(main_street(1));
   lesson.run_to(30'000);
@@ -465,148 +626,7 @@ void a_review_takes_account_of_the_call_at_once() {
   EXPECT(review.faults[0].vehicle.tag == kBus);
 }
 
-void the_other_street_gets_its_arrow_after_an_ended_green() {
-  Lesson lesson(arrow_street(1));
-  lesson.end_green_at(44'000);
-  EXPECT(lesson.time_of(kSide, crossing_Light_yellow) == 44'050);
-  lesson.run_to(49'500);
-  EXPECT(lesson.arrow(kMain) == crossing_Light_red);
-  lesson.tick();
-  EXPECT(lesson.arrow(kMain) == crossing_Light_green);
-}
-
-// This sample's pedestrian phase takes 21 s, and its minimum green only 15 s.
-void ending_a_green_never_cuts_its_pedestrian_phase_short() {
-  Lesson lesson(arrow_street(1));
-  lesson.request_walk();
-  while (lesson.walk_signal() != crossing_WalkSignal_walk) lesson.tick();
-
-  lesson.end_green();
-  std::map<crossing_WalkSignal, int> shown_ms;
-  for (; lesson.light(kMain) == crossing_Light_green; lesson.tick()) {
-    shown_ms[lesson.walk_signal()] += crossing_step_ms;
-  }
-  EXPECT(shown_ms[crossing_WalkSignal_walk] == 7'000);
-  EXPECT(shown_ms[crossing_WalkSignal_flashing] == 14'000);
-  EXPECT(shown_ms[crossing_WalkSignal_dont_walk] == 0);
-}
-
-void stepping_off_behind_a_car_that_has_gone_by_is_clear() {
-  // Its tail is 0.2 m short of the middle of the crosswalk, and then 0.1 m and 0.9 m past.
-  Lesson lesson(main_street(1));
-  EXPECT(is_faulted(lesson.review_at(41'100), crossing_Mistake_stepped_in_front, 56));
-  for (int ms : {41'150, 41'250}) {
-    crossing::Review review = lesson.review_at(ms);
-    EXPECT(review.verdict == crossing_Verdict_clear && review.close_calls.empty());
-  }
-}
-
-void a_bus_that_stands_across_the_crosswalk_is_a_close_call() {
-  Lesson lesson(main_street(14));
-  lesson.request_walk();
-  crossing::Review review = lesson.review_at(87'000);
-  EXPECT(is_only_risky(review) && review.close_calls.size() == 1);
-  EXPECT(review.close_calls[0].account.vehicle.id == 78 && review.close_calls[0].after_ms == 2'350);
-}
-
-void a_learner_is_late_only_if_there_was_time_to_cross_with_the_surge() {
-  // From when car 37 became audible, there were 9,050 ms until the cross traffic's green.
-  struct Pace {
-    double walking_speed;
-    int crossing_ms;
-    bool is_late;
-  };
-  for (Pace pace : {Pace{1.1, 13'182, false}, {1.6, 9'063, false}, {1.6023, 9'050, true}}) {
-    crossing_Setup setup = crossing_the_main_street(2);
-    setup.learner.walking_speed = pace.walking_speed;
-    crossing::Review review = Lesson(setup).review_at(13'000);
-    EXPECT(review.crossing_ms == pace.crossing_ms && review.cross_traffic_after_ms == 4'850);
-    EXPECT(review.surge && review.surge->account.vehicle.id == 37);
-    EXPECT(review.surge->heard_ms_ago.is_some && review.surge->heard_ms_ago.value == 4'200);
-    EXPECT(pace.is_late ? is_faulted(review, crossing_Mistake_late_after_surge, 37)
-                        : is_only_risky(review));
-  }
-}
-
-// A caller may have stored these numbers.
-static_assert(crossing_Hearing_audible == 0 && crossing_Hearing_too_brief == 1 &&
-              crossing_Hearing_masked_by == 2 && crossing_Hearing_under_background == 3 &&
-              crossing_Hearing_not_yet == 4 && crossing_Hearing_masked_together == 5);
-
-void a_close_call_is_masked_only_by_a_louder_vehicle() {
-  // Electric car 144 is at 52.7 dB, and the loudest of the others at 47.1 dB.
-  crossing::Review review = Lesson(main_street(2)).review_at(227'000);
-  EXPECT(is_only_risky(review) && review.close_calls.size() == 1);
-  crossing_Account account = review.close_calls[0].account;
-  EXPECT(account.vehicle.id == 144 && std::abs(account.margin_db.value + 0.3) < 0.05);
-  EXPECT(account.hearing.kind == crossing_Hearing_masked_together);
-
-  account = Lesson(main_street(1)).review_at(38'000).close_calls.at(0).account;
-  EXPECT(account.vehicle.id == 56 && is_masked_by(account.hearing, 53));
-}
-
-void a_surge_is_masked_only_by_a_louder_vehicle() {
-  // Vehicle 40 is the whole surge, at 57.9 dB, and the loudest of the others is at 55.2 dB.
-  crossing_Surge surge = Lesson(main_street(7)).review_at(9'000).surge.value();
-  EXPECT(surge.account.vehicle.id == 40);
-  EXPECT(surge.account.hearing.kind == crossing_Hearing_masked_together);
-  EXPECT(surge.whole.hearing.kind == crossing_Hearing_masked_together);
-
-  surge = Lesson(main_street(2)).review_at(230'000).surge.value();
-  EXPECT(is_masked_by(surge.whole.hearing, 144));
-}
-
-// The learner crosses a quiet main street, whose few drivers come at 80 km/h.
-crossing_Setup fast_street(int64_t seed) {
-  static crossing_Lane lanes[] = {{0, 40, 0}, {0, 40, 0}};
-  crossing_Setup setup = crossing_the_main_street(seed);
-  setup.north.lanes = setup.south.lanes = {lanes, std::size(lanes), 0};
-  setup.north.speed_kmh = setup.south.speed_kmh = 80;
-  setup.north_south.yellow_ms = 5'000;
-  setup.background_db = 45;
-  return setup;
-}
-
-void a_vehicle_far_up_the_road_is_not_yet_through_traffic() {
-  // Car 64 is 68 m short of its stop line at first, and within 50 m from 296.6 s.
-  Lesson lesson(fast_street(2));
-  EXPECT(is_only_risky(lesson.review_at(295'750)));
-  EXPECT(is_only_risky(lesson.review_at(297'000)));
-  EXPECT(is_faulted(lesson.review_at(297'050), crossing_Mistake_against_traffic, 64));
-
-  // Bus 21 is 81 m short.
-  EXPECT(is_only_risky(Lesson(fast_street(14)).review_at(71'250)));
-}
-
-void a_vehicle_heard_before_a_short_green_is_no_warning_of_the_next() {
-  // Car 124 was last above the noise before the main street's green.
-  crossing_Setup setup = main_street(18);
-  setup.north_south.min_green_ms = setup.north_south.max_green_ms = 2'000;
-  setup.north_south.yellow_ms = 1'000;
-  setup.north_south.all_red_ms = 500;
-
-  Lesson lesson(setup);
-  lesson.run_to(146'000);
-  EXPECT(lesson.time_of(kMain, crossing_Light_green) == 146'100);
-  EXPECT(lesson.time_of(kSide, crossing_Light_green) == 149'600);
-  EXPECT(is_only_risky(lesson.review_at(150'000)));
-}
-
-void a_vehicle_heard_before_an_ended_green_is_no_warning_of_the_next() {
-  // Vehicle 103 is 94 m away when the main street's green begins again.
-  crossing_Setup setup = crossing_the_main_street(13);
-  setup.east_west.min_green_ms = 100;
-  setup.east_west.yellow_ms = 3'000;
-  setup.east_west.all_red_ms = 1'000;
-
-  Lesson lesson(setup);
-  while (lesson.now_ms < 91'950) {
-    lesson.tick();
-    if (lesson.light(kSide) == crossing_Light_green) lesson.end_green();
-  }
-  EXPECT(lesson.time_of(kMain, crossing_Light_green) == 92'000);
-  EXPECT(is_only_risky(lesson.review()));
-}
+// ---- The largest lessons ----
 
 // The widest roads, jammed with the shortest and loudest vehicles, and the slowest learner.
 Lesson largest_lesson(crossing_Lane center_lane, bool has_arrows = false) {
@@ -675,31 +695,40 @@ int main() {
   bad_settings_are_refused_with_a_reason();
   bad_arrows_are_refused_with_a_reason();
   a_kind_with_no_share_of_the_mix_is_refused();
+
   the_streets_take_turns_for_an_hour();
   an_arrow_shows_alone_for_an_hour();
   the_push_button_brings_a_whole_pedestrian_phase();
+
   slow_left_turns_strand_nobody_on_the_side_street();
   sounds_move_smoothly_and_begin_faintly();
-  a_review_names_masked_cars_and_changes_nothing();
-  an_arterials_surges_are_heard_whole_though_their_cars_mask_each_other();
-  lessons_without_arrows_stay_as_they_were();
-  the_second_sample_lesson_stays_as_it_was();
-  an_ended_green_turns_yellow_at_the_next_step();
-  an_ended_green_has_its_minimum_and_a_second_call_adds_nothing();
-  the_side_streets_green_can_be_ended_and_a_press_is_still_served();
-  a_call_during_a_yellow_a_red_all_round_or_an_arrow_does_nothing();
-  a_resting_green_can_be_ended_and_the_next_one_rests_again();
-  a_review_takes_account_of_the_call_at_once();
-  the_other_street_gets_its_arrow_after_an_ended_green();
-  ending_a_green_never_cuts_its_pedestrian_phase_short();
+
   a_bus_that_stands_across_the_crosswalk_is_a_close_call();
   stepping_off_behind_a_car_that_has_gone_by_is_clear();
-  a_learner_is_late_only_if_there_was_time_to_cross_with_the_surge();
+
+  a_review_names_masked_cars_and_changes_nothing();
   a_close_call_is_masked_only_by_a_louder_vehicle();
   a_surge_is_masked_only_by_a_louder_vehicle();
+
+  an_arterials_surges_are_heard_whole_though_their_cars_mask_each_other();
+  a_learner_is_late_only_if_there_was_time_to_cross_with_the_surge();
+
   a_vehicle_far_up_the_road_is_not_yet_through_traffic();
   a_vehicle_heard_before_a_short_green_is_no_warning_of_the_next();
   a_vehicle_heard_before_an_ended_green_is_no_warning_of_the_next();
+
+  lessons_without_arrows_stay_as_they_were();
+  the_second_sample_lesson_stays_as_it_was();
+
+  an_ended_green_turns_yellow_at_the_next_step();
+  an_ended_green_has_its_minimum_and_a_second_call_adds_nothing();
+  ending_a_green_never_cuts_its_pedestrian_phase_short();
+  the_side_streets_green_can_be_ended_and_a_press_is_still_served();
+  the_other_street_gets_its_arrow_after_an_ended_green();
+  a_resting_green_can_be_ended_and_the_next_one_rests_again();
+  a_call_during_a_yellow_a_red_all_round_or_an_arrow_does_nothing();
+  a_review_takes_account_of_the_call_at_once();
+
   a_green_that_the_largest_jam_would_hold_ends_at_its_minimum();
   for (std::thread &test : largest) test.join();
   std::puts("The C++ tests passed.");
