@@ -42,13 +42,29 @@ dist/trainer 7 9 | grep '^Surge: masked by the background and the other traffic 
 # A review judges the sounds from before the first step too, so the trainer has to play them.
 dist/trainer 1 0 | grep '^   0 s '
 
-# The second lesson has arrows. The learner goes on one, and then too late for the next.
+# The second lesson has arrows. The learner goes on one, with the surge, and too late for the next.
 dist/trainer --arrows 1 58 > dist/on_arrow.txt
 grep '^Arrows: north-south green, east-west red$' dist/on_arrow.txt
 grep '^Fault: went on the arrow with car 45 (from the south, turning left)$' dist/on_arrow.txt
 grep '^The north-south arrow is showing now.$' dist/on_arrow.txt
 grep '^False surge: audible 4.7 s ago, with a margin of 14.5 dB$' dist/on_arrow.txt
 
+dist/trainer --arrows 1 70 > dist/with_surge.txt
+grep '^Verdict: clear$' dist/with_surge.txt
+grep '^Surge: audible 5.5 s ago\. ' dist/with_surge.txt
+
 dist/trainer --arrows 1 78 > dist/late.txt
 grep '^Fault: went too long after the surge of car 48 ' dist/late.txt
 grep '^The east-west arrow would show after 8.5 s.$' dist/late.txt
+
+# Bad arguments get only the usage, on standard error.
+expect_usage() {
+  status=0
+  dist/trainer "$@" > dist/out.txt 2> dist/err.txt || status=$?
+  test "$status" = 2
+  test ! -s dist/out.txt
+  test "$(cat dist/err.txt)" = 'usage: trainer [--arrows] SEED SECONDS, with SECONDS up to a day'
+}
+
+expect_usage 1 86401
+expect_usage x 3

@@ -143,6 +143,27 @@ void a_kind_with_no_share_of_the_mix_is_refused() {
   }
 }
 
+void the_missing_leg_of_a_tee_still_needs_a_speed_limit() {
+  crossing_Lane through[] = {{0, 300, 0}}, stem[] = {{100, 0, 0}, {0, 0, 100}};
+  crossing_Setup setup = main_street(1);
+  setup.learner.crosses = crossing_Leg_south;
+  setup.east.lanes = setup.west.lanes = {through, std::size(through), 0};
+  setup.south.lanes = {stem, std::size(stem), 0};
+  setup.south.exit_lanes = 0;
+  setup.north = {};
+  EXPECT(is_refused(setup, "valid SpeedLimit"));
+
+  setup.north.speed_kmh = 50;
+  EXPECT(!Lesson(setup).sounds().empty());
+}
+
+void an_eleventh_lane_is_refused() {
+  std::vector<crossing_Lane> lanes(11, {0, 100, 0});
+  crossing_Setup setup = main_street(1);
+  setup.north.lanes = {lanes.data(), lanes.size(), 0};
+  EXPECT(is_refused(setup, "valid Road"));
+}
+
 // ---- Signals ----
 
 void the_streets_take_turns_for_an_hour() {
@@ -191,6 +212,13 @@ void the_push_button_brings_a_whole_pedestrian_phase() {
   }
   EXPECT(shown_ms[crossing_WalkSignal_walk] == 7000);
   EXPECT(shown_ms[crossing_WalkSignal_flashing] == 7000);
+}
+
+void a_greens_maximum_starts_again_if_nobody_is_left_waiting() {
+  // The side street's driver turns right on red, and nobody waits from 5.85 s until 7.75 s.
+  Lesson lesson(main_street(6));
+  EXPECT(lesson.time_of(kMain, crossing_Light_green) == 2'800);
+  EXPECT(lesson.time_of(kMain, crossing_Light_yellow) == 7'750 + 40'000);
 }
 
 // ---- Traffic and its sounds ----
@@ -265,6 +293,22 @@ void stepping_off_behind_a_car_that_has_gone_by_is_clear() {
     crossing::Review review = lesson.review_at(ms);
     EXPECT(review.verdict == crossing_Verdict_clear && review.close_calls.empty());
   }
+}
+
+void stepping_in_front_of_a_driver_who_runs_the_red_is_a_fault_even_with_the_walk_signal() {
+  crossing_Setup setup = main_street(6);
+  setup.east.speed_kmh = setup.west.speed_kmh = 110;
+  setup.east_west.yellow_ms = 3'000;
+  setup.east_west.all_red_ms = 1'000;
+  setup.north_south.has_automatic_walk = true;
+
+  Lesson lesson(setup);
+  crossing::Review review = lesson.review_at(281'000);
+  EXPECT(review.walk_signal == crossing_WalkSignal_walk && lesson.light(kSide) == crossing_Light_red);
+  EXPECT(is_faulted(review, crossing_Mistake_stepped_in_front, 173));
+  crossing_CloseCall call = review.close_calls.at(0);
+  EXPECT(call.account.vehicle.id == 173 && call.after_ms == 1'250);
+  EXPECT(call.account.hearing.kind == crossing_Hearing_audible);
 }
 
 // ---- Masking ----
@@ -367,6 +411,15 @@ void a_learner_is_late_only_if_there_was_time_to_cross_with_the_surge() {
   }
 }
 
+void a_queue_that_is_held_for_its_greens_first_ten_seconds_is_no_surge() {
+  // A turning bus holds it.
+  Lesson lesson(main_street(14));
+  lesson.run_to(86'000);
+  EXPECT(lesson.time_of(kMain, crossing_Light_green) == 86'050);
+  crossing::Review review = lesson.review_at(100'000);
+  EXPECT(review.verdict == crossing_Verdict_clear && !review.surge);
+}
+
 // ---- Going against traffic, or on an arrow ----
 
 // The learner crosses a quiet main street, whose few drivers come at 80 km/h.
@@ -419,6 +472,20 @@ void a_vehicle_heard_before_an_ended_green_is_no_warning_of_the_next() {
   }
   EXPECT(lesson.time_of(kMain, crossing_Light_green) == 92'000);
   EXPECT(is_only_risky(lesson.review()));
+}
+
+void going_against_traffic_need_not_name_the_vehicle_that_was_heard_first() {
+  // Vehicle 64 was heard driving through before 69 was.
+  crossing::Review review = Lesson(main_street(1)).review_at(87'000);
+  EXPECT(review.faults.size() == 2);
+  EXPECT(review.faults[0].mistake == crossing_Mistake_stepped_in_front);
+  EXPECT(review.faults[1].mistake == crossing_Mistake_against_traffic);
+  EXPECT(review.faults[0].vehicle.id == 69 && review.faults[1].vehicle.id == 69);
+}
+
+void going_on_the_arrow_need_not_name_the_vehicle_that_was_heard_first() {
+  // Vehicle 80 was heard turning left before 96 was.
+  EXPECT(is_faulted(Lesson(arrow_street(1)).review_at(190'000), crossing_Mistake_went_on_arrow, 96));
 }
 
 // ---- Pinned lessons ----
@@ -626,6 +693,17 @@ void a_review_takes_account_of_the_call_at_once() {
   EXPECT(review.faults[0].vehicle.tag == kBus);
 }
 
+void a_learner_is_no_longer_late_if_the_call_leaves_no_time_even_from_the_surge() {
+  Lesson lesson(crossing_the_main_street(2));
+  crossing::Review review = lesson.review_at(114'000);
+  EXPECT(review.cross_traffic_after_ms == 12'950);
+  EXPECT(is_faulted(review, crossing_Mistake_late_after_surge, 73));
+
+  lesson.end_green();
+  review = lesson.review();
+  EXPECT(review.cross_traffic_after_ms == 5'550 && is_only_risky(review));
+}
+
 // ---- The largest lessons ----
 
 // The widest roads, jammed with the shortest and loudest vehicles, and the slowest learner.
@@ -695,16 +773,20 @@ int main() {
   bad_settings_are_refused_with_a_reason();
   bad_arrows_are_refused_with_a_reason();
   a_kind_with_no_share_of_the_mix_is_refused();
+  the_missing_leg_of_a_tee_still_needs_a_speed_limit();
+  an_eleventh_lane_is_refused();
 
   the_streets_take_turns_for_an_hour();
   an_arrow_shows_alone_for_an_hour();
   the_push_button_brings_a_whole_pedestrian_phase();
+  a_greens_maximum_starts_again_if_nobody_is_left_waiting();
 
   slow_left_turns_strand_nobody_on_the_side_street();
   sounds_move_smoothly_and_begin_faintly();
 
   a_bus_that_stands_across_the_crosswalk_is_a_close_call();
   stepping_off_behind_a_car_that_has_gone_by_is_clear();
+  stepping_in_front_of_a_driver_who_runs_the_red_is_a_fault_even_with_the_walk_signal();
 
   a_review_names_masked_cars_and_changes_nothing();
   a_close_call_is_masked_only_by_a_louder_vehicle();
@@ -712,10 +794,13 @@ int main() {
 
   an_arterials_surges_are_heard_whole_though_their_cars_mask_each_other();
   a_learner_is_late_only_if_there_was_time_to_cross_with_the_surge();
+  a_queue_that_is_held_for_its_greens_first_ten_seconds_is_no_surge();
 
   a_vehicle_far_up_the_road_is_not_yet_through_traffic();
   a_vehicle_heard_before_a_short_green_is_no_warning_of_the_next();
   a_vehicle_heard_before_an_ended_green_is_no_warning_of_the_next();
+  going_against_traffic_need_not_name_the_vehicle_that_was_heard_first();
+  going_on_the_arrow_need_not_name_the_vehicle_that_was_heard_first();
 
   lessons_without_arrows_stay_as_they_were();
   the_second_sample_lesson_stays_as_it_was();
@@ -728,6 +813,7 @@ int main() {
   a_resting_green_can_be_ended_and_the_next_one_rests_again();
   a_call_during_a_yellow_a_red_all_round_or_an_arrow_does_nothing();
   a_review_takes_account_of_the_call_at_once();
+  a_learner_is_no_longer_late_if_the_call_leaves_no_time_even_from_the_surge();
 
   a_green_that_the_largest_jam_would_hold_ends_at_its_minimum();
   for (std::thread &test : largest) test.join();
