@@ -43,8 +43,7 @@ pub type Intersection { scene: Scene, crosswalk: Crosswalk, memory: Memory }
   claim every street: Street {
     @scene.signal.timing(street).arrows is none or @scene.layout.lets_left_turns_pass(street)
   }
-  claim is_heard_whole(@scene, @memory.present())
-  claim has_through_traffic_near(@scene, @memory.present())
+  claim matches_traffic(@memory.present(), @scene.traffic)
   // Only time changes the signals, and nothing changes their settings or moves the learner.
   claim every pub method except [step] { shows_the_same((old self).scene.signal, @scene.signal) }
   claim every pub method {
@@ -75,19 +74,14 @@ pub type Intersection { scene: Scene, crosswalk: Crosswalk, memory: Memory }
     }
   }
 
-// Whether the frame has a sound for each vehicle on the road, and for nothing else.
-spec fn is_heard_whole(scene: Scene, frame: Frame) -> Bool {
-  cars = scene.traffic.coming + scene.traffic.leaving
-  frame.voices.size == cars.size
-    and every i, car in cars { frame.voices[i].sound.vehicle == car.vehicle }
-}
-
-// Whether each vehicle that the frame counts as through traffic has the way, and is at most 50
-// meters short of its stop line.
-spec fn has_through_traffic_near(scene: Scene, frame: Frame) -> Bool {
-  cars = scene.traffic.coming + scene.traffic.leaving
+// Whether the frame has a voice for each vehicle on the road, and for nothing else. One that's
+// marked as crossing has to have the way, and be at most 50 meters short of its stop line.
+spec fn matches_traffic(frame: Frame, traffic: Traffic) -> Bool {
+  cars = traffic.coming + traffic.leaving
   frame.voices.size == cars.size and every i, car in cars {
-    if frame.voices[i].is_driving_through { car.progress is :going and car.position >= -50.0 }
+    voice = frame.voices[i]
+    voice.sound.vehicle == car.vehicle
+      and if voice.stage is :crossing { car.progress is :going and car.position >= -50.0 }
   }
 }
 

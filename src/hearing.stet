@@ -32,12 +32,11 @@ fn Frame.noise_around(self, power: Int) -> Int { @total - power }
 pub type Cue = any_sound | through_traffic(Street) | surge(Street) | left_turns(Street)
 
 pub fn Cue.is_given_by(self, voice: Voice) -> Bool {
-  street = voice.sound.vehicle.from.street()
   match self {
     :any_sound => true
-    :through_traffic(wanted) => street == wanted and voice.is_driving_through
-    :surge(wanted) => street == wanted and voice.is_driving_through and voice.has_queued
-    :left_turns(wanted) => voice.is_crossing_from(wanted, :left)
+    :through_traffic(street) => voice.is_crossing_from(street, :through)
+    :surge(street) => voice.is_crossing_from(street, :through) and voice.has_queued
+    :left_turns(street) => voice.is_crossing_from(street, :left)
   }
 }
 
@@ -46,8 +45,8 @@ pub spec fn Frame.carries(self, vehicle: Vehicle, cue: Cue) -> Bool {
   any voice in @voices {
     voice.sound.vehicle == vehicle and @is_above_noise(voice) and match cue {
       :any_sound => true
-      :through_traffic(street) => voice.drives_through_on(street)
-      :surge(street) => voice.drives_through_on(street) and voice.has_queued
+      :through_traffic(street) => voice.is_under_way(street, :through)
+      :surge(street) => voice.is_under_way(street, :through) and voice.has_queued
       :left_turns(street) => voice.is_under_way(street, :left)
     }
   }

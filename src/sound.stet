@@ -59,52 +59,19 @@ pub type Voice {
   // The exact power that its loudness stands for.
   pub readonly power: Power,
   pub readonly stage: Stage,
-  // Whether it's going straight through the intersection, and so tells who has the green.
-  pub readonly is_driving_through: Bool,
   pub readonly has_queued: Bool,
 }
-  // The review judges by the power and these marks, so they have to agree with what's played.
+  // The review judges by the power, so that has to agree with what's played.
   claim identical(@sound.loudness_db, decibels(@power))
-  claim if @is_driving_through { @sound.vehicle.turn is :through and @sound.speed_kmh > 0.0 }
-  claim @is_driving_through == (@stage is :crossing and @sound.is_moving_straight())
-
-pub spec fn Voice.drives_through_on(self, street: Street) -> Bool {
-  @sound.vehicle.from.street() == street
-    and @sound.vehicle.turn is :through
-    and @sound.speed_kmh > 0.0
-    and @is_driving_through
-}
-
-// Whether it has the way from that street, and is moving that way, on its street's latest turn.
-pub spec fn Voice.is_under_way(self, street: Street, turn: Turn) -> Bool {
-  @sound.vehicle.from.street() == street
-    and @sound.vehicle.turn == turn
-    and @sound.speed_kmh > 0.0
-    and @stage is :crossing
-}
-
-// Whether a surge that goes that way counts this as its own sound, and not as noise.
-pub spec fn Voice.is_in_surge_on(self, street: Street, turn: Turn) -> Bool {
-  @sound.vehicle.from.street() == street
-    and @sound.vehicle.turn == turn
-    and @sound.speed_kmh > 0.0
-    and @stage is not :gone
-    and (@has_queued or @stage is :crossing)
-}
 
 pub fn Voice.new(sound: Sound, power: Power, stage: Stage, has_queued: Bool) -> Voice {
   proved require identical(sound.loudness_db, decibels(power))
 
-  is_driving_through = stage is :crossing and sound.is_moving_straight()
-  Voice { sound, power, stage, is_driving_through, has_queued }
+  Voice { sound, power, stage, has_queued }
 }
 
-fn Sound.is_moving_straight(self) -> Bool { @vehicle.turn is :through and @speed_kmh > 0.0 }
-
-fn Sound.is_moving_from(self, street: Street, turn: Turn) -> Bool {
-  @vehicle.from.street() == street and @vehicle.turn == turn and @speed_kmh > 0.0
-}
-
+// Returns whether this is moving with the way, from that street and with that turn. Going straight
+// so makes it through traffic, which tells who has the green. Turning left so tells of an arrow.
 pub fn Voice.is_crossing_from(self, street: Street, turn: Turn) -> Bool {
   claim result == @is_under_way(street, turn)
 
@@ -118,6 +85,28 @@ pub fn Voice.joins_surge_on(self, street: Street, turn: Turn) -> Bool {
 
   is_moving_up = @stage is :approaching and @has_queued and @sound.is_moving_from(street, turn)
   @is_crossing_from(street, turn) or is_moving_up
+}
+
+fn Sound.is_moving_from(self, street: Street, turn: Turn) -> Bool {
+  @vehicle.from.street() == street and @vehicle.turn == turn and @speed_kmh > 0.0
+}
+
+// The claims' own words for `is_crossing_from`. They share no code with it, so that one slip can't
+// change both.
+pub spec fn Voice.is_under_way(self, street: Street, turn: Turn) -> Bool {
+  @sound.vehicle.from.street() == street
+    and @sound.vehicle.turn == turn
+    and @sound.speed_kmh > 0.0
+    and @stage is :crossing
+}
+
+// The same for `joins_surge_on`.
+pub spec fn Voice.is_in_surge_on(self, street: Street, turn: Turn) -> Bool {
+  @sound.vehicle.from.street() == street
+    and @sound.vehicle.turn == turn
+    and @sound.speed_kmh > 0.0
+    and @stage is not :gone
+    and (@has_queued or @stage is :crossing)
 }
 
 // A vehicle that's further than this short of its stop line, or past the box, says nothing about

@@ -80,7 +80,8 @@ test "only a vehicle that's moving straight through, and is still near, tells wh
     (Car { ..car_at(layout, :south, :right, 5.0, 4.0), progress: :going, has_queued }, false),
   ] {
     voice = voice_of(other, layout, crosswalk)
-    expect voice.is_driving_through == is_telling and voice.has_queued == has_queued
+    expect voice.is_crossing_from(:north_south, :through) == is_telling
+    expect not voice.is_crossing_from(:east_west, :through) and voice.has_queued == has_queued
   }
 }
 
@@ -137,7 +138,7 @@ test "a false surge's sound takes in its whole moving queue and the left turns, 
   }
 }
 
-// A review can only name a surge, or fault the learner's timing, by a voice with this mark.
+// A review can only name a surge, or fault the learner's timing, by a voice that's crossing.
 test "through traffic tells who has the green just while it's near, until the other street gets one" (
   any_scene: AnyScene,
 ) {
@@ -155,7 +156,7 @@ test "through traffic tells who has the green just while it's near, until the ot
 
       is_near = -50.0 <= car.position < scene.layout.routes[car.route].box_end + 50.0
       has_way = car.position > 0.0 or car.progress is :going
-      is_telling = voice_of(car, scene.layout, crosswalk).is_driving_through
+      is_telling = voice_of(car, scene.layout, crosswalk).is_crossing_from(from.street(), :through)
       expect is_telling == (car.speed > 0.0 and is_near and has_way and not outdated.has(id))
     }
   }
