@@ -295,7 +295,8 @@ fn surge_of(memory: Memory, parallel: Street) -> Surge? {
   }
 }
 
-// The learner can't see the lights, so bad timing is a fault only if a vehicle announced it.
+// The learner can't see the lights, so bad timing is a fault only if a vehicle announced it. What's
+// showing now says which mistake it could be, so there's never more than one.
 fn timing_fault(
   memory: Memory,
   outlook: Outlook,
@@ -303,24 +304,40 @@ fn timing_fault(
   walk_signal: WalkSignal,
   surge: Surge?,
 ) -> Fault? {
-  left_ms = try time_left_ms(outlook)
   if outlook.arrow is some(arrow) and arrow.after_ms == 0 {
-    (frames, cue) = (memory.under_arrow(), Cue.left_turns(arrow.street))
-    vehicle =
-      try vehicles_in(frames, cue).first_where(each => noticed_at(frames, each, cue) is not none)
-    return Fault { mistake: :went_on_arrow, vehicle }
+    arrow_fault(memory, arrow.street)
+  } else if outlook.cross_traffic_after_ms == 0 {
+    traffic_fault(memory, crossed)
+  } else {
+    lateness_fault(try surge, outlook, walk_signal)
   }
+}
 
-  if outlook.cross_traffic_after_ms == 0 {
-    (frames, cue) = (memory.under_crossed_green(), Cue.through_traffic(crossed))
-    vehicle =
-      try vehicles_in(memory.recent).first_where(each => noticed_at(frames, each, cue) is not none)
-    return Fault { mistake: :against_traffic, vehicle }
-  }
+// Of several that were heard, this names the one that was turning on the arrow soonest.
+fn arrow_fault(memory: Memory, street: Street) -> Fault? {
+  (frames, cue) = (memory.under_arrow(), Cue.left_turns(street))
+  vehicle = try first_audible(vehicles_in(frames, cue), frames, cue)
+  Fault { mistake: :went_on_arrow, vehicle }
+}
 
-  Surge { account, heard_ms_ago, .. } = try surge
-  late_ms = try heard_ms_ago
+// Of several that were heard, this names the one that the review's `vehicles` lists first.
+fn traffic_fault(memory: Memory, crossed: Street) -> Fault? {
+  (frames, cue) = (memory.under_crossed_green(), Cue.through_traffic(crossed))
+  vehicle = try first_audible(vehicles_in(memory.recent), frames, cue)
+  Fault { mistake: :against_traffic, vehicle }
+}
+
+// Returns the first candidate that was audible while giving the cue, which needn't be the one that
+// was heard first. Any that was audible is a fair warning, so their order decides only who is
+// named. The two faults above differ in it just so that a lesson keeps naming the same vehicles.
+fn first_audible(candidates: [Vehicle], frames: [Frame], cue: Cue) -> Vehicle? {
+  candidates.first_where(vehicle => noticed_at(frames, vehicle, cue) is not none)
+}
+
+fn lateness_fault(surge: Surge, outlook: Outlook, walk_signal: WalkSignal) -> Fault? {
+  left_ms = try time_left_ms(outlook)
+  late_ms = try surge.heard_ms_ago
   had_time = late_ms + left_ms >= outlook.crossing_ms
   if walk_signal is :walk or late_ms <= prompt_ms or not had_time { return none }
-  Fault { mistake: :late_after_surge, vehicle: account.vehicle }
+  Fault { mistake: :late_after_surge, vehicle: surge.account.vehicle }
 }
