@@ -119,10 +119,10 @@ export fn Intersection.new(setup: Setup) -> Intersection fails BadSetup {
   // A lesson remembers nothing from before its first sounds.
   claim if succeeds {
     result.memory.recent.size == 1
-      and result.memory.onset.is_empty()
-      and result.memory.arrow_onset.is_empty()
+      and result.memory.surge_onset.is_empty()
+      and result.memory.false_surge_onset.is_empty()
       and result.memory.arrow_steps <= 1
-      and result.memory.crossed_steps <= 1
+      and result.memory.crossed_green_steps <= 1
       and result.memory.present().background == power_of(setup.background_db)
   }
 
@@ -172,7 +172,7 @@ export fn Intersection.step(edit self) {
   spec crosses = (old @crosswalk).learner.crosses
 
   claim if @light(crosses) is :green or @arrow(crosses) is :green {
-    @memory.onset.is_empty() and @memory.arrow_onset.is_empty()
+    @memory.surge_onset.is_empty() and @memory.false_surge_onset.is_empty()
   }
 
   // Only the sounds since an arrow began can warn of it.
@@ -184,8 +184,8 @@ export fn Intersection.step(edit self) {
     }
 
   // The same goes for the crossed street's green.
-  claim @memory.crossed_steps
-    == if @light(crosses) is :red { 0 } else { (old @memory).crossed_steps + 1 }
+  claim @memory.crossed_green_steps
+    == if @light(crosses) is :red { 0 } else { (old @memory).crossed_green_steps + 1 }
 
   @scene.step()
 

@@ -23,29 +23,32 @@ fn Lights.has_arrow(self) -> Bool { @parallel_arrow is not :red or @crossed_arro
 pub type Memory {
   // The last of these is the present.
   pub readonly recent: List<Frame>,
-  // This is empty from when the crossed street gets its arrow or green until the parallel green.
-  pub readonly onset: List<Frame> = [],
-  // The same for the parallel arrow, if there was one. This stops growing when the green begins.
-  pub readonly arrow_onset: List<Frame> = [],
-  // For how many steps, up to the present, an arrow has been green or yellow.
+  // The start of the parallel green, by which a surge is judged.
+  pub readonly surge_onset: List<Frame> = [],
+  // The start of the parallel arrow, if there was one, by which a false surge is judged.
+  pub readonly false_surge_onset: List<Frame> = [],
+  // For how many steps, up to the present, either street's arrow has been green or yellow.
   pub readonly arrow_steps: Size,
   // The same for the crossed street's ordinary light.
-  pub readonly crossed_steps: Size,
+  pub readonly crossed_green_steps: Size,
+  // What's shown at present.
   lights: Lights,
 } where not recent.is_empty()
-  claim @recent.size * step_ms <= 5_000 and @onset.size * step_ms <= 10_000
-  claim @arrow_onset.size * step_ms <= 10_000
+  claim @recent.size * step_ms <= 5_000 and @surge_onset.size * step_ms <= 10_000
+  claim @false_surge_onset.size * step_ms <= 10_000
 
 // A green or an arrow that's already showing has no onset, since the learner wasn't there to hear
 // it.
 pub fn Memory.new(take first: Frame, lights: Lights) -> Memory {
-  claim identical(result.recent, [old first]) and result.onset.is_empty()
-  claim result.arrow_onset.is_empty() and result.arrow_steps <= 1 and result.crossed_steps <= 1
+  claim identical(result.recent, [old first]) and result.surge_onset.is_empty()
+  claim result.false_surge_onset.is_empty()
+    and result.arrow_steps <= 1
+    and result.crossed_green_steps <= 1
 
   Memory {
     recent: [first],
     arrow_steps: if lights.has_arrow() { 1 } else { 0 },
-    crossed_steps: if lights.crossed is :red { 0 } else { 1 },
+    crossed_green_steps: if lights.crossed is :red { 0 } else { 1 },
     lights,
   }
 }
@@ -56,14 +59,14 @@ pub fn Memory.present(self) -> read Frame { @recent[@recent.size - 1] }
 pub fn Memory.under_arrow(self) -> [Frame] { @recent.last_items(@arrow_steps) }
 
 // Returns the recent frames that are from the crossed street's present green, and its yellow.
-pub fn Memory.under_crossed_green(self) -> [Frame] { @recent.last_items(@crossed_steps) }
+pub fn Memory.under_crossed_green(self) -> [Frame] { @recent.last_items(@crossed_green_steps) }
 
 // Nothing gets into the memory except by being the present, and the last five seconds are whole.
 pub spec fn Memory.follows(self, before: Memory) -> Bool {
   kept = before.recent[if before.recent.size * step_ms < 5_000 { 0 } else { 1 }..]
   identical(@recent, kept + [@present()])
-    and onset_follows(@onset, before.onset, @present())
-    and onset_follows(@arrow_onset, before.arrow_onset, @present())
+    and onset_follows(@surge_onset, before.surge_onset, @present())
+    and onset_follows(@false_surge_onset, before.false_surge_onset, @present())
 }
 
 spec fn onset_follows(onset: [Frame], before: [Frame], present: Frame) -> Bool {
@@ -74,27 +77,36 @@ spec fn onset_follows(onset: [Frame], before: [Frame], present: Frame) -> Bool {
 pub fn Memory.record(edit self, take frame: Frame, lights: Lights) {
   claim identical(@present(), old frame) and @follows(old self)
   claim if lights.crossed is :green or lights.crossed_arrow is :green {
-    @onset.is_empty() and @arrow_onset.is_empty()
+    @surge_onset.is_empty() and @false_surge_onset.is_empty()
   }
 
-  is_new_green = lights.parallel is :green and @lights.parallel is not :green
-  is_new_arrow = lights.parallel_arrow is :green and @lights.parallel_arrow is not :green
+  // Both onsets are forgotten when the crossed street's turn begins, which it does between any two
+  // parallel ones.
+  if lights.crossed is :green or lights.crossed_arrow is :green {
+    @surge_onset.clear()
+    @false_surge_onset.clear()
+  } else {
+    keep_onset(edit @surge_onset, frame, @lights.parallel, lights.parallel)
+
+    // An arrow's onset runs on through its yellow and red all round, and ends at the green.
+    if @surge_onset.is_empty() {
+      keep_onset(edit @false_surge_onset, frame, @lights.parallel_arrow, lights.parallel_arrow)
+    }
+  }
+
   @lights = lights
   @arrow_steps = if lights.has_arrow() { @arrow_steps + 1 } else { 0 }
-  @crossed_steps = if lights.crossed is :red { 0 } else { @crossed_steps + 1 }
-  if lights.crossed is :green or lights.crossed_arrow is :green {
-    @onset.clear()
-    @arrow_onset.clear()
-  } else if is_new_green {
-    @onset = [frame]
-  } else if 0 < @onset.size < onset_ms / step_ms {
-    @onset.push(frame)
-  } else if is_new_arrow {
-    @arrow_onset = [frame]
-  } else if @onset.is_empty() and 0 < @arrow_onset.size < onset_ms / step_ms {
-    @arrow_onset.push(frame)
-  }
+  @crossed_green_steps = if lights.crossed is :red { 0 } else { @crossed_green_steps + 1 }
 
   @recent.push(frame)
   if @recent.size > recent_ms / step_ms { _ = @recent.remove(0) }
+}
+
+// An onset begins when its light turns green, and then grows until it's full, whatever is shown.
+fn keep_onset(edit onset: List<Frame>, frame: Frame, was: Light, now: Light) {
+  if now is :green and was is not :green {
+    onset = [frame]
+  } else if 0 < onset.size < onset_ms / step_ms {
+    onset.push(frame)
+  }
 }

@@ -12,19 +12,19 @@ test "the last five seconds are kept, and the first ten of the parallel green" {
   memory.pass(2_000, Lights {})
   memory.pass(60_000, Lights { parallel: :green })
   expect span(memory.recent) == (57_050, 62_000)
-  expect span(memory.onset) == (2_050, 12_000)
+  expect span(memory.surge_onset) == (2_050, 12_000)
 
   memory.pass(4_000, Lights { parallel: :yellow })
-  expect span(memory.onset) == (2_050, 12_000)
+  expect span(memory.surge_onset) == (2_050, 12_000)
 
   memory.pass(step_ms, each(Lights { crossed: :green }, Lights { crossed_arrow: :green }))
-  expect memory.onset.is_empty()
+  expect memory.surge_onset.is_empty()
 }
 
 test "a green that began before the lesson has no onset" {
   var memory = Memory.new(Frame.new(0, 1, []), Lights { parallel: :green })
   memory.pass(3_000, Lights { parallel: :green })
-  expect memory.onset.is_empty()
+  expect memory.surge_onset.is_empty()
 }
 
 test "an arrow's first ten seconds are kept, or until the green, and forgotten with the surge" {
@@ -34,19 +34,19 @@ test "an arrow's first ten seconds are kept, or until the green, and forgotten w
   memory.pass(arrow_ms, Lights { parallel_arrow: :green })
   memory.pass(3_000, Lights { parallel_arrow: :yellow })
   memory.pass(1_000, Lights {})
-  expect memory.onset.is_empty()
+  expect memory.surge_onset.is_empty()
 
   memory.pass(60_000, Lights { parallel: :green })
-  expect span(memory.arrow_onset) == (2_050, last_ms)
-  expect span(memory.onset) == (arrow_ms + 6_050, arrow_ms + 16_000)
+  expect span(memory.false_surge_onset) == (2_050, last_ms)
+  expect span(memory.surge_onset) == (arrow_ms + 6_050, arrow_ms + 16_000)
 
   memory.pass(step_ms, each(Lights { crossed: :green }, Lights { crossed_arrow: :green }))
-  expect memory.arrow_onset.is_empty() and memory.onset.is_empty()
+  expect memory.false_surge_onset.is_empty() and memory.surge_onset.is_empty()
 }
 
 test "an arrow that began before the lesson has no onset, though its green does" {
   var memory = Memory.new(Frame.new(0, 1, []), Lights { parallel_arrow: :green })
   memory.pass(3_000, Lights { parallel_arrow: :green })
   memory.pass(3_000, Lights { parallel: :green })
-  expect memory.arrow_onset.is_empty() and span(memory.onset) == (3_050, 6_000)
+  expect memory.false_surge_onset.is_empty() and span(memory.surge_onset) == (3_050, 6_000)
 }

@@ -105,9 +105,9 @@ spec fn was_heard_moving(recent: [Frame], vehicle: Vehicle) -> Bool {
 spec fn Surge.is_fair_to(self, memory: Memory, parallel: Street) -> Bool {
   ms_ago = @heard_ms_ago else return @account.hearing is not :audible
   @account.hearing is :audible
-    and was_heard(memory.onset, @account.vehicle, :surge(parallel))
+    and was_heard(memory.surge_onset, @account.vehicle, :surge(parallel))
     and was_heard_by(
-      memory.onset,
+      memory.surge_onset,
       @account.vehicle,
       :surge(parallel),
       memory.present().time_ms - ms_ago,
@@ -118,8 +118,8 @@ spec fn Surge.is_fair_to(self, memory: Memory, parallel: Street) -> Bool {
 // The same goes for a false surge.
 pub spec fn Review.hears_surge_whole(self, memory: Memory, crossed: Street) -> Bool {
   (parallel, now_ms) = (crossed.other(), memory.present().time_ms)
-  is_true_of_surge(@surge?.whole, memory.onset, parallel, :through, now_ms)
-    and is_true_of_surge(@false_surge, memory.arrow_onset, parallel, :left, now_ms)
+  is_true_of_surge(@surge?.whole, memory.surge_onset, parallel, :through, now_ms)
+    and is_true_of_surge(@false_surge, memory.false_surge_onset, parallel, :left, now_ms)
 }
 
 // **A masker is louder.** This covers every place where a review names one.
@@ -127,12 +127,12 @@ pub spec fn Review.names_only_louder_maskers(self, memory: Memory, crossed: Stre
   (every account in @vehicles { account.has_no_quiet_masker(memory.recent) })
     and (every call in @close_calls { call.account.has_no_quiet_masker(memory.recent) })
     and (if @surge is some(surge) {
-      surge.has_no_quiet_masker(memory.onset, crossed.other())
+      surge.has_no_quiet_masker(memory.surge_onset, crossed.other())
     } else {
       true
     })
     and if @false_surge is some(whole) {
-      whole.has_no_quiet_masker(memory.arrow_onset, crossed.other(), :left)
+      whole.has_no_quiet_masker(memory.false_surge_onset, crossed.other(), :left)
     } else {
       true
     }
@@ -162,7 +162,7 @@ spec fn Review.supports(self, fault: Fault, memory: Memory, crossed: Street) -> 
       }
     }
     :against_traffic => {
-      frames = memory.recent[max(memory.recent.size - memory.crossed_steps, 0)..]
+      frames = memory.recent[max(memory.recent.size - memory.crossed_green_steps, 0)..]
       @cross_traffic_after_ms == 0 and was_heard(frames, fault.vehicle, :through_traffic(crossed))
     }
     :late_after_surge => {
@@ -241,7 +241,7 @@ pub fn review_of(
     arrow: outlook.arrow,
     surge,
     false_surge: whole_sound_of(
-      memory.arrow_onset,
+      memory.false_surge_onset,
       crossed.other(),
       :left,
       memory.present().time_ms,
@@ -279,10 +279,16 @@ fn fault_for(call: CloseCall) -> Fault? {
 
 fn surge_of(memory: Memory, parallel: Street) -> Surge? {
   claim if result is some(surge) { surge.is_fair_to(memory, parallel) }
-  claim if result is some(surge) { surge.has_no_quiet_masker(memory.onset, parallel) }
-  claim is_true_of_surge(result?.whole, memory.onset, parallel, :through, memory.present().time_ms)
+  claim if result is some(surge) { surge.has_no_quiet_masker(memory.surge_onset, parallel) }
+  claim is_true_of_surge(
+    result?.whole,
+    memory.surge_onset,
+    parallel,
+    :through,
+    memory.present().time_ms,
+  )
 
-  onset = memory.onset
+  onset = memory.surge_onset
   whole = try whole_sound_of(onset, parallel, :through, memory.present().time_ms)
   vehicles = vehicles_in(onset, :surge(parallel))
   first = vehicles.min_by(each => noticed_at(onset, each, :surge(parallel)) else Int.max_value())
