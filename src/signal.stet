@@ -137,11 +137,6 @@ pub fn Signal.walk_beside(self, street: Street) -> WalkSignal {
   if street == @served { @served_walk } else { :dont_walk }
 }
 
-// Whether a press of the push button is waiting for its walk signal.
-pub spec fn Signal.owes_walk_beside(self, street: Street) -> Bool {
-  @is_walk_requested[Int(street)]
-}
-
 // Asks for a walk signal at the start of the street's next green.
 pub fn Signal.request_walk_beside(edit self, street: Street) {
   claim @owes_walk_beside(street)
@@ -150,15 +145,165 @@ pub fn Signal.request_walk_beside(edit self, street: Street) {
   @is_walk_requested[Int(street)] = true
 }
 
-// Whether the trainer has asked for the green that's showing to end.
-pub spec fn Signal.owes_yellow(self) -> Bool { @is_end_requested }
-
 // Asks for the ordinary green that's showing, if there is one, to turn yellow as soon as it can.
 pub fn Signal.end_green(edit self) {
   claim @is_walk_requested == old @is_walk_requested
 
   if @light(@served) is :green { @is_end_requested = true }
 }
+
+// Moves the pedestrian signal on by one step, and then whichever light is being served.
+pub fn Signal.step(edit self, detected: Detected) {
+  claim every street: Street { keeps_walk(old self, self, street) }
+  claim keeps_lights(old self, self)
+  claim ends_green_promptly(old self, self)
+  claim @timings == old @timings
+
+  // A press of the push button is remembered until its walk signal begins.
+  claim every street: Street {
+    if (old self).owes_walk_beside(street) and not @owes_walk_beside(street) {
+      (old self).walk_beside(street) is :dont_walk
+        and @walk_beside(street) is :walk
+        and @walk_age_ms == 0
+    }
+  }
+
+  // Each step brings a press nearer to its walk signal, and a detected driver to their green.
+  claim every street: Street {
+    is_driver_waiting = detected.on(street)
+      and (old self).light(street) is not :green
+      and @light(street) is not :green
+    if @owes_walk_beside(street) or is_driver_waiting {
+      @countdown_ms(street) <= (old self).countdown_ms(street) - step_ms
+    }
+  }
+
+  // And it brings a driver who may turn only on the arrow nearer to that.
+  claim every street: Street {
+    is_driver_waiting = @timing(street).arrows?.may_turn_on_green == false
+      and detected.left_on(street)
+      and (old self).arrow(street) is not :green
+      and @arrow(street) is not :green
+    if is_driver_waiting {
+      @turn_countdown_ms(street) <= (old self).turn_countdown_ms(street) - step_ms
+    }
+  }
+
+  // A street's turn begins with its arrow exactly when it has one, and a left turner is there.
+  claim if @served != old @served {
+    @is_serving_arrow == (@timing(@served).arrows is not none and detected.left_on(@served))
+  }
+
+  timing = @timing(@served)
+  @light_age_ms += step_ms
+  @step_walk(timing)
+  if @is_serving_arrow {
+    @step_arrow(timing.arrows else panic("only a street with arrows is served one"), detected)
+  } else {
+    @step_ordinary_light(timing, detected)
+  }
+}
+
+fn Signal.step_walk(edit self, timing: Timing) {
+  @walk_age_ms += step_ms
+  match @served_walk {
+    :walk if @walk_age_ms >= timing.walk_ms => (@served_walk, @walk_age_ms) = (:flashing, 0)
+    :flashing if @walk_age_ms >= timing.flashing_ms => @served_walk = :dont_walk
+    else => {}
+  }
+}
+
+fn Signal.step_ordinary_light(edit self, timing: Timing, detected: Detected) {
+  proved require not @is_serving_arrow
+
+  match @served_light {
+    :green => {
+      @hold(@is_green_in_use(detected), timing.extension_ms)
+      @waited_ms = if @is_anyone_waiting(detected) { @waited_ms + step_ms } else { 0 }
+      if @is_green_over(timing) {
+        (@served_light, @light_age_ms, @is_end_requested) = (:yellow, 0, false)
+      }
+    }
+    :yellow => if @light_age_ms >= timing.yellow_ms { (@served_light, @light_age_ms) = (:red, 0) }
+    :red => if @light_age_ms >= timing.all_red_ms { @serve(@served.other(), detected) }
+  }
+}
+
+// An arrow never rests, since its street's green is always waiting for it.
+fn Signal.step_arrow(edit self, arrows: Arrows, detected: Detected) {
+  proved require @is_serving_arrow
+
+  match @served_light {
+    :green => {
+      @hold(detected.left_on(@served), arrows.extension_ms)
+      is_held = @held_ms > 0 and @light_age_ms < arrows.max_green_ms
+      if @light_age_ms >= arrows.min_green_ms and not is_held {
+        (@served_light, @light_age_ms) = (:yellow, 0)
+      }
+    }
+    :yellow => if @light_age_ms >= arrows.yellow_ms { (@served_light, @light_age_ms) = (:red, 0) }
+    :red => if @light_age_ms >= arrows.all_red_ms { @begin_green(@served) }
+  }
+}
+
+fn Signal.hold(edit self, is_detected: Bool, extension_ms: Interval) {
+  @held_ms = if is_detected { extension_ms } else { max(@held_ms - step_ms, 0) }
+}
+
+fn Signal.is_green_in_use(self, detected: Detected) -> Bool {
+  detected.others_on(@served) or (detected.left_on(@served) and not @turns_only_on_arrow(@served))
+}
+
+// A walk signal only begins with a fresh green, where a surge can announce it. So a request beside
+// the street that has green is waiting for that green to end too, as is a driver who needs its
+// arrow.
+fn Signal.is_anyone_waiting(self, detected: Detected) -> Bool {
+  other = @served.other()
+  timing = @timing(other)
+
+  detected.on(other)
+    or (detected.left_on(@served) and @turns_only_on_arrow(@served))
+    or timing.is_always_served
+    or timing.has_automatic_walk
+    or @is_walk_requested[0]
+    or @is_walk_requested[1]
+}
+
+fn Signal.is_green_over(self, timing: Timing) -> Bool {
+  if @served_walk is not :dont_walk or @light_age_ms < timing.min_green_ms { return false }
+  @is_end_requested or (@waited_ms > 0 and (@held_ms == 0 or @waited_ms >= timing.max_green_ms))
+}
+
+fn Signal.serve(edit self, street: Street, detected: Detected) {
+  proved require @served_light is :red
+
+  if @timing(street).arrows is not none and detected.left_on(street) {
+    (@served, @served_light, @is_serving_arrow) = (street, :green, true)
+    (@light_age_ms, @held_ms) = (0, 0)
+  } else {
+    @begin_green(street)
+  }
+}
+
+fn Signal.begin_green(edit self, street: Street) {
+  (@served, @served_light, @is_serving_arrow) = (street, :green, false)
+  (@light_age_ms, @held_ms, @waited_ms) = (0, 0, 0)
+
+  if @is_walk_requested[Int(street)] or @timing(street).has_automatic_walk {
+    (@served_walk, @walk_age_ms) = (:walk, 0)
+    @is_walk_requested[Int(street)] = false
+  }
+}
+
+// ---- What the claims mean ----
+
+// Whether a press of the push button is waiting for its walk signal.
+pub spec fn Signal.owes_walk_beside(self, street: Street) -> Bool {
+  @is_walk_requested[Int(street)]
+}
+
+// Whether the trainer has asked for the green that's showing to end.
+pub spec fn Signal.owes_yellow(self) -> Bool { @is_end_requested }
 
 // **No conflicting greens.** While one street has green, yellow or a pedestrian phase beside it,
 // the other has red.
@@ -293,141 +438,4 @@ pub spec fn Signal.countdown_ms(self, street: Street) -> Int {
 pub proof fn countdown_is_bounded(signal: Signal, street: Street) {
   claim 0 < signal.countdown_ms(street) <= signal.longest_cycle_ms()
   claim 0 < signal.turn_countdown_ms(street) <= signal.longest_cycle_ms()
-}
-
-pub fn Signal.step(edit self, detected: Detected) {
-  claim every street: Street { keeps_walk(old self, self, street) }
-  claim keeps_lights(old self, self)
-  claim ends_green_promptly(old self, self)
-  claim @timings == old @timings
-
-  // A press of the push button is remembered until its walk signal begins.
-  claim every street: Street {
-    if (old self).owes_walk_beside(street) and not @owes_walk_beside(street) {
-      (old self).walk_beside(street) is :dont_walk
-        and @walk_beside(street) is :walk
-        and @walk_age_ms == 0
-    }
-  }
-
-  // Each step brings a press nearer to its walk signal, and a detected driver to their green.
-  claim every street: Street {
-    is_driver_waiting = detected.on(street)
-      and (old self).light(street) is not :green
-      and @light(street) is not :green
-    if @owes_walk_beside(street) or is_driver_waiting {
-      @countdown_ms(street) <= (old self).countdown_ms(street) - step_ms
-    }
-  }
-
-  // And it brings a driver who may turn only on the arrow nearer to that.
-  claim every street: Street {
-    is_driver_waiting = @timing(street).arrows?.may_turn_on_green == false
-      and detected.left_on(street)
-      and (old self).arrow(street) is not :green
-      and @arrow(street) is not :green
-    if is_driver_waiting {
-      @turn_countdown_ms(street) <= (old self).turn_countdown_ms(street) - step_ms
-    }
-  }
-
-  // A street's turn begins with its arrow exactly when it has one, and a left turner is there.
-  claim if @served != old @served {
-    @is_serving_arrow == (@timing(@served).arrows is not none and detected.left_on(@served))
-  }
-
-  timing = @timing(@served)
-  @light_age_ms += step_ms
-  @step_walk(timing)
-  if @is_serving_arrow {
-    @step_arrow(timing.arrows else panic("only a street with arrows is served one"), detected)
-    return
-  }
-
-  match @served_light {
-    :green => {
-      @hold(@is_green_in_use(detected), timing.extension_ms)
-      @waited_ms = if @is_anyone_waiting(detected) { @waited_ms + step_ms } else { 0 }
-      if @is_green_over(timing) {
-        (@served_light, @light_age_ms, @is_end_requested) = (:yellow, 0, false)
-      }
-    }
-    :yellow => if @light_age_ms >= timing.yellow_ms { (@served_light, @light_age_ms) = (:red, 0) }
-    :red => if @light_age_ms >= timing.all_red_ms { @serve(@served.other(), detected) }
-  }
-}
-
-// An arrow never rests, since its street's green is always waiting for it.
-fn Signal.step_arrow(edit self, arrows: Arrows, detected: Detected) {
-  proved require @is_serving_arrow
-
-  match @served_light {
-    :green => {
-      @hold(detected.left_on(@served), arrows.extension_ms)
-      is_held = @held_ms > 0 and @light_age_ms < arrows.max_green_ms
-      if @light_age_ms >= arrows.min_green_ms and not is_held {
-        (@served_light, @light_age_ms) = (:yellow, 0)
-      }
-    }
-    :yellow => if @light_age_ms >= arrows.yellow_ms { (@served_light, @light_age_ms) = (:red, 0) }
-    :red => if @light_age_ms >= arrows.all_red_ms { @begin_green(@served) }
-  }
-}
-
-fn Signal.hold(edit self, is_detected: Bool, extension_ms: Interval) {
-  @held_ms = if is_detected { extension_ms } else { max(@held_ms - step_ms, 0) }
-}
-
-fn Signal.step_walk(edit self, timing: Timing) {
-  @walk_age_ms += step_ms
-  match @served_walk {
-    :walk if @walk_age_ms >= timing.walk_ms => (@served_walk, @walk_age_ms) = (:flashing, 0)
-    :flashing if @walk_age_ms >= timing.flashing_ms => @served_walk = :dont_walk
-    else => {}
-  }
-}
-
-fn Signal.is_green_in_use(self, detected: Detected) -> Bool {
-  detected.others_on(@served) or (detected.left_on(@served) and not @turns_only_on_arrow(@served))
-}
-
-// A walk signal only begins with a fresh green, where a surge can announce it. So a request beside
-// the street that has green is waiting for that green to end too, as is a driver who needs its
-// arrow.
-fn Signal.is_anyone_waiting(self, detected: Detected) -> Bool {
-  other = @served.other()
-  timing = @timing(other)
-
-  detected.on(other)
-    or (detected.left_on(@served) and @turns_only_on_arrow(@served))
-    or timing.is_always_served
-    or timing.has_automatic_walk
-    or @is_walk_requested[0]
-    or @is_walk_requested[1]
-}
-
-fn Signal.is_green_over(self, timing: Timing) -> Bool {
-  if @served_walk is not :dont_walk or @light_age_ms < timing.min_green_ms { return false }
-  @is_end_requested or (@waited_ms > 0 and (@held_ms == 0 or @waited_ms >= timing.max_green_ms))
-}
-
-fn Signal.serve(edit self, street: Street, detected: Detected) {
-  proved require @served_light is :red
-
-  if @timing(street).arrows is not none and detected.left_on(street) {
-    (@served, @served_light, @is_serving_arrow) = (street, :green, true)
-    (@light_age_ms, @held_ms) = (0, 0)
-  } else {
-    @begin_green(street)
-  }
-}
-
-fn Signal.begin_green(edit self, street: Street) {
-  (@served, @served_light, @is_serving_arrow) = (street, :green, false)
-  (@light_age_ms, @held_ms, @waited_ms) = (0, 0, 0)
-
-  if @is_walk_requested[Int(street)] or @timing(street).has_automatic_walk {
-    (@served_walk, @walk_age_ms) = (:walk, 0)
-    @is_walk_requested[Int(street)] = false
-  }
 }
