@@ -8,6 +8,8 @@ import ./signal { step_ms }
 import ./sound { Power, Voice, decibels }
 import ./vehicle { Vehicle }
 
+// Callers keep the numbers that C gives these cases, so a new one goes last, as `masked_together`
+// did.
 pub type Hearing =
   // It rose above the surrounding noise for half a second or more.
   | audible
@@ -18,7 +20,8 @@ pub type Hearing =
   | masked_by(Vehicle)
   // It would have been too quiet even with no other vehicle there.
   | under_background
-  // There was nothing of it to hear yet.
+  // None of its sound counted yet. A close call gets this if it hasn't come onto the road, or while
+  // it's standing, however loudly it idles.
   | not_yet
   // It was louder than the background, and no other vehicle was louder than it. The background and
   // the other traffic covered it together.

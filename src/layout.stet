@@ -3,7 +3,8 @@
 import ./compass { Leg, Point, Street, Turn }
 import ./vehicle { VehicleKind }
 
-// The most lanes that a leg can have each way.
+// The most lanes that a leg can have each way. crossing.h shows only this name, so Road's comments
+// and README.md give the number.
 const max_lanes = 10
 pub const lane_slots = 4 * max_lanes
 
@@ -31,11 +32,13 @@ fn Lane.flow(self, turn: Turn) -> Flow {
   }
 }
 
-// One leg. A one-way street has lanes on one side only, and the missing leg of a T has none.
+// One leg. A one-way street has lanes on one side only, and the missing leg of a T has none,
+// though it still needs a speed limit. `max_lanes` is 10.
 pub data Road {
-  // The lanes that come in, from the center line to the curb.
+  // The lanes that come in, from the center line to the curb. There can be up to 10.
   lanes: List<Lane>,
   // Through traffic keeps straight, so count the space that faces a left-turn lane as one of these.
+  // There can be up to 10.
   exit_lanes: LaneCount,
   speed_kmh: SpeedLimit,
   // The vehicles that come in on this leg.
@@ -218,7 +221,6 @@ fn Layout.exit_for(self, entry: LaneId, turn: Turn) -> LaneId {
 }
 
 const pieces_in_curve = 12
-const half_passing_width = 1.25
 
 // Cuts the corner no more than it takes to pass an oncoming left turn. In the narrowest lanes, a
 // few centimeters more would crowd a driver who's turning right around the same corner.
@@ -256,8 +258,17 @@ fn Layout.plan_route(self, entry: LaneId, turn: Turn, per_hour: Flow, cut: F64 =
   beyond = exit.leg.point(exit_edge + 1.0, exit_across)
   waypoints.push(Waypoint { position: position + 1.0, point: beyond })
 
-  diagonal = 0.5.sqrt()
-  left_corner = entry.leg.point(diagonal, -diagonal)
-  turns_short = waypoints.all(each => each.point.dot(left_corner) >= half_passing_width)
+  turns_short = leaves_room_to_pass(waypoints, entry.leg)
   Route { entry, turn, exit, per_hour, waypoints, box_end: position, turns_short }
+}
+
+const half_passing_width = 1.25
+
+// Oncoming left turns bend around opposite corners, so the diagonal through the other two corners
+// runs between them. They can pass if each stays half of the passing width to its own side of it.
+fn leaves_room_to_pass(waypoints: [Waypoint], from: Leg) -> Bool {
+  // This points from the middle toward the near corner on the driver's left, and is one meter long.
+  // So a point's dot product with it is how far that point is to the driver's side of the diagonal.
+  toward_corner = from.point(0.5.sqrt(), -(0.5.sqrt()))
+  waypoints.all(each => each.point.dot(toward_corner) >= half_passing_width)
 }

@@ -95,7 +95,7 @@ test "the outlook sees the green end before the learner is across" {
   expect outlook_of(scene).cross_traffic_after_ms == 7_000
 
   while scene.signal.light(:east_west) is :red {
-    scene.signal.step(Detected { north_south: false, east_west: true })
+    scene.signal.step(Detected { east_west_others: true })
   }
 
   expect outlook_of(scene).cross_traffic_after_ms == 0

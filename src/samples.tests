@@ -219,7 +219,7 @@ pub fn AnyArrowScene.scene(self) -> Scene {
 
 pub fn turn_north_south_green(edit scene: Scene) {
   while scene.signal.light(:north_south) is not :green {
-    scene.signal.step(Detected { north_south: true, east_west: false })
+    scene.signal.step(Detected { north_south_others: true })
   }
 }
 
@@ -238,7 +238,7 @@ pub fn arrow_scene(timing: Timing = with_arrows, lane_width: LaneWidth = 3.5) ->
 // Runs the signal alone, with a north-south left turner detected, until their arrow is as given.
 pub fn turn_north_south_arrow(edit scene: Scene, arrow: Light) {
   while scene.signal.arrow(:north_south) != arrow {
-    scene.signal.step(Detected { north_south: false, east_west: false, north_south_left: true })
+    scene.signal.step(Detected { north_south_left: true })
   }
 }
 

@@ -49,8 +49,8 @@ pub type WalkSignal = dont_walk | walk | flashing
 
 // Says which streets have a vehicle over a detector. Left turners are counted apart from the rest.
 pub data Detected {
-  north_south: Bool,
-  east_west: Bool,
+  north_south_others: Bool = false,
+  east_west_others: Bool = false,
   north_south_left: Bool = false,
   east_west_left: Bool = false,
 }
@@ -60,7 +60,7 @@ fn Detected.left_on(self, street: Street) -> Bool {
 }
 
 fn Detected.others_on(self, street: Street) -> Bool {
-  if street is :north_south { @north_south } else { @east_west }
+  if street is :north_south { @north_south_others } else { @east_west_others }
 }
 
 fn Detected.on(self, street: Street) -> Bool { @left_on(street) or @others_on(street) }

@@ -1,8 +1,8 @@
 import ./samples { arrow_only, arrows_like, usual, with_arrows }
 
-const nobody = Detected { north_south: false, east_west: false }
-const side_only = Detected { north_south: false, east_west: true }
-const both = Detected { north_south: true, east_west: true }
+const nobody = Detected {}
+const side_only = Detected { east_west_others: true }
+const both = Detected { north_south_others: true, east_west_others: true }
 
 // Steps until the north-south light changes, and returns how long that took. Gives up after an
 // hour.
@@ -53,9 +53,7 @@ test "a detected vehicle extends the green" {
 
 test "steady traffic holds the green for its maximum, counted from when someone began to wait" {
   var signal = fresh_green()
-  for _ in 0..each(0, 60_000) by step_ms {
-    signal.step(Detected { north_south: true, east_west: false })
-  }
+  for _ in 0..each(0, 60_000) by step_ms { signal.step(Detected { north_south_others: true }) }
 
   expect signal.time_light(both) == 20_000
 }
@@ -84,7 +82,7 @@ test "a press during the green brings a walk signal with the next green, and onl
 }
 
 const left_only = Detected { ..nobody, north_south_left: true }
-const through_only = Detected { ..nobody, north_south: true }
+const through_only = Detected { ..nobody, north_south_others: true }
 const all_but_left = Detected { ..both, east_west_left: true }
 
 // Steps until the north-south arrow changes, and returns how long that took.
@@ -129,7 +127,7 @@ test "an arrow that nobody is there for is skipped, until the other street has h
   expect signal.time_light(through_only) == usual.all_red_ms
   expect signal.light(:north_south) == :green
 
-  detected = Detected { ..left_only, east_west: true }
+  detected = Detected { ..left_only, east_west_others: true }
   while signal.light(:east_west) is not :green {
     signal.step(detected)
     expect signal.arrow(:north_south) == :red
@@ -147,7 +145,7 @@ test "a street without arrows gives its left turners the green at once" {
 test "a left turner extends the green only if they may turn on it" {
   (timing, green_ms) = each((usual, 20_000), (with_arrows, 20_000), (arrow_only, 5_000))
   var signal = fresh_green(timing)
-  expect signal.time_light(Detected { ..left_only, east_west: true }) == green_ms
+  expect signal.time_light(Detected { ..left_only, east_west_others: true }) == green_ms
 }
 
 test "a left turner who needs the arrow is waiting, so the green's maximum counts from them" {
@@ -267,7 +265,7 @@ test "a green lasts for its minimum, and then just as long as detected vehicles 
   for at, is_detected in detections + List.filled(20, false) {
     ms = (at + 1) * step_ms
     if is_detected { end_ms = max(end_ms, ms + timing.extension_ms) }
-    signal.step(Detected { north_south: is_detected, east_west: false })
+    signal.step(Detected { north_south_others: is_detected })
 
     is_over = ms >= min(end_ms, timing.max_green_ms)
     expect signal.light(:north_south) == if is_over { Light.yellow } else { Light.green }
@@ -287,7 +285,7 @@ test "an ended green lasts just until its minimum and its pedestrian phase are o
 
   // Nobody is waiting yet, so the green is still there for the call.
   for detected in before {
-    signal.step(Detected { ..detected, east_west: false, east_west_left: false })
+    signal.step(Detected { ..detected, east_west_others: false, east_west_left: false })
     ms += step_ms
   }
 

@@ -7,7 +7,8 @@ import ./layout { LaneId, Layout, Route, lane_slots, stop_line_setback }
 import ./signal { Detected, Light, Signal, step_ms }
 import ./vehicle { Vehicle }
 
-// Vehicles appear and vanish this many meters from the box, where they're far too faint to notice.
+// Vehicles appear this many meters short of the stop line, and vanish as far past the box. They
+// don't fade in or out, so over a very quiet background that can be heard.
 const road_length = 250.0
 
 // The speed through a turn, in meters per second.
@@ -68,14 +69,14 @@ pub fn Traffic.new(drivers: Drivers, seed: Int) -> Traffic {
 pub fn Traffic.cars(self) -> List<Car> { @coming + @leaving }
 
 pub fn Traffic.detected(self, detector_m: DetectorLength) -> Detected {
-  var detected = Detected { north_south: false, east_west: false }
+  var detected = Detected {}
   for car in @coming {
     if car.position < -detector_m or car.rear() > 0.0 { continue }
     match car.vehicle.from.street() {
       :north_south if car.vehicle.turn is :left => detected.north_south_left = true
-      :north_south => detected.north_south = true
+      :north_south => detected.north_south_others = true
       :east_west if car.vehicle.turn is :left => detected.east_west_left = true
-      :east_west => detected.east_west = true
+      :east_west => detected.east_west_others = true
     }
   }
 

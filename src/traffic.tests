@@ -29,7 +29,7 @@ test "vehicles queue at a red light, over the detector" {
     expect queue[i].has_queued
   }
 
-  expect scene.traffic.detected(1.0) == Detected { north_south: true, east_west: false }
+  expect scene.traffic.detected(1.0) == Detected { north_south_others: true }
 }
 
 test "a queue moves off from the front, at about one car in two seconds" {
@@ -113,7 +113,7 @@ test "a driver who finds no gap turns left when the green ends" {
   expect scene.traffic.coming[0].vehicle.id == turner and scene.traffic.coming[0].speed == 0.0
 
   while scene.signal.light(:north_south) is not :red {
-    scene.signal.step(Detected { north_south: false, east_west: true })
+    scene.signal.step(Detected { east_west_others: true })
   }
 
   scene.hold(12)
@@ -172,8 +172,8 @@ test "a detector tells left turners from the rest" {
   _ = place(edit scene, from, turn, -10.0, 0.0)
   (is_main, is_left) = (from is :north | :south, turn is :left)
   expect scene.traffic.detected(20.0) == Detected {
-    north_south: is_main and not is_left,
-    east_west: not is_main and not is_left,
+    north_south_others: is_main and not is_left,
+    east_west_others: not is_main and not is_left,
     north_south_left: is_main and is_left,
     east_west_left: not is_main and is_left,
   }
@@ -279,12 +279,7 @@ test "left turners on a green arrow drive just as they would with no oncoming on
   street = leg.street()
   var empty = AnyArrowScene { ..any_scene, without_arrows: street.other() }.scene()
   while empty.signal.arrow(street) is not :green {
-    empty.signal.step(Detected {
-      north_south: false,
-      east_west: false,
-      north_south_left: true,
-      east_west_left: true,
-    })
+    empty.signal.step(Detected { north_south_left: true, east_west_left: true })
   }
 
   var both = empty, alone = empty, rears = [0.0, 0.0]
