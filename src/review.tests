@@ -1,11 +1,11 @@
 import ./compass { Leg }
 import ./hearing { Hearing }
 import ./memory { Lights }
-import ./samples { vehicle, voice }
+import ./samples { hear, parallel_green, vehicle, voice }
 import ./signal { step_ms }
-import ./sound { Voice, power_of }
+import ./sound { Power, Voice, power_of }
 
-// The learner crosses the east-west street, and the background's power is 100.
+// The learner crosses the east-west street, and the background's power is 100 unless it's given.
 const parallel = vehicle(1, :south)
 const follower = vehicle(2, :south)
 const turner = vehicle(3, :south, :right)
@@ -14,21 +14,22 @@ const crossing = vehicle(4, :east)
 const bus = vehicle(5, :west)
 const idling_bus = voice(bus, 50_000)
 
-const parallel_green = Lights { parallel: :green }
 const crossed_green = Lights { crossed: :green }
 const parallel_arrow = Lights { parallel_arrow: :green }
 const crossed_arrow = Lights { crossed_arrow: :green }
 
-fn Memory.hear(edit self, ms: Int, voices: [Voice], lights: Lights = parallel_green) {
-  for _ in 0..ms by step_ms {
-    frame = Frame.new(@present().time_ms + step_ms, @present().background, copy voices)
-    @record(frame, lights)
-  }
-}
+// The background for the tests whose levels are in decibels.
+const town = power_of(48.0)
 
-fn after(ms: Int, voices: [Voice], lights: Lights = parallel_green) -> Memory {
-  var memory = Memory.new(Frame.new(0, 100, []), Lights {})
-  memory.hear(ms, voices, lights)
+// Returns the memory of lights that began that long ago.
+fn after(
+  ms: Int,
+  voices: [Voice],
+  lights: Lights = parallel_green,
+  background: Power = 100,
+) -> Memory {
+  var memory = Memory.new(Frame.new(0, background, []), Lights {})
+  hear(edit memory, ms, voices, lights)
   memory
 }
 
@@ -71,17 +72,17 @@ test "the same car masked by a bus is reported, and is no fault" {
 
 test "a car that was heard arriving and idling, but left unheard, is no fault" {
   var memory = after(1_000, [voice(turner, 900, 10.0)])
-  memory.hear(1_000, [voice(turner, 900)])
+  hear(edit memory, 1_000, [voice(turner, 900)])
   expect memory.meeting(turner, 2_000).close_calls[0].account.hearing == :not_yet
 
-  memory.hear(1_000, [voice(turner, 50, 5.0)])
+  hear(edit memory, 1_000, [voice(turner, 50, 5.0)])
   review = memory.meeting(turner, 1_000)
   expect review.verdict == :risky and review.close_calls[0].account.hearing == :under_background
 }
 
 test "a car that was last audible over five seconds ago is no fault" {
   var memory = after(1_000, [voice(turner, 900, 10.0)])
-  memory.hear(5_000, [voice(turner, 900, 10.0), idling_bus])
+  hear(edit memory, 5_000, [voice(turner, 900, 10.0), idling_bus])
   expect memory.meeting(turner, 1_000).verdict == :risky
 }
 
@@ -97,19 +98,19 @@ test "crossing against the light is a fault only if its traffic was heard going 
 test "only what was heard on this green, and its yellow, is a warning of it" {
   driving = voice(crossing, 900, 40.0)
   var memory = after(1_000, [driving], crossed_green)
-  memory.hear(500, [], parallel_green)
-  memory.hear(step_ms, [driving], Lights {})
-  memory.hear(450, [driving], crossed_green)
+  hear(edit memory, 500, [], parallel_green)
+  hear(edit memory, step_ms, [driving], Lights {})
+  hear(edit memory, 450, [driving], crossed_green)
   expect memory.with_time(0).verdict == :risky
 
-  memory.hear(step_ms, [driving], Lights { crossed: :yellow })
+  hear(edit memory, step_ms, [driving], Lights { crossed: :yellow })
   expect memory.with_time(0).is_faulted_for(:against_traffic, crossing)
 }
 
 test "a green that was showing when the lesson began counts from its first sounds" {
   driving = voice(crossing, 900, 40.0)
   var memory = Memory.new(Frame.new(0, 100, [driving]), crossed_green)
-  memory.hear(450, [driving], crossed_green)
+  hear(edit memory, 450, [driving], crossed_green)
   expect memory.with_time(0).is_faulted_for(:against_traffic, crossing)
 }
 
@@ -130,17 +131,10 @@ test "a surge that was masked can't be missed" {
 
 test "lateness counts from the first car that could be heard, and not from a quiet one ahead of it" {
   var memory = after(5_000, [voice(parallel, 50, 10.0)])
-  memory.hear(2_000, [voice(parallel, 50, 30.0), voice(follower, 900, 10.0)])
+  hear(edit memory, 2_000, [voice(parallel, 50, 30.0), voice(follower, 900, 10.0)])
   review = memory.with_time(3_000)
   expect review.verdict == :risky
   expect review.surge?.account.vehicle == follower and review.surge?.heard_ms_ago == 1_500
-}
-
-// Returns the memory of lights that began that long ago, over a background of 48 dB.
-fn in_town(ms: Int, voices: [Voice], lights: Lights = parallel_green) -> Memory {
-  var memory = Memory.new(Frame.new(0, power_of(48.0), []), Lights {})
-  memory.hear(ms, voices, lights)
-  memory
 }
 
 fn Memory.whole_surge(self) -> WholeSound {
@@ -152,7 +146,7 @@ fn three_cars() -> List<Voice> {
 }
 
 test "three cars that mask each other are audible as one surge" {
-  memory = in_town(2_000, three_cars())
+  memory = after(2_000, three_cars(), background: town)
   whole = memory.whole_surge()
   expect whole.hearing == :audible and whole.heard_ms_ago == 1_500
   expect whole.margin_db.is_near(16.8, 0.05)
@@ -164,13 +158,13 @@ test "three cars that mask each other are audible as one surge" {
 }
 
 test "a bus that idles on the crossed street masks the whole surge" {
-  whole = in_town(2_000, three_cars() + [voice(bus, power_of(70.0))]).whole_surge()
+  whole = after(2_000, three_cars() + [voice(bus, power_of(70.0))], background: town).whole_surge()
   expect whole.hearing == :masked_by(bus) and whole.heard_ms_ago is none
   expect whole.margin_db.is_near(-5.3, 0.05)
 }
 
 test "a surge that was only audible as a whole doesn't make the learner late" {
-  review = in_town(8_000, three_cars()).with_time(3_000)
+  review = after(8_000, three_cars(), background: town).with_time(3_000)
   expect review.surge?.whole.hearing == :audible and review.surge?.whole.heard_ms_ago == 7_500
   expect review.verdict == :risky and review.faults == []
 }
@@ -179,17 +173,18 @@ test "a bus adds to a quiet car's surge only by going straight, and can't begin 
   electric = voice(parallel, power_of(40.0), 10.0)
   turning = voice(turner, power_of(70.0), 10.0)
   rolling = voice(follower, power_of(70.0), 40.0, has_queued: false)
-  expect in_town(2_000, [electric, turning]).whole_surge().hearing == :under_background
-  expect in_town(2_000, [electric, rolling]).whole_surge().hearing == :audible
-  expect in_town(2_000, [rolling]).with_time(none).surge is none
+  expect after(2_000, [electric, turning], background: town).whole_surge().hearing
+    == :under_background
+  expect after(2_000, [electric, rolling], background: town).whole_surge().hearing == :audible
+  expect after(2_000, [rolling], background: town).with_time(none).surge is none
 }
 
 test "lateness counts from the first vehicle, though the whole surge was audible sooner" {
-  var memory = in_town(3_000, three_cars())
-  memory.hear(4_500, three_cars() + [voice(parallel, power_of(70.0), 10.0)])
+  var memory = after(3_000, three_cars(), background: town)
+  hear(edit memory, 4_500, three_cars() + [voice(parallel, power_of(70.0), 10.0)])
   expect memory.whole_surge().heard_ms_ago == 7_000 and memory.with_time(6_000).verdict == :risky
 
-  memory.hear(step_ms, [])
+  hear(edit memory, step_ms, [])
   expect memory.with_time(6_000).is_faulted_for(:late_after_surge, parallel)
 }
 
@@ -199,7 +194,7 @@ test "what sounded before a surge began is no part of it" {
   var memory = after(2_000, [each(rolling, moving_up)])
   expect memory.with_time(none).surge is none
 
-  memory.hear(1_000, [voice(parallel, 10, 10.0)])
+  hear(edit memory, 1_000, [voice(parallel, 10, 10.0)])
   expect memory.whole_surge()
     == WholeSound { hearing: :under_background, margin_db: -10.0, heard_ms_ago: none }
 }
@@ -208,11 +203,11 @@ test "a surge is heard until ten seconds after its green began, and kept until t
   (quiet_ms, hearing, heard_ms_ago) =
     each<(Int, Hearing, Int?)>((6_500, :audible, 20_000), (6_550, :too_brief, none))
   var memory = after(3_000, [])
-  memory.hear(quiet_ms, [voice(parallel, 50, 10.0)])
-  memory.hear(20_500, [voice(parallel, 50, 10.0), voice(follower, 950, 5.0, :approaching)])
+  hear(edit memory, quiet_ms, [voice(parallel, 50, 10.0)])
+  hear(edit memory, 20_500, [voice(parallel, 50, 10.0), voice(follower, 950, 5.0, :approaching)])
   expect memory.whole_surge() == WholeSound { hearing, margin_db: 10.0, heard_ms_ago }
 
-  memory.hear(step_ms, [], crossed_green)
+  hear(edit memory, step_ms, [], crossed_green)
   expect memory.with_time(0).surge is none
 }
 
@@ -227,13 +222,13 @@ fn Memory.with_arrow(
 }
 
 test "an arrow that would cut the crossing short is too little time, and then ends the surge" {
-  var memory = in_town(20_500, [voice(parallel, power_of(60.0), 10.0)])
+  var memory = after(20_500, [voice(parallel, power_of(60.0), 10.0)], background: town)
   review = memory.with_arrow(:east_west, 10_000)
   expect review.surge?.heard_ms_ago == 20_000 and review.is_faulted_for(:late_after_surge, parallel)
   expect review.arrow == ShowingArrow { street: :east_west, after_ms: 10_000 }
   expect memory.with_arrow(:east_west, 10_000, :walk).verdict == :risky
 
-  memory.hear(step_ms, [], crossed_arrow)
+  hear(edit memory, step_ms, [], crossed_arrow)
   expect memory.with_arrow(:east_west, 0).surge is none
 }
 
@@ -268,11 +263,11 @@ test "going on either street's arrow is a fault if a vehicle was heard turning o
   var memory = after(450, [voice(car, 900, 20.0, has_queued: false)], green)
   expect memory.with_arrow(from.street(), 0).verdict == :risky
 
-  memory.hear(step_ms, [voice(car, 900, 20.0, has_queued: false)], yellow)
-  memory.hear(4_500, [], yellow)
+  hear(edit memory, step_ms, [voice(car, 900, 20.0, has_queued: false)], yellow)
+  hear(edit memory, 4_500, [], yellow)
   expect memory.with_arrow(from.street(), 0).is_faulted_for(:went_on_arrow, car)
 
-  memory.hear(step_ms, [], yellow)
+  hear(edit memory, step_ms, [], yellow)
   expect memory.with_arrow(from.street(), 0).verdict == :risky
 }
 
@@ -291,15 +286,15 @@ test "a loud vehicle that isn't turning on the arrow is no warning of it" {
 
 test "a left turn that was heard on an earlier green or arrow is no warning of this one" {
   var memory = after(1_000, [voice(left_turner, 900, 10.0)], each(parallel_green, parallel_arrow))
-  memory.hear(500, [], crossed_green)
-  memory.hear(450, [voice(left_turner, 900, 10.0)], parallel_arrow)
+  hear(edit memory, 500, [], crossed_green)
+  hear(edit memory, 450, [voice(left_turner, 900, 10.0)], parallel_arrow)
   expect memory.with_arrow(:north_south, 0).verdict == :risky
 }
 
 test "an arrow that was showing when the lesson began counts from its first sounds" {
   turning = voice(left_turner, 900, 10.0)
   var memory = Memory.new(Frame.new(0, 100, [turning]), parallel_arrow)
-  memory.hear(450, [turning], parallel_arrow)
+  hear(edit memory, 450, [turning], parallel_arrow)
   expect memory.with_arrow(:north_south, 0).is_faulted_for(:went_on_arrow, left_turner)
 }
 
@@ -310,7 +305,7 @@ fn left_turners(count: Size) -> List<Voice> {
 fn Review.whole_false_surge(self) -> WholeSound { @false_surge else panic("there's none") }
 
 test "three left turners that mask each other are an audible false surge, and no fault" {
-  review = in_town(2_000, left_turners(3), parallel_arrow).with_arrow(:north_south, 0)
+  review = after(2_000, left_turners(3), parallel_arrow, town).with_arrow(:north_south, 0)
   whole = review.whole_false_surge()
   expect whole.hearing == :audible and whole.heard_ms_ago == 1_500
   expect whole.margin_db.is_near(16.8, 0.05) and review.surge is none
@@ -320,12 +315,12 @@ test "three left turners that mask each other are an audible false surge, and no
 }
 
 test "one left turner is a false surge and a warning, unless a bus masks it" {
-  heard = in_town(2_000, left_turners(1), parallel_arrow).with_arrow(:north_south, 0)
+  heard = after(2_000, left_turners(1), parallel_arrow, town).with_arrow(:north_south, 0)
   expect heard.whole_false_surge().margin_db.is_near(12.0, 0.05)
   expect heard.is_faulted_for(:went_on_arrow, left_turner)
 
   voices = left_turners(1) + [voice(bus, power_of(70.0))]
-  masked = in_town(2_000, voices, parallel_arrow).with_arrow(:north_south, 0)
+  masked = after(2_000, voices, parallel_arrow, town).with_arrow(:north_south, 0)
   expect masked.whole_false_surge().hearing == :masked_by(bus)
   expect masked.whole_false_surge().margin_db.is_near(-10.0, 0.05)
   expect masked.verdict == :risky and masked.faults == []
@@ -333,23 +328,23 @@ test "one left turner is a false surge and a warning, unless a bus masks it" {
 
 test "a bus that's quieter than a whole false surge isn't named for masking it" {
   idling = [voice(bus, power_of(62.0)), voice(crossing, power_of(61.0))]
-  review = in_town(2_000, left_turners(2) + idling, parallel_arrow).with_arrow(:north_south, 0)
+  review = after(2_000, left_turners(2) + idling, parallel_arrow, town).with_arrow(:north_south, 0)
   expect review.whole_false_surge().hearing == :masked_together
 }
 
 test "lateness counts from the surge, and not from the false surge before it" {
-  var memory = in_town(2_000, left_turners(1), parallel_arrow)
-  memory.hear(2_000, [], parallel_arrow)
-  memory.hear(3_000, [], Lights { parallel_arrow: :yellow })
-  memory.hear(1_000, [], Lights {})
+  var memory = after(2_000, left_turners(1), parallel_arrow, town)
+  hear(edit memory, 2_000, [], parallel_arrow)
+  hear(edit memory, 3_000, [], Lights { parallel_arrow: :yellow })
+  hear(edit memory, 1_000, [], Lights {})
   expect memory.with_time(7_000).verdict == :risky
 
-  memory.hear(2_000, [voice(parallel, power_of(60.0), 10.0)])
+  hear(edit memory, 2_000, [voice(parallel, power_of(60.0), 10.0)])
   review = memory.with_time(7_000)
   expect review.surge?.whole.heard_ms_ago == 1_500 and review.false_surge?.heard_ms_ago == 9_500
   expect review.verdict == :risky and review.faults == []
 
-  memory.hear(step_ms, [], crossed_arrow)
+  hear(edit memory, step_ms, [], crossed_arrow)
   forgotten = memory.with_arrow(:east_west, 0)
   expect forgotten.surge is none and forgotten.false_surge is none
 }

@@ -4,6 +4,7 @@ import ./car { Car }
 import ./compass { Leg, Point, Street, Turn }
 import ./hearing { Frame }
 import ./layout { Flow, Lane, LaneWidth, Layout, Road, SpeedLimit }
+import ./memory { Lights, Memory }
 import ./scene { Scene }
 import ./signal { Arrows, Detected, Light, Signal, Timing, step_ms }
 import ./sound { Power, Sound, Stage, Voice, decibels }
@@ -122,6 +123,16 @@ pub fn voice(
 // Returns the same voices for that long, over a background whose power is 100.
 pub fn frames_of(ms: Int, voices: [Voice]) -> List<Frame> {
   List.filled_by(ms / step_ms, step => Frame.new(step * step_ms, 100, copy voices))
+}
+
+pub const parallel_green = Lights { parallel: :green }
+
+// Records the same voices for that long, with the lights as they are.
+pub fn hear(edit memory: Memory, ms: Int, voices: [Voice], lights: Lights = parallel_green) {
+  for _ in 0..ms by step_ms {
+    last = memory.present()
+    memory.record(Frame.new(last.time_ms + step_ms, last.background, copy voices), lights)
+  }
 }
 
 pub fn scene_of(

@@ -3,10 +3,10 @@
 
 import ./car { Car }
 import ./compass { Leg, Point }
-import ./layout { Road, stop_line_setback }
+import ./layout { LaneWidth, Road, stop_line_setback }
 import ./samples {
-  AnyArrowScene, AnyScene, Brief, arrow_only, arrow_road, arrow_scene, arrows_like, busy_road,
-  car_at, has_collision, lane, plain_road, scene_of, turn_north_south_arrow, usual,
+  AnyArrowScene, AnyRoad, AnyScene, Brief, arrow_only, arrow_road, arrow_scene, arrows_like,
+  busy_road, car_at, has_collision, lane, plain_road, scene_of, turn_north_south_arrow, usual,
 }
 import ./signal { Interval, Light, Timing, step_ms }
 import ./vehicle { Vehicle, VehicleKind, diesel_bus, gasoline_car }
@@ -193,6 +193,13 @@ fn check_for_collisions(take scene: Scene, end_green_every_ms: Brief? = none) {
     scene.step_at(ms, end_green_every_ms)
     if ms % 500 == 0 { expect not has_collision(scene) }
   }
+}
+
+test "vehicles never drive through each other" (roads: [AnyRoad; 4], width: LaneWidth, seed: Int) {
+  set_time_limit(120s)
+  check_for_collisions(
+    scene_of([roads[0].road(), roads[1].road(), roads[2].road(), roads[3].road()], seed, width)
+  )
 }
 
 test "vehicles never drive through each other, whatever the signal times" (any_scene: AnyScene) {

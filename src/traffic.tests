@@ -1,9 +1,8 @@
 import ./compass { Leg, Turn }
-import ./layout { LaneWidth, Road }
+import ./layout { Road }
 import ./samples {
-  AnyArrowScene, AnyRoad, arrow_only, arrow_scene, busy_road, car_at, empty_scene, has_collision,
-  lane, place, plain_road, scene_of, turn_north_south_arrow, turn_north_south_green, usual,
-  with_arrows,
+  AnyArrowScene, arrow_only, arrow_scene, busy_road, car_at, empty_scene, lane, place, plain_road,
+  scene_of, turn_north_south_arrow, turn_north_south_green, usual, with_arrows,
 }
 import ./scene { Scene }
 import ./signal { Timing }
@@ -367,14 +366,4 @@ test "an arrow counts as a missed green only for a driver who needs it" {
 
   car = scene.traffic.coming[0]
   expect car.position <= 0.0 and car.wait.has_missed_green() == is_missed
-}
-
-test "vehicles never drive through each other" (roads: [AnyRoad; 4], width: LaneWidth, seed: Int) {
-  set_time_limit(120s)
-  var scene =
-    scene_of([roads[0].road(), roads[1].road(), roads[2].road(), roads[3].road()], seed, width)
-  for ms in 0..120_000 by step_ms {
-    scene.step()
-    if ms % 500 == 0 { expect not has_collision(scene) }
-  }
 }
