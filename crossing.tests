@@ -53,17 +53,37 @@ fn play(setup: Setup, seconds: Int, ends_greens: Bool = false) -> List<Played> {
   moments
 }
 
-// Returns for how long the vehicle was played louder than everything else together.
-fn loudest_ms(moments: [Played], vehicle: Vehicle) -> Int {
-  step_ms * moments.count(moment => {
-    var own = 0.0, noise = 10.0.pow(background_db / 10.0)
-    for sound in moment.sounds {
-      power = 10.0.pow(sound.loudness_db / 10.0)
-      if sound.vehicle == vehicle { own = power } else { noise += power }
-    }
+fn power_in(sounds: [Sound]) -> F64 {
+  var power = 0.0
+  for sound in sounds { power += 10.0.pow(sound.loudness_db / 10.0).round() }
+  power
+}
 
-    own > noise
-  })
+fn background_power(level: Level) -> F64 { 10.0.pow(level / 10.0).ceil() }
+
+// Returns the vehicle that was played louder than everything else together, if one was.
+fn above_noise(sounds: [Sound], level: Level) -> Vehicle? {
+  total = background_power(level) + power_in(sounds)
+  sounds.first_where(sound => 2.0 * power_in([sound]) > total)?.vehicle
+}
+
+// Returns for how long the vehicle was.
+fn loudest_ms(moments: [Played], vehicle: Vehicle) -> Int {
+  step_ms * moments.count(moment => above_noise(moment.sounds, background_db) == vehicle)
+}
+
+// Keeps track of the vehicles that are left over from an earlier light, and so tell nothing of the
+// present one. A left turner who's on their way during an ordinary green wasn't let in by the arrow
+// that comes next.
+fn note_left_over(edit left_over: Set<Vehicle>, car: Car, intersection: Intersection) {
+  if car.vehicle.turn is not :left {
+    is_other_green = intersection.light(car.vehicle.from.after(:left)) is :green
+    if car.position > 0.0 and is_other_green { left_over.add(car.vehicle) }
+  } else if car.progress is :approaching {
+    left_over.swap_remove(car.vehicle)
+  } else if Leg.all.any(leg => intersection.light(leg) is :green) {
+    left_over.add(car.vehicle)
+  }
 }
 
 test "reviews agree with the sounds that were played" {
@@ -98,9 +118,9 @@ test "reviews agree with the sounds that were played" {
 // A slow model of a surge's whole sound, from the words in NOTES.md. It goes by the sounds that are
 // played, the lights and where the vehicles are, and not by the marks on their voices. With a left
 // turn, it's a model of the false surge.
-type Listener {
-  background: F64,
-  turn: Turn = :through,
+type SurgeModel {
+  background_db: Level,
+  turn: Turn,
   now_ms: Int = 0,
   was_green: Bool = false,
   green_began_ms: Int? = none,
@@ -112,31 +132,15 @@ type Listener {
 
 data Heard { time_ms: Int, own: F64, noise: F64, loudest_other: Sound? }
 
-fn power_in(sounds: [Sound]) -> F64 {
-  var power = 0.0
-  for sound in sounds { power += 10.0.pow(sound.loudness_db / 10.0).round() }
-  power
-}
-
-// A driver who's on their way during an ordinary green wasn't let in by the arrow that comes next.
-fn note_left_over(edit left_over: Set<Vehicle>, car: Car, intersection: Intersection) {
-  if car.progress is :approaching {
-    left_over.swap_remove(car.vehicle)
-  } else if Leg.all.any(leg => intersection.light(leg) is :green) {
-    left_over.add(car.vehicle)
-  }
-}
-
-fn Listener.hear_step(edit self, intersection: Intersection) {
+fn SurgeModel.hear_step(edit self, intersection: Intersection) {
   crossed = intersection.crosswalk.learner.crosses
   (light, arrow) =
     (intersection.light(crossed.after(:left)), intersection.arrow(crossed.after(:left)))
   is_green = (if @turn is :left { arrow } else { light }) is :green
-  is_crossed_green = intersection.light(crossed) is :green
   @now_ms += step_ms
   if is_green and not @was_green { @green_began_ms = @now_ms }
   if @turn is :left and light is :green { @green_began_ms = none }
-  if is_crossed_green or intersection.arrow(crossed) is :green {
+  if intersection.light(crossed) is :green or intersection.arrow(crossed) is :green {
     (@green_began_ms, @heard) = (none, [])
   }
 
@@ -147,11 +151,7 @@ fn Listener.hear_step(edit self, intersection: Intersection) {
   for index, sound in intersection.sounds() {
     (car, vehicle) = (cars[index], sound.vehicle)
     if sound.speed_kmh == 0.0 { @stopped.add(vehicle) }
-    if @turn is :left {
-      note_left_over(edit @left_over, car, intersection)
-    } else if is_crossed_green and car.position > 0.0 {
-      @left_over.add(vehicle)
-    }
+    note_left_over(edit @left_over, car, intersection)
 
     has_stopped = @stopped.has(vehicle)
     is_at_intersection = car.progress is :going and car.position >= -50.0
@@ -169,16 +169,17 @@ fn Listener.hear_step(edit self, intersection: Intersection) {
     @heard.push(Heard {
       time_ms: @now_ms,
       own: power_in(own),
-      noise: @background + power_in(others),
+      noise: background_power(@background_db) + power_in(others),
       loudest_other: others.max_by(sound => sound.loudness_db),
     })
   }
 }
 
-fn Listener.whole_sound(self) -> WholeSound? {
+fn SurgeModel.whole_sound(self) -> WholeSound? {
   best = try @heard.max_by(step => step.own / step.noise)
   loud = @heard.filter(step => step.own > step.noise)
-  covered = @heard.filter(step => step.own > @background).max_by(step => step.own / step.noise)
+  background = background_power(@background_db)
+  covered = @heard.filter(step => step.own > background).max_by(step => step.own / step.noise)
   hearing: Hearing = if loud.size >= 10 {
     :audible
   } else if loud.size > 0 {
@@ -194,6 +195,13 @@ fn Listener.whole_sound(self) -> WholeSound? {
     margin_db: 10.0 * (best.own / best.noise).log10(),
     heard_ms_ago: loud.get(9).map(step => @now_ms - step.time_ms),
   }
+}
+
+// Expects a review to give the model's whole sound, or none if that's what the model has.
+fn SurgeModel.check(self, reviewed: WholeSound?) {
+  modeled = @whole_sound()
+  expect reviewed?.hearing == modeled?.hearing and reviewed?.heard_ms_ago == modeled?.heard_ms_ago
+  expect (reviewed?.margin_db else 0.0).is_near(modeled?.margin_db else 0.0, 0.000_001)
 }
 
 // Begins a lesson with no warm-up, in a scene whose lights are all red.
@@ -212,22 +220,19 @@ fn lesson_in(
 // Runs a scene from its empty roads, checks a review every few seconds, and returns their surges.
 fn check_surges(take scene: Scene, crosses: Leg, level: Level, seconds: Int) -> List<WholeSound> {
   var intersection = lesson_in(scene, crosses, level), surges = List<WholeSound>()
-  var listener = Listener { background: 10.0.pow(level / 10.0).ceil() }
+  var model = SurgeModel { background_db: level, turn: :through }
 
   for ms in 0..seconds * 1000 by step_ms {
     intersection.step()
-    listener.hear_step(intersection)
+    model.hear_step(intersection)
     if ms % 4_000 != 0 { continue }
 
-    (reviewed, modeled) = (intersection.review().surge, listener.whole_sound())
-    expect (reviewed is none) == (modeled is none)
-    if reviewed is some(surge) and modeled is some(whole) {
-      expect surge.whole.hearing == whole.hearing and surge.whole.heard_ms_ago == whole.heard_ms_ago
-      expect surge.whole.margin_db.is_near(whole.margin_db, 0.000_001)
-
+    review = intersection.review()
+    model.check(review.surge?.whole)
+    if review.surge is some(surge) {
       // The whole is never harder to hear than one of its vehicles.
       expect (surge.whole.heard_ms_ago else -1) >= (surge.heard_ms_ago else -1)
-      surges.push(whole)
+      surges.push(surge.whole)
     }
   }
 
@@ -264,42 +269,55 @@ test "a whole surge agrees with the sounds that were played, with arrows" (
   _ = check_surges(any_scene.scene(), crosses, 45.0, 90)
 }
 
-// A slow model of the warning that the crossed street's traffic gives, from the words in NOTES.md.
-type TrafficListener {
-  background: F64,
+// A slow model of the warning that the crossed street's through traffic gives of its green, from
+// the words in NOTES.md. With a left turn, it's a model of the warning that either arrow's gives.
+type WarningModel {
+  background_db: Level,
+  turn: Turn,
   left_over: Set<Vehicle> = Set(),
-  // For each step of the green and yellow that's showing, who was above the noise driving through.
+  // For each step of the green and yellow that's showing, who was above the noise while using it.
   heard: List<Vehicle?> = [],
 }
 
-fn TrafficListener.hear_step(edit self, intersection: Intersection) {
-  crosses = intersection.crosswalk.learner.crosses
+// Returns whether the leg has the light that's listened for, as a green or a yellow.
+fn WarningModel.is_showing(self, intersection: Intersection, leg: Leg) -> Bool {
+  if @turn is :left { return intersection.arrow(leg) is not :red }
+  leg.street() == intersection.crosswalk.learner.crosses.street()
+    and intersection.light(leg) is not :red
+}
+
+fn WarningModel.hear_step(edit self, intersection: Intersection) {
   (cars, sounds) = (intersection.scene.traffic.cars(), intersection.sounds())
-  total = @background + power_in(sounds)
+  loudest = above_noise(sounds, @background_db)
   var heard: Vehicle? = none
   for index, sound in sounds {
     (car, vehicle) = (cars[index], sound.vehicle)
-    if car.position > 0.0 and intersection.light(crosses.after(:left)) is :green {
-      @left_over.add(vehicle)
-    }
+    note_left_over(edit @left_over, car, intersection)
 
-    is_driving_through = vehicle.turn is :through
-      and vehicle.from.street() == crosses.street()
+    // A left turner slows down, and so should never have the way from further back than this.
+    is_near_line = @turn is :left or car.position >= -50.0
+    is_using_light = vehicle.turn == @turn
+      and @is_showing(intersection, vehicle.from)
       and sound.speed_kmh > 0.0
       and car.progress is :going
-      and -50.0 <= car.position < intersection.scene.layout.routes[car.route].box_end + 50.0
+      and is_near_line
+      and car.position - intersection.scene.layout.routes[car.route].box_end < 50.0
       and not @left_over.has(vehicle)
-    if is_driving_through and 2.0 * power_in([sound]) > total { heard = vehicle }
+    if is_using_light and loudest == vehicle { heard = vehicle }
   }
 
   @heard.push(heard)
-  if intersection.light(crosses) is :red { @heard.clear() }
+  if not Leg.all.any(leg => @is_showing(intersection, leg)) { @heard.clear() }
 }
 
-// Returns those who were above the noise for half a second, out of the last five.
-fn warnings_in(heard: [Vehicle?]) -> List<Vehicle> {
-  recent = heard.last_items(100).filter_map(vehicle => vehicle)
-  recent.filter(vehicle => recent.count(each => each == vehicle) >= 10)
+// Expects the mistake to be faulted once just if a vehicle was above the noise for half a second,
+// out of the last five, and the fault to name such a vehicle.
+fn WarningModel.check(self, review: Review, mistake: Mistake) {
+  recent = @heard.last_items(100).filter_map(vehicle => vehicle)
+  warnings = recent.filter(vehicle => recent.count(each => each == vehicle) >= 10)
+  faults = review.faults.filter(fault => fault.mistake == mistake)
+  expect faults.size == min(warnings.size, 1)
+  expect faults.all(fault => warnings.has(fault.vehicle))
 }
 
 test "a learner goes against traffic just when it was heard on this green, in any scene" (
@@ -308,52 +326,20 @@ test "a learner goes against traffic just when it was heard on this green, in an
 ) {
   set_time_limit(120s)
   var intersection = lesson_in(any_scene.scene(), crosses, 45.0)
-  var listener = TrafficListener { background: 10.0.pow(4.5).ceil() }
+  var warning = WarningModel { background_db: 45.0, turn: :through }
   for step in 0..90_000 / step_ms {
     intersection.step()
-    listener.hear_step(intersection)
+    warning.hear_step(intersection)
     if step % 25 != 0 or intersection.light(crosses) is :red { continue }
-
-    warnings = warnings_in(listener.heard)
-    faults = intersection.review().faults.filter(fault => fault.mistake is :against_traffic)
-    expect faults.size == min(warnings.size, 1)
-    expect faults.all(fault => warnings.has(fault.vehicle))
+    warning.check(intersection.review(), :against_traffic)
   }
-}
-
-// A slow model of the warning that an arrow's traffic gives, from the words in NOTES.md.
-type ArrowListener {
-  background: F64,
-  left_over: Set<Vehicle> = Set(),
-  // For each step of the arrow that's showing, who was above the noise while turning on it.
-  heard: List<Vehicle?> = [],
-}
-
-fn ArrowListener.hear_step(edit self, intersection: Intersection) {
-  (cars, sounds) = (intersection.scene.traffic.cars(), intersection.sounds())
-  total = @background + power_in(sounds)
-  var heard: Vehicle? = none
-  for index, sound in sounds {
-    (car, vehicle) = (cars[index], sound.vehicle)
-    note_left_over(edit @left_over, car, intersection)
-    is_on_arrow = vehicle.turn is :left
-      and intersection.arrow(vehicle.from) is not :red
-      and sound.speed_kmh > 0.0
-      and car.progress is :going
-      and car.position - intersection.scene.layout.routes[car.route].box_end < 50.0
-      and not @left_over.has(vehicle)
-    if is_on_arrow and 2.0 * power_in([sound]) > total { heard = vehicle }
-  }
-
-  @heard.push(heard)
-  if Leg.all.all(leg => intersection.arrow(leg) is :red) { @heard.clear() }
 }
 
 // Runs a scene from its empty roads, checks what its reviews say of arrows, and returns them.
 fn check_arrows(take scene: Scene, crosses: Leg, level: Level, seconds: Int) -> List<Review> {
-  background = 10.0.pow(level / 10.0).ceil()
   var intersection = lesson_in(scene, crosses, level)
-  var false_surge = Listener { background, turn: :left }, warning = ArrowListener { background }
+  var false_surge = SurgeModel { background_db: level, turn: :left }
+  var warning = WarningModel { background_db: level, turn: :left }
   var reviews = List<Review>(), shown = List<Street?>()
   period = 40
 
@@ -366,14 +352,9 @@ fn check_arrows(take scene: Scene, crosses: Leg, level: Level, seconds: Int) -> 
     )
     if step % period != 0 { continue }
 
-    (review, modeled) = (intersection.review(), false_surge.whole_sound())
-    expect review.false_surge?.hearing == modeled?.hearing
-    expect review.false_surge?.heard_ms_ago == modeled?.heard_ms_ago
-    expect (review.false_surge?.margin_db else 0.0).is_near(modeled?.margin_db else 0.0, 0.000_001)
-
-    faults = review.faults.filter(fault => fault.mistake is :went_on_arrow)
-    expect faults.size == min(warnings_in(warning.heard).size, 1)
-    expect faults.all(fault => warnings_in(warning.heard).has(fault.vehicle))
+    review = intersection.review()
+    false_surge.check(review.false_surge)
+    warning.check(review, :went_on_arrow)
     reviews.push(review)
   }
 
