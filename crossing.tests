@@ -12,386 +12,7 @@ import ./src/samples {
 }
 import ./src/signal { Arrows }
 import ./src/vehicle { Vehicle, VehicleKind, diesel_bus, electric_car, gasoline_car }
-
-const background_db = 48.0
-
-fn busy_setup(seed: Int, crosses: Leg = :east, side: Side = :left) -> Setup {
-  Setup {
-    north: busy_road(),
-    east: plain_road(30, 120, 60),
-    south: busy_road(),
-    west: plain_road(30, 120, 60),
-    lane_width_m: 3.5,
-    north_south: usual,
-    east_west: usual,
-    detector_m: 20.0,
-    drivers: Drivers { gap_s: 4.5, may_turn_right_on_red: true },
-    learner: Learner { crosses, parallel_traffic_on: side, walking_speed: 1.0 },
-    background_db,
-    seed,
-  }
-}
-
-// What the caller saw at each step of a lesson. The learner asks for a review every two seconds.
-data Played { sounds: List<Sound>, crossed_light: Light, review: Review? }
-
-// They press the push button every 100 seconds, and the trainer may end the green every 20.
-fn play(setup: Setup, seconds: Int, ends_greens: Bool = false) -> List<Played> {
-  var intersection = Intersection.new(setup), moments = List<Played>()
-  for ms in 0..seconds * 1000 by step_ms {
-    if ms % 100_000 == 0 { intersection.request_walk() }
-    if ends_greens and ms % 20_000 == 0 { intersection.end_green() }
-    moments.push(Played {
-      sounds: intersection.sounds(),
-      crossed_light: intersection.light(setup.learner.crosses),
-      review: if ms % 2_000 == 0 { intersection.review() } else { none },
-    })
-
-    intersection.step()
-  }
-
-  moments
-}
-
-fn power_in(sounds: [Sound]) -> F64 {
-  var power = 0.0
-  for sound in sounds { power += 10.0.pow(sound.loudness_db / 10.0).round() }
-  power
-}
-
-fn background_power(level: Level) -> F64 { 10.0.pow(level / 10.0).ceil() }
-
-// Returns the vehicle that was played louder than everything else together, if one was.
-fn above_noise(sounds: [Sound], level: Level) -> Vehicle? {
-  total = background_power(level) + power_in(sounds)
-  sounds.first_where(sound => 2.0 * power_in([sound]) > total)?.vehicle
-}
-
-// Returns for how long the vehicle was.
-fn loudest_ms(moments: [Played], vehicle: Vehicle) -> Int {
-  step_ms * moments.count(moment => above_noise(moment.sounds, background_db) == vehicle)
-}
-
-// Keeps track of the vehicles that are left over from an earlier light, and so tell nothing of the
-// present one. A left turner who's on their way during an ordinary green wasn't let in by the arrow
-// that comes next.
-fn note_left_over(edit left_over: Set<Vehicle>, car: Car, intersection: Intersection) {
-  if car.vehicle.turn is not :left {
-    is_other_green = intersection.light(car.vehicle.from.after(:left)) is :green
-    if car.position > 0.0 and is_other_green { left_over.add(car.vehicle) }
-  } else if car.progress is :approaching {
-    left_over.swap_remove(car.vehicle)
-  } else if Leg.all.any(leg => intersection.light(leg) is :green) {
-    left_over.add(car.vehicle)
-  }
-}
-
-test "reviews agree with the sounds that were played" {
-  set_time_limit(120s)
-  moments = play(busy_setup(1, each(:east, :south), each(:left, :right)), 600)
-  var verdicts = Set<Verdict>(), mistakes = Set<Mistake>(), masked = 0
-
-  for now, moment in moments {
-    review = moment.review else continue
-    recent = moments[..now + 1].last_items(100)
-    verdicts.add(review.verdict)
-
-    for account in review.vehicles {
-      expect (account.hearing is :audible) == (loudest_ms(recent, account.vehicle) >= 500)
-      if account.hearing is :masked_by(_) { masked += 1 }
-    }
-
-    for fault in review.faults {
-      mistakes.add(fault.mistake)
-      if fault.mistake is :late_after_surge {
-        heard = now - (review.surge?.heard_ms_ago else panic("it was heard")) / step_ms
-        expect loudest_ms(moments[..heard + 1].last_items(200), fault.vehicle) >= 500
-      } else {
-        expect loudest_ms(recent, fault.vehicle) >= 500
-      }
-    }
-  }
-
-  expect verdicts.size == 3 and mistakes.size == 3 and masked > 0
-}
-
-// A slow model of a surge's whole sound, from the words in NOTES.md. It goes by the sounds that are
-// played, the lights and where the vehicles are, and not by the marks on their voices. With a left
-// turn, it's a model of the false surge.
-type SurgeModel {
-  background_db: Level,
-  turn: Turn,
-  now_ms: Int = 0,
-  was_green: Bool = false,
-  green_began_ms: Int? = none,
-  stopped: Set<Vehicle> = Set(),
-  left_over: Set<Vehicle> = Set(),
-  // Each step since the surge began.
-  heard: List<Heard> = [],
-}
-
-data Heard { time_ms: Int, own: F64, noise: F64, loudest_other: Sound? }
-
-fn SurgeModel.hear_step(edit self, intersection: Intersection) {
-  crossed = intersection.crosswalk.learner.crosses
-  (light, arrow) =
-    (intersection.light(crossed.after(:left)), intersection.arrow(crossed.after(:left)))
-  is_green = (if @turn is :left { arrow } else { light }) is :green
-  @now_ms += step_ms
-  if is_green and not @was_green { @green_began_ms = @now_ms }
-  if @turn is :left and light is :green { @green_began_ms = none }
-  if intersection.light(crossed) is :green or intersection.arrow(crossed) is :green {
-    (@green_began_ms, @heard) = (none, [])
-  }
-
-  @was_green = is_green
-
-  var own = List<Sound>(), others = List<Sound>(), has_begun = not @heard.is_empty()
-  cars = intersection.scene.traffic.cars()
-  for index, sound in intersection.sounds() {
-    (car, vehicle) = (cars[index], sound.vehicle)
-    if sound.speed_kmh == 0.0 { @stopped.add(vehicle) }
-    note_left_over(edit @left_over, car, intersection)
-
-    has_stopped = @stopped.has(vehicle)
-    is_at_intersection = car.progress is :going and car.position >= -50.0
-    is_noise = vehicle.turn != @turn
-      or sound.speed_kmh == 0.0
-      or vehicle.from.street() == crossed.street()
-      or car.position - intersection.scene.layout.routes[car.route].box_end > 50.0
-      or @left_over.has(vehicle)
-      or not (is_at_intersection or has_stopped)
-    if is_noise { others.push(sound) } else { own.push(sound) }
-    if not is_noise and is_at_intersection and has_stopped { has_begun = true }
-  }
-
-  if has_begun and @green_began_ms is some(began_ms) and @now_ms - began_ms < 10_000 {
-    @heard.push(Heard {
-      time_ms: @now_ms,
-      own: power_in(own),
-      noise: background_power(@background_db) + power_in(others),
-      loudest_other: others.max_by(sound => sound.loudness_db),
-    })
-  }
-}
-
-fn SurgeModel.whole_sound(self) -> WholeSound? {
-  best = try @heard.max_by(step => step.own / step.noise)
-  loud = @heard.filter(step => step.own > step.noise)
-  background = background_power(@background_db)
-  covered = @heard.filter(step => step.own > background).max_by(step => step.own / step.noise)
-  hearing: Hearing = if loud.size >= 10 {
-    :audible
-  } else if loud.size > 0 {
-    :too_brief
-  } else if covered is some(step) and step.loudest_other is some(other) {
-    if power_in([other]) > step.own { :masked_by(other.vehicle) } else { :masked_together }
-  } else {
-    :under_background
-  }
-
-  WholeSound {
-    hearing,
-    margin_db: 10.0 * (best.own / best.noise).log10(),
-    heard_ms_ago: loud.get(9).map(step => @now_ms - step.time_ms),
-  }
-}
-
-// Expects a review to give the model's whole sound, or none if that's what the model has.
-fn SurgeModel.check(self, reviewed: WholeSound?) {
-  modeled = @whole_sound()
-  expect reviewed?.hearing == modeled?.hearing and reviewed?.heard_ms_ago == modeled?.heard_ms_ago
-  expect (reviewed?.margin_db else 0.0).is_near(modeled?.margin_db else 0.0, 0.000_001)
-}
-
-// Begins a lesson with no warm-up, in a scene whose lights are all red.
-fn lesson_in(
-  take scene: Scene,
-  crosses: Leg,
-  level: Level,
-  walking_speed: WalkingSpeed = 3.0,
-) -> Intersection {
-  learner = Learner { crosses, parallel_traffic_on: :left, walking_speed }
-  crosswalk = Crosswalk.new(scene.layout, learner)
-  memory = Memory.new(listen(scene, crosswalk, 0, power_of(level)), Lights {})
-  Intersection { scene, crosswalk, memory }
-}
-
-// Runs a scene from its empty roads, checks a review every few seconds, and returns their surges.
-fn check_surges(take scene: Scene, crosses: Leg, level: Level, seconds: Int) -> List<WholeSound> {
-  var intersection = lesson_in(scene, crosses, level), surges = List<WholeSound>()
-  var model = SurgeModel { background_db: level, turn: :through }
-
-  for ms in 0..seconds * 1000 by step_ms {
-    intersection.step()
-    model.hear_step(intersection)
-    if ms % 4_000 != 0 { continue }
-
-    review = intersection.review()
-    model.check(review.surge?.whole)
-    if review.surge is some(surge) {
-      // The whole is never harder to hear than one of its vehicles.
-      expect (surge.whole.heard_ms_ago else -1) >= (surge.heard_ms_ago else -1)
-      surges.push(surge.whole)
-    }
-  }
-
-  surges
-}
-
-test "a busy street's whole surges agree with the sounds that were played" {
-  set_time_limit(120s)
-  scene = scene_of([busy_road(), busy_road(), busy_road(), busy_road()])
-  electric = Road { ..busy_road(), mix: [electric_car(0, 1)] }
-  buses = Road { ..busy_road(), mix: [diesel_bus(0, 1)] }
-  surges = check_surges(scene, :east, 48.0, 300)
-    + check_surges(scene, :south, 62.0, 300)
-    + check_surges(scene_of([electric, buses, electric, buses]), :west, 40.0, 300)
-  expect surges.any(whole => whole.hearing is :audible)
-  expect surges.any(whole => whole.hearing is :masked_by(_))
-  expect surges.any(whole => whole.hearing is :masked_together)
-  expect surges.any(whole => whole.hearing is :under_background)
-}
-
-test "a whole surge agrees with the sounds that were played, in any scene" (
-  any_scene: AnyScene,
-  crosses: Leg,
-) {
-  set_time_limit(120s)
-  _ = check_surges(any_scene.scene(), crosses, 45.0, 90)
-}
-
-test "a whole surge agrees with the sounds that were played, with arrows" (
-  any_scene: AnyArrowScene,
-  crosses: Leg,
-) {
-  set_time_limit(120s)
-  _ = check_surges(any_scene.scene(), crosses, 45.0, 90)
-}
-
-// A slow model of the warning that the crossed street's through traffic gives of its green, from
-// the words in NOTES.md. With a left turn, it's a model of the warning that either arrow's gives.
-type WarningModel {
-  background_db: Level,
-  turn: Turn,
-  left_over: Set<Vehicle> = Set(),
-  // For each step of the green and yellow that's showing, who was above the noise while using it.
-  heard: List<Vehicle?> = [],
-}
-
-// Returns whether the leg has the light that's listened for, as a green or a yellow.
-fn WarningModel.is_showing(self, intersection: Intersection, leg: Leg) -> Bool {
-  if @turn is :left { return intersection.arrow(leg) is not :red }
-  leg.street() == intersection.crosswalk.learner.crosses.street()
-    and intersection.light(leg) is not :red
-}
-
-fn WarningModel.hear_step(edit self, intersection: Intersection) {
-  (cars, sounds) = (intersection.scene.traffic.cars(), intersection.sounds())
-  loudest = above_noise(sounds, @background_db)
-  var heard: Vehicle? = none
-  for index, sound in sounds {
-    (car, vehicle) = (cars[index], sound.vehicle)
-    note_left_over(edit @left_over, car, intersection)
-
-    // A left turner slows down, and so should never have the way from further back than this.
-    is_near_line = @turn is :left or car.position >= -50.0
-    is_using_light = vehicle.turn == @turn
-      and @is_showing(intersection, vehicle.from)
-      and sound.speed_kmh > 0.0
-      and car.progress is :going
-      and is_near_line
-      and car.position - intersection.scene.layout.routes[car.route].box_end < 50.0
-      and not @left_over.has(vehicle)
-    if is_using_light and loudest == vehicle { heard = vehicle }
-  }
-
-  @heard.push(heard)
-  if not Leg.all.any(leg => @is_showing(intersection, leg)) { @heard.clear() }
-}
-
-// Expects the mistake to be faulted once just if a vehicle was above the noise for half a second,
-// out of the last five, and the fault to name such a vehicle.
-fn WarningModel.check(self, review: Review, mistake: Mistake) {
-  recent = @heard.last_items(100).filter_map(vehicle => vehicle)
-  warnings = recent.filter(vehicle => recent.count(each => each == vehicle) >= 10)
-  faults = review.faults.filter(fault => fault.mistake == mistake)
-  expect faults.size == min(warnings.size, 1)
-  expect faults.all(fault => warnings.has(fault.vehicle))
-}
-
-test "a learner goes against traffic just when it was heard on this green, in any scene" (
-  any_scene: AnyScene,
-  crosses: Leg,
-) {
-  set_time_limit(120s)
-  var intersection = lesson_in(any_scene.scene(), crosses, 45.0)
-  var warning = WarningModel { background_db: 45.0, turn: :through }
-  for step in 0..90_000 / step_ms {
-    intersection.step()
-    warning.hear_step(intersection)
-    if step % 25 != 0 or intersection.light(crosses) is :red { continue }
-    warning.check(intersection.review(), :against_traffic)
-  }
-}
-
-// Runs a scene from its empty roads, checks what its reviews say of arrows, and returns them.
-fn check_arrows(take scene: Scene, crosses: Leg, level: Level, seconds: Int) -> List<Review> {
-  var intersection = lesson_in(scene, crosses, level)
-  var false_surge = SurgeModel { background_db: level, turn: :left }
-  var warning = WarningModel { background_db: level, turn: :left }
-  var reviews = List<Review>(), shown = List<Street?>()
-  period = 40
-
-  for step in 0..seconds * 1000 / step_ms {
-    intersection.step()
-    false_surge.hear_step(intersection)
-    warning.hear_step(intersection)
-    shown.push(
-      Leg.all.first_where(leg => intersection.arrow(leg) is not :red).map(leg => leg.street())
-    )
-    if step % period != 0 { continue }
-
-    review = intersection.review()
-    false_surge.check(review.false_surge)
-    warning.check(review, :went_on_arrow)
-    reviews.push(review)
-  }
-
-  // Each review foresaw the first arrow that really came.
-  for index, review in reviews {
-    ahead = shown[index * period..].first_items(review.crossing_ms.ceil_div(step_ms))
-    if ahead.size * step_ms < review.crossing_ms { break }
-    steps = ahead.find_where(street => street is not none)
-    expect review.arrow?.after_ms == steps.map(each => each * step_ms)
-    if steps is some(first) {
-      expect review.arrow?.street == ahead[first] and review.verdict is not :clear
-    }
-  }
-
-  reviews
-}
-
-test "a busy street's arrows are reviewed by the sounds that were played" {
-  set_time_limit(120s)
-  road = Road { ..arrow_road(150, 300, 80), mix: busy_road().mix }
-  scene = scene_of([road, road, road, road], north_south: arrow_only, east_west: with_arrows)
-  reviews = check_arrows(scene, :east, 48.0, 400) + check_arrows(scene, :south, 60.0, 400)
-
-  expect reviews.any(review => review.false_surge?.hearing is some(:audible))
-  expect reviews.any(review => review.false_surge?.hearing is some(:under_background))
-  expect reviews.any(review => review.faults.any(fault => fault.mistake is :went_on_arrow))
-  expect reviews.any(review => review.arrow?.after_ms == 0 and review.verdict is :risky)
-  expect reviews.any(review => (review.arrow?.after_ms else 0) > 0)
-}
-
-test "arrows are reviewed by the sounds that were played, in any scene" (
-  any_scene: AnyArrowScene,
-  crosses: Leg,
-) {
-  set_time_limit(120s)
-  _ = check_arrows(any_scene.scene(), crosses, 45.0, 90)
-}
+import ./test/lessons { background_db, busy_setup, play, sound_of, step_until }
 
 test "a learner is late for the crossed street's arrow, though its green is after the crossing" {
   // The arrow, its yellow and its red all round take 8 s, and the green before it ends 6 s earlier.
@@ -403,7 +24,7 @@ test "a learner is late for the crossed street's arrow, though its green is afte
   _ = place(edit scene, :west, :left, 0.0, 0.0)
 
   var intersection = lesson_in(scene, :east, background_db, 1.0)
-  intersection.step_until(:north, :green)
+  step_until(edit intersection, :north, :green)
   for _ in 0..36_000 by step_ms { intersection.step() }
   review = intersection.review()
   expect review.crossing_ms == 14_500 and review.cross_traffic_after_ms is none
@@ -519,7 +140,7 @@ test "a left turn is heard cutting the corner, and then in the middle of the exi
   var nearest_m = F64.infinity(), steps_on_crosswalk = 0
   for _ in 0..12_000 by step_ms {
     intersection.step()
-    sound = intersection.sound_of(turner)
+    sound = sound_of(intersection, turner)
     east = 11.5 + sound.distance_m * sound.bearing.to_radians().sin()
     north = -4.0 + sound.distance_m * sound.bearing.to_radians().cos()
     nearest_m = min(nearest_m, (east + north) / 2.0.sqrt())
@@ -613,17 +234,6 @@ test "a press at any point in the cycle brings a walk signal within one cycle" {
   }
 }
 
-test "a learner who can hear nothing is never faulted" {
-  reviews =
-    play(Setup { ..busy_setup(3), background_db: 100.0 }, 300).filter_map(each => each.review)
-  expect reviews.all(review => review.verdict is not :at_fault)
-  expect reviews.any(review => review.close_calls.size > 0)
-}
-
-fn Intersection.step_until(edit self, leg: Leg, light: Light) {
-  while @light(leg) != light { @step() }
-}
-
 test "a bus that's still driving away from the last green is no surge, and no reason for a fault" {
   // Each street has a turn of eight seconds, and one slow bus is all the traffic that there is.
   from = each(Leg.south, Leg.west)
@@ -648,11 +258,11 @@ test "a bus that's still driving away from the last green is no surge, and no re
     background_db: 40.0,
   })
 
-  intersection.step_until(from, :green)
-  intersection.step_until(from, :red)
+  step_until(edit intersection, from, :green)
+  step_until(edit intersection, from, :red)
   bus = Car { ..car_at(intersection.scene.layout, from, :through, 0.0), kind: diesel_bus(0, 1) }
   intersection.scene.traffic.add(bus)
-  for light in [Light.green, Light.red, Light.green] { intersection.step_until(from, light) }
+  for light in [Light.green, Light.red, Light.green] { step_until(edit intersection, from, light) }
 
   for _ in 0..7_000 by step_ms {
     intersection.step()
@@ -663,6 +273,23 @@ test "a bus that's still driving away from the last green is no surge, and no re
 
   expect intersection.review().surge is none
 }
+
+// Begins a lesson with no warm-up, in a scene whose lights are all red.
+pub fn lesson_in(
+  take scene: Scene,
+  crosses: Leg,
+  level: Level,
+  walking_speed: WalkingSpeed = 3.0,
+) -> Intersection {
+  learner = Learner { crosses, parallel_traffic_on: :left, walking_speed }
+  crosswalk = Crosswalk.new(scene.layout, learner)
+  memory = Memory.new(listen(scene, crosswalk, 0, power_of(level)), Lights {})
+  Intersection { scene, crosswalk, memory }
+}
+
+// These two let the tests in test/ see inside a lesson, which only this file can.
+pub fn scene_in(intersection: Intersection) -> edit Scene { intersection.scene }
+pub fn crossed_leg(intersection: Intersection) -> Leg { intersection.crosswalk.learner.crosses }
 
 // Returns a setup with traffic on one leg only. The north-south green comes back by itself.
 fn one_leg_setup(leg: Leg, take road: Road) -> Setup {
@@ -683,10 +310,6 @@ test "traffic comes only from the leg that the setup gives it to" {
   expect sounds.size > 0 and sounds.all(sound => sound.vehicle.from == leg)
 }
 
-fn Intersection.sound_of(self, vehicle: Vehicle) -> Sound {
-  @sounds().first_where(sound => sound.vehicle == vehicle) else panic("it's on the road")
-}
-
 // Returns how far a gasoline car on the east leg is short of its stop line, for a learner who
 // crosses that leg. The line is 2.5 meters beyond them, and the sound is 2.3 behind the car's
 // front.
@@ -705,7 +328,7 @@ test "a driver turns right on red just if the setup allows it" {
   standing = intersection.sounds().first_where(sound => sound.speed_kmh == 0.0) else panic("one is")
   expect short_of_line_m(standing).is_near(0.0, 0.1) and intersection.light(:east) == :red
 
-  while short_of_line_m(intersection.sound_of(standing.vehicle)) > -0.1 { intersection.step() }
+  while short_of_line_m(sound_of(intersection, standing.vehicle)) > -0.1 { intersection.step() }
   expect intersection.light(:east) == if is_allowed { Light.red } else { Light.green }
 }
 
