@@ -21,14 +21,19 @@ if [ -n "$unsafe" ]; then
 fi
 
 compile() {
-  c++ -std=c++20 -O2 -Wall -Wextra -Werror -isystem dist/c "hosts/cpp/$1.cpp" \
-    dist/c/*.o dist/c/libcrossing.a -pthread -o "dist/$1"
+  c++ -std=c++20 -O2 -Wall -Wextra -Werror -isystem dist/c -Ihosts/cpp "$1" \
+    dist/c/*.o dist/c/libcrossing.a -pthread -o "dist/$(basename "$1" .cpp)"
 }
 
-compile tests
+compile hosts/cpp/tests.cpp
 dist/tests
 
-compile trainer
+# README.md's example runs as it's shown.
+sed -n '/^```cpp$/,/^```$/p' README.md | grep -v '^```' > dist/lesson.cpp
+compile dist/lesson.cpp
+test "$(dist/lesson)" = 'A good moment.'
+
+compile hosts/cpp/trainer.cpp
 dist/trainer 1 38 | grep 'electric car 56 (from the south, turning right), masked by'
 dist/trainer 1 41 | grep 'Fault: stepped in front of electric car 56'
 
