@@ -51,13 +51,12 @@ None.
 - A driver who may turn only on the arrow doesn't extend their street's green, and counts as waiting for it to end.
 
 ### Hearing
-- A vehicle is audible if it was above the noise for half a second in all, out of the last five seconds.
-- One that rose above the background, but never above the noise, is masked. That goes by the step when it had its best margin while above the background. The review names the loudest other vehicle then, if that was louder. A tie names none.
-- A vehicle counts as through traffic, or as turning on an arrow, while it's moving and has the way, from when its front is at most 50 m short of its stop line until it's 50 m past the intersection. It stops counting once the other street has green, so one that an earlier green or arrow let in doesn't count.
+- A vehicle that rose above the background, but never above the noise, is masked. That goes by the step when it had its best margin while above the background. The review names the loudest other vehicle then, if that was louder. A tie names none.
+- A vehicle counts as driving through, or as turning on an arrow, only while it's moving, and not if an earlier green or arrow let it in. Its 50 m, short of the stop line or past the intersection, are measured to its front.
 
 ### Surges
-- A surge begins when a parallel vehicle that had stopped counts as through traffic, in the first ten seconds of its green. It's judged on those seconds, however long ago they were.
-- From its beginning to the end of those seconds, its whole sound is the summed power of the parallel vehicles that are moving and going straight, and that either had stopped, however far back in the queue, or count as through traffic.
+- A surge begins when a parallel vehicle that had stopped counts as driving through, in the first ten seconds of its green. It's judged on those seconds, however long ago they were.
+- From its beginning to the end of those seconds, its whole sound is the summed power of the parallel vehicles that are moving and going straight, and that either had stopped, however far back in the queue, or count as driving through.
 - The rest is noise: the background, and vehicles that are turning, standing, on the crossed street, over 50 m past, left from an earlier green, or still approaching without having stopped.
 - The whole sound is too brief, masked or under the background by the same tests as one vehicle, and the review gives its best margin.
 - A surge's first vehicle is the first that could be heard going straight on after it had stopped, or if none could, the first that did so.
@@ -67,9 +66,8 @@ None.
 ### Reviews
 - The crossing runs from the chosen curb to the far one, over all of the lanes in and out. The learner starts half a meter back.
 - A close call is a moving vehicle on the crosswalk, within a lane's width of where the learner would be by then. One that's standing, or whose tail is past the middle of the crosswalk, is a close call only if the learner would step into its lane while it's still on the crosswalk.
-- A close call is heard only from when it last stood still. So stepping off while a vehicle is heard pulling up across the crosswalk is a fault, and it's only risky once the vehicle is standing, however loudly it idles.
-- An arrow counts as showing while it's green or yellow, and not in its red all round.
+- Stepping off while a vehicle is heard pulling up across the crosswalk is a fault, and it's only risky once the vehicle is standing, however loudly it idles.
 - A review's faults for stepping in front come first, in the order of its close calls. At most one fault of timing follows, and it names one vehicle, which needn't be the first that was heard.
-- Going on the arrow names the audible vehicle that was turning on it soonest in the last five seconds. Going against traffic names the audible one that was on the road soonest in that time. In a tie, one that had yet to clear the middle of the intersection comes first, and then whichever arrived, or cleared it, earlier.
-- Lateness goes by the shorter green once the trainer has asked to end it. So the call can put a learner at fault, though they couldn't hear it, or clear them of lateness if it leaves too little time even from the surge.
+- Going on the arrow names the audible vehicle that was turning on it soonest in the last five seconds. Going against traffic names the audible one that was on the road soonest in that time. Ties are common, and go to the earliest arrival that had yet to clear the intersection, or else to the first that cleared it.
+- `end_green()` can put a learner at fault for lateness, though they couldn't hear the call. It clears them of lateness if the shorter green leaves too little time even from the surge.
 - A moment can be clear with no walk signal and no surge. The review reports both, so that the trainer can tell judgment from luck.

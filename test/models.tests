@@ -12,9 +12,9 @@ import ../src/vehicle { Level, Vehicle }
 
 // ---- A surge's whole sound ----
 
-// A slow model of a surge's whole sound, from the words in NOTES.md. It goes by the sounds that are
-// played, the lights and where the vehicles are, and not by the marks on their voices. With a left
-// turn, it's a model of the false surge.
+// A slow model of a surge's whole sound, from the words in README.md and NOTES.md. It goes by the
+// sounds that are played, the lights and where the vehicles are, and not by the marks on their
+// voices. With a left turn, it's a model of the false surge.
 pub data SurgeModel {
   background_db: Level,
   turn: Turn,
@@ -104,7 +104,7 @@ pub fn SurgeModel.check(self, reviewed: WholeSound?) {
 // ---- The warning of a green or an arrow ----
 
 // A slow model of the warning that the crossed street's through traffic gives of its green, from
-// the words in NOTES.md. With a left turn, it's a model of the warning that either arrow's gives.
+// the same pages. With a left turn, it's a model of the warning that an arrow's traffic gives.
 pub data WarningModel {
   background_db: Level,
   turn: Turn,
